@@ -1,0 +1,44 @@
+// What the owner says about one branch.
+import json { Json }
+import ./compass { Direction }
+import ./tag { Tag }
+
+// These are generous for a young tree, and are as far as the page's sliders go.
+pub const most_centimeters = 300
+pub const most_millimeters = 100
+
+pub type Centimeters = Int where 5 <= it <= most_centimeters
+pub type Millimeters = Int where 3 <= it <= most_millimeters
+
+pub type Health = sound | broken | cankered | dead
+
+pub table Slope | degrees: Int {
+  drooping      | -15
+  level         | 10
+  rising        | 38
+  upright       | 72
+}
+
+pub data Branch {
+  tag: Tag,
+  // How far up the trunk it starts, or how far along the branch that it grows from.
+  start: Centimeters,
+  direction: Direction,
+  slope: Slope,
+  length: Centimeters,
+  thickness: Millimeters,
+  health: Health = :sound,
+  // The owner wants it whatever the advice, perhaps because it holds the bird feeder.
+  is_kept: Bool = false,
+}
+
+pub Branch is Json
+
+// The branch's own living wood, without what grows from it. This is in proportion to its volume,
+// and is only ever compared with other wood, so it needs no unit.
+pub fn Branch.live_wood(self) -> Int {
+  claim result >= 0
+  claim (result == 0) == (@health == :dead)
+
+  if @health == :dead { 0 } else { @thickness * @thickness * @length }
+}

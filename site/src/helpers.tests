@@ -1,0 +1,36 @@
+// Short ways to describe a tree in a test.
+import ./branch { Branch, Centimeters, Health, Slope }
+import ./compass { Direction }
+import ./tag { Tag }
+import ./tree { Tree }
+
+pub const a = Tag { limb: 1 }
+pub const a1 = Tag { limb: 1, side: 1 }
+pub const a1a = Tag { limb: 1, side: 1, shoot: 1 }
+pub const a2 = Tag { limb: 1, side: 2 }
+pub const b = Tag { limb: 2 }
+pub const b1 = Tag { limb: 2, side: 1 }
+pub const c = Tag { limb: 3 }
+pub const d = Tag { limb: 4 }
+pub const e = Tag { limb: 5 }
+pub const f = Tag { limb: 6 }
+
+// Each of these is 10 mm thick, so its wood is 100 times its length.
+pub fn stick(
+  tag: Tag,
+  direction: Direction,
+  length: Centimeters,
+  health: Health = :sound,
+  start: Centimeters = 100,
+  slope: Slope = :rising,
+  is_kept: Bool = false,
+) -> Branch {
+  Branch { tag, start, direction, slope, length, thickness: 10, health, is_kept }
+}
+
+pub fn tree_of(branches: [Branch], rubs: [(Tag, Tag)] = []) -> Tree {
+  var tree = Tree()
+  for branch in branches { expect tree.put(branch) }
+  for (one, other) in rubs { tree.set_rubs(one, tree.rubbed_by(one) + [other]) }
+  tree
+}

@@ -1,0 +1,76 @@
+// A tree, as its owner has described it.
+import json { Json }
+import ./branch { Branch }
+import ./tag { Tag, tags_on }
+
+pub data Rub { one: Tag, other: Tag }
+
+pub type Tree { pub readonly branches: List<Branch> = [], pub readonly rubs: List<Rub> = [] }
+  // No branch is listed twice, so a sum over the list counts each of them once.
+  // allow(slow-guard): A young tree has a few dozen branches.
+  claim every later in 0..@branches.size {
+    every earlier in 0..later { @branches[earlier].tag != @branches[later].tag }
+  }
+  // No branch hangs in the air.
+  // allow(slow-guard): A young tree has a few dozen branches.
+  claim every branch in @branches {
+    if branch.tag.parent() is some(parent) { @branches.any(other => other.tag == parent) }
+  }
+
+pub Tree is Json
+
+pub fn Tree.new() -> Tree { Tree {} }
+
+pub fn Tree.has(self, tag: Tag) -> Bool { @branches.any(branch => branch.tag == tag) }
+
+pub fn Tree.get(self, tag: Tag) -> Branch? { @branches.first_where(branch => branch.tag == tag) }
+
+pub fn Tree.live_wood(self) -> Int { @branches.sum(branch => branch.live_wood()) }
+
+// The branches that grow straight from `parent`, or from the trunk if that's none.
+pub fn Tree.growing_on(self, parent: Tag?) -> List<Branch> {
+  @branches.filter(branch => branch.tag.parent() == parent).sorted_by(branch => branch.tag)
+}
+
+// The tag for one more branch on `parent`, or none if it has no room for another.
+pub fn Tree.free_tag(self, parent: Tag?) -> Tag? {
+  tags_on(parent).first_where(tag => not @has(tag))
+}
+
+pub fn Tree.are_rubbing(self, one: Tag, other: Tag) -> Bool {
+  @rubs.has(Rub { one, other }) or @rubs.has(Rub { one: other, other: one })
+}
+
+pub fn Tree.rubbed_by(self, tag: Tag) -> List<Tag> {
+  @branches.map(branch => branch.tag).filter(other => @are_rubbing(tag, other)).sorted()
+}
+
+// Adds a branch, or replaces the one that has its tag. Returns false if its parent isn't there.
+pub fn Tree.put(edit self, branch: Branch) -> Bool {
+  claim if result { @branches.has(branch) } else { identical(self, old self) }
+  claim every other in old @branches { other.tag == branch.tag or @branches.has(other) }
+
+  if branch.tag.parent() is some(parent) and not @has(parent) { return false }
+  match @branches.find_where(other => other.tag == branch.tag) {
+    some(position) => @branches[position] = branch
+    none => @branches.push(branch)
+  }
+
+  true
+}
+
+// Replaces the list of what a branch rubs against.
+pub fn Tree.set_rubs(edit self, tag: Tag, others: [Tag]) {
+  @rubs.retain(rub => rub.one != tag and rub.other != tag)
+  for other in others {
+    if other != tag and @has(tag) and @has(other) { @rubs.push(Rub { one: tag, other }) }
+  }
+}
+
+// Removes a branch, everything that grows from it, and nothing else.
+pub fn Tree.remove(edit self, tag: Tag) {
+  claim @branches == (old @branches).filter(branch => not tag.carries(branch.tag))
+
+  @branches.retain(branch => not tag.carries(branch.tag))
+  @rubs.retain(rub => not tag.carries(rub.one) and not tag.carries(rub.other))
+}
