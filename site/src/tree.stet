@@ -67,10 +67,12 @@ pub fn Tree.set_rubs(edit self, tag: Tag, others: [Tag]) {
   }
 }
 
-// Removes a branch, everything that grows from it, and nothing else.
-pub fn Tree.remove(edit self, tag: Tag) {
-  claim @branches == (old @branches).filter(branch => not tag.carries(branch.tag))
+// Removes some branches, everything that grows from them, and nothing else.
+pub fn Tree.remove(edit self, tags: [Tag]) {
+  claim @branches == (old @branches).filter(branch => not tags.any(tag => tag.carries(branch.tag)))
 
-  @branches.retain(branch => not tag.carries(branch.tag))
-  @rubs.retain(rub => not tag.carries(rub.one) and not tag.carries(rub.other))
+  @branches.retain(branch => not is_carried(branch.tag, tags))
+  @rubs.retain(rub => not is_carried(rub.one, tags) and not is_carried(rub.other, tags))
 }
+
+fn is_carried(tag: Tag, by: [Tag]) -> Bool { by.any(other => other.carries(tag)) }

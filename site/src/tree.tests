@@ -6,7 +6,7 @@ fn forked() -> Tree {
 
 test "removing a branch removes what grows from it, and their rubs" {
   var tree = forked()
-  tree.remove(a1)
+  tree.remove([a1])
   expect tree.branches.map(branch => branch.tag) == [a, a2, b]
   expect tree.rubs == [Rub { one: a2, other: b }]
 }

@@ -1,0 +1,54 @@
+// What a list of cuts does to a tree.
+import json { Json }
+import ./branch { Branch }
+import ./tag { Tag }
+import ./tree { Tree }
+
+// Rubbing and crowding name the other branch of the pair.
+pub type Reason = dead | cankered | broken | rubbing(Tag) | crowding(Tag) | inward | upright
+
+pub data Cut { tag: Tag, reason: Reason }
+pub Cut is Json
+
+// A branch is gone if it was cut, or if anything that it grows from was.
+pub fn is_gone(tag: Tag, cuts: [Cut]) -> Bool { cuts.any(cut => cut.tag.carries(tag)) }
+
+// What claims mean by the live wood that some cuts remove. It goes over the branches and not the
+// cuts, so cuts that overlap can't count a branch twice.
+pub spec fn removed(tree: Tree, cuts: [Cut]) -> Int {
+  tree.branches.sum(branch => if cuts.any(cut => cut.tag.carries(branch.tag)) {
+    branch.live_wood()
+  } else {
+    0
+  })
+}
+
+pub spec fn whole(tree: Tree) -> Int { tree.branches.sum(branch => branch.live_wood()) }
+
+pub fn live_wood_gone(tree: Tree, cuts: [Cut]) -> Int {
+  claim result == removed(tree, cuts)
+  claim 0 <= result <= whole(tree)
+
+  tree.branches.sum(branch => if is_gone(branch.tag, cuts) { branch.live_wood() } else { 0 })
+}
+
+// The branches that fall when `tag` is cut, after the earlier cuts have been made.
+pub fn falling(tree: Tree, earlier: [Cut], tag: Tag) -> List<Branch> {
+  tree.branches.filter(branch => tag.carries(branch.tag) and not is_gone(branch.tag, earlier))
+}
+
+pub fn live_wood_falling(tree: Tree, earlier: [Cut], next: Cut) -> Int {
+  // Each cut adds just its own wood to the total, whatever was cut before.
+  claim removed(tree, earlier + [next]) == removed(tree, earlier) + result
+
+  falling(tree, earlier, next.tag).sum(branch => branch.live_wood())
+}
+
+pub fn tree_after(tree: Tree, cuts: [Cut]) -> Tree {
+  claim result.branches == tree.branches.filter(branch => not is_gone(branch.tag, cuts))
+  claim whole(result) + removed(tree, cuts) == whole(tree)
+
+  var remaining = copy tree
+  remaining.remove(cuts.map(cut => cut.tag))
+  remaining
+}

@@ -1,0 +1,99 @@
+// One winter's cuts. The brief's rules are claims on the type, so no advice can break them,
+// however it's worked out.
+import ./cut { Cut, is_gone, live_wood_gone, removed, whole }
+import ./limit { Limit, is_within, share }
+import ./tree { Tree }
+
+// `tree` is as it stood before any cut. The first `made_count` cuts have been made, and the rest
+// are advice. Those that were made are facts, and stay even if the limit is lowered afterward.
+pub type Plan {
+  pub readonly tree: Tree,
+  pub readonly limit: Limit,
+  pub readonly cuts: List<Cut>,
+  pub readonly made_count: Size,
+} where made_count <= cuts.size
+  // The year's cuts are within the limit, or else the advice adds no live wood to them at all.
+  claim removed(@tree, @cuts) * 100 <= whole(@tree) * @limit
+    or removed(@tree, @cuts) == removed(@tree, @cuts[..@made_count])
+  // Nobody is told to cut a branch that isn't there, or that an earlier cut has taken.
+  claim every at in @made_count..@cuts.size {
+    @tree.has(@cuts[at].tag)
+      and every earlier in 0..at { not @cuts[earlier].tag.carries(@cuts[at].tag) }
+  }
+  // A branch is cut for rubbing only against one that it does rub, and that neither an earlier cut
+  // nor this one takes.
+  claim every at in @made_count..@cuts.size {
+    if @cuts[at].reason is :rubbing(other) {
+      @tree.are_rubbing(@cuts[at].tag, other)
+        and every earlier in 0..=at { not @cuts[earlier].tag.carries(other) }
+    }
+  }
+  // No advice takes a branch that the owner wants to keep, unless it has gone already.
+  claim every at in @made_count..@cuts.size {
+    every branch in @tree.branches {
+      if branch.is_kept and @cuts[at].tag.carries(branch.tag) {
+        is_gone(branch.tag, @cuts[..@made_count])
+      }
+    }
+  }
+
+pub type Refusal = not_there | not_rubbing | kept | over_limit
+
+pub fn Plan.new(tree: Tree, limit: Limit, made: [Cut] = []) -> Plan {
+  claim identical(result.tree, tree) and result.limit == limit
+  claim result.cuts == made and result.made_count == made.size
+
+  Plan { tree, limit, cuts: made, made_count: made.size }
+}
+
+pub fn Plan.made(self) -> [Cut] { @cuts[..@made_count] }
+
+pub fn Plan.next_cut(self) -> Cut? { @cuts.get(@made_count) }
+
+pub fn Plan.remaining(self) -> Tree { cut.tree_after(@tree, @cuts) }
+
+// The share of the live wood that the first `count` cuts take together.
+pub fn Plan.share_after(self, count: Size) -> Int {
+  share(live_wood_gone(@tree, @cuts[..count]), @tree.live_wood())
+}
+
+// Says why `next` can't follow the plan's cuts, or returns none if it can.
+pub fn Plan.refusal(self, next: Cut) -> Refusal? {
+  if not @tree.has(next.tag) or is_gone(next.tag, @cuts) { return :not_there }
+  if next.reason is :rubbing(other) {
+    is_other_left = not is_gone(other, @cuts) and not next.tag.carries(other)
+    if not is_other_left or not @tree.are_rubbing(next.tag, other) { return :not_rubbing }
+  }
+
+  if cut.falling(@tree, @cuts, next.tag).any(branch => branch.is_kept) { return :kept }
+
+  wood = cut.live_wood_falling(@tree, @cuts, next)
+  fits = wood == 0 or is_within(live_wood_gone(@tree, @cuts) + wood, @tree.live_wood(), @limit)
+  if fits { none } else { :over_limit }
+}
+
+// Adds a cut to the advice, or returns false if the rules refuse it.
+pub fn Plan.add(edit self, next: Cut) -> Bool {
+  claim result == ((old self).refusal(next) is none)
+  claim @cuts == if result { old @cuts + [next] } else { old @cuts }
+  claim identical(@tree, old @tree) and @limit == old @limit and @made_count == old @made_count
+
+  if @refusal(next) is not none { return false }
+  @cuts.push(next)
+  true
+}
+
+// The harm that the rule on rubbing is there to stop is losing both branches to one rub.
+pub proof fn one_rub_costs_one_branch(plan: Plan, earlier: Size, later: Size) {
+  require earlier < later < plan.cuts.size and later >= plan.made_count
+  claim plan.cuts[later].reason != :rubbing(plan.cuts[earlier].tag)
+}
+
+// However little of the limit is left, it never stops dead wood from being cleared.
+pub proof fn dead_wood_is_free(plan: Plan, next: Cut) {
+  require every branch in plan.tree.branches {
+    if next.tag.carries(branch.tag) { branch.health == :dead }
+  }
+
+  claim plan.refusal(next) != :over_limit
+}

@@ -1,0 +1,64 @@
+import ./helpers { a, a1, a1a, b, b1, c, stick, tree_of }
+import ./tag { Tag }
+
+// Its live wood comes to 1,000 cm of sticks, so 10 cm is one percent.
+fn sample() -> Tree {
+  tree_of(
+    [
+      stick(a, :north, 120),
+      stick(a1, :east, 50),
+      stick(a1a, :east, 30),
+      stick(b, :south, 250, health: :dead),
+      stick(b1, :south, 10),
+      stick(c, :east, 290),
+      stick(helpers.d, :west, 250),
+      stick(helpers.e, :west, 250, is_kept: true),
+    ],
+    rubs: [(a1, c), (a, a1a)],
+  )
+}
+
+fn broken(tag: Tag) -> Cut { Cut { tag, reason: :broken } }
+
+test "a cut takes all that grows from it, and what an earlier cut took isn't counted again" {
+  var plan = Plan(sample(), 20)
+  expect plan.add(broken(a1a)) and plan.add(broken(a))
+  expect [0, 1, 2].map(count => plan.share_after(count)) == [0, 30, 200]
+  expect cut.falling(plan.tree, plan.cuts[..1], a).map(branch => branch.tag) == [a, a1]
+  expect plan.refusal(broken(a1)) == :not_there
+  expect not plan.remaining().has(a1)
+}
+
+test "a cut may reach the limit, and may not pass it" {
+  expect Plan(sample(), 20).refusal(broken(a)) is none
+  expect Plan(sample(), 19).refusal(broken(a)) == :over_limit
+}
+
+test "a dead branch costs only the live shoot that grows from it" {
+  dead = Cut { tag: b, reason: :dead }
+  expect Plan(sample(), 1).refusal(dead) is none
+  expect Plan(sample(), 0).refusal(dead) == :over_limit
+}
+
+test "dead wood can go even when the cuts that were made are over the limit" {
+  plan = Plan(sample(), 5, made: [broken(c), broken(b1)])
+  expect plan.refusal(Cut { tag: b, reason: :dead }) is none
+  expect plan.refusal(broken(a1a)) == :over_limit
+}
+
+test "a branch isn't cut for rubbing against one that has gone" {
+  rubbing = Cut { tag: c, reason: :rubbing(a1) }
+  expect Plan(sample(), 50).refusal(rubbing) is none
+  expect Plan(sample(), 50, made: [broken(a1)]).refusal(rubbing) == :not_rubbing
+  expect Plan(sample(), 50, made: [broken(a)]).refusal(rubbing) == :not_rubbing
+}
+
+test "a branch isn't cut for rubbing against its own shoot, which would fall with it" {
+  plan = Plan(sample(), 50)
+  expect plan.refusal(Cut { tag: a, reason: :rubbing(a1a) }) == :not_rubbing
+  expect plan.refusal(Cut { tag: a1a, reason: :rubbing(a) }) is none
+}
+
+test "a branch that the owner keeps isn't cut" {
+  expect Plan(sample(), 50).refusal(broken(helpers.e)) == :kept
+}
