@@ -7,6 +7,15 @@ import ./tree { Tree }
 // Rubbing and crowding name the other branch of the pair.
 pub type Reason = dead | cankered | broken | rubbing(Tag) | crowding(Tag) | inward | upright
 
+pub fn Reason.other(self) -> Tag? {
+  match self {
+    :rubbing(other) | :crowding(other) => other
+    else => none
+  }
+}
+
+pub fn Reason.is_damage(self) -> Bool { self is :dead | :cankered | :broken }
+
 pub data Cut { tag: Tag, reason: Reason }
 pub Cut is Json
 

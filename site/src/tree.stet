@@ -25,6 +25,11 @@ pub fn Tree.has(self, tag: Tag) -> Bool { @branches.any(branch => branch.tag == 
 
 pub fn Tree.get(self, tag: Tag) -> Branch? { @branches.first_where(branch => branch.tag == tag) }
 
+// The main branch that carries one of this tree's branches.
+pub fn Tree.main_branch(self, tag: Tag) -> Branch {
+  @get(Tag { limb: tag.limb }) else panic("no branch hangs in the air")
+}
+
 pub fn Tree.live_wood(self) -> Int { @branches.sum(branch => branch.live_wood()) }
 
 // The branches that grow straight from `parent`, or from the trunk if that's none.

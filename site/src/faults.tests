@@ -1,0 +1,32 @@
+import ./compass { Direction }
+import ./helpers { a, a1, a2, b, stick, tree_of }
+
+fn is_crowded(direction: Direction, gap: Int) -> Bool {
+  not find(tree_of([stick(a, :north, 100), stick(b, direction, 100, start: 100 + gap)])).is_empty()
+}
+
+test "branches need 40 cm if they point the same way, and 20 cm if they nearly do" {
+  expect is_crowded(:north, 39) and not is_crowded(:north, 40)
+  expect is_crowded(:north_west, -19) and not is_crowded(:north_west, -20)
+  expect not is_crowded(:east, 0)
+}
+
+test "a pair that rubs is listed from both sides, and not as crowded too" {
+  tree = tree_of([stick(a, :north, 100), stick(b, :north, 100)], rubs: [(b, a)])
+  expect find(tree) == [Cut { tag: a, reason: :rubbing(b) }, Cut { tag: b, reason: :rubbing(a) }]
+}
+
+test "a dead branch is only dead, and crowds nothing" {
+  tree = tree_of([stick(a, :north, 100, health: :dead, slope: :upright), stick(b, :north, 100)])
+  expect find(tree) == [Cut { tag: a, reason: :dead }]
+}
+
+test "a side branch that turns back or goes straight up crowds the middle" {
+  tree = tree_of([
+    stick(a, :north, 100),
+    stick(a1, :south_east, 40),
+    stick(a2, :west, 40, health: :broken, slope: :upright),
+  ])
+  expect find(tree).map(fault => (fault.tag, fault.reason))
+    == [(a1, :inward), (a2, :broken), (a2, :upright)]
+}
