@@ -34,3 +34,27 @@ pub fn tree_of(branches: [Branch], rubs: [(Tag, Tag)] = []) -> Tree {
   for (one, other) in rubs { tree.set_rubs(one, tree.rubbed_by(one) + [other]) }
   tree
 }
+
+// A generated tree. It draws on few tags, so that branches often grow from and rub each other.
+pub data Sketch { branches: [Branch; 10], is_there: [Bool; 10], rubs: List<(Slot, Slot)> }
+
+pub type Slot = Int where 0 <= it < 10
+
+pub fn Sketch.tree(self) -> Tree {
+  tags = [a, a1, a1a, a2, b, b1, c, d, e, f]
+  var tree = Tree()
+  for slot, tag in tags {
+    drawn = @branches[slot]
+
+    // Half of all generated branches would be kept, and three quarters damaged.
+    is_kept = drawn.is_kept and drawn.length % 4 == 0
+    health = if drawn.thickness % 2 == 0 { drawn.health } else { :sound }
+    if @is_there[slot] or tag.is_main() { _ = tree.put(Branch { ..drawn, tag, health, is_kept }) }
+  }
+
+  for (one, other) in @rubs {
+    tree.set_rubs(tags[one], tree.rubbed_by(tags[one]) + [tags[other]])
+  }
+
+  tree
+}

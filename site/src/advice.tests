@@ -1,0 +1,123 @@
+import ./branch { Branch }
+import ./helpers { a, a1, a1a, a2, b, b1, c, d, e, f, stick, tree_of }
+
+// Four equal main branches that point four ways, so that the tree starts out balanced.
+fn with_frame(more: [Branch], rubs: [(Tag, Tag)] = []) -> Tree {
+  frame = [stick(a, :north, 200), stick(b, :east, 200), stick(c, :south, 200), stick(d, :west, 200)]
+  tree_of(frame + more, rubs: rubs)
+}
+
+fn cuts_for(tree: Tree, limit: Limit) -> List<(Tag, Reason)> {
+  advise(tree, limit).cuts.map(cut => (cut.tag, cut.reason))
+}
+
+expect cuts_for(Tree(), 20) == []
+expect cuts_for(with_frame([]), 50) == []
+
+test "dead wood comes first, then canker, then rubbing, for as long as the limit lasts" {
+  tree = with_frame(
+    [
+      stick(a1, :north_east, 50),
+      stick(b1, :east, 50, health: :cankered),
+      stick(e, :south, 300, health: :dead),
+    ],
+    rubs: [(a1, b)],
+  )
+  expect cuts_for(tree, 12) == [(e, :dead), (b1, :cankered), (a1, :rubbing(b))]
+  expect cuts_for(tree, 11) == [(e, :dead), (b1, :cankered)]
+  expect cuts_for(tree, 0) == [(e, :dead)]
+}
+
+test "of two equal branches that rub, the one on the heavy side goes" {
+  pair = [stick(a1, :east, 60), stick(b1, :north, 60)]
+  expect cuts_for(with_frame(pair + [stick(e, :east, 90, start: 200)], rubs: [(a1, b1)]), 50)
+    == [(b1, :rubbing(a1))]
+  expect cuts_for(with_frame(pair + [stick(e, :north, 90, start: 200)], rubs: [(a1, b1)]), 50)
+    == [(a1, :rubbing(b1))]
+}
+
+test "one cut cures two rubs, if the same branch is in both" {
+  tree = with_frame([stick(a1, :east, 30), stick(b1, :north, 40), stick(a2, :west, 30)], rubs: [
+    (a1, b1),
+    (a2, b1),
+  ])
+  expect cuts_for(tree, 50) == [(b1, :rubbing(a1))]
+}
+
+test "a sound branch isn't cut for rubbing against a cankered one that's too large to go" {
+  tree = with_frame(
+    [stick(a1, :east, 20), stick(e, :north_east, 300, health: :cankered, start: 200)],
+    rubs: [(a1, e)],
+  )
+  expect cuts_for(tree, 20) == []
+  expect cuts_for(tree, 30) == [(e, :cankered)]
+}
+
+test "if the owner keeps one of a rubbing pair, the other goes" {
+  tree = with_frame([stick(a1, :east, 20, is_kept: true), stick(b1, :north, 60)], rubs: [(a1, b1)])
+  expect cuts_for(tree, 20) == [(b1, :rubbing(a1))]
+}
+
+test "a small fault is left if curing it would make the tree lopsided" {
+  steep = stick(c, :south, 200, slope: :upright)
+  expect cuts_for(with_frame([steep]), 50) == []
+  expect cuts_for(with_frame([steep, stick(e, :south, 200, start: 200)]), 50) == [(c, :upright)]
+}
+
+test "a damaged branch comes off whole, and its shoots aren't cut first" {
+  tree = with_frame([stick(a1, :north, 50, health: :broken), stick(a1a, :east, 20, health: :dead)])
+  expect cuts_for(tree, 20) == [(a1, :broken)]
+  expect cuts_for(tree, 1) == [(a1a, :dead)]
+}
+
+test "a branch that another was cut for isn't then cut for crowding" {
+  tree = with_frame(
+    [
+      stick(e, :north, 50, start: 200),
+      stick(f, :north, 90, start: 210, is_kept: true),
+      stick(a1, :north, 20),
+    ],
+    rubs: [(a1, e)],
+  )
+  made = [Cut { tag: a1, reason: :rubbing(e) }]
+  expect advise(tree, 50, made: made).cuts == made
+}
+
+// These tests work out what's gone from each branch's line of parents, and not by `Tag.carries`.
+fn falls(tag: Tag, cuts: [Cut]) -> Bool {
+  cuts.any(cut => cut.tag == tag) or (tag.parent() is some(parent) and falls(parent, cuts))
+}
+
+test "on any tree, the advice keeps the brief's rules" (sketch: helpers.Sketch, limit: Limit) {
+  tree = sketch.tree()
+  cuts = advise(tree, limit).cuts
+  var (taken, all) = (0, 0)
+  for branch in tree.branches {
+    volume = if branch.health == :dead { 0 } else { branch.thickness.pow(2) * branch.length }
+    all += volume
+    if falls(branch.tag, cuts) { taken += volume }
+  }
+
+  expect taken * 100 <= all * limit
+  for at, cut in cuts {
+    if cut.reason.other() is some(other) { expect not falls(other, cuts[..at + 1]) }
+  }
+}
+
+test "on any tree, dead wood goes unless it carries something live or kept" (
+  sketch: helpers.Sketch,
+  limit: Limit,
+) {
+  left = advise(sketch.tree(), limit).remaining().branches
+  for branch in left {
+    expect left.any(
+      other => branch.tag.carries(other.tag) and (other.health != :dead or other.is_kept)
+    )
+  }
+}
+
+test "making a cut doesn't change the rest of the advice" (sketch: helpers.Sketch, limit: Limit) {
+  tree = sketch.tree()
+  cuts = advise(tree, limit).cuts
+  for count in 1..=cuts.size { expect advise(tree, limit, made: cuts[..count]).cuts == cuts }
+}
