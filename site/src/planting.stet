@@ -1,0 +1,89 @@
+// One tree in the garden, with the cuts that have been made on it this year. The cut branches stay
+// in `tree` until the year is over, so that they go on counting toward the limit.
+import json { Json }
+import time { Date }
+import ./branch { Branch }
+import ./cut { Cut, is_gone, removed, whole }
+import ./limit { Limit }
+import ./plan { Plan }
+import ./tag { Tag }
+import ./tree { Tree }
+
+// This is short enough to prune every winter, and long enough to put a summer in between, in
+// either hemisphere.
+pub const months_of_rest = 10
+
+pub data Made { cut: Cut, on: Date }
+
+pub type Planting { pub name: Text, pub readonly tree: Tree, pub readonly made: List<Made> = [] }
+pub Planting is Json
+
+pub fn Planting.new(name: Str, tree: Tree = Tree()) -> Planting { Planting { name, tree } }
+
+pub fn Planting.cuts(self) -> List<Cut> { @made.map(made => made.cut) }
+
+// Checks the cut afresh, since the advice that it came from may be out of date.
+pub fn Planting.record(edit self, next: Cut, limit: Limit, today: Date) -> Bool {
+  claim identical(@tree, old @tree)
+  claim @made == if result { old @made + [Made { cut: next, on: today }] } else { old @made }
+  claim removed(@tree, @cuts()) * 100 <= whole(@tree) * limit
+    or removed(@tree, @cuts()) == removed(@tree, old @cuts())
+
+  var plan = Plan(@tree, limit, made: @cuts())
+  if not plan.add(next) { return false }
+  @made.push(Made { cut: next, on: today })
+  true
+}
+
+// For a cut that was ticked off by mistake.
+pub fn Planting.take_back(edit self, tag: Tag) {
+  if @made.last()?.cut.tag == tag { @made.pop() }
+}
+
+// Saves the answers about a branch. Returns false if it has been cut, or has nothing to grow from.
+pub fn Planting.describe(edit self, branch: Branch, rubs: [Tag]) -> Bool {
+  if is_gone(branch.tag, @cuts()) or not @tree.put(branch) { return false }
+  @tree.set_rubs(branch.tag, rubs)
+
+  // If the branch is now shorter, whatever started beyond its tip moves back to it.
+  for side in @tree.growing_on(branch.tag) {
+    if side.start > branch.length { _ = @tree.put(Branch { ..side, start: branch.length }) }
+  }
+
+  true
+}
+
+pub fn Planting.set_kept(edit self, tag: Tag, is_kept: Bool) {
+  if @tree.get(tag) is some(branch) { _ = @tree.put(Branch { ..branch, is_kept }) }
+}
+
+// Erasing a branch that has been cut, or that carries a cut, would hand its wood back to the limit.
+pub fn Planting.can_erase(self, tag: Tag) -> Bool {
+  not @made.any(made => made.cut.tag.carries(tag) or tag.carries(made.cut.tag))
+}
+
+// For a branch that was described by mistake.
+pub fn Planting.erase(edit self, tag: Tag) {
+  if @can_erase(tag) { @tree.remove([tag]) }
+}
+
+// The day that a new year's limit opens, or none if nothing has been cut. Dead wood can be cleared
+// at any time, so that doesn't put the day off.
+pub fn Planting.renewal(self) -> Date? {
+  cuts = @cuts()
+  var latest = try @made.first()?.on
+  for at, made in @made {
+    if cut.live_wood_falling(@tree, cuts[..at], made.cut) > 0 { latest = max(latest, made.on) }
+  }
+
+  latest.plus_months(months_of_rest)
+}
+
+pub fn Planting.is_rested(self, today: Date) -> Bool { @renewal() is some(day) and day <= today }
+
+// Takes last year's cuts off the tree for good.
+pub fn Planting.start_new_year(edit self, today: Date) {
+  if not @is_rested(today) { return }
+  @tree = cut.tree_after(@tree, @cuts())
+  @made = []
+}

@@ -1,0 +1,62 @@
+import ./helpers { a, a1, b, c, d, stick, tree_of }
+
+fn day(text: Str) -> Date { Date.parse(text) else panic("not a date") }
+
+fn broken(tag: Tag) -> Cut { Cut { tag, reason: :broken } }
+
+// A1 is a tenth of the live wood, and B is a fifth.
+fn sample() -> Planting {
+  sticks = [
+    stick(a, :north, 200),
+    stick(a1, :east, 50, start: 150),
+    stick(b, :south, 100),
+    stick(c, :west, 150),
+    stick(d, :east, 100, health: :dead),
+  ]
+  Planting("Cox", tree: tree_of(sticks))
+}
+
+fn pruned() -> Planting {
+  var planting = sample()
+  expect planting.record(broken(a1), 25, day("2027-01-09"))
+  planting
+}
+
+test "a cut isn't recorded twice, or past the limit" {
+  var planting = pruned()
+  expect not planting.record(broken(a1), 25, day("2027-01-10"))
+  expect not planting.record(broken(b), 25, day("2027-03-01"))
+  expect planting.cuts() == [broken(a1)]
+}
+
+test "the limit renews ten months after the last cut of live wood, and no sooner" {
+  var planting = pruned()
+  expect planting.record(broken(b), 30, day("2027-02-20"))
+  expect planting.record(Cut { tag: d, reason: :dead }, 30, day("2027-08-01"))
+  planting.start_new_year(day("2027-12-19"))
+  expect planting.made.size == 3
+  planting.start_new_year(day("2027-12-20"))
+  expect planting.made.is_empty() and planting.tree.branches.map(branch => branch.tag) == [a, c]
+}
+
+test "a cut can't be hidden by changing or erasing its branch" {
+  var planting = pruned()
+  expect not planting.describe(stick(a1, :east, 5), [])
+  planting.erase(a1)
+  planting.erase(a)
+  expect planting == pruned()
+}
+
+test "only the latest cut is taken back" {
+  var planting = pruned()
+  planting.take_back(b)
+  expect planting == pruned()
+  planting.take_back(a1)
+  expect planting == sample()
+}
+
+test "a side branch stays on a branch that's shortened" {
+  var planting = sample()
+  expect planting.describe(stick(a, :north, 80), [])
+  expect planting.tree.get(a1)?.start == 80
+}
