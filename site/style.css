@@ -54,3 +54,24 @@ body { background: var(--paper) }
   background: linear-gradient(var(--sky), var(--horizon) 75%);
   print-color-adjust: exact;
 }
+
+.app { max-width: 78rem; margin-inline: auto; padding-inline: clamp(0.75rem, 3vw, 2rem) }
+.app > main { margin: 0; padding-inline: 0; max-width: none }
+.masthead { display: flex; justify-content: space-between; align-items: center; gap: 0.5rem; padding-block: 0.75rem }
+.masthead a {
+  display: flex;
+  gap: 0.5rem;
+  align-items: center;
+  color: var(--primary-text);
+  font: 600 1.1rem var(--font-heading);
+  text-decoration: none;
+}
+
+/* The picture stays in sight beside the words, or above them on a phone. */
+.bench { display: grid; grid-template-columns: minmax(0, 1fr) 28rem; gap: 2rem; align-items: start }
+.easel { position: sticky; top: 1rem; height: clamp(24rem, 100dvh - 9.5rem, 46rem) }
+
+@media (max-width: 800px) {
+  .bench { grid-template-columns: minmax(0, 1fr); gap: 1rem }
+  .easel { top: 0; z-index: 2; height: 42dvh; background: var(--paper) }
+}

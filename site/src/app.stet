@@ -1,12 +1,26 @@
-import ./example
-import ./picture { Picture, Scene, Season }
+// A pruning guide for young apple trees. The address says which tree is open, as in ?tree=1.
+import icons { Icon }
+import router
+import site
+import widgets/dialog
+import widgets/toasts
+import ./garden
+import ./home { Home }
+import ./workspace { Workspace }
+
+const config = site.Config { base: "./" }
 
 view Page() {
-  <main class="row">
-    for season in Season.all {
-      <div class="sky" style.width="400px">
-        <Picture scene={Scene { tree: example.apple, season }} label="An apple tree"/>
-      </div>
+  <div class="app">
+    <header class="masthead">
+      <a href="./"><Icon name={icons.apple}/>"Which Branch to Cut"</a>
+    </header>
+    if router.query("tree")?.to_int() is some(id) and garden.trees.get(id) is some(planting) {
+      <Workspace key={id} id={id} planting={planting}/>
+    } else {
+      <Home/>
     }
-  </main>
+    <dialog.ConfirmDialog/>
+    <toasts.ToastList/>
+  </div>
 }

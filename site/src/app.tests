@@ -1,6 +1,54 @@
-import test_tabs { css, open_tab }
+import test_tabs { css, open_tab, role }
 
-test "every branch of the example is drawn, in each season" with test_tabs {
+with test_tabs
+
+test "the example is drawn with a tag on each branch, and a spark at its rub" {
   tab = open_tab("/")
-  expect tab.count(css(".limb")) == 3 * example.apple.branches.size
+  tab.click("Try an example")
+  expect tab.texts(css(".tag")) == ["A", "A1", "A2", "B", "B1", "C", "D", "E", "F", "G", "H"]
+  expect tab.count(css(".limb")) == 11 and tab.count(css(".rub")) == 1
+}
+
+test "trees are named, kept and deleted" {
+  tab = open_tab("/")
+  tab.click("Describe my tree")
+  tab.type("The tree’s name", " Cox ")
+  tab.press("enter")
+  tab.back()
+  for _ in 0..2 {
+    tab.click("Try an example")
+    tab.click("Which Branch to Cut")
+  }
+
+  tab.reload()
+  expect tab.texts(css(".caption a")) == ["Cox", "The example tree"]
+  expect tab.texts(css(".caption small")) == ["0 branches", "11 branches"]
+  tab.click("Delete Cox")
+  tab.click(role(:button, "Delete"))
+  expect tab.texts(css(".caption a")) == ["The example tree"]
+}
+
+test "a blank name is ignored" {
+  tab = open_tab("/")
+  tab.click("Describe my tree")
+  tab.type("The tree’s name", "  ")
+  tab.press("enter")
+  expect tab.value("The tree’s name") == "My apple tree"
+}
+
+test "the address of a tree that isn't there shows the first screen" {
+  expect open_tab("/?tree=7").is_visible("Describe my tree")
+}
+
+test "the tree turns with the slider or a drag, and stops when the drag ends" {
+  tab = open_tab("/")
+  tab.click("Try an example")
+  tab.type("Walk round the tree", "90")
+  expect tab.is_visible("Seen from the east")
+  tab.point_at(css(".canvas"), 100, 50)
+  tab.pointer_down()
+  tab.point_at(css(".canvas"), 400, 50)
+  tab.pointer_up()
+  tab.point_at(css(".canvas"), 100, 50)
+  expect tab.is_visible("Seen from the west")
 }

@@ -1,0 +1,63 @@
+// What's written on a picture: each branch's tag, and a spark wherever two branches rub.
+import ./cut { is_gone }
+import ./picture { Scene }
+import ./pins { Pin }
+import ./skeleton { Bough, Skeleton }
+import ./space { Camera }
+import ./tag { Tag }
+
+pub view Labels(scene: Scene, frame: Skeleton, camera: Camera, on.pick: Tag) {
+  live standing = frame.boughs.filter(bough => not is_gone(bough.branch.tag, scene.gone))
+  live placed = pins.spread(@standing.map(bough => beyond_tip(bough, camera)))
+
+  for rub in scene.tree.rubs key "{rub.one.label()} {rub.other.label()}" {
+    one = find(@standing, rub.one) else continue
+    other = find(@standing, rub.other) else continue
+    <Spark one={one} other={other} camera={camera}/>
+  }
+  for at, bough in @standing key bough.branch.tag.label() {
+    tag = bough.branch.tag
+    pin = @placed[at]
+    <g class="tag" class.focus={scene.focus == tag} on.click={on.pick(tag)}>
+      <path class="string" d="M{pin.target.pair()}L{pin.at.pair()}"/>
+      <g transform="translate({pin.at.pair()})">
+        <g class="ticket">
+          <rect
+            x={-7 - 5 * tag.label().size}
+            y="-11"
+            width={14 + 10 * tag.label().size}
+            height="22"
+            rx="5"
+          />
+          <text>{tag.label()}</text>
+        </g>
+      </g>
+    </g>
+  }
+}
+
+fn find(boughs: [Bough], tag: Tag) -> Bough? {
+  boughs.first_where(bough => bough.branch.tag == tag)
+}
+
+fn beyond_tip(bough: Bough, camera: Camera) -> Pin {
+  tip = camera.see(bough.at(1.0))
+  Pin { target: tip, at: tip + (tip - camera.see(bough.at(0.8))).unit() * 26.0 }
+}
+
+// The answers are rough, so two branches that rub may not quite touch in the drawing. A dotted line
+// then joins them.
+view Spark(one: Bough, other: Bough, camera: Camera) {
+  live spots = skeleton.closest(one, other)
+  live from = camera.see(@spots.0)
+  live to = camera.see(@spots.1)
+
+  <g class="rub">
+    <path class="link" d="M{@from.pair()}L{@to.pair()}"/>
+    <path
+      class="spark"
+      transform="translate({((@from + @to) / 2.0).pair()})"
+      d="M0-12l3 7 7-3-4 7 7 4-8 2 1 8-6-6-6 6 1-8-8-2 7-4-4-7 7 3Z"
+    />
+  </g>
+}

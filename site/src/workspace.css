@@ -1,0 +1,14 @@
+.workspace { display: grid; gap: 1rem; padding-bottom: 1.5rem }
+.workspace > header { display: flex; flex-wrap: wrap; gap: 0.25rem 2rem; align-items: end }
+
+.name {
+  flex: 1 1 14rem;
+  width: auto;
+  margin-inline-start: -0.5rem;
+  padding-inline: 0.5rem;
+  border-color: transparent;
+  background: none;
+  box-shadow: none;
+  font: 600 1.7rem var(--font-heading);
+}
+.name:hover { border-color: var(--border) }
