@@ -4,6 +4,7 @@
 
 :root {
   --radius: 10px;
+  --font-size: 1rem;
   --font-heading: "Iowan Old Style", "Palatino Linotype", Palatino, Charter, Georgia, serif;
   --paper: #faf7ef;
   --cut: #c8431f;
@@ -13,8 +14,8 @@
   --live-bark: #5b4534;
   --hills: #cddcc6;
   --grass: #b4cc93;
-  --ring: #c3d7a4;
-  --ring-edge: #fff;
+  --lawn: #c3d7a4;
+  --lawn-edge: #fff;
   --mulch: #8f7758;
   --label: #f3f1e4;
   --label-text: #46573a;
@@ -33,8 +34,8 @@
     --live-bark: #b39a80;
     --hills: #27382f;
     --grass: #2f4630;
-    --ring: #375138;
-    --ring-edge: #6d8a69;
+    --lawn: #375138;
+    --lawn-edge: #6d8a69;
     --mulch: #33291f;
     --label: #4c6349;
     --label-text: #e2ebd8;
@@ -44,7 +45,14 @@
   }
 }
 
-body { background: var(--paper) }
+html, body { background: var(--paper) }
+h1, h2, h3, p { margin: 0 }
+h2 { font: 600 1.5rem/1.25 var(--font-heading) }
+h3 { font: 600 1.15rem/1.3 var(--font-heading) }
+h2:focus { outline: none }
+.panel { display: grid; grid-template-columns: minmax(0, 1fr); gap: 1.1rem }
+.panel button:not(.small, .icon, .plain, .link) { min-height: 2.75rem }
+.eyebrow { font-size: 0.8rem; font-weight: 700; letter-spacing: 0.07em; text-transform: uppercase; color: var(--primary-text) }
 
 /* The backdrop of every picture. A picture's ground runs past its edges, to fill this. */
 .sky {

@@ -10,13 +10,18 @@ pub const most_millimeters = 100
 pub type Centimeters = Int where 5 <= it <= most_centimeters
 pub type Millimeters = Int where 3 <= it <= most_millimeters
 
-pub type Health = sound | broken | cankered | dead
+pub table Health | label: Str      | sign: Str {
+  sound          | "Sound"         | "Smooth bark and plump buds."
+  broken         | "Split or torn" | "Cracked by wind or fruit, or stripped of bark."
+  cankered       | "Cankered"      | "Sunken, flaking patches, often in rings."
+  dead           | "Dead"          | "Brittle, and brown under the bark when you scratch it."
+}
 
-pub table Slope | degrees: Int {
-  drooping      | -15
-  level         | 10
-  rising        | 38
-  upright       | 72
+pub table Slope | label: Str | degrees: Int {
+  drooping      | "Drooping" | -15
+  level         | "Level"    | 10
+  rising        | "Rising"   | 38
+  upright       | "Upright"  | 72
 }
 
 pub data Branch {

@@ -43,9 +43,9 @@ pub fn forget(id: Int) {
   @store.change(saved => saved.trees.retain((other, _) => other != id))
 }
 
-// Does nothing if the tree has been deleted in another tab.
-pub fn change(id: Int, make_change: pure fn(edit Planting)) {
-  @store.change(saved => if edit saved.trees.get(id) is some(planting) {
-    make_change(edit planting)
+// Returns none if the tree has been deleted in another tab.
+pub fn change<R: Owned>(id: Int, make_change: pure fn(edit Planting) -> R) -> ignorable R? {
+  @store.change(saved => {
+    if edit saved.trees.get(id) is some(planting) { some(make_change(edit planting)) } else { none }
   })
 }

@@ -5,6 +5,7 @@ import widgets/dialog
 import ./cut
 import ./example
 import ./garden
+import ./interview
 import ./picture { Picture, Scene }
 import ./planting { Planting }
 
@@ -12,10 +13,10 @@ pub view Home() {
   <main class="home">
     <section class="welcome">
       <div class="words">
-        <h1>"You won’t hurt it."</h1>
+        <h1>"Know what to cut, and when to stop."</h1>
         <p class="lead">
           "Stand by your young apple tree and answer a few questions about each branch. "
-          "You’ll see it drawn as you go, and be told what to cut, why, and when to stop."
+          "You’ll see it drawn as you go, and get a short list of cuts, each with its reason."
         </p>
         <div class="row">
           <button class="primary" on.click={router.push("?tree={garden.plant()}")}>
@@ -65,6 +66,7 @@ view TreeCard(id: Int, planting: Planting) {
       is_destructive: true,
     ) {
       garden.forget(id)
+      interview.discard(id)
     }
   }
 

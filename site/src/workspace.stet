@@ -1,8 +1,8 @@
 // The screen for one tree.
+import ./describing { Describing }
 import ./garden
-import ./picture { Scene }
+import ./picture
 import ./planting { Planting }
-import ./viewer { Viewer }
 
 pub view Workspace(id: Int, planting: Planting) {
   var bearing = picture.first_bearing
@@ -22,14 +22,6 @@ pub view Workspace(id: Int, planting: Planting) {
         on.change={rename(value)}
       />
     </header>
-    <div class="bench">
-      <div class="easel">
-        <Viewer
-          scene={Scene { tree: planting.tree }}
-          label="A drawing of {planting.name}"
-          bearing={edit @bearing}
-        />
-      </div>
-    </div>
+    <Describing id={id} planting={planting} bearing={edit @bearing}/>
   </main>
 }

@@ -1,0 +1,138 @@
+// The controls for each question about a branch.
+import ./branch { Branch, Health, Slope, most_centimeters, most_millimeters }
+import ./compass { Direction }
+import ./tag { Tag }
+
+// `most` is the length of the branch that this one grows from, if there is one.
+pub view Height(branch: Branch, most: Int, on.answer: Branch) {
+  <Measure
+    label={if branch.tag.is_main() { "Height above the ground" } else { "Distance from its base" }}
+    reading="{branch.start} cm"
+  >
+    <input
+      type="range"
+      min="5"
+      max={most}
+      step="5"
+      value={branch.start}
+      on.input={on.answer(Branch { ..branch, start: value })}
+    />
+  </Measure>
+}
+
+pub view Heading(branch: Branch, on.answer: Branch) {
+  <div class="heading">
+    <fieldset class="dial" aria-label="Direction">
+      <span class="needle" style.rotate="{branch.direction.degrees()}deg"></span>
+      for direction in Direction.all {
+        <label
+          style.left="{50 + direction.eastward * 38 / 1000}%"
+          style.top="{50 - direction.northward * 38 / 1000}%"
+        >
+          <input
+            type="radio"
+            name="direction"
+            aria-label={direction.label}
+            checked={branch.direction == direction}
+            on.change={on.answer(Branch { ..branch, direction })}
+          />
+          {direction.short}
+        </label>
+      }
+    </fieldset>
+    <fieldset class="choices" aria-label="Slope">
+      for slope in Slope.all.reversed() {
+        <label>
+          <input
+            type="radio"
+            name="slope"
+            checked={branch.slope == slope}
+            on.change={on.answer(Branch { ..branch, slope })}
+          />
+          <svg viewBox="0 0 24 24" aria-hidden="true">
+            <path d="M4 2V23"/>
+            <path d="M4 17h15" transform="rotate({-slope.degrees} 4 17)"/>
+          </svg>
+          {slope.label}
+        </label>
+      }
+    </fieldset>
+  </div>
+}
+
+table likeness(millimeters: Int) -> Str {
+  0..=5   => "a matchstick or two"
+  6..=10  => "a pencil"
+  11..=17 => "a finger"
+  18..=23 => "a thumb"
+  24..=35 => "a broom handle"
+  36..=50 => "a rolling pin"
+  else    => "a wrist, or more"
+}
+
+pub view Bulk(branch: Branch, on.answer: Branch) {
+  <Measure
+    label="Thickness at its base"
+    reading="{branch.thickness} mm"
+    hint="About as thick as {likeness(branch.thickness)}."
+  >
+    <input
+      type="range"
+      min="3"
+      max={most_millimeters}
+      value={branch.thickness}
+      on.input={on.answer(Branch { ..branch, thickness: value })}
+    />
+  </Measure>
+  <Measure label="Length to its tip" reading="{branch.length} cm" hint="An arm is about 70 cm.">
+    <input
+      type="range"
+      min="5"
+      max={most_centimeters}
+      step="5"
+      value={branch.length}
+      on.input={on.answer(Branch { ..branch, length: value })}
+    />
+  </Measure>
+}
+
+view Measure(label: Str, reading: Str, hint: Str = "", children: view()) {
+  <div class="measure">
+    <label><span>{label}</span>children()</label>
+    <output>{reading}</output>
+    if not hint.is_empty() { <small class="muted">{hint}</small> }
+  </div>
+}
+
+pub view Condition(branch: Branch, on.answer: Branch) {
+  <fieldset class="choices" aria-label="Health">
+    for health in Health.all {
+      <label>
+        <input
+          type="radio"
+          name="health"
+          aria-label={health.label}
+          checked={branch.health == health}
+          on.change={on.answer(Branch { ..branch, health })}
+        />
+        <span><strong>{health.label}</strong><small class="muted">{health.sign}</small></span>
+      </label>
+    }
+  </fieldset>
+}
+
+pub view Rubbing(neighbors: List<Tag>, rubs: List<Tag>, on.toggle: Tag) {
+  <fieldset class="choices tags" aria-label="Branches that it rubs">
+    for tag in neighbors key tag.label() {
+      <label>
+        <input
+          type="checkbox"
+          aria-label="Rubs {tag.label()}"
+          checked={rubs.has(tag)}
+          on.change={on.toggle(tag)}
+        />
+        {tag.label()}
+      </label>
+    }
+  </fieldset>
+}

@@ -1,0 +1,77 @@
+// A branch that's being asked about. It's drawn, but isn't part of the tree until it's saved.
+import json { Json }
+import ./branch { Branch, Centimeters }
+import ./compass
+import ./cut { is_gone }
+import ./planting { Planting }
+import ./tag { Tag }
+import ./tree { Tree }
+
+pub type Question = height | direction | size | health | rubbing
+
+pub data Draft { branch: Branch, rubs: List<Tag> = [], is_new: Bool, question: Question = :height }
+pub Draft is Json
+
+// Starts a new branch on `parent`, or on the trunk, from a guess at what's likely to come next.
+pub fn sprouting(tree: Tree, parent: Tag?) -> Draft? {
+  tag = try tree.free_tag(parent)
+  branch = match parent {
+    none => next_main(tree, tag)
+    some(carrier) => side_branch(try tree.get(carrier), tag)
+  }
+
+  Draft { branch, is_new: true }
+}
+
+pub fn revising(tree: Tree, tag: Tag) -> Draft? {
+  Draft { branch: try tree.get(tag), rubs: tree.rubbed_by(tag), is_new: false }
+}
+
+// Branches tend to spiral up a trunk.
+fn next_main(tree: Tree, tag: Tag) -> Branch {
+  below = tree.growing_on(none).max_by(main => main.start)
+  Branch {
+    tag,
+    start: min((below?.start else 50) + 20, branch.most_centimeters),
+    direction: compass.nearest((below?.direction.degrees() else -45) + 135),
+    slope: :rising,
+    length: 110,
+    thickness: 25,
+  }
+}
+
+fn side_branch(parent: Branch, tag: Tag) -> Branch {
+  half: Centimeters = max(parent.length / 10 * 5, 5)
+  Branch {
+    tag,
+    start: half,
+    direction: compass.nearest(parent.direction.degrees() + 45),
+    slope: :level,
+    length: half,
+    thickness: max(parent.thickness / 2, 3),
+    health: if parent.health == :dead { :dead } else { :sound },
+  }
+}
+
+// The standing branches that this one could rub against.
+pub fn Draft.neighbors(self, planting: Planting) -> List<Tag> {
+  tags = planting.tree.branches.map(other => other.tag)
+  tags.filter(tag => tag != @branch.tag and not is_gone(tag, planting.cuts())).sorted()
+}
+
+pub fn Draft.questions(self, planting: Planting) -> List<Question> {
+  Question.all.filter(question => question != :rubbing or not @neighbors(planting).is_empty())
+}
+
+// Returns the tag that the branch was saved under, or none if there's no longer a place for it.
+// The tree may have changed since the questions began, here or in another tab.
+pub fn Draft.save_to(self, edit planting: Planting) -> Tag? {
+  var answers = copy @branch
+  if not @is_new {
+    answers.is_kept = try planting.tree.get(answers.tag)?.is_kept
+  } else if planting.tree.has(answers.tag) {
+    answers.tag = try planting.tree.free_tag(answers.tag.parent())
+  }
+
+  if planting.describe(answers, @rubs) { answers.tag } else { none }
+}
