@@ -3,6 +3,7 @@ import icons { Icon }
 import widgets/toasts
 import ./draft { Draft }
 import ./interview
+import ./inventory { BranchCard, BranchList }
 import ./picture { Scene }
 import ./planting { Planting }
 import ./questions { Questions }
@@ -21,12 +22,13 @@ pub view Describing(id: Int, planting: Planting, edit bearing: Int) {
 
   live asked = interview.draft_for(id)
 
-  fn begin(started: Draft?) {
-    if started is some(unsaved) { interview.keep(id, unsaved) }
+  fn begin_main() {
+    if draft.sprouting(planting.tree, none) is some(unsaved) { interview.keep(id, unsaved) }
   }
 
   fn finish() {
     @selected = interview.finish(id)
+    Window.focus("next-branch")
     if @selected is none {
       toasts.show("That wasn’t saved, since the branch has been cut or erased.", kind: :warning)
     }
@@ -52,16 +54,50 @@ pub view Describing(id: Int, planting: Planting, edit bearing: Int) {
     </div>
     if @asked is some(unsaved) {
       <Questions id={id} planting={planting} draft={unsaved} on.finish={finish()}/>
-    } else {
+    } else if planting.tree.branches.is_empty() {
       <div class="panel">
-        <button class="primary" on.click={begin(draft.sprouting(planting.tree, none))}>
-          <Icon name={icons.plus}/>
-          if planting.tree.branches.is_empty() {
-            "Describe the lowest branch"
-          } else {
-            "Next main branch"
-          }
-        </button>
+        <h2>"Start at the bottom"</h2>
+        <p>
+          "A main branch is one that grows straight from the trunk. Begin with the lowest, and work your way up. Leave out the trunk’s own tip, and any twig that’s shorter than your hand."
+        </p>
+        <p class="muted">
+          "Each branch gets a letter. Tie it on with a ribbon or some tape, and you’ll find the branch again when it’s time to cut."
+        </p>
+        <button class="primary" on.click={begin_main()}>"Describe the lowest branch"</button>
+      </div>
+    } else {
+      <div class="panel" tabindex="-1">
+        <hgroup>
+          <h2>
+            "{planting.tree.growing_on(none).size.with_noun("main branch", "main branches")} so far"
+          </h2>
+          <p class="muted">
+            "Include the healthy ones too, since the limit is a share of them all."
+          </p>
+        </hgroup>
+        <div class="row">
+          <button
+            id="next-branch"
+            class="primary"
+            disabled={planting.tree.free_tag(none) is none}
+            on.click={begin_main()}
+          >
+            <Icon name={icons.plus}/>"Next main branch"
+          </button>
+        </div>
+        if @selected is some(tag) and planting.tree.get(tag) is some(branch) {
+          <BranchCard
+            id={id}
+            planting={planting}
+            branch={branch}
+            on.ask={interview.keep(id, value)}
+          />
+        } else {
+          <p class="muted">
+            "Pick a branch, here or in the drawing, to change it or add a side branch."
+          </p>
+        }
+        <BranchList planting={planting} selected={@selected} on.select={@selected = value}/>
       </div>
     }
   </div>

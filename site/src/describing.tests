@@ -1,5 +1,5 @@
-import test_tabs { css }
-import ./steps { answer, open_first_question }
+import test_tabs { css, role }
+import ./steps { answer, open_example, open_first_question }
 
 with test_tabs
 
@@ -44,4 +44,47 @@ test "half-given answers outlast a reload, and Cancel leaves nothing behind" {
   expect tab.texts(css("output")) == ["140 cm"]
   tab.click("Cancel")
   expect tab.count(css(".limb")) == 0
+}
+
+test "the list and the card repeat what was answered, and a change is saved" {
+  tab = open_first_question()
+  answer(tab, 85, "south-west", 32, 125, health: "Cankered")
+  tab.click("Save A")
+  expect tab.is_focused("Next main branch")
+  expect tab.texts(role(:treeitem)) == ["A · 85 cm, south-west cankered"]
+  expect tab.is_visible(
+    "85 cm up the trunk, pointing south-west. Rising, 32 mm thick and 125 cm long."
+  )
+  tab.click("Change")
+  tab.type("Height above the ground", "60")
+  tab.click("Save A")
+  expect tab.texts(role(:treeitem)) == ["A · 60 cm, south-west cankered"]
+}
+
+test "a side branch can't start beyond its parent's tip" {
+  tab = open_example()
+  tab.click(css(".tag", text: "H"))
+  tab.click("Add a side branch")
+  expect tab.is_visible("How far along H does it start?")
+  expect tab.attribute("Distance from its base", "max") == "70"
+}
+
+test "erasing a branch erases its side branches and its rub" {
+  tab = open_example()
+  tab.click(css(".tag", text: "B"))
+  tab.click("Erase")
+  tab.click(css("dialog button", text: "Erase"))
+  expect tab.texts(css(".tag")) == ["A", "A1", "A2", "C", "D", "E", "F", "G", "H"]
+  expect tab.count(css(".rub")) == 0 and tab.is_visible("7 main branches so far")
+}
+
+test "a rub can be ticked in the drawing, and unticked again" {
+  tab = open_example()
+  tab.click(css(".tag", text: "G"))
+  tab.click("Change")
+  tab.click("Rubbing")
+  tab.click(css(".tag", text: "H"))
+  expect tab.is_checked("Rubs H") and tab.count(css(".rub")) == 2
+  tab.click("Rubs H")
+  expect tab.count(css(".rub")) == 1
 }

@@ -122,7 +122,7 @@ view Limb(bough: Bough, scene: Scene, camera: Camera, on.pick) {
       <path
         class="split"
         transform={strokes.placed(bough, camera, 0.4)}
-        d="M-12 1l6-5 2 4 5-9 2 8 9-2-7 6 2 6-7-4-4 5-1-7Z"
+        d="M-9-12l9 7-3 3 13 3-7 3 5 9-11-8 3-3-13-3 7-3Z"
       />
     }
     if @health != :dead {

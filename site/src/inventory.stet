@@ -1,0 +1,91 @@
+// The branches that have been described, and what can be done with the one that's selected.
+import icons { Icon }
+import extra/tree_view { Item }
+import widgets/dialog
+import ./branch { Branch }
+import ./cut { is_gone }
+import ./draft { Draft }
+import ./garden
+import ./planting { Planting }
+import ./tag { Tag }
+import ./words
+
+fn items_on(planting: Planting, parent: Tag?) -> List<Item> {
+  planting.tree.growing_on(parent).map(branch => Item {
+    id: branch.tag.label(),
+    label: "{branch.tag.label()} · {branch.start} cm, {branch.direction.label}",
+    detail: state_of(planting, branch),
+    children: items_on(planting, branch.tag),
+    starts_open: true,
+  })
+}
+
+fn state_of(planting: Planting, branch: Branch) -> Text {
+  if is_gone(branch.tag, planting.cuts()) { return "cut" }
+
+  var notes = List<Text>()
+  if branch.health != :sound { notes.push(branch.health.label.lower_ascii()) }
+  rubbed = planting.tree.rubbed_by(branch.tag).filter(other => not is_gone(other, planting.cuts()))
+  if not rubbed.is_empty() { notes.push("rubs {words.tags(rubbed)}") }
+  if branch.is_kept { notes.push("kept") }
+  notes.join(", ")
+}
+
+pub view BranchList(planting: Planting, selected: Tag?, on.select: Tag) {
+  fn select(label: Str) {
+    found = planting.tree.branches.first_where(branch => branch.tag.label() == label) else return
+    on.select(found.tag)
+  }
+
+  <tree_view.Tree
+    class="branches"
+    items={items_on(planting, none)}
+    label="Branches"
+    selected={selected?.label()}
+    selects_branches={true}
+    on.select={select(value)}
+  />
+}
+
+pub view BranchCard(id: Int, planting: Planting, branch: Branch, on.ask: Draft) {
+  live tag = branch.tag
+
+  action ask_to_erase() {
+    skip if running
+
+    erased = @tag
+    detail = "This is for a branch that was described by mistake. Whatever grows from it goes too."
+    if await dialog.confirm(
+      "Erase {erased.label()}?",
+      detail: detail,
+      accept: "Erase",
+      is_destructive: true,
+    ) {
+      garden.change(id, it => it.erase(erased))
+    }
+  }
+
+  <section class="selected" aria-label="The selected branch">
+    <h3>"Branch {@tag.label()}"</h3>
+    <p class="muted">"{words.whereabouts(branch)}. {branch.slope.label}, {words.size(branch)}."</p>
+    if is_gone(@tag, planting.cuts()) {
+      <p>"It has been cut, and counts toward this year’s limit."</p>
+    } else {
+      <div class="row">
+        if draft.sprouting(planting.tree, @tag) is some(side) {
+          <button class="small" on.click={on.ask(side)}>
+            <Icon name={icons.git_branch}/>"Add a side branch"
+          </button>
+        }
+        if draft.revising(planting.tree, @tag) is some(revised) {
+          <button class="small" on.click={on.ask(revised)}>
+            <Icon name={icons.pencil}/>"Change"
+          </button>
+        }
+        if planting.can_erase(@tag) {
+          <button class="small ghost" on.click={ask_to_erase()}>"Erase"</button>
+        }
+      </div>
+    }
+  </section>
+}
