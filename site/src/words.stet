@@ -1,6 +1,9 @@
 // How the page says things.
 import locale
+import ./balance { Lean }
 import ./branch { Branch }
+import ./cut { Reason }
+import ./explanation { Alternative }
 import ./tag { Tag }
 
 pub fn tags(all: [Tag]) -> Text { locale.list(all.map(tag => tag.label())) }
@@ -17,3 +20,66 @@ pub fn whereabouts(branch: Branch) -> Text {
 }
 
 pub fn size(branch: Branch) -> Text { "{branch.thickness} mm thick and {branch.length} cm long" }
+
+pub fn percent(tenths: Int) -> Text { "{tenths / 10}.{tenths % 10}%" }
+
+pub fn wood(tenths: Int) -> Text {
+  if tenths == 0 { "no live wood" } else { "{percent(tenths)} of the live wood" }
+}
+
+pub fn lean(lean: Lean) -> Text {
+  if lean.percent == 0 { "even" } else { "{lean.percent}% {lean.toward.label}" }
+}
+
+pub fn fault(reason: Reason) -> Text {
+  match reason {
+    :dead => "is dead"
+    :cankered => "has canker"
+    :broken => "is split or torn"
+    :rubbing(other) => "rubs against {other.label()}"
+    :crowding(other) => "crowds {other.label()}"
+    :inward => "grows back into the middle"
+    :upright => "shoots straight up"
+  }
+}
+
+pub table harm(reason: Reason) -> Str {
+  :dead        => "Dead wood lets rot in, and will never leaf again."
+  :cankered    => "Canker spreads down a branch, and from there to the trunk."
+  :broken      => "A ragged wound won’t close, but a clean cut will."
+  :rubbing(_)  => "Worn bark lets disease in. Only one of the two has to go."
+  :crowding(_) => "They start close together and want the same light. Only one of the two has to go."
+  :inward      => "An open middle dries quickly, and lets the sun reach the fruit."
+  :upright     => "Upright growth shades the middle, and bears little fruit."
+}
+
+pub fn why_not(other: Alternative) -> Text {
+  name = other.tag.label()
+  match other.refusal {
+    some(:kept) => "Cutting {name} instead would take a branch that you’re keeping."
+    some(:over_limit) =>
+      "Cutting {name} instead would take {wood(other.share)}, and pass the limit."
+    else => "Cutting {name} instead would take {wood(other.share)}, and leave the balance {lean(other.lean)}."
+  }
+}
+
+const thickest_for_secateurs = 15
+const thickest_for_loppers = 30
+
+pub fn method(branch: Branch, reason: Reason) -> Text {
+  tool = if branch.thickness <= thickest_for_secateurs {
+    "Use secateurs."
+  } else if branch.thickness <= thickest_for_loppers {
+    "Use loppers or a pruning saw."
+  } else {
+    "Use a pruning saw. Take off most of its length first, so that its weight can’t tear the bark."
+  }
+
+  hygiene = if reason == :cankered {
+    " Disinfect the blade afterward, and don’t compost the wood."
+  } else {
+    ""
+  }
+
+  "{tool} Cut just outside the swollen collar at its base, and leave no stub.{hygiene}"
+}

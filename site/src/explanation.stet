@@ -1,0 +1,62 @@
+// The facts that the page gives about each cut of a plan.
+import ./balance { Lean }
+import ./branch { Branch }
+import ./cut { Cut, Reason }
+import ./limit { share }
+import ./plan { Plan, Refusal }
+import ./tag { Tag }
+
+// What would have come of cutting the other branch of a pair.
+pub data Alternative { tag: Tag, share: Int, lean: Lean, refusal: Refusal? }
+
+// Shares are in tenths of a percent of the live wood that the tree had before any cut.
+pub data Step {
+  key number: Int,
+  cut: Cut,
+  branch: Branch,
+  is_made: Bool,
+  // The side branches that fall with it, and that no earlier cut has taken.
+  carried: List<Tag>,
+  share: Int,
+  lean_before: Lean,
+  lean_after: Lean,
+  alternative: Alternative?,
+}
+
+pub fn steps(plan: Plan) -> List<Step> { List.filled_by(plan.cuts.size, at => step(plan, at)) }
+
+fn step(plan: Plan, at: Size) -> Step {
+  next = plan.cuts[at]
+  before = Plan(plan.tree, plan.limit, made: plan.cuts[..at])
+  fallen = cut.falling(plan.tree, before.cuts, next.tag).map(branch => branch.tag)
+  Step {
+    number: at + 1,
+    cut: next,
+    branch: plan.tree.get(next.tag) else panic("a branch that has been cut can't be erased"),
+    is_made: at < plan.made_count,
+    carried: fallen.filter(tag => tag != next.tag).sorted(),
+    share: share_of(before, next),
+    lean_before: balance.lean(plan.tree, before.cuts),
+    lean_after: balance.lean(plan.tree, plan.cuts[..at + 1]),
+    alternative: mirror(next).map(other => Alternative {
+      tag: other.tag,
+      share: share_of(before, other),
+      lean: balance.lean(plan.tree, before.cuts + [other]),
+      refusal: before.refusal(other),
+    }),
+  }
+}
+
+// The share that `next` would take, after the plan's cuts.
+pub fn share_of(plan: Plan, next: Cut) -> Int {
+  share(cut.live_wood_falling(plan.tree, plan.cuts, next), plan.tree.live_wood())
+}
+
+// The cut that would cure the same fault from its other side.
+pub fn mirror(fault: Cut) -> Cut? {
+  match fault.reason {
+    :rubbing(other) => Cut { tag: other, reason: :rubbing(fault.tag) }
+    :crowding(other) => Cut { tag: other, reason: :crowding(fault.tag) }
+    else => none
+  }
+}
