@@ -75,6 +75,21 @@ h2:focus { outline: none }
   text-decoration: none;
 }
 
+/* A cut's number, as it looks in the picture. */
+.numeral {
+  display: grid;
+  flex: none;
+  place-items: center;
+  width: 1.6rem;
+  height: 1.6rem;
+  border-radius: 50%;
+  background: var(--cut);
+  color: var(--paper);
+  font-size: 0.85rem;
+  font-weight: 700;
+  print-color-adjust: exact;
+}
+
 /* The picture stays in sight beside the words, or above them on a phone. */
 .bench { display: grid; grid-template-columns: minmax(0, 1fr) 28rem; gap: 2rem; align-items: start }
 .easel { position: sticky; top: 1rem; height: clamp(24rem, 100dvh - 9.5rem, 46rem) }

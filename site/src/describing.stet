@@ -17,7 +17,7 @@ fn scene_of(planting: Planting, asked: Draft?, selected: Tag?) -> Scene {
   Scene { tree: preview.tree, gone: preview.cuts(), focus }
 }
 
-pub view Describing(id: Int, planting: Planting, edit bearing: Int) {
+pub view Describing(id: Int, planting: Planting, edit bearing: Int, on.done) {
   var selected: Tag? = none
 
   live asked = interview.draft_for(id)
@@ -84,6 +84,7 @@ pub view Describing(id: Int, planting: Planting, edit bearing: Int) {
           >
             <Icon name={icons.plus}/>"Next main branch"
           </button>
+          <button on.click={on.done()}>"That’s all of them"<Icon name={icons.arrow_right}/></button>
         </div>
         if @selected is some(tag) and planting.tree.get(tag) is some(branch) {
           <BranchCard

@@ -47,9 +47,13 @@ fn step(plan: Plan, at: Size) -> Step {
   }
 }
 
-// The share that `next` would take, after the plan's cuts.
+// What `next` would add to the plan's total. Taking one rounded total from the other makes the
+// figures on the page add up, except that live wood is never shown as nothing.
 pub fn share_of(plan: Plan, next: Cut) -> Int {
-  share(cut.live_wood_falling(plan.tree, plan.cuts, next), plan.tree.live_wood())
+  whole = plan.tree.live_wood()
+  gone = cut.live_wood_gone(plan.tree, plan.cuts)
+  wood = cut.live_wood_falling(plan.tree, plan.cuts, next)
+  max(share(gone + wood, whole) - share(gone, whole), min(wood, 1))
 }
 
 // The cut that would cure the same fault from its other side.

@@ -1,6 +1,9 @@
 // The owner's trees and the designer's limit, which are saved in the browser.
 import json { Json }
+import locale
 import storage
+import time { Date }
+import ./cut { Cut }
 import ./example
 import ./limit { Limit }
 import ./planting { Planting }
@@ -19,6 +22,8 @@ live store = storage.slot("garden", Saved {})
 
 pub live yearly_limit = @store.value.yearly_limit
 pub live trees = @store.value.trees
+
+pub fn today() -> Date { locale.local_date(Clock.now()) else time.date(Clock.now()) }
 
 // Returns the new tree's id.
 pub fn plant() -> Int {
@@ -47,5 +52,14 @@ pub fn forget(id: Int) {
 pub fn change<R: Owned>(id: Int, make_change: pure fn(edit Planting) -> R) -> ignorable R? {
   @store.change(saved => {
     if edit saved.trees.get(id) is some(planting) { some(make_change(edit planting)) } else { none }
+  })
+}
+
+// Checks the cut against what's saved now, which another tab may have changed.
+pub fn record(id: Int, made: Cut) -> Bool {
+  day = today()
+  @store.change(saved => {
+    limit_now = saved.yearly_limit
+    edit saved.trees.get(id) is some(planting) and planting.record(made, limit_now, day)
   })
 }

@@ -1,14 +1,20 @@
-// What's written on a picture: each branch's tag, and a spark wherever two branches rub.
+// What's written on a picture: each branch's tag, each cut's number, and a spark at each rub.
 import ./cut { is_gone }
 import ./picture { Scene }
 import ./pins { Pin }
 import ./skeleton { Bough, Skeleton }
 import ./space { Camera }
+import ./strokes
 import ./tag { Tag }
 
 pub view Labels(scene: Scene, frame: Skeleton, camera: Camera, on.pick: Tag) {
   live standing = frame.boughs.filter(bough => not is_gone(bough.branch.tag, scene.gone))
-  live placed = pins.spread(@standing.map(bough => beyond_tip(bough, camera)))
+  live cuts =
+    scene.numbered.filter_map(((number, tag)) => find(@standing, tag).map(bough => (number, bough)))
+  live placed = pins.spread(
+    @cuts.map(((_, bough)) => below_collar(bough, camera))
+      + @standing.map(bough => beyond_tip(bough, camera))
+  )
 
   for rub in scene.tree.rubs key "{rub.one.label()} {rub.other.label()}" {
     one = find(@standing, rub.one) else continue
@@ -17,7 +23,7 @@ pub view Labels(scene: Scene, frame: Skeleton, camera: Camera, on.pick: Tag) {
   }
   for at, bough in @standing key bough.branch.tag.label() {
     tag = bough.branch.tag
-    pin = @placed[at]
+    pin = @placed[@cuts.size + at]
     <g class="tag" class.focus={scene.focus == tag} on.click={on.pick(tag)}>
       <path class="string" d="M{pin.target.pair()}L{pin.at.pair()}"/>
       <g transform="translate({pin.at.pair()})">
@@ -34,6 +40,33 @@ pub view Labels(scene: Scene, frame: Skeleton, camera: Camera, on.pick: Tag) {
       </g>
     </g>
   }
+  for at, (number, bough) in @cuts key number {
+    <CutMark number={number} bough={bough} pin={@placed[at]} camera={camera}/>
+  }
+}
+
+view CutMark(number: Int, bough: Bough, pin: Pin, camera: Camera) {
+  live reach = strokes.girth(bough, camera) + 7.0
+
+  <g class="cut-mark" data-tag={bough.branch.tag.label()}>
+    <path class="pointer" d="M{pin.target.pair()}L{pin.at.pair()}"/>
+    <g transform={strokes.placed(bough, camera, collar(bough))}>
+      <path class="blade edge" d="M0 {-@reach}V{@reach}"/>
+      <path class="blade" d="M0 {-@reach}V{@reach}"/>
+    </g>
+    <g transform="translate({pin.at.pair()})">
+      <g class="ticket"><circle r="13"/><text>"{number}"</text></g>
+    </g>
+  </g>
+}
+
+// The part of the way along a bough at which it's clear of what it grows from.
+fn collar(bough: Bough) -> F64 { min(10.0 / F64(bough.branch.length), 0.5) }
+
+fn below_collar(bough: Bough, camera: Camera) -> Pin {
+  target = camera.see(bough.at(collar(bough)))
+  along = (camera.see(bough.at(0.5)) - camera.see(bough.base)).unit()
+  Pin { target, at: target + along.turned(if along.x > 0.0 { 65.0 } else { -65.0 }) * 36.0 }
 }
 
 fn find(boughs: [Bough], tag: Tag) -> Bough? {

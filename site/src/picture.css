@@ -11,7 +11,7 @@
 
 .hills { fill: var(--hills) }
 .grass { fill: var(--grass) }
-.ring { fill: var(--lawn); stroke: var(--ring-edge); stroke-width: 1.5; stroke-dasharray: 1 7 }
+.ring { fill: var(--lawn); stroke: var(--lawn-edge); stroke-width: 1.5; stroke-dasharray: 1 7 }
 .mulch { fill: var(--mulch); opacity: 0.6 }
 .bearing ellipse { fill: var(--label) }
 .bearing text {

@@ -14,11 +14,12 @@ pub table Season | label: Str {
 }
 
 // What to draw. The branches that `gone` takes are left out, those that `marked` takes are colored,
-// and `focus` stands out from the rest.
+// and `focus` stands out from the rest. Each of `numbered` gets a cutting line and its number.
 pub data Scene {
   tree: Tree,
   gone: List<Cut> = [],
   marked: List<Cut> = [],
+  numbered: List<(Int, Tag)> = [],
   focus: Tag? = none,
   season: Season = :winter,
 }

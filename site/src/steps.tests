@@ -1,5 +1,5 @@
 // What a person does on the page, for page tests to share.
-import test_tabs { BrowserTab, open_tab }
+import test_tabs { BrowserTab, open_tab, wait }
 
 pub fn open_example() -> BrowserTab {
   tab = open_tab("/")
@@ -31,4 +31,20 @@ pub fn answer(
   tab.type("Length to its tip", "{length}")
   tab.click("Next")
   tab.click(health)
+}
+
+pub fn open_example_cuts() -> BrowserTab {
+  tab = open_example()
+  tab.click("That’s all of them")
+  tab
+}
+
+// Presses one of the buttons that answer a cut, and waits for the branch to fall.
+pub fn choose(tab: BrowserTab, button: Str) {
+  tab.click(button)
+  wait(1s)
+}
+
+pub fn make_cuts(tab: BrowserTab, count: Int) {
+  for _ in 0..count { choose(tab, "I’ve made this cut") }
 }

@@ -28,7 +28,15 @@ pub fn wood(tenths: Int) -> Text {
 }
 
 pub fn lean(lean: Lean) -> Text {
-  if lean.percent == 0 { "even" } else { "{lean.percent}% {lean.toward.label}" }
+  if lean.percent == 0 { "0%" } else { "{lean.percent}% {lean.toward.label}" }
+}
+
+pub fn change_of_lean(before: Lean, after: Lean) -> Text {
+  if lean(before) == lean(after) {
+    "stays at {lean(after)}"
+  } else {
+    "goes from {lean(before)} to {lean(after)}"
+  }
 }
 
 pub fn fault(reason: Reason) -> Text {
@@ -59,7 +67,7 @@ pub fn why_not(other: Alternative) -> Text {
     some(:kept) => "Cutting {name} instead would take a branch that you’re keeping."
     some(:over_limit) =>
       "Cutting {name} instead would take {wood(other.share)}, and pass the limit."
-    else => "Cutting {name} instead would take {wood(other.share)}, and leave the balance {lean(other.lean)}."
+    else => "Cutting {name} instead would take {wood(other.share)}, and leave a lean of {lean(other.lean)}."
   }
 }
 

@@ -12,3 +12,5 @@
   font: 600 1.7rem var(--font-heading);
 }
 .name:hover { border-color: var(--border) }
+
+.workspace :global([role="tab"]) { padding-inline: 1.25rem; font-size: 1.05rem }

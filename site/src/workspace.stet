@@ -1,11 +1,25 @@
 // The screen for one tree.
+import router
+import widgets/tabs
+import ./advice
+import ./cutting { Cutting }
 import ./describing { Describing }
 import ./garden
 import ./picture
 import ./planting { Planting }
 
+table Stage | label: Str {
+  describe  | "Describe"
+  cuts      | "Cut"
+}
+
 pub view Workspace(id: Int, planting: Planting) {
   var bearing = picture.first_bearing
+
+  live stage = Stage.from_name(router.query("stage") else "") else Stage.describe
+  live plan = advice.advise(planting.tree, garden.yearly_limit, made: planting.cuts())
+
+  fn go_to(next: Stage) { router.push("?tree={id}&stage={next.name}") }
 
   fn rename(typed: Str) {
     name = typed.trim()
@@ -21,7 +35,26 @@ pub view Workspace(id: Int, planting: Planting) {
         value={planting.name}
         on.change={rename(value)}
       />
+      <tabs.Tabs
+        id="stages"
+        aria-label="Stages"
+        items={Stage.all}
+        selected={@stage}
+        on.select={go_to(value)}
+      >
+        view label(stage) { {stage.label} }
+      </tabs.Tabs>
     </header>
-    <Describing id={id} planting={planting} bearing={edit @bearing}/>
+    <tabs.Panel id="stages">
+      match @stage {
+        :describe => <Describing
+          id={id}
+          planting={planting}
+          bearing={edit @bearing}
+          on.done={go_to(:cuts)}
+        />
+        :cuts => <Cutting id={id} planting={planting} plan={@plan} bearing={edit @bearing}/>
+      }
+    </tabs.Panel>
   </main>
 }

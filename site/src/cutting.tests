@@ -1,0 +1,94 @@
+// The example has 754,900 of live wood, as thickness squared times length. F has 48,400 of that,
+// C 77,760, H 17,920, A2 23,040, and B 179,180, with another 22,680 in B1.
+import test_tabs { BrowserTab, css, open_tab }
+import ./steps { make_cuts, open_example_cuts }
+
+with test_tabs
+
+fn listed(tab: BrowserTab) -> List<Text> { tab.texts(css(".checklist .what")) }
+
+fn totals(tab: BrowserTab) -> List<Text> { tab.texts(css(".gauge dd")) }
+
+test "the example's cuts are listed with their shares, and numbered on the right branches" {
+  tab = open_example_cuts()
+  expect listed(tab) == ["A1 is dead", "F has canker", "C rubs against B", "H crowds G"]
+  expect tab.texts(css(".share")) == ["0.0%", "6.5%", "10.3%", "2.3%"]
+  expect totals(tab) == ["0.0%", "19.1%", "20%"]
+  expect tab.attribute(css(".planned"), "style") is some(style) and style.contains("95%")
+  for at, name in ["A1", "F", "C", "H"] {
+    expect tab.texts(css(".cut-mark[data-tag={name}]")) == ["{at + 1}"]
+  }
+}
+
+test "each cut is explained in turn, and its branch leaves the drawing" {
+  tab = open_example_cuts()
+  expect tab.is_visible("Find it 65 cm along A, pointing south-west.")
+  make_cuts(tab, 2)
+  expect tab.is_visible("Cut 3 of 4") and tab.is_visible("Take off C. It rubs against B.")
+  expect tab.attribute(css(".limb.marked"), "data-tag") == "C"
+  expect tab.has_text(
+    css(".why"),
+    "Cutting B instead would take 26.7% of the live wood, and pass the limit.",
+  )
+  expect tab.texts(css(".advice dd"))[..2]
+    == ["10.3% of the live wood", "goes from 10% north to 18% north-west"]
+  expect totals(tab) == ["6.5%", "19.1%", "20%"]
+
+  make_cuts(tab, 2)
+  tab.reload()
+  expect tab.is_visible("Put the saw away.") and totals(tab) == ["19.1%", "19.1%", "20%"]
+  expect tab.texts(css(".tag")) == ["A", "A2", "B", "B1", "D", "E", "G"]
+  expect tab.count(css(".limb:not(.gone)")) == 7 and tab.count(css(".rub")) == 0
+}
+
+test "a double click makes one cut, and Undo takes it back" {
+  tab = open_example_cuts()
+  tab.double_click("I’ve made this cut")
+  expect tab.is_visible("Cut 2 of 4")
+  test_tabs.wait(1s)
+  steps.choose(tab, "Undo cut 1")
+  expect tab.is_visible("Cut 1 of 4")
+}
+
+test "keeping a branch spends the limit elsewhere, until the owner reconsiders" {
+  tab = open_example_cuts()
+  make_cuts(tab, 2)
+  steps.choose(tab, "I’d rather keep C")
+  expect listed(tab) == ["A1 is dead", "F has canker", "H crowds G", "A2 shoots straight up"]
+  steps.choose(tab, "Reconsider C")
+  expect tab.is_visible("Take off C. It rubs against B.")
+}
+
+test "a cut says what comes off with it, and counts it" {
+  tab = open_example_cuts()
+  tab.click("Describe")
+  tab.click(css(".tag", text: "F"))
+  tab.click("Add a side branch")
+  tab.click("Rubbing")
+  tab.click("Save F1")
+  tab.click("Cut")
+  make_cuts(tab, 1)
+
+  // F1 is 11 mm by 50 cm, which adds 6,050 to both F and the tree.
+  expect tab.texts(css(".advice dd"))[0] == "7.2% of the live wood, including F1"
+}
+
+test "two tabs share one list of cuts, and one limit" {
+  tab = open_example_cuts()
+  other = open_tab("/?tree=0&stage=cuts")
+  tab.click("I’ve made this cut")
+  other.click("I’ve made this cut")
+  expect tab.is_visible("Cut 3 of 4") and totals(tab) == totals(other)
+}
+
+test "a tab that hasn't heard of a cut can't record it again" {
+  tab = open_example_cuts()
+  before = tab.stored(:local, "garden")
+  make_cuts(tab, 1)
+  after = tab.stored(:local, "garden")
+  tab.store(:local, "garden", before)
+  tab.store(:local, "garden", after, is_heard: false)
+  make_cuts(tab, 1)
+  expect tab.is_visible("The advice has changed, so that cut wasn’t recorded.")
+  expect tab.is_visible("Cut 2 of 4")
+}
