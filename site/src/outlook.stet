@@ -1,0 +1,59 @@
+// What's left to do once this winter's cuts are made.
+import ./advice { Hold }
+import ./cut { Cut }
+import ./explanation
+import ./faults
+import ./plan { Plan }
+
+pub type Delay =
+  | held(Hold)
+  // It's over the limit all by itself, so waiting won't help.
+  | too_large
+
+pub data Leftover { fault: Cut, delay: Delay }
+
+// `next_winter` has the cuts that a fresh limit would allow if the tree didn't grow, each with why
+// it isn't made now. `watch` has the faults that even those would leave, and why they would.
+pub data Outlook { next_winter: List<Leftover>, watch: List<Leftover> }
+
+pub fn after(plan: Plan) -> Outlook {
+  following = advice.advise(plan.remaining(), plan.limit)
+  Outlook {
+    next_winter: following.cuts.map(fault => Leftover {
+      fault,
+      delay: :held(hold_on(plan, fault)),
+    }),
+    watch: once_each(open_after(following)
+      .map(fault => Leftover { fault, delay: delay_of(following, fault) })),
+  }
+}
+
+fn open_after(plan: Plan) -> List<Cut> { advice.still_open(faults.find(plan.tree), plan.cuts) }
+
+fn hold_on(plan: Plan, fault: Cut) -> Hold {
+  advice.hold(plan, open_after(plan), fault)
+    else panic("the advice stops only when every fault is held")
+}
+
+fn delay_of(plan: Plan, fault: Cut) -> Delay {
+  hold = hold_on(plan, fault)
+  is_too_large =
+    hold == :over_limit and Plan(plan.remaining(), plan.limit).refusal(fault) == :over_limit
+  if is_too_large { :too_large } else { :held(hold) }
+}
+
+// Lists a branch only for its worst fault, and a pair from only one side. That's the side that the
+// owner isn't keeping, since there may be something to do about it.
+fn once_each(leftovers: [Leftover]) -> List<Leftover> {
+  var listed = List<Leftover>()
+  for leftover in leftovers.sorted_by(
+    it => (not it.fault.reason.is_damage(), it.delay == :held(:kept))
+  ) {
+    mirror = explanation.mirror(leftover.fault)
+    if not listed.any(it => it.fault.tag == leftover.fault.tag or it.fault == mirror) {
+      listed.push(leftover)
+    }
+  }
+
+  listed
+}

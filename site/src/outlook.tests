@@ -1,0 +1,59 @@
+import ./branch { Branch }
+import ./helpers { Sketch, a, a1, b, b1, c, d, e, stick, tree_of }
+import ./limit { Limit }
+import ./tag { Tag }
+
+fn outlook_for(more: [Branch], limit: Limit, rubs: [(Tag, Tag)] = []) -> Outlook {
+  frame = [stick(a, :north, 200), stick(b, :east, 200), stick(c, :south, 200), stick(d, :west, 200)]
+  after(advice.advise(tree_of(frame + more, rubs: rubs), limit))
+}
+
+test "a cut that doesn't fit this year is next winter's" {
+  outlook = outlook_for(
+    [stick(a1, :north, 60, health: :cankered), stick(b1, :east, 60, health: :broken)],
+    10,
+  )
+  expect outlook.next_winter
+    == [Leftover { fault: Cut { tag: b1, reason: :broken }, delay: :held(:over_limit) }]
+  expect outlook.watch.is_empty()
+}
+
+test "a branch that no year's limit could cover isn't promised for next winter" {
+  outlook = outlook_for([stick(e, :north, 300, health: :cankered, start: 200, slope: :upright)], 20)
+  expect outlook.next_winter.is_empty()
+  expect outlook.watch == [Leftover { fault: Cut { tag: e, reason: :cankered }, delay: :too_large }]
+}
+
+test "the survivor of a rubbing pair isn't cut next winter either" {
+  outlook = outlook_for([stick(a1, :east, 20), stick(b1, :north, 30)], 20, rubs: [(a1, b1)])
+  expect outlook == Outlook { next_winter: [], watch: [] }
+}
+
+test "a pair is listed once, from the side that isn't kept" {
+  outlook = outlook_for([stick(a1, :east, 20, is_kept: true)], 20, rubs: [(a1, b)])
+  expect outlook.watch
+    == [Leftover { fault: Cut { tag: b, reason: :rubbing(a1) }, delay: :too_large }]
+}
+
+test "on any tree, every damaged branch is cut, left for next winter or watched" (
+  sketch: Sketch,
+  limit: Limit,
+) {
+  plan = advice.advise(sketch.tree(), limit)
+  outlook = after(plan)
+  both_winters = plan.cuts + outlook.next_winter.map(leftover => leftover.fault)
+  for branch in plan.tree.branches {
+    if branch.health == :sound or cut.is_gone(branch.tag, both_winters) { continue }
+    expect outlook.watch.any(it => it.fault.tag == branch.tag and it.fault.reason.is_damage())
+  }
+}
+
+test "a kept branch is watched for its canker, and not just for its rub" {
+  shoots = [
+    stick(a1, :east, 20, health: :cankered, is_kept: true),
+    stick(b1, :north, 30, health: :broken),
+  ]
+  outlook = outlook_for(shoots, 0, rubs: [(a1, b1)])
+  expect outlook.watch.map(it => (it.fault.tag, it.fault.reason))
+    == [(b1, :broken), (a1, :cankered)]
+}
