@@ -32,7 +32,7 @@ action choose(id: Int, choice: Choice) {
   await sleep(600ms)
 }
 
-pub view Cutting(id: Int, planting: Planting, plan: Plan, edit bearing: Int) {
+pub view Cutting(id: Int, planting: Planting, plan: Plan, edit bearing: Int, on.done) {
   live steps = explanation.steps(plan)
   live current = @steps.get(plan.made_count)
   live scene = Scene {
@@ -53,6 +53,7 @@ pub view Cutting(id: Int, planting: Planting, plan: Plan, edit bearing: Int) {
           <NextCut step={step} count={@steps.size} on.choose={choose(id, value)}/>
         } else {
           <Finished plan={plan}/>
+          <button class="primary" on.click={on.done()}>"See the result, and what’s left"</button>
         }
       </section>
       <Gauge plan={plan}/>

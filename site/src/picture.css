@@ -31,6 +31,7 @@
 
 .limb[data-health="dead"] { --bark: var(--dead) }
 .limb.focus .halo { stroke: var(--glow) }
+.limb.later { --bark: var(--later) }
 .limb.marked { --bark: var(--cut) }
 .limb.marked[data-health="dead"] { --bark: color-mix(in srgb, var(--cut) 45%, var(--dead)) }
 .limb.marked .buds { stroke: var(--cut) }

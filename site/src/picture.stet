@@ -13,12 +13,14 @@ pub table Season | label: Str {
   autumn         | "In fruit"
 }
 
-// What to draw. The branches that `gone` takes are left out, those that `marked` takes are colored,
-// and `focus` stands out from the rest. Each of `numbered` gets a cutting line and its number.
+// What to draw. The branches that `gone` takes are left out, those that `marked` takes are red, and
+// those that `later` takes are blue. Each of `numbered` gets a cutting line and its number, and
+// `focus` stands out from the rest.
 pub data Scene {
   tree: Tree,
   gone: List<Cut> = [],
   marked: List<Cut> = [],
+  later: List<Cut> = [],
   numbered: List<(Int, Tag)> = [],
   focus: Tag? = none,
   season: Season = :winter,
@@ -101,6 +103,7 @@ view Limb(bough: Bough, scene: Scene, camera: Camera, on.pick) {
     class="limb"
     class.gone={is_gone(@tag, scene.gone)}
     class.marked={is_gone(@tag, scene.marked)}
+    class.later={is_gone(@tag, scene.later)}
     class.focus={scene.focus is some(focus) and focus.carries(@tag)}
     data-tag={@tag.label()}
     data-health={@health.name}

@@ -15,3 +15,8 @@ figcaption {
   color: var(--foreground);
   font-size: 0.875rem;
 }
+
+@media print {
+  figcaption { display: block; text-align: center }
+  input { display: none }
+}

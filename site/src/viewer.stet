@@ -29,7 +29,9 @@ pub view Viewer(scene: Scene, label: Str, edit bearing: Int, on.pick: Tag) {
     <div class="canvas" on.pointerdown={@grip = (event.client_x, @bearing)}>
       <Picture scene={scene} label={label} bearing={@bearing} on.pick={on.pick(value)}>
         view overlay(frame, camera) {
-          <Labels scene={scene} frame={frame} camera={camera} on.pick={on.pick(value)}/>
+          if scene.season == :winter {
+            <Labels scene={scene} frame={frame} camera={camera} on.pick={on.pick(value)}/>
+          }
         }
       </Picture>
     </div>

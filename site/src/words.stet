@@ -4,6 +4,7 @@ import ./balance { Lean }
 import ./branch { Branch }
 import ./cut { Reason }
 import ./explanation { Alternative }
+import ./outlook { Delay }
 import ./tag { Tag }
 
 pub fn tags(all: [Tag]) -> Text { locale.list(all.map(tag => tag.label())) }
@@ -39,6 +40,15 @@ pub fn change_of_lean(before: Lean, after: Lean) -> Text {
   }
 }
 
+pub fn poise(lean: Lean) -> Text {
+  match lean.percent {
+    0..=19 => "What’s left is well balanced."
+    20..=39 => "What’s left is a little heavy to the {lean.toward.label}."
+    else =>
+      "What’s left is heavy to the {lean.toward.label}. Let new shoots grow on the other side."
+  }
+}
+
 pub fn fault(reason: Reason) -> Text {
   match reason {
     :dead => "is dead"
@@ -68,6 +78,17 @@ pub fn why_not(other: Alternative) -> Text {
     some(:over_limit) =>
       "Cutting {name} instead would take {wood(other.share)}, and pass the limit."
     else => "Cutting {name} instead would take {wood(other.share)}, and leave a lean of {lean(other.lean)}."
+  }
+}
+
+pub fn delay(delay: Delay) -> Str {
+  match delay {
+    :too_large => "Taking it off would pass a whole year’s limit. Ask your designer about shortening it in stages."
+    :held(:over_limit) => "The limit goes to other cuts first."
+    :held(:kept) => "You’ve chosen to keep it, or something that grows from it."
+    :held(:other_is_ailing) => "The other branch is damaged or on damaged wood, so this one stays."
+    :held(:spared) => "Another cut makes room for it, so give it a summer."
+    :held(:outweighed) => "For now, the cut would cost more in wood and balance than it would cure."
   }
 }
 

@@ -14,3 +14,7 @@
 .name:hover { border-color: var(--border) }
 
 .workspace :global([role="tab"]) { padding-inline: 1.25rem; font-size: 1.05rem }
+
+@media print {
+  .workspace :global([role="tablist"]) { display: none }
+}

@@ -7,10 +7,12 @@ import ./describing { Describing }
 import ./garden
 import ./picture
 import ./planting { Planting }
+import ./summary { Summary }
 
 table Stage | label: Str {
   describe  | "Describe"
   cuts      | "Cut"
+  result    | "Result"
 }
 
 pub view Workspace(id: Int, planting: Planting) {
@@ -53,7 +55,14 @@ pub view Workspace(id: Int, planting: Planting) {
           bearing={edit @bearing}
           on.done={go_to(:cuts)}
         />
-        :cuts => <Cutting id={id} planting={planting} plan={@plan} bearing={edit @bearing}/>
+        :cuts => <Cutting
+          id={id}
+          planting={planting}
+          plan={@plan}
+          bearing={edit @bearing}
+          on.done={go_to(:result)}
+        />
+        :result => <Summary plan={@plan} bearing={edit @bearing}/>
       }
     </tabs.Panel>
   </main>
