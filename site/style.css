@@ -98,3 +98,7 @@ h2:focus { outline: none }
   .bench { grid-template-columns: minmax(0, 1fr); gap: 1rem }
   .easel { top: 0; z-index: 2; height: 42dvh; background: var(--paper) }
 }
+
+@media print {
+  .masthead button { display: none }
+}

@@ -4,6 +4,7 @@ import router
 import site
 import widgets/dialog
 import widgets/toasts
+import ./designer { LimitButton }
 import ./garden
 import ./home { Home }
 import ./workspace { Workspace }
@@ -14,6 +15,7 @@ view Page() {
   <div class="app">
     <header class="masthead">
       <a href="./"><Icon name={icons.apple}/>"Which Branch to Cut"</a>
+      <LimitButton/>
     </header>
     if router.query("tree")?.to_int() is some(id) and garden.trees.get(id) is some(planting) {
       <Workspace key={id} id={id} planting={planting}/>

@@ -25,6 +25,8 @@ pub live trees = @store.value.trees
 
 pub fn today() -> Date { locale.local_date(Clock.now()) else time.date(Clock.now()) }
 
+pub fn set_limit(percent: Limit) { @store.change(saved => saved.yearly_limit = percent) }
+
 // Returns the new tree's id.
 pub fn plant() -> Int {
   @store.change(saved => {

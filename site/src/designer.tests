@@ -1,0 +1,50 @@
+import test_tabs { BrowserTab, css, open_tab }
+import ./steps { make_cuts, open_example_cuts }
+
+with test_tabs
+
+fn set_limit(tab: BrowserTab, percent: Int) {
+  tab.click(css(".masthead > button"))
+  tab.type("Yearly limit", "{percent}")
+  tab.click("Set the limit")
+}
+
+test "the designer's link sets the limit in a client's browser, once" {
+  tab = open_tab("/")
+  tab.click("Limit 20%")
+  tab.type("Yearly limit", "12")
+  tab.click("Copy")
+  link = tab.copied() else ""
+  expect link.starts_with("http") and link.ends_with("/?limit=12")
+  tab.click("Cancel")
+  expect tab.is_visible("Limit 20%")
+
+  client = open_tab("/?limit=12", browser: "client")
+  expect client.is_visible("Limit 12%")
+    and client.is_visible("Your designer’s yearly limit is 12%.")
+  set_limit(client, 15)
+  client.reload()
+  expect client.is_visible("Limit 15%")
+}
+
+test "a link with a bad limit changes nothing" {
+  tab = open_tab("/?limit={each("90", "-5", "lots", "")}")
+  expect tab.is_visible("That link’s limit couldn’t be read, so it stays at 20%.")
+}
+
+test "the advice follows the limit" {
+  tab = open_example_cuts()
+  set_limit(tab, 10)
+  expect tab.texts(css(".checklist .what")) == ["A1 is dead", "F has canker", "H crowds G"]
+  set_limit(tab, 0)
+  expect tab.texts(css(".checklist .what")) == ["A1 is dead"]
+}
+
+test "if the limit drops below what has been cut, the page says so and advises no more" {
+  tab = open_example_cuts()
+  make_cuts(tab, 2)
+  expect tab.count(css(".gauge .alert")) == 0
+  set_limit(tab, 5)
+  expect tab.texts(css(".gauge dd")) == ["6.5%", "6.5%", "5%"]
+  expect tab.count(css(".gauge .alert")) == 1 and tab.is_visible("Put the saw away.")
+}
