@@ -96,7 +96,12 @@ h2:focus { outline: none }
 
 @media (max-width: 800px) {
   .bench { grid-template-columns: minmax(0, 1fr); gap: 1rem }
-  .easel { top: 0; z-index: 2; height: 42dvh; background: var(--paper) }
+  .easel { top: 0; z-index: 2; height: 40dvh; background: var(--paper) }
+  .bench .panel * { scroll-margin-top: calc(40dvh + 4rem) }
+}
+
+@media (max-width: 800px) and (max-height: 500px) {
+  .easel { position: static; height: 90dvh }
 }
 
 @media print {

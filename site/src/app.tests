@@ -1,4 +1,5 @@
 import test_tabs { css, open_tab, role }
+import ./steps
 
 with test_tabs
 
@@ -51,4 +52,41 @@ test "the tree turns with the slider or a drag, and stops when the drag ends" {
   tab.pointer_up()
   tab.point_at(css(".canvas"), 100, 50)
   expect tab.is_visible("Seen from the west")
+}
+
+test "the advice says when it has nothing to go on, or leaves out unsaved answers" {
+  tab = steps.open_first_question()
+  tab.click("Next")
+  tab.click(each("Cut", "Result"))
+  expect tab.is_visible("There’s only a trunk so far.")
+  expect tab.is_visible("Your answers about A aren’t saved yet, so the advice leaves them out.")
+  tab.click("Finish them")
+  expect tab.is_visible("Which way does it grow?")
+}
+
+test "answers about a branch that has since been cut aren't saved" {
+  tab = steps.open_example()
+  tab.click(css(".tag", text: "A1"))
+  tab.click("Change")
+  tab.click("Cut")
+  steps.make_cuts(tab, 1)
+  tab.click("Finish them")
+  tab.click("Save A1")
+  expect tab.is_visible("That wasn’t saved, since the branch has been cut or erased.")
+}
+
+test "every stage fits a phone" {
+  tab = steps.open_example()
+  tab.resize(360, 740)
+  for step in ["Next main branch", "Direction", "Rubbing", "Cut", "Result", "Which Branch to Cut"] {
+    tab.click(step)
+    expect not tab.overflows_horizontally(css("html"))
+  }
+}
+
+test "random use never breaks the page" {
+  set_time_limit(120s)
+  tab = steps.open_example()
+  tab.click(each("Describe", "Cut"))
+  tab.run_random_steps(60)
 }

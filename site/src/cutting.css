@@ -7,6 +7,7 @@
   outline: none;
   background: var(--card);
 }
+.advice .row button { padding-inline: 0.75rem }
 .advice .eyebrow { color: var(--cut) }
 .advice dl { display: grid; grid-template-columns: auto 1fr; gap: 0.25rem 0.9rem; margin: 0; font-size: 0.9rem }
 .advice dt { color: var(--muted-foreground); font-weight: 400 }

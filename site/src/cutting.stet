@@ -8,6 +8,7 @@ import ./gauge { Gauge }
 import ./picture { Scene }
 import ./plan { Plan }
 import ./planting { Planting }
+import ./renewal { RenewalNote }
 import ./tag { Tag }
 import ./viewer { Viewer }
 import ./words
@@ -53,11 +54,17 @@ pub view Cutting(id: Int, planting: Planting, plan: Plan, edit bearing: Int, on.
           <NextCut step={step} count={@steps.size} on.choose={choose(id, value)}/>
         } else {
           <Finished plan={plan}/>
+          <RenewalNote planting={planting}/>
           <button class="primary" on.click={on.done()}>"See the result, and what’s left"</button>
         }
       </section>
       <Gauge plan={plan}/>
       <Checklist steps={@steps} made_count={plan.made_count} on.choose={choose(id, value)}/>
+      if plan.made_count == 0 and @current is not none {
+        <small class="muted">
+          "Choose a dry day between leaf fall and bud burst, and keep both feet on the ground."
+        </small>
+      }
       for branch in plan.tree.branches key branch.tag.label() {
         if not branch.is_kept or is_gone(branch.tag, plan.made()) { continue }
         <p class="kept">

@@ -17,6 +17,6 @@ text { text-anchor: middle; dominant-baseline: central; font-size: 14px; font-we
 .cut-mark circle { fill: var(--cut); stroke: var(--paper); stroke-width: 2 }
 .cut-mark text { fill: var(--paper); stroke: none; font-size: 15px }
 
-@media (max-width: 800px) {
+@media screen and (max-width: 800px) {
   .ticket { scale: 1.5 }
 }

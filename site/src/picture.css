@@ -22,6 +22,10 @@
   dominant-baseline: central;
 }
 
+@media screen and (max-width: 800px) {
+  .bearing * { scale: 1.4 }
+}
+
 .wood { fill: var(--bark); transition: fill 0.3s }
 .twigs { fill: none; stroke: var(--bark); stroke-width: 1.5 }
 .buds { stroke: var(--bud); stroke-width: 3.6 }

@@ -6,11 +6,13 @@ import ./gauge { Gauge }
 import ./outlook { Leftover }
 import ./picture { Scene, Season }
 import ./plan { Plan }
+import ./planting { Planting }
+import ./renewal { RenewalNote }
 import ./rose { Rose }
 import ./viewer { Viewer }
 import ./words
 
-pub view Summary(plan: Plan, edit bearing: Int) {
+pub view Summary(planting: Planting, plan: Plan, edit bearing: Int) {
   var season = Season.winter
 
   live steps = explanation.steps(plan)
@@ -58,6 +60,7 @@ pub view Summary(plan: Plan, edit bearing: Int) {
     <div class="later">
       <section class="next-winter">
         <h2>"Next winter"</h2>
+        <RenewalNote planting={planting}/>
         if @left.next_winter.is_empty() {
           <p class="muted">
             "No cut is waiting. Look the tree over again once its leaves have fallen."

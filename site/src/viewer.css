@@ -1,11 +1,11 @@
-.viewer { display: grid; grid-template-rows: minmax(0, 1fr) auto; height: 100%; margin: 0 }
+.viewer { display: grid; grid-template: minmax(0, 1fr) auto / minmax(0, 1fr); height: 100%; margin: 0 }
 .canvas { min-height: 0; cursor: grab; touch-action: pan-y pinch-zoom }
 .canvas:active { cursor: grabbing }
 
 figcaption {
   position: relative;
   display: grid;
-  grid-template-columns: 11.5rem minmax(0, 14rem);
+  grid-template-columns: 11rem minmax(0, 14rem);
   gap: 0.5rem;
   justify-content: center;
   align-items: center;

@@ -1,4 +1,4 @@
-.workspace { display: grid; gap: 1rem; padding-bottom: 1.5rem }
+.workspace { display: grid; grid-template-columns: minmax(0, 1fr); gap: 1rem; padding-bottom: 1.5rem }
 .workspace > header { display: flex; flex-wrap: wrap; gap: 0.25rem 2rem; align-items: end }
 
 .name {
@@ -14,6 +14,8 @@
 .name:hover { border-color: var(--border) }
 
 .workspace :global([role="tab"]) { padding-inline: 1.25rem; font-size: 1.05rem }
+
+.unsaved { display: flex; flex-wrap: wrap; gap: 0 0.75rem; margin-bottom: 1rem }
 
 @media print {
   .workspace :global([role="tablist"]) { display: none }

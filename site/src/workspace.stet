@@ -5,8 +5,10 @@ import ./advice
 import ./cutting { Cutting }
 import ./describing { Describing }
 import ./garden
+import ./interview
 import ./picture
 import ./planting { Planting }
+import ./renewal { NewWinter }
 import ./summary { Summary }
 
 table Stage | label: Str {
@@ -17,9 +19,10 @@ table Stage | label: Str {
 
 pub view Workspace(id: Int, planting: Planting) {
   var bearing = picture.first_bearing
+  var today = garden.today()
 
   live stage = Stage.from_name(router.query("stage") else "") else Stage.describe
-  live plan = advice.advise(planting.tree, garden.yearly_limit, made: planting.cuts())
+  live is_rested = planting.is_rested(@today)
 
   fn go_to(next: Stage) { router.push("?tree={id}&stage={next.name}") }
 
@@ -37,33 +40,63 @@ pub view Workspace(id: Int, planting: Planting) {
         value={planting.name}
         on.change={rename(value)}
       />
-      <tabs.Tabs
-        id="stages"
-        aria-label="Stages"
-        items={Stage.all}
-        selected={@stage}
-        on.select={go_to(value)}
-      >
-        view label(stage) { {stage.label} }
-      </tabs.Tabs>
-    </header>
-    <tabs.Panel id="stages">
-      match @stage {
-        :describe => <Describing
-          id={id}
-          planting={planting}
-          bearing={edit @bearing}
-          on.done={go_to(:cuts)}
-        />
-        :cuts => <Cutting
-          id={id}
-          planting={planting}
-          plan={@plan}
-          bearing={edit @bearing}
-          on.done={go_to(:result)}
-        />
-        :result => <Summary plan={@plan} bearing={edit @bearing}/>
+      if not @is_rested {
+        <tabs.Tabs
+          id="stages"
+          aria-label="Stages"
+          items={Stage.all}
+          selected={@stage}
+          on.select={go_to(value)}
+        >
+          view label(stage) { {stage.label} }
+        </tabs.Tabs>
       }
-    </tabs.Panel>
+    </header>
+    if @is_rested {
+      <NewWinter id={id} planting={planting} bearing={edit @bearing} on.start={go_to(:describe)}/>
+    } else {
+      <tabs.Panel id="stages">
+        if @stage == :describe {
+          <Describing id={id} planting={planting} bearing={edit @bearing} on.done={go_to(:cuts)}/>
+        } else {
+          <Advice
+            id={id}
+            planting={planting}
+            stage={@stage}
+            bearing={edit @bearing}
+            on.go={go_to(value)}
+          />
+        }
+      </tabs.Panel>
+    }
   </main>
+}
+
+view Advice(id: Int, planting: Planting, stage: Stage, edit bearing: Int, on.go: Stage) {
+  live plan = advice.advise(planting.tree, garden.yearly_limit, made: planting.cuts())
+
+  if interview.draft_for(id) is some(unsaved) {
+    <p class="alert warning unsaved">
+      <span>
+        "Your answers about {unsaved.branch.tag.label()} aren’t saved yet, so the advice leaves them out."
+      </span>
+      <button class="link" on.click={on.go(:describe)}>"Finish them"</button>
+    </p>
+  }
+  if planting.tree.branches.is_empty() {
+    <div class="empty">
+      <h2>"There’s only a trunk so far."</h2>
+      <button class="primary" on.click={on.go(:describe)}>"Describe its branches"</button>
+    </div>
+  } else if stage == :cuts {
+    <Cutting
+      id={id}
+      planting={planting}
+      plan={@plan}
+      bearing={edit @bearing}
+      on.done={on.go(:result)}
+    />
+  } else {
+    <Summary planting={planting} plan={@plan} bearing={edit @bearing}/>
+  }
 }

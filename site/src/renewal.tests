@@ -1,0 +1,25 @@
+import test_tabs { css, wait }
+import time
+import ./steps { make_cuts, open_example_cuts }
+
+with test_tabs
+
+test "the limit stays spent for ten months, and then next winter's work comes due" {
+  tab = open_example_cuts()
+  make_cuts(tab, 4)
+  day = time.date(Clock.now()).plus_months(10) else panic("it's not that late")
+  expect tab.has_text(css(".renewal"), " {day.day}, {day.year}, after 10 months’ rest.")
+  wait(day.start_of_day() - Clock.now() - 1h)
+  tab.reload()
+  expect tab.is_visible("Put the saw away.")
+
+  wait(2h)
+  tab.reload()
+  tab.click("Start this winter’s pruning")
+  expect tab.is_visible("5 main branches so far")
+  tab.click("Cut")
+
+  // A2 is 23,040 of the 610,820 that's left.
+  expect tab.texts(css(".checklist .what")) == ["A2 shoots straight up"]
+  expect tab.texts(css(".gauge dd")) == ["0.0%", "3.8%", "20%"]
+}
