@@ -88,3 +88,24 @@ test "a rub can be ticked in the drawing, and unticked again" {
   tab.click("Rubs H")
   expect tab.count(css(".rub")) == 1
 }
+
+test "a drag that comes back to its tag doesn't pick it, and one that leaves the picture ends" {
+  tab = open_example()
+  tag = tab.bounding_box(css(".tag .ticket", text: "F"))
+  page = tab.bounding_box(css("html"))
+  (x, y) = (tag.x + tag.width / 2.0 - page.x, tag.y + tag.height / 2.0 - page.y)
+  tab.point_at(css("html"), x, y)
+  tab.pointer_down()
+  tab.point_at(css("html"), x + 10.0, y)
+  tab.point_at(css("html"), x, y)
+  tab.pointer_up()
+  expect not tab.is_visible("Branch F")
+
+  tab.pointer_down()
+  tab.point_at(css("html"), x, 5.0)
+  tab.pointer_up()
+  tab.point_at(css("html"), x - 200.0, y)
+  expect tab.is_visible("Seen from the south")
+  tab.click(css(".tag .ticket", text: "F"))
+  expect tab.is_visible("Branch F")
+}

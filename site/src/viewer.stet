@@ -6,16 +6,31 @@ import ./tag { Tag }
 
 const degrees_per_pixel = 0.6
 
+// A click may move this many pixels, and still be a click.
+const most_jitter = 5.0
+
 pub view Viewer(scene: Scene, label: Str, edit bearing: Int, on.pick: Tag) {
   // Where a drag began: the pointer's x, and the bearing at the time.
   var grip: (F64, Int)? = none
+  var has_turned = false
+
+  fn take_hold(event: PointerEvent) {
+    @grip = (event.client_x, @bearing)
+    @has_turned = false
+  }
 
   fn drag(event: PointerEvent) {
-    // The button may have been let go outside the picture.
-    if event.pressure == 0.0 and not event.touch { @grip = none }
     (from, first) = @grip else return
-    turn = ((event.client_x - from) * degrees_per_pixel).to_int_clamped()
-    @bearing = (first + turn).floor_mod(360)
+    moved = event.client_x - from
+    if moved.abs() > most_jitter { @has_turned = true }
+    if @has_turned {
+      @bearing = (first + (moved * degrees_per_pixel).to_int_clamped()).floor_mod(360)
+    }
+  }
+
+  // A drag that ends on the branch where it began is also reported as a click.
+  fn pick(tag: Tag) {
+    if not @has_turned { on.pick(tag) }
   }
 
   // The two handlers are on different elements, since one that has both captures the pointer, and
@@ -24,13 +39,13 @@ pub view Viewer(scene: Scene, label: Str, edit bearing: Int, on.pick: Tag) {
     class="viewer sky"
     on.pointermove={drag(event)}
     on.pointerup={@grip = none}
-    on.pointercancel={@grip = none}
+    on.pointerleave={@grip = none}
   >
-    <div class="canvas" on.pointerdown={@grip = (event.client_x, @bearing)}>
-      <Picture scene={scene} label={label} bearing={@bearing} on.pick={on.pick(value)}>
+    <div class="canvas" on.pointerdown={take_hold(event)}>
+      <Picture scene={scene} label={label} bearing={@bearing} on.pick={pick(value)}>
         view overlay(frame, camera) {
           if scene.season == :winter {
-            <Labels scene={scene} frame={frame} camera={camera} on.pick={on.pick(value)}/>
+            <Labels scene={scene} frame={frame} camera={camera} on.pick={pick(value)}/>
           }
         }
       </Picture>

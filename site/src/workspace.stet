@@ -33,6 +33,7 @@ pub view Workspace(id: Int, planting: Planting) {
 
   <main class="workspace">
     <header>
+      <h1 class="sr-only">{planting.name}</h1>
       <input
         class="name"
         aria-label="The tree’s name"
