@@ -41,7 +41,7 @@ fn step(plan: Plan, at: Size) -> Step {
     alternative: mirror(next).map(other => Alternative {
       tag: other.tag,
       share: share_of(before, other),
-      lean: balance.lean(plan.tree, before.cuts + [other]),
+      lean: balance.lean(plan.tree, plan.cuts[..at] + [other]),
       refusal: before.refusal(other),
     }),
   }

@@ -24,7 +24,7 @@ pub view Labels(scene: Scene, frame: Skeleton, camera: Camera, on.pick: Tag) {
   for at, bough in @standing key bough.branch.tag.label() {
     tag = bough.branch.tag
     pin = @placed[@cuts.size + at]
-    <g class="tag" class.focus={scene.focus == tag} on.click={on.pick(tag)}>
+    <g role="presentation" class="tag" class.focus={scene.focus == tag} on.click={on.pick(tag)}>
       <path class="string" d="M{pin.target.pair()}L{pin.at.pair()}"/>
       <g transform="translate({pin.at.pair()})">
         <g class="ticket">

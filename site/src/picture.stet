@@ -99,7 +99,9 @@ view Limb(bough: Bough, scene: Scene, camera: Camera, on.pick) {
   live twigs = strokes.twigs_on(bough)
   live girth = strokes.girth(bough, camera)
 
+  // A click here is only a shortcut, since the lists beside the picture do the same by keyboard.
   <g
+    role="presentation"
     class="limb"
     class.gone={is_gone(@tag, scene.gone)}
     class.marked={is_gone(@tag, scene.marked)}
