@@ -59,6 +59,18 @@ pub fn Plan.share_after(self, count: Size) -> Int {
 
 // Says why `next` can't follow the plan's cuts, or returns none if it can.
 pub fn Plan.refusal(self, next: Cut) -> Refusal? {
+  // A cut that breaks none of the rules is allowed.
+  spec is_standing = @tree.has(next.tag) and not is_gone(next.tag, @cuts)
+  spec takes_kept = @tree.branches.any(branch => branch.is_kept and next.tag.carries(branch.tag))
+  spec is_affordable = removed(@tree, @cuts + [next]) * 100 <= whole(@tree) * @limit
+  spec is_rub_real = if next.reason is :rubbing(other) {
+    @tree.are_rubbing(next.tag, other) and not is_gone(other, @cuts) and not next.tag.carries(other)
+  } else {
+    true
+  }
+
+  claim if is_standing and not takes_kept and is_affordable and is_rub_real { result is none }
+
   if not @tree.has(next.tag) or is_gone(next.tag, @cuts) { return :not_there }
   if next.reason is :rubbing(other) {
     is_other_left = not is_gone(other, @cuts) and not next.tag.carries(other)
@@ -81,6 +93,12 @@ pub fn Plan.add(edit self, next: Cut) -> Bool {
   if @refusal(next) is not none { return false }
   @cuts.push(next)
   true
+}
+
+// The harm that the limit is there to stop is a tree left with too little to live on.
+pub proof fn enough_is_left(plan: Plan) {
+  require plan.made_count == 0
+  claim whole(plan.remaining()) * 100 >= whole(plan.tree) * (100 - plan.limit)
 }
 
 // The harm that the rule on rubbing is there to stop is losing both branches to one rub.

@@ -16,6 +16,9 @@ pub const months_of_rest = 10
 pub data Made { cut: Cut, on: Date }
 
 pub type Planting { pub name: Text, pub readonly tree: Tree, pub readonly made: List<Made> = [] }
+  // allow(slow-guard): A young tree has a few dozen branches.
+  claim every made in @made { @tree.has(made.cut.tag) }
+
 pub Planting is Json
 
 pub fn Planting.new(name: Str, tree: Tree = Tree()) -> Planting { Planting { name, tree } }
@@ -42,19 +45,29 @@ pub fn Planting.take_back(edit self, tag: Tag) {
 
 // Saves the answers about a branch. Returns false if it has been cut, or has nothing to grow from.
 pub fn Planting.describe(edit self, branch: Branch, rubs: [Tag]) -> Bool {
-  if is_gone(branch.tag, @cuts()) or not @tree.put(branch) { return false }
+  claim @made == old @made and removed(@tree, @cuts()) == removed(old @tree, @cuts())
+
+  if not @put_standing(branch) { return false }
   @tree.set_rubs(branch.tag, rubs)
 
   // If the branch is now shorter, whatever started beyond its tip moves back to it.
   for side in @tree.growing_on(branch.tag) {
-    if side.start > branch.length { _ = @tree.put(Branch { ..side, start: branch.length }) }
+    invariant @made == old @made and removed(@tree, @cuts()) == removed(old @tree, @cuts())
+
+    if side.start > branch.length { _ = @put_standing(Branch { ..side, start: branch.length }) }
   }
 
   true
 }
 
 pub fn Planting.set_kept(edit self, tag: Tag, is_kept: Bool) {
-  if @tree.get(tag) is some(branch) { _ = @tree.put(Branch { ..branch, is_kept }) }
+  if @tree.get(tag) is some(branch) { _ = @put_standing(Branch { ..branch, is_kept }) }
+}
+
+fn Planting.put_standing(edit self, branch: Branch) -> Bool {
+  claim @made == old @made and removed(@tree, @cuts()) == removed(old @tree, @cuts())
+
+  not is_gone(branch.tag, @cuts()) and @tree.put(branch)
 }
 
 // Erasing a branch that has been cut, or that carries a cut, would hand its wood back to the limit.
@@ -64,6 +77,8 @@ pub fn Planting.can_erase(self, tag: Tag) -> Bool {
 
 // For a branch that was described by mistake.
 pub fn Planting.erase(edit self, tag: Tag) {
+  claim @made == old @made and removed(@tree, @cuts()) == removed(old @tree, @cuts())
+
   if @can_erase(tag) { @tree.remove([tag]) }
 }
 

@@ -66,6 +66,8 @@ pub fn Tree.put(edit self, branch: Branch) -> Bool {
 
 // Replaces the list of what a branch rubs against.
 pub fn Tree.set_rubs(edit self, tag: Tag, others: [Tag]) {
+  claim identical(@branches, old @branches)
+
   @rubs.retain(rub => rub.one != tag and rub.other != tag)
   for other in others {
     if other != tag and @has(tag) and @has(other) { @rubs.push(Rub { one: tag, other }) }
