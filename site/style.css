@@ -105,5 +105,7 @@ h2:focus { outline: none }
 }
 
 @media print {
+  :root { --paper: #fff }
+  small { font-size: 0.75rem }
   .masthead button { display: none }
 }

@@ -41,21 +41,29 @@ pub view Labels(scene: Scene, frame: Skeleton, camera: Camera, on.pick: Tag) {
     </g>
   }
   for at, (number, bough) in @cuts key number {
-    <CutMark number={number} bough={bough} pin={@placed[at]} camera={camera}/>
+    <CuttingLine bough={bough} pin={@placed[at]} camera={camera}/>
+  }
+
+  // The numbers come last, so that no line is drawn across one.
+  for at, (number, bough) in @cuts key number {
+    <g
+      class="cut-mark"
+      data-tag={bough.branch.tag.label()}
+      transform="translate({@placed[at].at.pair()})"
+    >
+      <g class="ticket"><circle r="13"/><text>"{number}"</text></g>
+    </g>
   }
 }
 
-view CutMark(number: Int, bough: Bough, pin: Pin, camera: Camera) {
+view CuttingLine(bough: Bough, pin: Pin, camera: Camera) {
   live reach = strokes.girth(bough, camera) + 7.0
 
-  <g class="cut-mark" data-tag={bough.branch.tag.label()}>
+  <g class="cutting-line">
     <path class="pointer" d="M{pin.target.pair()}L{pin.at.pair()}"/>
     <g transform={strokes.placed(bough, camera, collar(bough))}>
       <path class="blade edge" d="M0 {-@reach}V{@reach}"/>
       <path class="blade" d="M0 {-@reach}V{@reach}"/>
-    </g>
-    <g transform="translate({pin.at.pair()})">
-      <g class="ticket"><circle r="13"/><text>"{number}"</text></g>
     </g>
   </g>
 }
