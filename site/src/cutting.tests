@@ -92,3 +92,29 @@ test "a tab that hasn't heard of a cut can't record it again" {
   expect tab.is_visible("The advice has changed, so that cut wasn’t recorded.")
   expect tab.is_visible("Cut 2 of 4")
 }
+
+test "a cut shows on the gauge, in the list of branches and on the first screen" {
+  tab = open_example_cuts()
+  make_cuts(tab, 2)
+  expect tab.attribute(css(".used"), "style") is some(style) and style.contains("32%")
+  tab.click("Describe")
+  expect tab.texts(test_tabs.role(:treeitem)).filter(row => row.ends_with(" cut"))
+    == ["A1 · 65 cm, south-west cut", "F · 160 cm, south-east cut"]
+  tab.click("Which Branch to Cut")
+  expect tab.texts(css(".caption small")) == ["9 branches, after 2 cuts"]
+}
+
+test "each tag hangs from its own branch's tip, and each number from its cut" {
+  tab = open_example_cuts()
+  for name in ["A", "B1", "C", "H"] {
+    spine = tab.attribute(css(".limb[data-tag={name}] .halo"), "d") else ""
+    string = tab.attribute(css(".tag[data-tag={name}] .string"), "d") else ""
+    expect string.starts_with("M{spine.cut_last('L').1 else "nowhere"}L")
+  }
+
+  for at, name in ["A1", "F", "C", "H"] {
+    pointer = tab.attribute(css(".cutting-line[data-tag={name}] .pointer"), "d") else ""
+    expect tab.attribute(css(".cut-mark", text: "{at + 1}"), "transform")
+      == "translate({pointer.cut('L').1 else "nowhere"})"
+  }
+}

@@ -48,3 +48,15 @@ test "if the limit drops below what has been cut, the page says so and advises n
   expect tab.texts(css(".gauge dd")) == ["6.5%", "6.5%", "5%"]
   expect tab.count(css(".gauge .alert")) == 1 and tab.is_visible("Put the saw away.")
 }
+
+test "with room for either branch of a rub, the advice says what the other would do" {
+  tab = open_example_cuts()
+  set_limit(tab, 40)
+  make_cuts(tab, 2)
+
+  // Without F and B, the sides come to 212,315 west and 73,092 north, out of 504,640.
+  expect tab.has_text(
+    css(".why"),
+    "Cutting B instead would take 26.7% of the live wood, and leave a lean of 44% west.",
+  )
+}

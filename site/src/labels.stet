@@ -24,7 +24,13 @@ pub view Labels(scene: Scene, frame: Skeleton, camera: Camera, on.pick: Tag) {
   for at, bough in @standing key bough.branch.tag.label() {
     tag = bough.branch.tag
     pin = @placed[@cuts.size + at]
-    <g role="presentation" class="tag" class.focus={scene.focus == tag} on.click={on.pick(tag)}>
+    <g
+      role="presentation"
+      class="tag"
+      data-tag={tag.label()}
+      class.focus={scene.focus == tag}
+      on.click={on.pick(tag)}
+    >
       <path class="string" d="M{pin.target.pair()}L{pin.at.pair()}"/>
       <g transform="translate({pin.at.pair()})">
         <g class="ticket">
@@ -59,7 +65,7 @@ pub view Labels(scene: Scene, frame: Skeleton, camera: Camera, on.pick: Tag) {
 view CuttingLine(bough: Bough, pin: Pin, camera: Camera) {
   live reach = strokes.girth(bough, camera) + 7.0
 
-  <g class="cutting-line">
+  <g class="cutting-line" data-tag={bough.branch.tag.label()}>
     <path class="pointer" d="M{pin.target.pair()}L{pin.at.pair()}"/>
     <g transform={strokes.placed(bough, camera, collar(bough))}>
       <path class="blade edge" d="M0 {-@reach}V{@reach}"/>

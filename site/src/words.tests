@@ -1,0 +1,21 @@
+import ./helpers { a, stick }
+
+fn method_for(thickness: branch.Millimeters, reason: Reason = :dead) -> Text {
+  method(Branch { ..stick(a, :north, 100), thickness }, reason)
+}
+
+test "the tool suits the thickness, and canker calls for a clean blade" {
+  expect method_for(15).starts_with("Use secateurs.")
+  expect method_for(16).starts_with("Use loppers") and method_for(30).starts_with("Use loppers")
+  expect method_for(31).starts_with("Use a pruning saw. Take off most of its length first")
+  expect method_for(20, reason: :cankered).contains("Disinfect")
+    and not method_for(20).contains("Disinfect")
+}
+
+test "a lean is put into words" {
+  [even, slight, heavy] = [19, 20, 40].map(size => poise(Lean { percent: size, toward: :west }))
+    else panic("there are three")
+  expect even == "What’s left is well balanced."
+  expect slight == "What’s left is a little heavy to the west."
+  expect heavy.starts_with("What’s left is heavy to the west.")
+}
