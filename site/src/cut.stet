@@ -56,6 +56,12 @@ pub fn live_wood_falling(tree: Tree, earlier: [Cut], next: Cut) -> Int {
 pub fn tree_after(tree: Tree, cuts: [Cut]) -> Tree {
   claim result.branches == tree.branches.filter(branch => not is_gone(branch.tag, cuts))
   claim whole(result) + removed(tree, cuts) == whole(tree)
+  claim every one: Tag {
+    every other: Tag {
+      result.are_rubbing(one, other)
+        == (tree.are_rubbing(one, other) and not is_gone(one, cuts) and not is_gone(other, cuts))
+    }
+  }
 
   var remaining = copy tree
   remaining.remove(cuts.map(cut => cut.tag))

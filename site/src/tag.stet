@@ -62,3 +62,11 @@ expect tags_on(Tag { limb: 1, side: 1, shoot: 1 }).is_empty()
 test "the tags on a branch all have it as their parent" (parent: Tag?) {
   expect tags_on(parent).all(tag => tag.parent() == parent)
 }
+
+// The owner finds a branch by its label, so two that shared one could have the wrong one cut.
+test "no two tags have the same label" {
+  mains = tags_on(none)
+  sides = mains.flat_map(tag => tags_on(tag))
+  all = mains + sides + sides.flat_map(tag => tags_on(tag))
+  expect Set.of(all.map(tag => tag.label())).size == 26 + 26 * 26 + 26 * 26 * 26
+}

@@ -41,3 +41,18 @@ test "a saved tree with a branch in the air isn't read" {
   expect json.try_decode<Tree>(saved) == forked()
   expect json.try_decode<Tree>(saved.replace(`"limb":1,"side":2`, `"limb":9,"side":2`)) is none
 }
+
+test "a new branch that takes a removed one's tag doesn't take its rub" {
+  var tree = forked()
+  gone = each(a2, b)
+  tree.remove([gone])
+  expect tree.free_tag(gone.parent()) == gone
+  expect tree.put(stick(gone, :east, 50))
+  expect tree.rubbed_by(gone).is_empty()
+}
+
+test "a saved tree with a rub against a missing branch isn't read" {
+  saved = json.encode(tree_of([stick(a, :north, 50), stick(b, :east, 50)], rubs: [(a, b)]))
+  expect json.try_decode<Tree>(saved) is not none
+  expect json.try_decode<Tree>(saved.replace(`"other":{"limb":2`, `"other":{"limb":3`)) is none
+}
