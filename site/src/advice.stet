@@ -89,19 +89,13 @@ pub fn hold(plan: Plan, open: [Cut], fault: Cut) -> Hold? {
   refusal = plan.refusal(fault)
   if refusal == :kept { return :kept }
   if fault.reason.other() is some(other) and is_ailing(plan.tree, other) { return :other_is_ailing }
-  if not fault.reason.is_damage() and takes_spared(plan.cuts, fault.tag) { return :spared }
+  if plan.is_spared_from(fault) { return :spared }
   if refusal == :over_limit { return :over_limit }
   if refusal is not none or worth(plan, open, fault) <= 0 { :outweighed } else { none }
 }
 
 fn is_ailing(tree: Tree, tag: Tag) -> Bool {
   tree.branches.any(branch => branch.tag.carries(tag) and branch.health != :sound)
-}
-
-fn takes_spared(cuts: [Cut], tag: Tag) -> Bool {
-  cuts.any(earlier => {
-    earlier.reason.other() is some(spared) and tag.carries(spared) and not is_gone(spared, cuts)
-  })
 }
 
 fn worth(plan: Plan, open: [Cut], next: Cut) -> Int {

@@ -1,5 +1,5 @@
 import ./branch { Branch }
-import ./helpers { a, a1, a1a, a2, b, b1, c, d, e, f, stick, tree_of }
+import ./helpers { a, a1, a1a, a2, b, b1, c, c1, d, e, f, stick, tree_of }
 
 // Four equal main branches that point four ways, so that the tree starts out balanced.
 fn with_frame(more: [Branch], rubs: [(Tag, Tag)] = []) -> Tree {
@@ -81,6 +81,17 @@ test "a branch that another was cut for isn't then cut for crowding" {
   )
   made = [Cut { tag: a1, reason: :rubbing(e) }]
   expect advise(tree, 50, made: made).cuts == made
+}
+
+test "a branch that another was cut for doesn't then fall with its parent" {
+  steep = stick(c, :south, 200, slope: :upright)
+  shoots = [stick(e, :south, 200, start: 200), stick(b1, :south, 20), stick(c1, :east, 20)]
+  tree = with_frame([steep] + shoots, rubs: [(b1, c1)])
+  for_damage = [Cut { tag: b1, reason: :broken }]
+  expect advise(tree, 50, made: for_damage).cuts
+    == for_damage[..] + [Cut { tag: c, reason: :upright }]
+  for_room = [Cut { tag: b1, reason: :rubbing(c1) }]
+  expect advise(tree, 50, made: for_room).cuts == for_room
 }
 
 // These tests work out what's gone from each branch's line of parents, and not by `Tag.carries`.

@@ -8,19 +8,33 @@ import ./tree { Tree }
 pub type Reason = dead | cankered | broken | rubbing(Tag) | crowding(Tag) | inward | upright
 
 pub fn Reason.other(self) -> Tag? {
+  claim every tag: Tag {
+    (result == tag) == (self == :rubbing(tag) or self == :crowding(tag))
+  }
+
   match self {
     :rubbing(other) | :crowding(other) => other
     else => none
   }
 }
 
-pub fn Reason.is_damage(self) -> Bool { self is :dead | :cankered | :broken }
+pub fn Reason.is_damage(self) -> Bool {
+  claim result == (self == :dead or self == :cankered or self == :broken)
+
+  self is :dead | :cankered | :broken
+}
 
 pub data Cut { tag: Tag, reason: Reason }
 pub Cut is Json
 
 // A branch is gone if it was cut, or if anything that it grows from was.
-pub fn is_gone(tag: Tag, cuts: [Cut]) -> Bool { cuts.any(cut => cut.tag.carries(tag)) }
+pub fn is_gone(tag: Tag, cuts: [Cut]) -> Bool {
+  claim result == any cut in cuts {
+    cut.tag == tag or cut.tag == tag.parent() or cut.tag == tag.parent()?.parent()
+  }
+
+  cuts.any(cut => cut.tag.carries(tag))
+}
 
 // What claims mean by the live wood that some cuts remove. It goes over the branches and not the
 // cuts, so cuts that overlap can't count a branch twice.

@@ -11,6 +11,7 @@ pub const a2 = Tag { limb: 1, side: 2 }
 pub const b = Tag { limb: 2 }
 pub const b1 = Tag { limb: 2, side: 1 }
 pub const c = Tag { limb: 3 }
+pub const c1 = Tag { limb: 3, side: 1 }
 pub const d = Tag { limb: 4 }
 pub const e = Tag { limb: 5 }
 pub const f = Tag { limb: 6 }

@@ -36,8 +36,38 @@ pub type Plan {
       }
     }
   }
+  // Once a cut has made room for a branch, only damage takes it, or anything that it grows from.
+  claim every at in @made_count..@cuts.size {
+    every earlier in 0..at {
+      if @cuts[earlier].reason.other() is some(spared) and @cuts[at].tag.carries(spared) {
+        @cuts[at].reason.is_damage() or is_gone(spared, @cuts[..at])
+      }
+    }
+  }
 
-pub type Refusal = not_there | not_rubbing | kept | over_limit
+pub type Refusal = not_there | not_rubbing | kept | over_limit | spared
+
+// What claims mean by a cut that breaks none of the rules, when it follows `cuts`.
+pub spec fn is_fair(tree: Tree, limit: Limit, cuts: [Cut], next: Cut) -> Bool {
+  is_standing = tree.has(next.tag) and not is_gone(next.tag, cuts)
+  is_affordable = removed(tree, cuts + [next]) * 100 <= whole(tree) * limit
+    or removed(tree, cuts + [next]) == removed(tree, cuts)
+  is_rub_real = if next.reason is :rubbing(other) {
+    tree.are_rubbing(next.tag, other) and not is_gone(other, cuts) and not next.tag.carries(other)
+  } else {
+    true
+  }
+
+  leaves_kept = every branch in tree.branches {
+    if branch.is_kept and next.tag.carries(branch.tag) { is_gone(branch.tag, cuts) }
+  }
+
+  leaves_spared = next.reason.is_damage() or every earlier in cuts {
+    if earlier.reason.other() is some(spared) and next.tag.carries(spared) { is_gone(spared, cuts) }
+  }
+
+  is_standing and is_affordable and is_rub_real and leaves_kept and leaves_spared
+}
 
 pub fn Plan.new(tree: Tree, limit: Limit, made: [Cut] = []) -> Plan {
   claim identical(result.tree, tree) and result.limit == limit
@@ -54,22 +84,16 @@ pub fn Plan.remaining(self) -> Tree { cut.tree_after(@tree, @cuts) }
 
 // The share of the live wood that the first `count` cuts take together.
 pub fn Plan.share_after(self, count: Size) -> Int {
+  spec wood = removed(@tree, @cuts[..count])
+  claim (result <= @limit * 10) == (wood * 100 <= whole(@tree) * @limit)
+  claim (result == 0) == (wood == 0)
+
   share(live_wood_gone(@tree, @cuts[..count]), @tree.live_wood())
 }
 
 // Says why `next` can't follow the plan's cuts, or returns none if it can.
 pub fn Plan.refusal(self, next: Cut) -> Refusal? {
-  // A cut that breaks none of the rules is allowed.
-  spec is_standing = @tree.has(next.tag) and not is_gone(next.tag, @cuts)
-  spec takes_kept = @tree.branches.any(branch => branch.is_kept and next.tag.carries(branch.tag))
-  spec is_affordable = removed(@tree, @cuts + [next]) * 100 <= whole(@tree) * @limit
-  spec is_rub_real = if next.reason is :rubbing(other) {
-    @tree.are_rubbing(next.tag, other) and not is_gone(other, @cuts) and not next.tag.carries(other)
-  } else {
-    true
-  }
-
-  claim if is_standing and not takes_kept and is_affordable and is_rub_real { result is none }
+  claim (result is none) == is_fair(@tree, @limit, @cuts, next)
 
   if not @tree.has(next.tag) or is_gone(next.tag, @cuts) { return :not_there }
   if next.reason is :rubbing(other) {
@@ -81,7 +105,17 @@ pub fn Plan.refusal(self, next: Cut) -> Refusal? {
 
   wood = cut.live_wood_falling(@tree, @cuts, next)
   fits = wood == 0 or is_within(live_wood_gone(@tree, @cuts) + wood, @tree.live_wood(), @limit)
-  if fits { none } else { :over_limit }
+  if not fits { return :over_limit }
+  if @is_spared_from(next) { :spared } else { none }
+}
+
+// Whether `next` would take a branch that another was cut to make room for, and not for damage.
+pub fn Plan.is_spared_from(self, next: Cut) -> Bool {
+  not next.reason.is_damage() and @cuts.any(earlier => {
+    earlier.reason.other() is some(spared)
+      and next.tag.carries(spared)
+      and not is_gone(spared, @cuts)
+  })
 }
 
 // Adds a cut to the advice, or returns false if the rules refuse it.

@@ -1,3 +1,4 @@
+import ./cut { Reason }
 import ./helpers { a, a1, a1a, b, b1, c, stick, tree_of }
 import ./tag { Tag }
 
@@ -61,4 +62,17 @@ test "a branch isn't cut for rubbing against its own shoot, which would fall wit
 
 test "a branch that the owner keeps isn't cut" {
   expect Plan(sample(), 50).refusal(broken(helpers.e)) == :kept
+}
+
+test "a branch that a cut made room for falls only for damage, even with its parent" {
+  made = [Cut { tag: c, reason: each(Reason.rubbing(a1), Reason.crowding(a1)) }]
+  plan = Plan(sample(), 50, made: made)
+  expect plan.refusal(Cut { tag: a1, reason: :upright }) == :spared
+  expect plan.refusal(Cut { tag: a, reason: :upright }) == :spared
+  expect plan.refusal(Cut { tag: a1a, reason: :upright }) is none
+  expect plan.refusal(broken(a1)) is none and plan.refusal(broken(a)) is none
+
+  // Once damage has taken it, there's nothing left to spare.
+  expect Plan(sample(), 50, made: made + [broken(a1)]).refusal(Cut { tag: a, reason: :upright })
+    is none
 }
