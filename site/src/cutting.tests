@@ -50,6 +50,15 @@ test "a double click makes one cut, and Undo takes it back" {
   expect tab.is_visible("Cut 1 of 4")
 }
 
+test "Undo hands back only the latest cut's wood" {
+  tab = open_example_cuts()
+  make_cuts(tab, 3)
+  expect totals(tab) == ["16.8%", "19.1%", "20%"]
+  steps.choose(tab, "Undo cut 3")
+  tab.reload()
+  expect tab.is_visible("Cut 3 of 4") and totals(tab) == ["6.5%", "19.1%", "20%"]
+}
+
 test "keeping a branch spends the limit elsewhere, until the owner reconsiders" {
   tab = open_example_cuts()
   make_cuts(tab, 2)

@@ -5,7 +5,7 @@ import time { Date }
 import ./branch { Branch }
 import ./cut { Cut, is_gone, removed, whole }
 import ./limit { Limit }
-import ./plan { Plan }
+import ./plan { Plan, is_fair }
 import ./tag { Tag }
 import ./tree { Tree }
 
@@ -23,14 +23,24 @@ pub Planting is Json
 
 pub fn Planting.new(name: Str, tree: Tree = Tree()) -> Planting { Planting { name, tree } }
 
-pub fn Planting.cuts(self) -> List<Cut> { @made.map(made => made.cut) }
+pub fn Planting.cuts(self) -> List<Cut> {
+  claim result.size == @made.size and every at, made in @made { result[at] == made.cut }
+
+  @made.map(made => made.cut)
+}
 
 // Checks the cut afresh, since the advice that it came from may be out of date.
 pub fn Planting.record(edit self, next: Cut, limit: Limit, today: Date) -> Bool {
+  claim result == is_fair(old @tree, limit, old @cuts(), next)
   claim identical(@tree, old @tree)
   claim @made == if result { old @made + [Made { cut: next, on: today }] } else { old @made }
   claim removed(@tree, @cuts()) * 100 <= whole(@tree) * limit
     or removed(@tree, @cuts()) == removed(@tree, old @cuts())
+
+  // However old the advice was, one rub never costs both branches.
+  claim every made in old @made {
+    if next.reason == :rubbing(made.cut.tag) { not result }
+  }
 
   var plan = Plan(@tree, limit, made: @cuts())
   if not plan.add(next) { return false }
@@ -38,8 +48,15 @@ pub fn Planting.record(edit self, next: Cut, limit: Limit, today: Date) -> Bool 
   true
 }
 
-// For a cut that was ticked off by mistake.
+// For a cut that was ticked off by mistake. Only the latest one can be taken back.
 pub fn Planting.take_back(edit self, tag: Tag) {
+  spec before = old @made
+  claim identical(@tree, old @tree)
+  claim @made == if before.last()?.cut.tag == tag { before[..before.size - 1] } else { before[..] }
+
+  // Every other cut goes on counting toward the limit.
+  claim every made in before { made.cut.tag == tag or @made.has(made) }
+
   if @made.last()?.cut.tag == tag { @made.pop() }
 }
 

@@ -55,6 +55,26 @@ test "only the latest cut is taken back" {
   expect planting == sample()
 }
 
+test "taking back the second of two cuts leaves the first one counted" {
+  var planting = pruned()
+  expect planting.record(broken(b), 30, day("2027-01-10"))
+  planting.take_back(a1)
+  expect planting.cuts() == [broken(a1), broken(b)]
+  planting.take_back(b)
+  expect planting == pruned()
+  expect not planting.record(broken(b), 25, day("2027-01-10"))
+}
+
+test "once one of a rubbing pair is ticked off, the other can't be for that rub" {
+  var planting = sample()
+  expect planting.describe(stick(b, :south, 100), [a1])
+  (first, second) = each((a1, b), (b, a1))
+  expect planting.record(Cut { tag: first, reason: :rubbing(second) }, 50, day("2027-01-09"))
+  expect not planting.record(Cut { tag: second, reason: :rubbing(first) }, 50, day("2027-01-09"))
+  expect not planting.record(Cut { tag: second, reason: :upright }, 50, day("2027-01-09"))
+  expect planting.record(broken(second), 50, day("2027-01-09"))
+}
+
 test "a side branch stays on a branch that's shortened" {
   var planting = sample()
   expect planting.describe(stick(a, :north, 80), [])
