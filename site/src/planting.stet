@@ -102,19 +102,84 @@ pub fn Planting.erase(edit self, tag: Tag) {
 // The day that a new year's limit opens, or none if nothing has been cut. Dead wood can be cleared
 // at any time, so that doesn't put the day off.
 pub fn Planting.renewal(self) -> Date? {
-  cuts = @cuts()
-  var latest = try @made.first()?.on
-  for at, made in @made {
-    if cut.live_wood_falling(@tree, cuts[..at], made.cut) > 0 { latest = max(latest, made.on) }
+  claim every today: Date {
+    (result is some(day) and day <= today) == @is_year_over(today)
   }
 
-  latest.plus_months(months_of_rest)
+  cuts = @cuts()
+  first = try @made.first()
+  var latest: Date? = none
+  for at, made in @made {
+    invariant (latest is none) == (removed(@tree, cuts[..at]) == 0)
+    invariant every earlier in 0..at {
+      if @took_live_wood(earlier) { latest is some(day) and @made[earlier].on <= day }
+    }
+
+    invariant if latest is some(day) {
+      any earlier in 0..at { @took_live_wood(earlier) and @made[earlier].on == day }
+    }
+
+    prove cuts[..at + 1] == cuts[..at] + [made.cut]
+    if cut.live_wood_falling(@tree, cuts[..at], made.cut) > 0 {
+      latest = max(latest else made.on, made.on)
+    }
+  }
+
+  (latest else first.on).plus_months(months_of_rest)
 }
 
-pub fn Planting.is_rested(self, today: Date) -> Bool { @renewal() is some(day) and day <= today }
+// What claims mean by the end of a year. It has its own ten, so that it checks `months_of_rest`.
+pub spec fn Planting.is_year_over(self, today: Date) -> Bool {
+  if @made.is_empty() { return false }
+  if removed(@tree, @cuts()) == 0 { return is_ten_months_on(@made[0].on, today) }
+  every at, made in @made {
+    if @took_live_wood(at) { is_ten_months_on(made.on, today) }
+  }
+}
+
+spec fn is_ten_months_on(from: Date, to: Date) -> Bool {
+  from.plus_months(10) is some(day) and day <= to
+}
+
+spec fn Planting.took_live_wood(self, at: Int) -> Bool {
+  removed(@tree, @cuts()[..at + 1]) > removed(@tree, @cuts()[..at])
+}
+
+pub fn Planting.is_rested(self, today: Date) -> Bool {
+  claim result == @is_year_over(today)
+
+  @renewal() is some(day) and day <= today
+}
 
 // Takes last year's cuts off the tree for good.
 pub fn Planting.start_new_year(edit self, today: Date) {
+  spec before = old self
+  spec cuts = before.cuts()
+  claim if before.is_year_over(today) { @made.is_empty() } else { identical(self, before) }
+
+  // What's left is just the branches that no cut took, and the rubs between them.
+  claim if before.is_year_over(today) {
+    @tree.branches == before.tree.branches.filter(branch => not is_gone(branch.tag, cuts))
+  }
+
+  claim if before.is_year_over(today) {
+    every one: Tag {
+      every other: Tag {
+        @tree.are_rubbing(one, other)
+          == (before.tree.are_rubbing(one, other)
+            and not is_gone(one, cuts)
+            and not is_gone(other, cuts))
+      }
+    }
+  }
+
+  // The harm is a second limit in one winter, so no live wood is forgotten within 300 days.
+  claim every at, made in before.made {
+    if before.took_live_wood(at) and today.start_of_day() - made.on.start_of_day() < 300 * 24h {
+      identical(self, before)
+    }
+  }
+
   if not @is_rested(today) { return }
   @tree = cut.tree_after(@tree, @cuts())
   @made = []

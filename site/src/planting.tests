@@ -39,6 +39,23 @@ test "the limit renews ten months after the last cut of live wood, and no sooner
   expect planting.made.is_empty() and planting.tree.branches.map(branch => branch.tag) == [a, c]
 }
 
+test "if only dead wood was taken, the year ends ten months after the first cut" {
+  var planting = sample()
+  expect planting.describe(stick(c, :west, 150, health: :dead), [])
+  expect planting.renewal() is none and not planting.is_rested(day("9999-12-31"))
+  expect planting.record(Cut { tag: d, reason: :dead }, 0, day("2027-04-30"))
+  expect planting.record(Cut { tag: c, reason: :dead }, 0, day("2027-08-01"))
+  expect planting.renewal() == day("2028-02-29")
+}
+
+test "if the clock is put back, the year still ends ten months after the latest live wood" {
+  var planting = sample()
+  expect planting.record(Cut { tag: d, reason: :dead }, 30, day("2037-01-09"))
+  expect planting.record(broken(a1), 30, day("2027-02-20"))
+  expect planting.record(broken(b), 30, day("2027-01-09"))
+  expect planting.renewal() == day("2027-12-20")
+}
+
 test "a cut can't be hidden by changing or erasing its branch" {
   var planting = pruned()
   expect not planting.describe(stick(a1, :east, 5), [])
