@@ -66,6 +66,29 @@ pub fn Draft.questions(self, planting: Planting) -> List<Question> {
 // Returns the tag that the branch was saved under, or none if there's no longer a place for it.
 // The tree may have changed since the questions began, here or in another tab.
 pub fn Draft.save_to(self, edit planting: Planting) -> Tag? {
+  spec before = old planting
+  claim planting.made == before.made
+  claim if result is none { identical(planting, before) }
+
+  // A new branch never takes the place of another, and old answers never bring one back.
+  claim if result is some(tag) { planting.tree.has(tag) and before.tree.has(tag) != @is_new }
+
+  // What's saved is what was answered.
+  claim if result is some(tag) {
+    any now in planting.tree.branches { now == Branch { ..@branch, tag, is_kept: now.is_kept } }
+      and every other: Tag {
+        planting.tree.are_rubbing(tag, other)
+          == (@rubs.has(other) and other != tag and planting.tree.has(other))
+      }
+  }
+
+  // No answers undo the owner's wish to keep a branch.
+  claim every was in before.tree.branches {
+    if was.is_kept {
+      any now in planting.tree.branches { now.tag == was.tag and now.is_kept }
+    }
+  }
+
   var answers = copy @branch
   if not @is_new {
     answers.is_kept = try planting.tree.get(answers.tag)?.is_kept

@@ -18,6 +18,12 @@ pub data Made { cut: Cut, on: Date }
 pub type Planting { pub name: Text, pub readonly tree: Tree, pub readonly made: List<Made> = [] }
   // allow(slow-guard): A young tree has a few dozen branches.
   claim every made in @made { @tree.has(made.cut.tag) }
+  // Only Undo and the new year hand wood back, whatever methods are added later.
+  claim every pub method except [take_back, start_new_year] {
+    @made.starts_with(old @made) and wood_cut(@tree, @made) >= wood_cut(old @tree, old @made)
+  }
+
+pub spec fn wood_cut(tree: Tree, made: [Made]) -> Int { removed(tree, made.map(it => it.cut)) }
 
 pub Planting is Json
 
@@ -62,14 +68,31 @@ pub fn Planting.take_back(edit self, tag: Tag) {
 
 // Saves the answers about a branch. Returns false if it has been cut, or has nothing to grow from.
 pub fn Planting.describe(edit self, branch: Branch, rubs: [Tag]) -> Bool {
+  spec has_parent = if branch.tag.parent() is some(parent) { old @tree.has(parent) } else { true }
+  claim result == (has_parent and not is_gone(branch.tag, @cuts()))
   claim @made == old @made and removed(@tree, @cuts()) == removed(old @tree, @cuts())
+  claim if result { @tree.branches.has(branch) } else { identical(self, old self) }
+
+  // It rubs just the branches that were ticked, whatever had its tag before.
+  claim if result {
+    every other: Tag {
+      @tree.are_rubbing(branch.tag, other)
+        == (rubs.has(other) and other != branch.tag and @tree.has(other))
+    }
+  }
+
+  claim are_others_alike(old @tree, @tree, branch.tag)
 
   if not @put_standing(branch) { return false }
   @tree.set_rubs(branch.tag, rubs)
 
   // If the branch is now shorter, whatever started beyond its tip moves back to it.
+  spec described = @tree
   for side in @tree.growing_on(branch.tag) {
     invariant @made == old @made and removed(@tree, @cuts()) == removed(old @tree, @cuts())
+    invariant @tree.rubs == described.rubs and @tree.branches.has(branch)
+    invariant every tag: Tag { @tree.has(tag) == described.has(tag) }
+    invariant are_others_alike(old @tree, @tree, branch.tag)
 
     if side.start > branch.length { _ = @put_standing(Branch { ..side, start: branch.length }) }
   }
@@ -77,7 +100,20 @@ pub fn Planting.describe(edit self, branch: Branch, rubs: [Tag]) -> Bool {
   true
 }
 
+// Every branch but the one with `tag` is still there, and at most starts somewhere else.
+pub spec fn are_others_alike(before: Tree, after: Tree, tag: Tag) -> Bool {
+  every was in before.branches {
+    was.tag == tag or any now in after.branches { now == Branch { ..was, start: now.start } }
+  }
+}
+
 pub fn Planting.set_kept(edit self, tag: Tag, is_kept: Bool) {
+  claim @made == old @made and @tree.rubs == old @tree.rubs
+  claim every was in old @tree.branches {
+    is_chosen = was.tag == tag and not is_gone(tag, @cuts())
+    @tree.branches.has(if is_chosen { Branch { ..was, is_kept } } else { was })
+  }
+
   if @tree.get(tag) is some(branch) { _ = @put_standing(Branch { ..branch, is_kept }) }
 }
 
@@ -94,7 +130,16 @@ pub fn Planting.can_erase(self, tag: Tag) -> Bool {
 
 // For a branch that was described by mistake.
 pub fn Planting.erase(edit self, tag: Tag) {
+  spec is_clear = every made in old @made {
+    not made.cut.tag.carries(tag) and not tag.carries(made.cut.tag)
+  }
+
   claim @made == old @made and removed(@tree, @cuts()) == removed(old @tree, @cuts())
+  claim if is_clear {
+    @tree.branches == (old @tree.branches).filter(branch => not tag.carries(branch.tag))
+  } else {
+    identical(self, old self)
+  }
 
   if @can_erase(tag) { @tree.remove([tag]) }
 }

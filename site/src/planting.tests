@@ -97,3 +97,13 @@ test "a side branch stays on a branch that's shortened" {
   expect planting.describe(stick(a, :north, 80), [])
   expect planting.tree.get(a1)?.start == 80
 }
+
+test "a branch that's erased and described again has lost its rubs, but is still spared" {
+  var planting = sample()
+  expect planting.describe(stick(b, :south, 100), [a1, c])
+  expect planting.record(Cut { tag: a1, reason: :rubbing(b) }, 50, day("2027-01-09"))
+  planting.erase(b)
+  expect planting.describe(stick(b, :south, 100, slope: :upright), [])
+  expect planting.tree.rubs.is_empty()
+  expect not planting.record(Cut { tag: b, reason: :upright }, 50, day("2027-01-09"))
+}
