@@ -7,7 +7,18 @@ import widgets/toasts
 import ./designer { LimitButton }
 import ./garden
 import ./home { Home }
+import ./orchard { Orchard }
+import ./planting { Planting }
 import ./workspace { Workspace }
+
+// No handler ticks off a cut against a limit of its own, or dates one by anything but the clock.
+claim never uses Planting.record except [Orchard.record]
+claim before Orchard.record(_, _, _, day) { garden.today returned day }
+
+// A tree's cuts are wiped only by the clock, or once the owner has agreed to delete it.
+claim never uses Planting.new except [Orchard.plant, Orchard.plant_example]
+claim before Planting.start_new_year(_, day) { garden.today returned day }
+claim before Orchard.forget(_, _) { dialog.confirm returned true }
 
 const config = site.Config { base: "./" }
 

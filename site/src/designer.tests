@@ -1,13 +1,7 @@
-import test_tabs { BrowserTab, css, open_tab }
-import ./steps { make_cuts, open_example_cuts }
+import test_tabs { css, open_tab }
+import ./steps { make_cuts, open_example_cuts, set_limit }
 
 with test_tabs
-
-fn set_limit(tab: BrowserTab, percent: Int) {
-  tab.click(css(".masthead > button"))
-  tab.type("Yearly limit", "{percent}")
-  tab.click("Set the limit")
-}
 
 test "the designer's link sets the limit in a client's browser, once" {
   tab = open_tab("/")

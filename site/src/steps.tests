@@ -1,5 +1,5 @@
 // What a person does on the page, for page tests to share.
-import test_tabs { BrowserTab, open_tab, wait }
+import test_tabs { BrowserTab, css, open_tab, wait }
 
 pub fn open_example() -> BrowserTab {
   tab = open_tab("/")
@@ -47,4 +47,10 @@ pub fn choose(tab: BrowserTab, button: Str) {
 
 pub fn make_cuts(tab: BrowserTab, count: Int) {
   for _ in 0..count { choose(tab, "I’ve made this cut") }
+}
+
+pub fn set_limit(tab: BrowserTab, percent: Int) {
+  tab.click(css(".masthead > button"))
+  tab.type("Yearly limit", "{percent}")
+  tab.click("Set the limit")
 }

@@ -1,0 +1,77 @@
+import test_tabs { BrowserTab, css, open_tab }
+import ./steps { make_cuts, open_example_cuts }
+
+with test_tabs
+
+// Does something, and then has the tab forget it, as if another tab had done it unheard.
+fn behind_its_back(tab: BrowserTab, act: fn()) {
+  before = tab.stored(:local, "garden")
+  act()
+  after = tab.stored(:local, "garden")
+  tab.store(:local, "garden", before)
+  tab.store(:local, "garden", after, is_heard: false)
+}
+
+test "a tab that hasn't heard of a lower limit can't tick off a cut that passes it" {
+  tab = open_example_cuts()
+  make_cuts(tab, 1)
+
+  // F is 48,400 of 754,900. If that's too much, H and A2 are advised, and they come to 40,960.
+  (percent, cut_so_far, planned) = each((6, "0.0%", "5.5%"), (7, "6.5%", "6.5%"))
+  behind_its_back(tab, () => steps.set_limit(tab, percent))
+  expect tab.is_visible("Limit 20%") and tab.is_visible("Take off F. It has canker.")
+  make_cuts(tab, 1)
+  expect tab.is_visible("The advice has changed, so that cut wasn’t recorded.") == (percent == 6)
+  tab.reload()
+  expect tab.texts(css(".gauge dd")) == [cut_so_far, planned, "{percent}%"]
+}
+
+test "a tab that hasn't heard that a branch is kept can't tick it off" {
+  tab = open_example_cuts()
+  behind_its_back(tab, () => steps.choose(tab, "I’d rather keep A1"))
+  make_cuts(tab, 1)
+  expect tab.is_visible("The advice has changed, so that cut wasn’t recorded.")
+  expect tab.is_visible("You’re keeping A1.")
+}
+
+test "Undo in a tab that hasn't heard of a later cut takes back neither" {
+  tab = open_example_cuts()
+  make_cuts(tab, 2)
+  behind_its_back(tab, () => make_cuts(tab, 1))
+  steps.choose(tab, "Undo cut 2")
+  tab.reload()
+  expect tab.is_visible("Cut 4 of 4")
+}
+
+test "each tree has its own cuts, and trying the example again doesn't renew its limit" {
+  tab = open_example_cuts()
+  make_cuts(tab, 2)
+  for button in ["Describe another tree", "Try an example", "Describe another tree"] {
+    tab.click("Which Branch to Cut")
+    tab.click(button)
+  }
+
+  tab.click("Which Branch to Cut")
+  expect tab.texts(css(".caption small"))
+    == ["9 branches, after 2 cuts", "0 branches", "0 branches"]
+}
+
+// The page's first version saved this, after B was cut for rubbing against A.
+const first_save = `{"yearly_limit":20,"trees":[[1,{"name":"My apple tree","tree":{"branches":[`
+  + `{"tag":{"limb":1,"side":0,"shoot":0},"start":80,"direction":"east","slope":"rising",`
+  + `"length":120,"thickness":30,"health":"sound","is_kept":false},`
+  + `{"tag":{"limb":2,"side":0,"shoot":0},"start":90,"direction":"east","slope":"rising",`
+  + `"length":100,"thickness":10,"health":"sound","is_kept":false}],`
+  + `"rubs":[{"one":{"limb":2,"side":0,"shoot":0},"other":{"limb":1,"side":0,"shoot":0}}]},`
+  + `"made":[{"cut":{"tag":{"limb":2,"side":0,"shoot":0},`
+  + `"reason":{"rubbing":{"limb":1,"side":0,"shoot":0}}},"on":"2027-03-01"}]}]],"next_id":2}`
+
+test "a garden that the first version saved still opens, with its cut counted" {
+  tab = open_tab("/")
+  tab.store(:local, "garden", first_save)
+  tab.visit("/?tree=1&stage=cuts")
+  expect tab.texts(css(".checklist .what")) == ["B rubs against A"]
+
+  // B is 10,000 out of 118,000.
+  expect tab.texts(css(".gauge dd")) == ["8.5%", "8.5%", "20%"]
+}

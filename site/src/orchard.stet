@@ -1,0 +1,91 @@
+// The owner's trees and the designer's limit. They're one value, so that a cut is always checked
+// against the limit that's saved with it.
+import json { Json }
+import time { Date }
+import ./cut { Cut, removed, whole }
+import ./example
+import ./limit { Limit }
+import ./plan { is_fair }
+import ./planting { Made, Planting }
+
+pub const example_id = 0
+
+pub type Orchard {
+  pub readonly yearly_limit: Limit = limit.usual,
+  pub readonly trees: Map<Int, Planting> = Map(),
+  next_id: Int = 1,
+}
+  // The next id is free.
+  claim @next_id > example_id and every id, _ in @trees { id < @next_id }
+  claim every pub method except [set_limit] { @yearly_limit == old @yearly_limit }
+
+pub Orchard is Json
+
+pub fn Orchard.new() -> Orchard { Orchard {} }
+
+spec fn are_other_trees_alike(before: Orchard, after: Orchard, id: Int) -> Bool {
+  every other: Int {
+    other == id or identical(after.trees.get(other), before.trees.get(other))
+  }
+}
+
+pub fn Orchard.set_limit(edit self, percent: Limit) {
+  claim @yearly_limit == percent and identical(@trees, old @trees)
+
+  @yearly_limit = percent
+}
+
+// Returns the new tree's id.
+pub fn Orchard.plant(edit self) -> Int {
+  claim @trees.has(result) and not (old @trees).has(result)
+  claim are_other_trees_alike(old self, self, result)
+
+  id = @next_id
+  @trees[id] = Planting(if id == 1 { "My apple tree" } else { "Apple tree {id}" })
+  @next_id += 1
+  id
+}
+
+// If the example is here already, it's left as it is, with its cuts.
+pub fn Orchard.plant_example(edit self) {
+  claim @trees.has(example_id)
+  claim every id, planting in old @trees { identical(@trees.get(id), some(planting)) }
+
+  _ = @trees.get_or_insert(example_id, Planting("The example tree", tree: example.apple))
+}
+
+pub fn Orchard.forget(edit self, id: Int) {
+  claim not @trees.has(id) and are_other_trees_alike(old self, self, id)
+
+  @trees.retain((other, _) => other != id)
+}
+
+// Returns none if there's no such tree.
+pub fn Orchard.change<R: Owned>(
+  edit self,
+  id: Int,
+  make_change: pure fn(edit Planting) -> R,
+) -> R? {
+  claim are_other_trees_alike(old self, self, id)
+
+  if edit @trees.get(id) is some(planting) { some(make_change(edit planting)) } else { none }
+}
+
+pub fn Orchard.record(edit self, id: Int, next: Cut, today: Date) -> Bool {
+  spec before = (old @trees).get(id)
+  claim result == (before is some(was) and is_fair(was.tree, @yearly_limit, was.cuts(), next))
+  claim are_other_trees_alike(old self, self, id)
+  claim if before is some(was) {
+    @trees.get(id) is some(now)
+      and identical(now.tree, was.tree)
+      and now.made == if result { was.made + [Made { cut: next, on: today }] } else { was.made }
+  }
+
+  // Live wood is ticked off only if the year's total is then within the designer's limit.
+  claim if before is some(was) and @trees.get(id) is some(now) {
+    removed(now.tree, now.cuts()) * 100 <= whole(now.tree) * @yearly_limit
+      or removed(now.tree, now.cuts()) == removed(was.tree, was.cuts())
+  }
+
+  edit @trees.get(id) is some(planting) and planting.record(next, @yearly_limit, today)
+}
