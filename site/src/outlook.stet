@@ -1,6 +1,6 @@
 // What's left to do once this winter's cuts are made.
 import ./advice { Hold }
-import ./cut { Cut }
+import ./cut { Cut, is_gone, removed, whole }
 import ./explanation
 import ./faults
 import ./plan { Plan }
@@ -16,9 +16,47 @@ pub data Leftover { fault: Cut, delay: Delay }
 // it isn't made now. `watch` has the faults that even those would leave, and why they would.
 pub data Outlook { next_winter: List<Leftover>, watch: List<Leftover> }
 
+spec fn Outlook.next_cuts(self) -> [Cut] { @next_winter.map(leftover => leftover.fault) }
+
 pub fn after(plan: Plan) -> Outlook {
+  spec left = plan.remaining()
+
+  // Next winter's cuts are within the same limit, on the tree that this winter leaves.
+  claim removed(left, result.next_cuts()) * 100 <= whole(left) * plan.limit
+
+  // None of them is on wood that has gone, takes a kept branch, or is for a rub that's been cured.
+  claim every at, it in result.next_winter {
+    left.has(it.fault.tag) and every earlier in 0..at {
+      not result.next_winter[earlier].fault.tag.carries(it.fault.tag)
+    }
+  }
+
+  claim every it in result.next_winter {
+    every branch in left.branches {
+      if branch.is_kept { not it.fault.tag.carries(branch.tag) }
+    }
+  }
+
+  claim every at, it in result.next_winter {
+    if it.fault.reason is :rubbing(other) {
+      plan.tree.are_rubbing(it.fault.tag, other)
+        and not is_gone(other, plan.cuts)
+        and every earlier in 0..=at { not result.next_winter[earlier].fault.tag.carries(other) }
+    }
+  }
+
   following = advice.advise(plan.remaining(), plan.limit)
-  Outlook {
+  prove following.made_count == 0 and identical(following.tree, left)
+  prove removed(left, following.cuts[..0]) == 0
+  prove whole(left) * plan.limit >= 0
+  prove removed(left, following.cuts) * 100 <= whole(left) * plan.limit
+  prove every next in following.cuts {
+    every branch in left.branches {
+      if branch.is_kept { not next.tag.carries(branch.tag) }
+    }
+  }
+
+  outlook = Outlook {
     next_winter: following.cuts.map(fault => Leftover {
       fault,
       delay: :held(hold_on(plan, fault)),
@@ -26,6 +64,9 @@ pub fn after(plan: Plan) -> Outlook {
     watch: once_each(open_after(following)
       .map(fault => Leftover { fault, delay: delay_of(following, fault) })),
   }
+
+  prove outlook.next_cuts() == following.cuts
+  outlook
 }
 
 fn open_after(plan: Plan) -> List<Cut> { advice.still_open(faults.find(plan.tree), plan.cuts) }

@@ -18,6 +18,16 @@ test "a cut that doesn't fit this year is next winter's" {
   expect outlook.watch.is_empty()
 }
 
+test "next winter's limit is a share of what this winter leaves" {
+  // A1 is 100 of 1,000 cm, and B1 is then 100 of 900, or 11.1%.
+  shoots = [stick(a1, :north, 100, health: :cankered), stick(b1, :east, 100, health: :broken)]
+  split = Cut { tag: b1, reason: :broken }
+  expect outlook_for(shoots, 11)
+    == Outlook { next_winter: [], watch: [Leftover { fault: split, delay: :too_large }] }
+  expect outlook_for(shoots, 12)
+    == Outlook { next_winter: [Leftover { fault: split, delay: :held(:over_limit) }], watch: [] }
+}
+
 test "a branch that no year's limit could cover isn't promised for next winter" {
   outlook = outlook_for([stick(e, :north, 300, health: :cankered, start: 200, slope: :upright)], 20)
   expect outlook.next_winter.is_empty()
