@@ -41,8 +41,10 @@ pub data Sketch { branches: [Branch; 10], is_there: [Bool; 10], rubs: List<(Slot
 
 pub type Slot = Int where 0 <= it < 10
 
+pub const sketch_tags = [a, a1, a1a, a2, b, b1, c, d, e, f]
+
 pub fn Sketch.tree(self) -> Tree {
-  tags = [a, a1, a1a, a2, b, b1, c, d, e, f]
+  tags = sketch_tags
   var tree = Tree()
   for slot, tag in tags {
     drawn = @branches[slot]

@@ -40,7 +40,7 @@ pub type Plan {
   claim every at in @made_count..@cuts.size {
     every earlier in 0..at {
       if @cuts[earlier].reason.other() is some(spared) and @cuts[at].tag.carries(spared) {
-        @cuts[at].reason.is_damage() or is_gone(spared, @cuts[..at])
+        @cuts[at].reason.is_damage() or not @tree.has(spared) or is_gone(spared, @cuts[..at])
       }
     }
   }
@@ -63,7 +63,9 @@ pub spec fn is_fair(tree: Tree, limit: Limit, cuts: [Cut], next: Cut) -> Bool {
   }
 
   leaves_spared = next.reason.is_damage() or every earlier in cuts {
-    if earlier.reason.other() is some(spared) and next.tag.carries(spared) { is_gone(spared, cuts) }
+    if earlier.reason.other() is some(spared) and next.tag.carries(spared) {
+      not tree.has(spared) or is_gone(spared, cuts)
+    }
   }
 
   is_standing and is_affordable and is_rub_real and leaves_kept and leaves_spared
@@ -114,6 +116,7 @@ pub fn Plan.is_spared_from(self, next: Cut) -> Bool {
   not next.reason.is_damage() and @cuts.any(earlier => {
     earlier.reason.other() is some(spared)
       and next.tag.carries(spared)
+      and @tree.has(spared)
       and not is_gone(spared, @cuts)
   })
 }

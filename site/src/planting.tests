@@ -107,3 +107,12 @@ test "a branch that's erased and described again has lost its rubs, but is still
   expect planting.tree.rubs.is_empty()
   expect not planting.record(Cut { tag: b, reason: :upright }, 50, day("2027-01-09"))
 }
+
+test "a spared branch that's erased no longer shields its parent" {
+  var planting = sample()
+  expect planting.describe(stick(helpers.a2, :east, 10), [a1])
+  expect planting.record(Cut { tag: helpers.a2, reason: :rubbing(a1) }, 50, day("2027-01-09"))
+  expect not planting.record(Cut { tag: a, reason: :upright }, 50, day("2027-01-09"))
+  planting.erase(a1)
+  expect planting.record(Cut { tag: a, reason: :upright }, 50, day("2027-01-09"))
+}
