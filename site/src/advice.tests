@@ -28,6 +28,19 @@ test "dead wood comes first, then canker, then rubbing, for as long as the limit
   expect cuts_for(tree, 0) == [(e, :dead)]
 }
 
+test "the worse fault comes first, even if a later cut would cure more" {
+  tree = with_frame(
+    [
+      stick(c1, :south, 20),
+      stick(b1, :east, 20, health: :broken, slope: :upright),
+      stick(a1, :north, 20, health: :cankered, slope: :upright),
+      stick(e, :west, 20, health: :dead),
+    ],
+    rubs: [(b1, c), (b1, d), (c1, a), (c1, b), (c1, d), (c1, c)],
+  )
+  expect cuts_for(tree, 50) == [(e, :dead), (a1, :cankered), (b1, :broken), (c1, :rubbing(a))]
+}
+
 test "of two equal branches that rub, the one on the heavy side goes" {
   pair = [stick(a1, :east, 60), stick(b1, :north, 60)]
   expect cuts_for(with_frame(pair + [stick(e, :east, 90, start: 200)], rubs: [(a1, b1)]), 50)
@@ -51,6 +64,24 @@ test "a sound branch isn't cut for rubbing against a cankered one that's too lar
   )
   expect cuts_for(tree, 20) == []
   expect cuts_for(tree, 30) == [(e, :cankered)]
+}
+
+test "a sound branch isn't cut for rubbing against a shoot on cankered wood" {
+  shoots = [stick(a1, :east, 20), stick(b1, :north, 20, is_kept: true)]
+  expect cuts_for(with_frame(shoots, rubs: [(a1, b1)]), 20) == [(a1, :rubbing(b1))]
+  cankered = stick(b, :east, 200, health: :cankered)
+  expect cuts_for(with_frame([cankered] + shoots[..], rubs: [(a1, b1)]), 20) == []
+}
+
+test "two shoots that crowd each other cost one shoot, and not the branch that carries both" {
+  a1b = Tag { ..a1, shoot: 2 }
+  tree = with_frame([
+    stick(a1, :north, 20, slope: :upright),
+    stick(a1a, :north, 10),
+    stick(a1b, :north, 10),
+    stick(e, :south, 40, start: 200),
+  ])
+  expect cuts_for(tree, 20) == [(a1a, :crowding(a1b))]
 }
 
 test "if the owner keeps one of a rubbing pair, the other goes" {
@@ -124,6 +155,27 @@ test "on any tree, dead wood goes unless it carries something live or kept" (
     expect left.any(
       other => branch.tag.carries(other.tag) and (other.health != :dead or other.is_kept)
     )
+  }
+}
+
+test "on any tree, each cut's reason is true of its branch" (sketch: helpers.Sketch, limit: Limit) {
+  tree = sketch.tree()
+  for next in advise(tree, limit).cuts {
+    branch = tree.get(next.tag) else panic("an advised branch is there")
+    expect match next.reason {
+      :dead => branch.health == :dead
+      :cankered => branch.health == :cankered
+      :broken => branch.health == :broken
+      :rubbing(other) => sketch.rubs.any(
+        ((one, two)) => [helpers.sketch_tags[one], helpers.sketch_tags[two]].sorted()
+          == [next.tag, other].sorted()
+      )
+      :crowding(other) => other.parent() == next.tag.parent()
+        and tree.get(other) is some(sibling)
+        and (sibling.start - branch.start).abs() < 40
+      :inward => branch.tag.parent() is not none
+      :upright => branch.slope == :upright
+    }
   }
 }
 

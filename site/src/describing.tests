@@ -109,3 +109,14 @@ test "a drag that comes back to its tag doesn't pick it, and one that leaves the
   tab.click(css(".tag .ticket", text: "F"))
   expect tab.is_visible("Branch F")
 }
+
+test "a branch that carries a cut can't be erased" {
+  tab = open_example()
+  tab.click(css(".tag[data-tag=A] .ticket"))
+  expect tab.is_visible("Erase")
+  tab.click("Cut")
+  steps.make_cuts(tab, 1)
+  tab.click("Describe")
+  tab.click(css(".tag[data-tag=A] .ticket"))
+  expect tab.is_visible("Branch A") and not tab.is_visible("Erase")
+}

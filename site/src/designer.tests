@@ -22,8 +22,21 @@ test "the designer's link sets the limit in a client's browser, once" {
 }
 
 test "a link with a bad limit changes nothing" {
-  tab = open_tab("/?limit={each("90", "-5", "lots", "")}")
+  tab = open_tab("/?limit={each("51", "90", "-5", "lots", "")}")
   expect tab.is_visible("That link’s limit couldn’t be read, so it stays at 20%.")
+}
+
+test "a link can set either end of the range" {
+  percent = each(0, 50)
+  expect open_tab("/?limit={percent}").is_visible("Limit {percent}%")
+}
+
+test "cuts that just reach the limit aren't said to be over it" {
+  tab = open_example_cuts()
+  set_limit(tab, 0)
+  make_cuts(tab, 1)
+  expect tab.texts(css(".gauge dd")) == ["0.0%", "0.0%", "0%"]
+  expect tab.count(css(".gauge .alert")) == 0
 }
 
 test "the advice follows the limit" {

@@ -1,3 +1,4 @@
+import time
 import ./helpers { a, a1, b, stick, tree_of }
 
 fn sample() -> Planting { Planting("Cox", tree: tree_of([stick(a, :north, 100)])) }
@@ -22,4 +23,23 @@ test "saving old answers neither forgets a wish to keep the branch, nor brings b
 test "the first guess at a side branch fits on its parent" (parent: Branch) {
   side = sprouting(tree_of([Branch { ..parent, tag: a }]), a) else panic("A has room")
   expect side.branch.tag == a1 and side.branch.start <= parent.length
+}
+
+test "changing a branch keeps its rubs, and doesn't ask about one that has been cut" {
+  sticks = [stick(a, :north, 100), stick(b, :east, 10), stick(helpers.c, :west, 100)]
+  var planting = Planting("Cox", tree: tree_of(sticks, rubs: [(a, b), (a, helpers.c)]))
+  today = time.Date.of(2027, 1, 9) else panic("that's a date")
+  expect planting.record(cut.Cut { tag: b, reason: :rubbing(a) }, 20, today)
+  revised = revising(planting.tree, a) else panic("A is there")
+  expect revised.neighbors(planting) == [helpers.c]
+  expect revised.save_to(edit planting) == a
+
+  // The rub with B has to be there still, in case that cut is taken back.
+  expect planting.tree.rubbed_by(a) == [b, helpers.c]
+}
+
+test "a side branch on a dead one is first guessed to be dead" {
+  (health, guess) =
+    each((branch.Health.dead, branch.Health.dead), (branch.Health.cankered, branch.Health.sound))
+  expect sprouting(tree_of([stick(a, :north, 100, health: health)]), a)?.branch.health == guess
 }

@@ -28,3 +28,10 @@ test "each step has only its own wood and side branches, and the balance either 
     refusal: :over_limit,
   }
 }
+
+test "live wood never shows as nothing, even if it's lost in the rounding of the total" {
+  trunk_sized = Branch { ..stick(a, :north, 300), thickness: 100 }
+  tree = tree_of([trunk_sized, stick(b, :east, 5), stick(c, :west, 5)])
+  made = [b, c].map(tag => Cut { tag, reason: :broken })
+  expect steps(Plan(tree, 20, made: made)).map(step => step.share) == [1, 1]
+}

@@ -30,3 +30,9 @@ test "a side branch that turns back or goes straight up crowds the middle" {
   expect find(tree).map(fault => (fault.tag, fault.reason))
     == [(a1, :inward), (a2, :broken), (a2, :upright)]
 }
+
+test "a branch has a fault for each branch that it rubs" {
+  sticks = [stick(a, :north, 100), stick(b, :east, 100), stick(helpers.c, :west, 100)]
+  tree = tree_of(sticks, rubs: [(a, b), (helpers.c, a)])
+  expect reasons_to_cut(tree, sticks[0]) == [:rubbing(b), :rubbing(helpers.c)]
+}

@@ -3,9 +3,12 @@ import ./helpers { Sketch, a, a1, b, b1, c, d, e, stick, tree_of }
 import ./limit { Limit }
 import ./tag { Tag }
 
+fn frame() -> List<Branch> {
+  [stick(a, :north, 200), stick(b, :east, 200), stick(c, :south, 200), stick(d, :west, 200)]
+}
+
 fn outlook_for(more: [Branch], limit: Limit, rubs: [(Tag, Tag)] = []) -> Outlook {
-  frame = [stick(a, :north, 200), stick(b, :east, 200), stick(c, :south, 200), stick(d, :west, 200)]
-  after(advice.advise(tree_of(frame + more, rubs: rubs), limit))
+  after(advice.advise(tree_of(frame() + more, rubs: rubs), limit))
 }
 
 test "a cut that doesn't fit this year is next winter's" {
@@ -37,6 +40,24 @@ test "a branch that no year's limit could cover isn't promised for next winter" 
 test "the survivor of a rubbing pair isn't cut next winter either" {
   outlook = outlook_for([stick(a1, :east, 20), stick(b1, :north, 30)], 20, rubs: [(a1, b1)])
   expect outlook == Outlook { next_winter: [], watch: [] }
+}
+
+test "a fault that's held back says why" {
+  kept = outlook_for([stick(a1, :north, 20, slope: :upright, is_kept: true)], 20)
+  expect kept.watch == [Leftover { fault: Cut { tag: a1, reason: :upright }, delay: :held(:kept) }]
+
+  shoots = [stick(a1, :north, 20, slope: :upright), stick(b1, :east, 20)]
+  tree = tree_of(frame() + shoots[..], rubs: [(a1, b1)])
+  spared = after(advice.advise(tree, 20, made: [Cut { tag: b1, reason: :rubbing(a1) }]))
+  expect spared.next_winter
+    == [Leftover { fault: Cut { tag: a1, reason: :upright }, delay: :held(:spared) }]
+}
+
+test "a cut that has to wait two winters isn't called too large" {
+  shoots = [a1, b1, helpers.c1].map(tag => stick(tag, :north, 60, health: :cankered))
+  outlook = outlook_for(shoots, 10)
+  expect outlook.next_winter.size == 1
+  expect outlook.watch.map(leftover => leftover.delay) == [:held(:over_limit)]
 }
 
 test "a pair is listed once, from the side that isn't kept" {

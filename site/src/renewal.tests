@@ -15,6 +15,7 @@ test "the limit stays spent for ten months, and then next winter's work comes du
 
   wait(2h)
   tab.reload()
+  expect tab.count(css(".limb:not(.gone)")) == 7
   tab.click("Start this winter’s pruning")
   expect tab.is_visible("5 main branches so far")
   tab.click("Cut")
@@ -22,4 +23,14 @@ test "the limit stays spent for ten months, and then next winter's work comes du
   // A2 is 23,040 of the 610,820 that's left.
   expect tab.texts(css(".checklist .what")) == ["A2 shoots straight up"]
   expect tab.texts(css(".gauge dd")) == ["0.0%", "3.8%", "20%"]
+}
+
+test "a cut is dated by the owner's own calendar" {
+  // The test's clock says 09:00 UTC on March 1, which is still February 28 in Honolulu.
+  tab = test_tabs.open_blank_tab()
+  tab.set_time_zone("Pacific/Honolulu")
+  tab.visit("/")
+  for button in ["Try an example", "Cut"] { tab.click(button) }
+  make_cuts(tab, 4)
+  expect tab.has_text(css(".renewal"), "opens on December 28, 2027,")
 }
