@@ -78,11 +78,19 @@ pub fn Plan.new(tree: Tree, limit: Limit, made: [Cut] = []) -> Plan {
   Plan { tree, limit, cuts: made, made_count: made.size }
 }
 
-pub fn Plan.made(self) -> [Cut] { @cuts[..@made_count] }
+pub fn Plan.made(self) -> [Cut] {
+  claim result.size == @made_count and @cuts.starts_with(result)
+
+  @cuts[..@made_count]
+}
 
 pub fn Plan.next_cut(self) -> Cut? { @cuts.get(@made_count) }
 
-pub fn Plan.remaining(self) -> Tree { cut.tree_after(@tree, @cuts) }
+pub fn Plan.remaining(self) -> Tree {
+  claim result.branches == @tree.branches.filter(branch => not is_gone(branch.tag, @cuts))
+
+  cut.tree_after(@tree, @cuts)
+}
 
 // The share of the live wood that the first `count` cuts take together.
 pub fn Plan.share_after(self, count: Size) -> Int {

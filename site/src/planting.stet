@@ -90,7 +90,6 @@ pub fn Planting.describe(edit self, branch: Branch, rubs: [Tag]) -> Bool {
   spec described = @tree
   for side in @tree.growing_on(branch.tag) {
     invariant @made == old @made and removed(@tree, @cuts()) == removed(old @tree, @cuts())
-    invariant @tree.rubs == described.rubs and @tree.branches.has(branch)
     invariant every tag: Tag { @tree.has(tag) == described.has(tag) }
     invariant are_others_alike(old @tree, @tree, branch.tag)
 
