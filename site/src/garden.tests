@@ -75,3 +75,18 @@ test "a garden that the first version saved still opens, with its cut counted" {
   // B is 10,000 out of 118,000.
   expect tab.texts(css(".gauge dd")) == ["8.5%", "8.5%", "20%"]
 }
+
+test "a saved garden that breaks a rule isn't used" {
+  (good, bad) = each(
+    (`"yearly_limit":20`, `"yearly_limit":90`),
+    (`"thickness":30`, `"thickness":0`),
+    (`"cut":{"tag":{"limb":2`, `"cut":{"tag":{"limb":3`),
+    (`"next_id":2`, `"next_id":1`),
+  )
+  tab = open_tab("/")
+  tab.store(:local, "garden", first_save)
+  expect tab.is_visible("Your trees")
+  tab.store(:local, "garden", first_save.replace(good, bad))
+  tab.reload()
+  expect tab.is_visible("Limit 20%") and not tab.is_visible("Your trees")
+}
