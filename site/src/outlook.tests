@@ -88,3 +88,10 @@ test "a kept branch is watched for its canker, and not just for its rub" {
   expect outlook.watch.map(it => (it.fault.tag, it.fault.reason))
     == [(b1, :broken), (a1, :cankered)]
 }
+
+test "a shoot that rubs its own parent is watched for the real reason that it stays" {
+  // A1 is 100 of 900 cm, so it's over a limit of 5%.
+  (is_kept, limit, delay) = each((true, 20, Delay.held(:kept)), (false, 5, Delay.too_large))
+  outlook = outlook_for([stick(a1, :north, 100, is_kept: is_kept)], limit, rubs: [(a, a1)])
+  expect outlook.watch == [Leftover { fault: Cut { tag: a1, reason: :rubbing(a) }, delay }]
+}
