@@ -95,3 +95,35 @@ test "a shoot that rubs its own parent is watched for the real reason that it st
   outlook = outlook_for([stick(a1, :north, 100, is_kept: is_kept)], limit, rubs: [(a, a1)])
   expect outlook.watch == [Leftover { fault: Cut { tag: a1, reason: :rubbing(a) }, delay }]
 }
+
+// Whether the words for a delay are true of a fault, once the cuts of `winter` have been made.
+fn is_true_after(winter: Plan, leftover: Leftover) -> Bool {
+  fault = leftover.fault
+  left = winter.remaining()
+  falling = left.branches.filter(branch => fault.tag.carries(branch.tag))
+  wood = falling.sum(branch => branch.live_wood())
+  spent = winter.tree.live_wood() - left.live_wood()
+  match leftover.delay {
+    :too_large => wood * 100 > left.live_wood() * winter.limit
+    :held(:over_limit) =>
+      spent > 0 and (spent + wood) * 100 > winter.tree.live_wood() * winter.limit
+    :held(:kept) => falling.any(branch => branch.is_kept)
+    :held(:other_is_ailing) => fault.reason.other() is some(other)
+      and left.branches.any(branch => branch.tag.carries(other) and branch.health != :sound)
+    :held(:spared) => falling.any(branch => winter.cuts.any(it => it.reason.other() == branch.tag))
+
+    // Only a cut that the rules allow has been weighed.
+    :held(:outweighed) => winter.refusal(fault) is none
+  }
+}
+
+test "on any tree, the reason that's given for leaving a fault is true" (
+  sketch: Sketch,
+  limit: Limit,
+) {
+  plan = advice.advise(sketch.tree(), limit)
+  outlook = after(plan)
+  following = Plan(plan.remaining(), limit, made: outlook.next_winter.map(it => it.fault))
+  for leftover in outlook.next_winter { expect is_true_after(plan, leftover) }
+  for leftover in outlook.watch { expect is_true_after(following, leftover) }
+}
