@@ -91,7 +91,11 @@ pub fn hold(plan: Plan, open: [Cut], fault: Cut) -> Hold? {
   if fault.reason.other() is some(other) and is_ailing(plan.tree, other) { return :other_is_ailing }
   if plan.is_spared_from(fault) { return :spared }
   if refusal == :over_limit { return :over_limit }
-  if refusal is not none or worth(plan, open, fault) <= 0 { :outweighed } else { none }
+  if refusal is not none {
+    panic("an open fault is on standing wood, and its rub is real")
+  }
+
+  if worth(plan, open, fault) <= 0 { :outweighed } else { none }
 }
 
 fn is_ailing(tree: Tree, tag: Tag) -> Bool {

@@ -27,7 +27,8 @@ pub fn reasons_to_cut(tree: Tree, branch: Branch) -> List<Reason> {
     :sound => {}
   }
 
-  rubbed = tree.rubbed_by(branch.tag)
+  // If a branch rubs its own shoot, the fault is the shoot's, since cutting the branch takes both.
+  rubbed = tree.rubbed_by(branch.tag).filter(other => not branch.tag.carries(other))
   for other in rubbed { reasons.push(:rubbing(other)) }
   for other in tree.growing_on(branch.tag.parent()) {
     if crowds(branch, other) and not rubbed.has(other.tag) { reasons.push(:crowding(other.tag)) }
