@@ -90,3 +90,14 @@ test "a saved garden that breaks a rule isn't used" {
   tab.reload()
   expect tab.is_visible("Limit 20%") and not tab.is_visible("Your trees")
 }
+
+test "cuts that were ticked off are still counted after the browser is killed" {
+  tab = open_example_cuts()
+  on_disk = tab.stored(:local, "garden")
+  make_cuts(tab, 3)
+
+  // A browser writes `:local` to disk up to a minute late, so a kill undoes the latest writes.
+  tab.store(:local, "garden", on_disk, is_heard: false)
+  tab.reload()
+  expect tab.texts(css(".gauge dd")) == ["16.8%", "19.1%", "20%"]
+}
