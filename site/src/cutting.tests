@@ -92,11 +92,11 @@ test "two tabs share one list of cuts, and one limit" {
 
 test "a tab that hasn't heard of a cut can't record it again" {
   tab = open_example_cuts()
-  before = tab.stored(:local, "garden")
+  before = tab.stored(:unsent, "garden")
   make_cuts(tab, 1)
-  after = tab.stored(:local, "garden")
-  tab.store(:local, "garden", before)
-  tab.store(:local, "garden", after, is_heard: false)
+  after = tab.stored(:unsent, "garden")
+  tab.store(:unsent, "garden", before)
+  tab.store(:unsent, "garden", after, is_heard: false)
   make_cuts(tab, 1)
   expect tab.is_visible("The advice has changed, so that cut wasn’t recorded.")
   expect tab.is_visible("Cut 2 of 4")

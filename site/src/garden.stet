@@ -8,7 +8,10 @@ import ./limit { Limit }
 import ./orchard { Orchard }
 import ./planting { Planting }
 
-live store = storage.slot("garden", Orchard())
+// Only `:unsent` outlasts a browser that's killed. Earlier versions saved in `:local`, and what
+// they left there stands in until the first change.
+live earlier = storage.slot("garden", Orchard())
+live store = storage.slot("garden", @earlier.value, area: :unsent)
 
 pub live yearly_limit = @store.value.yearly_limit
 pub live trees = @store.value.trees

@@ -5,11 +5,11 @@ with test_tabs
 
 // Does something, and then has the tab forget it, as if another tab had done it unheard.
 fn behind_its_back(tab: BrowserTab, act: fn()) {
-  before = tab.stored(:local, "garden")
+  before = tab.stored(:unsent, "garden")
   act()
-  after = tab.stored(:local, "garden")
-  tab.store(:local, "garden", before)
-  tab.store(:local, "garden", after, is_heard: false)
+  after = tab.stored(:unsent, "garden")
+  tab.store(:unsent, "garden", before)
+  tab.store(:unsent, "garden", after, is_heard: false)
 }
 
 test "a tab that hasn't heard of a lower limit can't tick off a cut that passes it" {
@@ -76,6 +76,21 @@ test "a garden that the first version saved still opens, with its cut counted" {
   expect tab.texts(css(".gauge dd")) == ["8.5%", "8.5%", "20%"]
 }
 
+test "the first change to a garden from the first version keeps the rest of it" {
+  tab = test_tabs.open_blank_tab()
+  tab.store(:local, "garden", first_save)
+  tab.visit("/?limit=15")
+  tab.reload()
+  expect tab.is_visible("Limit 15%")
+  expect tab.texts(css(".caption small")) == ["1 branch, after 1 cut"]
+
+  // What the first version left behind doesn't bring a deleted tree back.
+  tab.click("Delete My apple tree")
+  tab.click(test_tabs.role(:button, "Delete"))
+  tab.reload()
+  expect tab.is_visible("Describe my tree")
+}
+
 test "a saved garden that breaks a rule isn't used" {
   (good, bad) = each(
     (`"yearly_limit":20`, `"yearly_limit":90`),
@@ -83,10 +98,11 @@ test "a saved garden that breaks a rule isn't used" {
     (`"cut":{"tag":{"limb":2`, `"cut":{"tag":{"limb":3`),
     (`"next_id":2`, `"next_id":1`),
   )
+  area = each(test_tabs.TabStorageArea.local, test_tabs.TabStorageArea.unsent)
   tab = open_tab("/")
-  tab.store(:local, "garden", first_save)
+  tab.store(area, "garden", first_save)
   expect tab.is_visible("Your trees")
-  tab.store(:local, "garden", first_save.replace(good, bad))
+  tab.store(area, "garden", first_save.replace(good, bad))
   tab.reload()
   expect tab.is_visible("Limit 20%") and not tab.is_visible("Your trees")
 }
