@@ -41,3 +41,57 @@ test "half-given answers outlast their tab" {
   tab.close()
   expect open_tab("/?tree=1").texts(css("output")) == ["140 cm"]
 }
+
+type Begun = changing | side_branch | rubbing_branch | erasing
+type Meanwhile = nothing | replaced | cankered | rubbed | replanted
+
+// Starts something that's about H, and returns the button that would finish it.
+fn begin(tab: BrowserTab, begun: Begun) -> Text {
+  match begun {
+    :changing => {
+      pick_h(tab, "Change")
+      tab.type("Height above the ground", "210")
+      "Save H"
+    }
+    :side_branch => {
+      pick_h(tab, "Add a side branch")
+      tab.click("Rubbing")
+      "Save H1"
+    }
+    :rubbing_branch => {
+      for button in ["Next main branch", "Rubbing", "Rubs H"] { tab.click(button) }
+      "Save I"
+    }
+    :erasing => {
+      pick_h(tab, "Erase")
+      css("dialog button", text: "Erase")
+    }
+  }
+}
+
+fn change_elsewhere(meanwhile: Meanwhile) {
+  if meanwhile == :nothing { return }
+  tab = open_another()
+  buttons: List<Text> = match meanwhile {
+    :cankered => [css(".tag", text: "H"), "Change", "Health", "Cankered", "Save H"]
+    :rubbed => ["Next main branch", "Rubbing", "Rubs H", "Save I"]
+    :replanted => ["Which Branch to Cut", "Delete Cox", role(:button, "Delete"), "Try an example"]
+    else => []
+  }
+
+  for button in buttons { tab.click(button) }
+  if meanwhile == :replaced { replace_h(tab) }
+}
+
+test "answers are saved only onto the tree that they were begun on" {
+  set_time_limit(120s)
+  (begun, meanwhile) = (each(Begun.all), each(Meanwhile.all))
+  tab = open_example()
+  tab.type("The tree’s name", "Cox")
+  tab.press("enter")
+  finishing = begin(tab, begun)
+  change_elsewhere(meanwhile)
+  left = tab.stored(:unsent, "garden")
+  if tab.is_visible(finishing) { tab.click(finishing) }
+  expect (tab.stored(:unsent, "garden") == left) == (meanwhile != :nothing)
+}
