@@ -1,11 +1,11 @@
-// The branch that's being asked about on each tree. It's kept for as long as the tab is open, so a
-// phone that reloads the page in the garden doesn't lose it.
+// The branch that's being asked about on each tree. Every tab shows the same questions, in place of
+// the list of branches. So none can change a branch or reuse its tag while answers refer to it.
 import storage
 import ./draft { Draft }
 import ./garden
 import ./tag { Tag }
 
-live store = storage.slot("drafts", Map<Int, Draft>(), area: :session)
+live store = storage.slot("drafts", Map<Int, Draft>(), area: :unsent)
 
 pub fn draft_for(id: Int) -> Draft? { @store.value.get(id) }
 

@@ -94,4 +94,6 @@ test "answers are saved only onto the tree that they were begun on" {
   left = tab.stored(:unsent, "garden")
   if tab.is_visible(finishing) { tab.click(finishing) }
   expect (tab.stored(:unsent, "garden") == left) == (meanwhile != :nothing)
+  expect tab.is_visible("The tree has changed in another tab, so nothing was erased.")
+    == (begun == :erasing and meanwhile != :nothing)
 }

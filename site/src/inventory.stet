@@ -2,6 +2,7 @@
 import icons { Icon }
 import extra/tree_view { Item }
 import widgets/dialog
+import widgets/toasts
 import ./branch { Branch }
 import ./cut { is_gone }
 import ./draft { Draft }
@@ -53,7 +54,7 @@ pub view BranchCard(id: Int, planting: Planting, branch: Branch, on.ask: Draft) 
   action ask_to_erase() {
     skip if running
 
-    erased = @tag
+    (erased, seen) = (@tag, copy planting)
     detail = "This is for a branch that was described by mistake. Whatever grows from it goes too."
     if await dialog.confirm(
       "Erase {erased.label()}?",
@@ -61,7 +62,16 @@ pub view BranchCard(id: Int, planting: Planting, branch: Branch, on.ask: Draft) 
       accept: "Erase",
       is_destructive: true,
     ) {
-      garden.change(id, it => it.erase(erased))
+      // While the question was open, another tab may have given the tag to a different branch.
+      is_erased = garden.change(id, it => {
+        if it != seen { return false }
+        it.erase(erased)
+        true
+      })
+
+      if is_erased != true {
+        toasts.show("The tree has changed in another tab, so nothing was erased.", kind: :warning)
+      }
     }
   }
 
