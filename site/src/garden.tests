@@ -117,3 +117,10 @@ test "cuts that were ticked off are still counted after the browser is killed" {
   tab.reload()
   expect tab.texts(css(".gauge dd")) == ["16.8%", "19.1%", "20%"]
 }
+
+test "the owner is told when her saved garden can't be read" {
+  tab = open_tab("/")
+  tab.store(:unsent, "garden", first_save.replace(`"thickness":30`, `"thickness":0`))
+  tab.reload()
+  expect tab.has_text(css("body"), "couldn’t be read")
+}
