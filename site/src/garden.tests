@@ -124,3 +124,18 @@ test "the owner is told when her saved garden can't be read" {
   tab.reload()
   expect tab.has_text(css("body"), "couldn’t be read")
 }
+
+type SavePosition = Int where 0 <= it <= first_save.size
+
+test "however a save is cut short, the page shows either its trees or a warning" (
+  end: SavePosition,
+) {
+  saved = if each(true, false) { first_save } else { first_save.first_bytes(end) }
+  tab = open_tab("/")
+  tab.store(each(test_tabs.TabStorageArea.local, test_tabs.TabStorageArea.unsent), "garden", saved)
+
+  // The designer's link saves a new garden at once, which mustn't hide the loss.
+  tab.visit(if each(true, false) { "/?limit=15" } else { "/" })
+  expect tab.is_visible("Your trees") == (saved == first_save)
+  expect tab.has_text(css("body"), "couldn’t be read") == (saved != first_save)
+}
