@@ -28,6 +28,11 @@ view Page() {
       <a href="./"><Icon name={icons.apple}/>"Which Branch to Cut"</a>
       <LimitButton/>
     </header>
+    if garden.has_lost_save {
+      <p class="alert warning" role="alert">
+        "What was saved in this browser couldn’t be read, so trees and cuts may be missing. Check the limit with your designer, and if you’ve already pruned this year, cut no more live wood."
+      </p>
+    }
     if router.query("tree")?.to_int() is some(id) and garden.trees.get(id) is some(planting) {
       <Workspace key={id} id={id} planting={planting}/>
     } else {

@@ -16,6 +16,13 @@ live store = storage.slot("garden", @earlier.value, area: :unsent)
 pub live yearly_limit = @store.value.yearly_limit
 pub live trees = @store.value.trees
 
+live is_unreadable = @store.is_unreadable or (@store.found is none and @earlier.is_unreadable)
+
+// The next change replaces what couldn't be read, and a designer's link makes one at once.
+var was_unreadable = @is_unreadable
+
+pub live has_lost_save = @was_unreadable or @is_unreadable
+
 pub fn today() -> Date { locale.local_date(Clock.now()) else time.date(Clock.now()) }
 
 pub fn set_limit(percent: Limit) { @store.change(saved => saved.set_limit(percent)) }

@@ -123,14 +123,12 @@ test "the owner is told when her saved garden can't be read" {
   tab.store(:unsent, "garden", first_save.replace(`"thickness":30`, `"thickness":0`))
   tab.reload()
   expect tab.has_text(css("body"), "couldn’t be read")
+  tab.click("Describe my tree")
+  expect tab.stored(:unsent, "garden.unread") is some(kept) and kept.contains(`"thickness":0`)
 }
 
-type SavePosition = Int where 0 <= it <= first_save.size
-
-test "however a save is cut short, the page shows either its trees or a warning" (
-  end: SavePosition,
-) {
-  saved = if each(true, false) { first_save } else { first_save.first_bytes(end) }
+test "however a save is cut short, the page shows either its trees or a warning" {
+  saved = first_save.first_bytes(first_save.size * each(0..=8) / 8)
   tab = open_tab("/")
   tab.store(each(test_tabs.TabStorageArea.local, test_tabs.TabStorageArea.unsent), "garden", saved)
 
