@@ -34,3 +34,12 @@ test "a cut is dated by the owner's own calendar" {
   make_cuts(tab, 4)
   expect tab.has_text(css(".renewal"), "opens on December 28, 2027,")
 }
+
+test "a tab that's left open until next winter offers the fresh limit" {
+  tab = open_example_cuts()
+  make_cuts(tab, 2)
+  tab.hide()
+  wait(310 * 24h)
+  tab.show()
+  expect tab.is_visible("Start this winter’s pruning")
+}
