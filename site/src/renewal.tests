@@ -43,3 +43,15 @@ test "a tab that's left open until next winter offers the fresh limit" {
   tab.show()
   expect tab.is_visible("Start this winter’s pruning")
 }
+
+test "however long a tab is left, it shows what it would after a reload" {
+  tab = open_example_cuts()
+  make_cuts(tab, 2)
+  tab.click(each("Describe", "Cut", "Result"))
+
+  // The cuts are made on March 1, and the fresh limit opens 306 days later.
+  wait(each(305, 306) * 24h)
+  left_open = tab.screen()
+  tab.reload()
+  expect tab.screen() == left_open
+}
