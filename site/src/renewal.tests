@@ -55,3 +55,17 @@ test "however long a tab is left, it shows what it would after a reload" {
   tab.reload()
   expect tab.screen() == left_open
 }
+
+test "a tab that's brought back looks at the date at once" {
+  tab = test_tabs.open_blank_tab()
+  tab.set_time_zone("Asia/Kolkata")
+  tab.visit("/")
+  for button in ["Try an example", "Cut"] { tab.click(button) }
+  make_cuts(tab, 2)
+  tab.hide()
+
+  // It's then ten past midnight on the day, and twenty minutes before the page's hourly look.
+  wait(305 * 24h + 9h + 40m)
+  tab.show()
+  expect tab.is_visible("Start this winter’s pruning")
+}

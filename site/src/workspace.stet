@@ -24,6 +24,21 @@ pub view Workspace(id: Int, planting: Planting) {
   live stage = Stage.from_name(router.query("stage") else "") else Stage.describe
   live is_rested = planting.is_rested(@today)
 
+  task follow_the_calendar {
+    loop {
+      await sleep(1h)
+      @today = garden.today()
+    }
+  }
+
+  // Timers stand still while a phone sleeps.
+  task look_on_waking {
+    loop {
+      await Window.wait_for(["visibilitychange"])
+      @today = garden.today()
+    }
+  }
+
   fn go_to(next: Stage) { router.push("?tree={id}&stage={next.name}") }
 
   fn rename(typed: Str) {
