@@ -32,7 +32,7 @@ test "trees are named, kept and deleted" {
 test "a blank name is ignored" {
   tab = open_tab("/")
   tab.click("Describe my tree")
-  tab.type("The tree’s name", "  ")
+  tab.type("The tree’s name", each("  ", "\u{a0}", "\u{3000}"))
   tab.press("enter")
   expect tab.value("The tree’s name") == "My apple tree"
 }
