@@ -1,5 +1,6 @@
 // The screen for one tree.
 import router
+import unicode
 import widgets/tabs
 import ./advice
 import ./cutting { Cutting }
@@ -42,7 +43,7 @@ pub view Workspace(id: Int, planting: Planting) {
   fn go_to(next: Stage) { router.push("?tree={id}&stage={next.name}") }
 
   fn rename(typed: Str) {
-    name = typed.trim()
+    name = unicode.trim(typed)
     if not name.is_empty() { garden.change(id, it => it.name = name) }
   }
 
