@@ -37,6 +37,13 @@ test "a blank name is ignored" {
   expect tab.value("The tree’s name") == "My apple tree"
 }
 
+test "a name that's been typed isn't lost by going back" {
+  tab = steps.open_example()
+  tab.type("The tree’s name", "Cox")
+  tab.back()
+  expect tab.texts(css(".caption a")) == ["Cox"]
+}
+
 test "the address of a tree that isn't there shows the first screen" {
   expect open_tab("/?tree=7").is_visible("Describe my tree")
 }
