@@ -44,6 +44,22 @@ test "a name that's been typed isn't lost by going back" {
   expect tab.texts(css(".caption a")) == ["Cox"]
 }
 
+test "however the owner leaves the name's field, the tree has the name that she typed" {
+  (typed, saved) = each(("Old Cox ", "Old Cox"), ("", "The example tree"))
+  tab = steps.open_example()
+  tab.type("The tree’s name", "Bramley")
+  tab.type("The tree’s name", typed)
+  expect tab.value("The tree’s name") == typed
+  match each("tab", "back", "reload", "close") {
+    "tab" => tab.press("tab")
+    "back" => tab.back()
+    "reload" => tab.reload()
+    else => tab.close()
+  }
+
+  expect open_tab("/").texts(css(".caption a")) == [saved]
+}
+
 test "the address of a tree that isn't there shows the first screen" {
   expect open_tab("/?tree=7").is_visible("Describe my tree")
 }
