@@ -42,21 +42,10 @@ pub view Workspace(id: Int, planting: Planting) {
 
   fn go_to(next: Stage) { router.push("?tree={id}&stage={next.name}") }
 
-  fn rename(typed: Str) {
-    name = unicode.trim(typed)
-    if not name.is_empty() { garden.change(id, it => it.name = name) }
-  }
-
   <main class="workspace">
     <header>
       <h1 class="sr-only">{planting.name}</h1>
-      <input
-        class="name"
-        aria-label="The tree’s name"
-        maxlength="40"
-        value={planting.name}
-        on.change={rename(value)}
-      />
+      <NameField id={id} name={planting.name}/>
       if not @is_rested {
         <tabs.Tabs
           id="stages"
@@ -87,6 +76,31 @@ pub view Workspace(id: Int, planting: Planting) {
       </tabs.Panel>
     }
   </main>
+}
+
+// A name that's being typed, and the one to go back to if the field is left blank.
+data Renaming { typed: Text, before: Text }
+
+// Each key is saved, since a field isn't told when Back or a reload takes it away.
+view NameField(id: Int, name: Str) {
+  var renaming: Renaming? = none
+
+  fn rename(typed: Str) {
+    before: Text = @renaming?.before else name
+    @renaming = Renaming { typed, before }
+    trimmed = unicode.trim(typed)
+    garden.change(id, it => it.name = if trimmed.is_empty() { before } else { trimmed })
+  }
+
+  <input
+    class="name"
+    aria-label="The tree’s name"
+    maxlength="40"
+    value={@renaming?.typed else name}
+    on.input={rename(value)}
+    on.change={@renaming = none}
+    on.blur={@renaming = none}
+  />
 }
 
 view Advice(id: Int, planting: Planting, stage: Stage, edit bearing: Int, on.go: Stage) {
