@@ -5,6 +5,7 @@ import site
 import widgets/dialog
 import widgets/toasts
 import ./designer { LimitButton }
+import ./draft { Draft }
 import ./garden
 import ./home { Home }
 import ./orchard { Orchard }
@@ -19,6 +20,11 @@ claim before Orchard.record(_, _, _, day) { garden.today returned day }
 claim never uses Planting.new except [Orchard.plant, Orchard.plant_example]
 claim before Planting.start_new_year(_, day) { garden.today returned day }
 claim before Orchard.forget(_, _) { dialog.confirm returned true }
+
+// A branch is erased only after a yes, and answers are saved only by the code that's proved to leave
+// a kept branch kept.
+claim before Planting.erase(_, _) { dialog.confirm returned true }
+claim never uses Planting.describe except [Draft.save_to]
 
 const config = site.Config { base: "./" }
 
