@@ -21,8 +21,7 @@ claim never uses Planting.new except [Orchard.plant, Orchard.plant_example]
 claim before Planting.start_new_year(_, day) { garden.today returned day }
 claim before Orchard.forget(_, _) { dialog.confirm returned true }
 
-// A branch is erased only after a yes, and answers are saved only by the code that's proved to leave
-// a kept branch kept.
+// A branch is erased only after a yes, and saving answers never undoes a wish to keep one.
 claim before Planting.erase(_, _) { dialog.confirm returned true }
 claim never uses Planting.describe except [Draft.save_to]
 
