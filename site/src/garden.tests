@@ -26,6 +26,14 @@ test "a tab that hasn't heard of a lower limit can't tick off a cut that passes 
   expect tab.texts(css(".gauge dd")) == [cut_so_far, planned, "{percent}%"]
 }
 
+test "a cut that's made on stale advice still counts toward the limit" {
+  tab = open_example_cuts()
+  make_cuts(tab, 1)
+  behind_its_back(tab, () => steps.set_limit(tab, 6))
+  make_cuts(tab, 1)
+  expect tab.texts(css(".gauge dd")) == ["6.5%", "6.5%", "6%"]
+}
+
 test "a tab that hasn't heard that a branch is kept can't tick it off" {
   tab = open_example_cuts()
   behind_its_back(tab, () => steps.choose(tab, "I’d rather keep A1"))
