@@ -16,6 +16,7 @@ table points(reason: Reason) -> Int {
   :rubbing(_)         => 60
   :crowding(_)        => 30
   :inward or :upright => 25
+  :own                => 0
 }
 
 const points_per_lean = 2

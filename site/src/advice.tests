@@ -175,6 +175,7 @@ test "on any tree, each cut's reason is true of its branch" (sketch: helpers.Ske
         and (sibling.start - branch.start).abs() < 40
       :inward => branch.tag.parent() is not none
       :upright => branch.slope == :upright
+      :own => false
     }
   }
 }

@@ -4,8 +4,9 @@ import ./branch { Branch }
 import ./tag { Tag }
 import ./tree { Tree }
 
-// Rubbing and crowding name the other branch of the pair.
-pub type Reason = dead | cankered | broken | rubbing(Tag) | crowding(Tag) | inward | upright
+// Rubbing and crowding name the other branch of the pair. The owner's `own` cut is for no fault,
+// and is never advised.
+pub type Reason = dead | cankered | broken | rubbing(Tag) | crowding(Tag) | inward | upright | own
 
 pub fn Reason.other(self) -> Tag? {
   claim every tag: Tag {

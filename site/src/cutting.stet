@@ -21,8 +21,13 @@ action choose(id: Int, choice: Choice) {
   skip if running
 
   match choice {
-    :make(made) => if not garden.record(id, made) {
-      toasts.show("The advice has changed, so that cut wasn’t recorded.", kind: :warning)
+    :make(made) => match garden.record(id, made) {
+      :as_advised => {}
+      :as_own => toasts.show(
+        "The advice had changed, so {made.tag.label()} is recorded as your own cut.",
+        kind: :warning,
+      )
+      :not_standing => toasts.show(words.not_standing(made.tag), kind: :warning)
     }
     :keep(tag) => _ = garden.change(id, it => it.set_kept(tag, true))
     :reconsider(tag) => _ = garden.change(id, it => it.set_kept(tag, false))

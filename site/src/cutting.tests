@@ -98,7 +98,7 @@ test "a tab that hasn't heard of a cut can't record it again" {
   tab.store(:unsent, "garden", before)
   tab.store(:unsent, "garden", after, is_heard: false)
   make_cuts(tab, 1)
-  expect tab.is_visible("The advice has changed, so that cut wasn’t recorded.")
+  expect tab.is_visible("A1 is no longer standing, so nothing was recorded.")
   expect tab.is_visible("Cut 2 of 4")
 }
 

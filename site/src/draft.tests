@@ -29,7 +29,7 @@ test "changing a branch keeps its rubs, and doesn't ask about one that has been 
   sticks = [stick(a, :north, 100), stick(b, :east, 10), stick(helpers.c, :west, 100)]
   var planting = Planting("Cox", tree: tree_of(sticks, rubs: [(a, b), (a, helpers.c)]))
   today = time.Date.of(2027, 1, 9) else panic("that's a date")
-  expect planting.record(cut.Cut { tag: b, reason: :rubbing(a) }, 20, today)
+  expect planting.record(cut.Cut { tag: b, reason: :rubbing(a) }, 20, today) == :as_advised
   revised = revising(planting.tree, a) else panic("A is there")
   expect revised.neighbors(planting) == [helpers.c]
   expect revised.save_to(edit planting) == a

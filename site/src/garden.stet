@@ -6,7 +6,7 @@ import time { Date }
 import ./cut { Cut }
 import ./limit { Limit }
 import ./orchard { Orchard }
-import ./planting { Planting }
+import ./planting { Planting, Recorded }
 
 // Only `:unsent` outlasts a browser that's killed. Earlier versions saved in `:local`, and what
 // they left there stands in until the first change.
@@ -42,7 +42,7 @@ pub fn change<R: Owned>(id: Int, make_change: pure fn(edit Planting) -> R) -> ig
   @store.change(saved => saved.change(id, make_change))
 }
 
-pub fn record(id: Int, made: Cut) -> Bool {
+pub fn record(id: Int, made: Cut) -> Recorded {
   day = today()
   @store.change(saved => saved.record(id, made, day))
 }

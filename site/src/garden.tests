@@ -12,33 +12,30 @@ fn behind_its_back(tab: BrowserTab, act: fn()) {
   tab.store(:unsent, "garden", after, is_heard: false)
 }
 
-test "a tab that hasn't heard of a lower limit can't tick off a cut that passes it" {
+test "a cut that passes a limit that the tab hasn't heard of is counted as the owner's own" {
   tab = open_example_cuts()
   make_cuts(tab, 1)
 
-  // F is 48,400 of 754,900. If that's too much, H and A2 are advised, and they come to 40,960.
-  (percent, cut_so_far, planned) = each((6, "0.0%", "5.5%"), (7, "6.5%", "6.5%"))
+  // F is 48,400 of 754,900.
+  (percent, second) = each((6, "F was your own cut"), (7, "F has canker"))
   behind_its_back(tab, () => steps.set_limit(tab, percent))
   expect tab.is_visible("Limit 20%") and tab.is_visible("Take off F. It has canker.")
   make_cuts(tab, 1)
-  expect tab.is_visible("The advice has changed, so that cut wasn’t recorded.") == (percent == 6)
+  expect tab.is_visible("The advice had changed, so F is recorded as your own cut.")
+    == (percent == 6)
   tab.reload()
-  expect tab.texts(css(".gauge dd")) == [cut_so_far, planned, "{percent}%"]
+  expect tab.texts(css(".checklist .what")) == ["A1 is dead", second]
+  expect tab.texts(css(".gauge dd")) == ["6.5%", "6.5%", "{percent}%"]
 }
 
-test "a cut that's made on stale advice still counts toward the limit" {
-  tab = open_example_cuts()
-  make_cuts(tab, 1)
-  behind_its_back(tab, () => steps.set_limit(tab, 6))
-  make_cuts(tab, 1)
-  expect tab.texts(css(".gauge dd")) == ["6.5%", "6.5%", "6%"]
-}
-
-test "a tab that hasn't heard that a branch is kept can't tick it off" {
+test "a cut of a branch that the tab hasn't heard is kept is counted as the owner's own" {
   tab = open_example_cuts()
   behind_its_back(tab, () => steps.choose(tab, "I’d rather keep A1"))
+  expect tab.is_visible("Take off A1. It is dead.")
   make_cuts(tab, 1)
-  expect tab.is_visible("The advice has changed, so that cut wasn’t recorded.")
+  expect tab.is_visible("The advice had changed, so A1 is recorded as your own cut.")
+  expect tab.texts(css(".made .what")) == ["A1 was your own cut"] and tab.count(css(".kept")) == 0
+  steps.choose(tab, "Undo cut 1")
   expect tab.is_visible("You’re keeping A1.")
 }
 

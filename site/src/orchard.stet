@@ -2,12 +2,11 @@
 // against the limit that's saved with it.
 import json { Json }
 import time { Date }
-import ./cut { Cut, is_gone, removed, whole }
+import ./cut { Cut, removed, whole }
 import ./example
 import ./limit { Limit }
 import ./plan { is_fair }
-import ./planting { Made, Planting }
-import ./tag { Tag }
+import ./planting { Planting, Recorded, is_counted, made_after }
 
 pub const example_id = 0
 
@@ -72,44 +71,28 @@ pub fn Orchard.change<R: Owned>(
   if edit @trees.get(id) is some(planting) { some(make_change(edit planting)) } else { none }
 }
 
-// The harm is wood that's really cut and isn't counted. So once the owner says that she's cut a
-// branch, the year's total is what it was, plus all that was standing on that branch.
-spec fn is_counted(before: Orchard, after: Orchard, id: Int, tag: Tag) -> Bool {
-  was = before.trees.get(id) else return true
-  now = after.trees.get(id) else return false
-  fallen = was.tree.branches.sum(branch => {
-    if tag.carries(branch.tag) and not is_gone(branch.tag, was.cuts()) {
-      branch.live_wood()
-    } else {
-      0
-    }
-  })
-
-  if was.tree.has(tag) {
-    is_gone(tag, now.cuts())
-      and removed(now.tree, now.cuts()) == removed(was.tree, was.cuts()) + fallen
-  } else {
-    true
-  }
-}
-
-pub fn Orchard.record(edit self, id: Int, next: Cut, today: Date) -> Bool {
+pub fn Orchard.record(edit self, id: Int, next: Cut, today: Date) -> Recorded {
   spec before = (old @trees).get(id)
-  claim result == (before is some(was) and is_fair(was.tree, @yearly_limit, was.cuts(), next))
+  claim (result == :as_advised)
+    == (before is some(was) and is_fair(was.tree, @yearly_limit, was.cuts(), next))
+  claim (result != :not_standing) == (before is some(was) and was.is_standing(next.tag))
   claim are_other_trees_alike(old self, self, id)
   claim if before is some(was) {
     @trees.get(id) is some(now)
       and identical(now.tree, was.tree)
-      and now.made == if result { was.made + [Made { cut: next, on: today }] } else { was.made }
+      and now.made == made_after(was.made, next, result, today)
+      and is_counted(was, now, next.tag)
   }
 
-  claim is_counted(old self, self, id, next.tag)
-
-  // Live wood is ticked off only if the year's total is then within the designer's limit.
-  claim if before is some(was) and @trees.get(id) is some(now) {
+  // Live wood is put down to the advice only if the year's total is then within the limit.
+  claim if result == :as_advised and before is some(was) and @trees.get(id) is some(now) {
     removed(now.tree, now.cuts()) * 100 <= whole(now.tree) * @yearly_limit
       or removed(now.tree, now.cuts()) == removed(was.tree, was.cuts())
   }
 
-  edit @trees.get(id) is some(planting) and planting.record(next, @yearly_limit, today)
+  if edit @trees.get(id) is some(planting) {
+    planting.record(next, @yearly_limit, today)
+  } else {
+    :not_standing
+  }
 }

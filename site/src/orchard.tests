@@ -54,32 +54,37 @@ fn Model.describe(edit self, branch: Branch, rubs: [Tag]) {
   }
 }
 
-fn Model.tick(edit self, next: Cut) -> Bool {
-  standing = @standing()
-  target = standing.first_where(twig => twig.branch.tag == next.tag) else return false
-  falling = standing.filter(twig => @line(twig.number).has(target.number))
-  left = standing.filter(twig => not falling.has(twig))
+fn Model.falling_with(self, target: Twig) -> List<Twig> {
+  @standing().filter(twig => @line(twig.number).has(target.number))
+}
+
+fn Model.allows(self, target: Twig, reason: Reason) -> Bool {
+  falling = @falling_with(target)
+  left = @standing().filter(twig => not falling.has(twig))
   if falling.any(twig => twig.branch.is_kept) { return false }
   if volume(falling) > 0 and volume(left) * 100 < volume(@twigs) * (100 - @limit) { return false }
 
-  if next.reason is :rubbing(other) {
+  if reason is :rubbing(other) {
     if not left.any(twig => twig.branch.tag == other and @are_rubbing(target, twig)) {
       return false
     }
   }
 
   takes_spared = falling.any(twig => @ticks.any(tick => tick.made_room_for == twig.branch.tag))
-  if takes_spared and next.reason is not :dead | :cankered | :broken { return false }
+  not takes_spared or reason is :dead | :cankered | :broken
+}
 
-  made_room_for = if next.reason is :rubbing(other) | :crowding(other) { some(other) } else { none }
-  @ticks.push(Tick {
-    number: target.number,
-    made_room_for,
-    month: @month,
-    was_live: volume(falling) > 0,
-  })
+fn Model.cut(edit self, target: Twig, reason: Reason) {
+  made_room_for = if reason is :rubbing(other) | :crowding(other) { some(other) } else { none }
+  was_live = volume(@falling_with(target)) > 0
+  @ticks.push(Tick { number: target.number, made_room_for, month: @month, was_live })
+}
 
-  true
+fn Model.tick(edit self, next: Cut) -> Recorded {
+  target = @standing().first_where(twig => twig.branch.tag == next.tag) else return :not_standing
+  is_allowed = @allows(target, next.reason)
+  @cut(target, if is_allowed { next.reason } else { :own })
+  if is_allowed { :as_advised } else { :as_own }
 }
 
 fn Model.erase(edit self, tag: Tag) {
@@ -140,8 +145,16 @@ fn save(
   if not is_cut { model.describe(branch, [rub]) }
 }
 
-fn tick_off(edit orchard: Orchard, edit model: Model, next: Cut) {
-  expect orchard.record(id, next, date_in(model.month)) == model.tick(next)
+fn tick_off(edit orchard: Orchard, edit model: Model, next: Cut) -> ignorable Recorded {
+  recorded = orchard.record(id, next, date_in(model.month))
+  expect recorded == model.tick(next)
+  recorded
+}
+
+fn undo(edit orchard: Orchard, edit model: Model) {
+  last = tree_in(orchard).made.last()?.cut.tag else return
+  _ = orchard.change(id, it => it.take_back(last))
+  model.ticks.pop()
 }
 
 fn take_step(edit orchard: Orchard, edit model: Model, step: Step) {
@@ -172,20 +185,20 @@ fn take_step(edit orchard: Orchard, edit model: Model, step: Step) {
     :follow_advice => {
       plan = advice.advise(planting.tree, orchard.yearly_limit, made: planting.cuts())
       for next in plan.cuts[plan.made_count..] {
-        expect orchard.record(id, next, date_in(model.month)) and model.tick(next)
+        expect orchard.record(id, next, date_in(model.month)) == :as_advised
+        expect model.tick(next) == :as_advised
       }
     }
     :cut_for_rub(slot) => for other in tags {
-      tick_off(edit orchard, edit model, Cut { tag: tags[slot], reason: :rubbing(other) })
+      // A wrong partner's cut is taken back, so that the next partner is tried too.
+      next = Cut { tag: tags[slot], reason: :rubbing(other) }
+      if tick_off(edit orchard, edit model, next) == :as_own { undo(edit orchard, edit model) }
     }
     :cut_for_damage(slot) =>
       tick_off(edit orchard, edit model, Cut { tag: tags[slot], reason: :dead })
     :cut_for_shape(slot) =>
       tick_off(edit orchard, edit model, Cut { tag: tags[slot], reason: :upright })
-    :undo => if planting.made.last() is some(last) {
-      _ = orchard.change(id, it => it.take_back(last.cut.tag))
-      model.ticks.pop()
-    }
+    :undo => undo(edit orchard, edit model)
     :set_limit(percent) => {
       orchard.set_limit(percent)
       model.limit = percent

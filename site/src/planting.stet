@@ -35,23 +35,60 @@ pub fn Planting.cuts(self) -> List<Cut> {
   @made.map(made => made.cut)
 }
 
-// Checks the cut afresh, since the advice that it came from may be out of date.
-pub fn Planting.record(edit self, next: Cut, limit: Limit, today: Date) -> Bool {
-  claim result == is_fair(old @tree, limit, old @cuts(), next)
-  claim identical(@tree, old @tree)
-  claim @made == if result { old @made + [Made { cut: next, on: today }] } else { old @made }
-  claim removed(@tree, @cuts()) * 100 <= whole(@tree) * limit
-    or removed(@tree, @cuts()) == removed(@tree, old @cuts())
+pub fn Planting.is_standing(self, tag: Tag) -> Bool { @tree.has(tag) and not is_gone(tag, @cuts()) }
 
-  // However old the advice was, one rub never costs both branches.
-  claim every made in old @made {
-    if next.reason == :rubbing(made.cut.tag) { not result }
+// The harm is wood that's really cut and isn't counted. So once the owner says that she's cut a
+// branch, the year's total is what it was, plus all that was standing on that branch.
+pub spec fn is_counted(was: Planting, now: Planting, tag: Tag) -> Bool {
+  fallen = was.tree.branches.sum(branch => {
+    if tag.carries(branch.tag) and not is_gone(branch.tag, was.cuts()) {
+      branch.live_wood()
+    } else {
+      0
+    }
+  })
+
+  if was.tree.has(tag) {
+    is_gone(tag, now.cuts())
+      and removed(now.tree, now.cuts()) == removed(was.tree, was.cuts()) + fallen
+  } else {
+    true
+  }
+}
+
+pub type Recorded = as_advised | as_own | not_standing
+
+// Ticks off a cut, whose advice may be out of date. If the cut now breaks a rule, the wood has gone
+// all the same, so it's counted as the owner's own.
+pub fn Planting.record(edit self, next: Cut, limit: Limit, today: Date) -> Recorded {
+  claim (result == :as_advised) == is_fair(old @tree, limit, old @cuts(), next)
+  claim (result == :not_standing) == not (old self).is_standing(next.tag)
+  claim identical(@tree, old @tree)
+  claim @made == made_after(old @made, next, result, today)
+  claim is_counted(old self, self, next.tag)
+  claim if result == :as_advised {
+    removed(@tree, @cuts()) * 100 <= whole(@tree) * limit
+      or removed(@tree, @cuts()) == removed(@tree, old @cuts())
   }
 
-  var plan = Plan(@tree, limit, made: @cuts())
-  if not plan.add(next) { return false }
-  @made.push(Made { cut: next, on: today })
-  true
+  // However old the advice was, one rub is never the reason for both branches.
+  claim every made in old @made {
+    if next.reason == :rubbing(made.cut.tag) { result != :as_advised }
+  }
+
+  if not @is_standing(next.tag) { return :not_standing }
+  is_allowed = Plan(@tree, limit, made: @cuts()).refusal(next) is none
+  @made.push(Made { cut: if is_allowed { next } else { Cut { ..next, reason: :own } }, on: today })
+  if is_allowed { :as_advised } else { :as_own }
+}
+
+// What claims mean by each way that a cut is recorded.
+pub spec fn made_after(before: [Made], next: Cut, recorded: Recorded, today: Date) -> [Made] {
+  match recorded {
+    :as_advised => before + [Made { cut: next, on: today }]
+    :as_own => before + [Made { cut: Cut { tag: next.tag, reason: :own }, on: today }]
+    :not_standing => before
+  }
 }
 
 // For a cut that was ticked off by mistake. Only the latest one can be taken back.

@@ -18,21 +18,21 @@ fn sample() -> Planting {
 
 fn pruned() -> Planting {
   var planting = sample()
-  expect planting.record(broken(a1), 25, day("2027-01-09"))
+  expect planting.record(broken(a1), 25, day("2027-01-09")) == :as_advised
   planting
 }
 
-test "a cut isn't recorded twice, or past the limit" {
+test "a cut isn't recorded twice, and past the limit it's the owner's own" {
   var planting = pruned()
-  expect not planting.record(broken(a1), 25, day("2027-01-10"))
-  expect not planting.record(broken(b), 25, day("2027-03-01"))
-  expect planting.cuts() == [broken(a1)]
+  expect planting.record(broken(a1), 25, day("2027-01-10")) == :not_standing
+  expect planting.record(broken(b), 25, day("2027-03-01")) == :as_own
+  expect planting.cuts() == [broken(a1), Cut { tag: b, reason: :own }]
 }
 
 test "the limit renews ten months after the last cut of live wood, and no sooner" {
   var planting = pruned()
-  expect planting.record(broken(b), 30, day("2027-02-20"))
-  expect planting.record(Cut { tag: d, reason: :dead }, 30, day("2027-08-01"))
+  expect planting.record(broken(b), 30, day("2027-02-20")) == :as_advised
+  expect planting.record(Cut { tag: d, reason: :dead }, 30, day("2027-08-01")) == :as_advised
   planting.start_new_year(day("2027-12-19"))
   expect planting.made.size == 3
   planting.start_new_year(day("2027-12-20"))
@@ -43,16 +43,16 @@ test "if only dead wood was taken, the year ends ten months after the first cut"
   var planting = sample()
   expect planting.describe(stick(c, :west, 150, health: :dead), [])
   expect planting.renewal() is none and not planting.is_rested(day("9999-12-31"))
-  expect planting.record(Cut { tag: d, reason: :dead }, 0, day("2027-04-30"))
-  expect planting.record(Cut { tag: c, reason: :dead }, 0, day("2027-08-01"))
+  expect planting.record(Cut { tag: d, reason: :dead }, 0, day("2027-04-30")) == :as_advised
+  expect planting.record(Cut { tag: c, reason: :dead }, 0, day("2027-08-01")) == :as_advised
   expect planting.renewal() == day("2028-02-29")
 }
 
 test "if the clock is put back, the year still ends ten months after the latest live wood" {
   var planting = sample()
-  expect planting.record(Cut { tag: d, reason: :dead }, 30, day("2037-01-09"))
-  expect planting.record(broken(a1), 30, day("2027-02-20"))
-  expect planting.record(broken(b), 30, day("2027-01-09"))
+  expect planting.record(Cut { tag: d, reason: :dead }, 30, day("2037-01-09")) == :as_advised
+  expect planting.record(broken(a1), 30, day("2027-02-20")) == :as_advised
+  expect planting.record(broken(b), 30, day("2027-01-09")) == :as_advised
   expect planting.renewal() == day("2027-12-20")
 }
 
@@ -74,12 +74,12 @@ test "only the latest cut is taken back" {
 
 test "taking back the second of two cuts leaves the first one counted" {
   var planting = pruned()
-  expect planting.record(broken(b), 30, day("2027-01-10"))
+  expect planting.record(broken(b), 30, day("2027-01-10")) == :as_advised
   planting.take_back(a1)
   expect planting.cuts() == [broken(a1), broken(b)]
   planting.take_back(b)
   expect planting == pruned()
-  expect not planting.record(broken(b), 25, day("2027-01-10"))
+  expect planting.record(broken(b), 25, day("2027-01-10")) == :as_own
 }
 
 test "once one of a rubbing pair is ticked off, the other can't be for that rub" {
@@ -87,9 +87,13 @@ test "once one of a rubbing pair is ticked off, the other can't be for that rub"
   expect planting.describe(stick(b, :south, 100), [a1])
   (first, second) = each((a1, b), (b, a1))
   expect planting.record(Cut { tag: first, reason: :rubbing(second) }, 50, day("2027-01-09"))
-  expect not planting.record(Cut { tag: second, reason: :rubbing(first) }, 50, day("2027-01-09"))
-  expect not planting.record(Cut { tag: second, reason: :upright }, 50, day("2027-01-09"))
-  expect planting.record(broken(second), 50, day("2027-01-09"))
+    == :as_advised
+  for reason in [cut.Reason.rubbing(first), :upright] {
+    expect planting.record(Cut { tag: second, reason }, 50, day("2027-01-09")) == :as_own
+    planting.take_back(second)
+  }
+
+  expect planting.record(broken(second), 50, day("2027-01-09")) == :as_advised
 }
 
 test "a side branch stays on a branch that's shortened" {
@@ -101,18 +105,20 @@ test "a side branch stays on a branch that's shortened" {
 test "a branch that's erased and described again has lost its rubs, but is still spared" {
   var planting = sample()
   expect planting.describe(stick(b, :south, 100), [a1, c])
-  expect planting.record(Cut { tag: a1, reason: :rubbing(b) }, 50, day("2027-01-09"))
+  expect planting.record(Cut { tag: a1, reason: :rubbing(b) }, 50, day("2027-01-09")) == :as_advised
   planting.erase(b)
   expect planting.describe(stick(b, :south, 100, slope: :upright), [])
   expect planting.tree.rubs.is_empty()
-  expect not planting.record(Cut { tag: b, reason: :upright }, 50, day("2027-01-09"))
+  expect planting.record(Cut { tag: b, reason: :upright }, 50, day("2027-01-09")) == :as_own
 }
 
 test "a spared branch that's erased no longer shields its parent" {
   var planting = sample()
   expect planting.describe(stick(helpers.a2, :east, 10), [a1])
   expect planting.record(Cut { tag: helpers.a2, reason: :rubbing(a1) }, 50, day("2027-01-09"))
-  expect not planting.record(Cut { tag: a, reason: :upright }, 50, day("2027-01-09"))
+    == :as_advised
+  expect planting.record(Cut { tag: a, reason: :upright }, 50, day("2027-01-09")) == :as_own
+  planting.take_back(a)
   planting.erase(a1)
-  expect planting.record(Cut { tag: a, reason: :upright }, 50, day("2027-01-09"))
+  expect planting.record(Cut { tag: a, reason: :upright }, 50, day("2027-01-09")) == :as_advised
 }

@@ -58,6 +58,7 @@ pub fn fault(reason: Reason) -> Text {
     :crowding(other) => "crowds {other.label()}"
     :inward => "grows back into the middle"
     :upright => "shoots straight up"
+    :own => "was your own cut"
   }
 }
 
@@ -69,6 +70,11 @@ pub table harm(reason: Reason) -> Str {
   :crowding(_) => "They start close together and want the same light. Only one of the two has to go."
   :inward      => "An open middle dries quickly, and lets the sun reach the fruit."
   :upright     => "Upright growth shades the middle, and bears little fruit."
+  :own         => "You cut it yourself."
+}
+
+pub fn not_standing(tag: Tag) -> Text {
+  "{tag.label()} is no longer standing, so nothing was recorded."
 }
 
 pub fn why_not(other: Alternative) -> Text {
