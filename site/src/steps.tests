@@ -54,3 +54,15 @@ pub fn set_limit(tab: BrowserTab, percent: Int) {
   tab.type("Yearly limit", "{percent}")
   tab.click("Set the limit")
 }
+
+// Picks a branch from the list on Describe, where it stays even once it's been cut.
+pub fn select(tab: BrowserTab, name: Str) {
+  tab.click("Describe")
+  tab.click(css("[role=treeitem]", showing: "{name} · "))
+}
+
+pub fn report(tab: BrowserTab, name: Str) {
+  select(tab, name)
+  tab.click("I’ve cut this")
+  tab.click("Yes, I’ve cut it")
+}
