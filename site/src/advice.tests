@@ -1,5 +1,8 @@
+import time
 import ./branch { Branch }
 import ./helpers { a, a1, a1a, a2, b, b1, c, c1, d, e, f, stick, tree_of }
+import ./outlook
+import ./planting { Planting }
 
 // Four equal main branches that point four ways, so that the tree starts out balanced.
 fn with_frame(more: [Branch], rubs: [(Tag, Tag)] = []) -> Tree {
@@ -143,6 +146,38 @@ test "on any tree, the advice keeps the brief's rules" (sketch: helpers.Sketch, 
   expect taken * 100 <= all * limit
   for at, cut in cuts {
     if cut.reason.other() is some(other) { expect not falls(other, cuts[..at + 1]) }
+  }
+}
+
+test "whatever the owner has cut herself, the advice keeps the brief's rules" (
+  sketch: helpers.Sketch,
+  limit: Limit,
+  reported: [helpers.Slot; 3],
+) {
+  tree = sketch.tree()
+  today = time.Date.of(2027, 1, 9) else panic("that's a date")
+  var planting = Planting("Cox", tree: tree)
+  for slot in reported {
+    tag = helpers.sketch_tags[slot]
+    is_standing = tree.has(tag) and not falls(tag, planting.cuts())
+    expect planting.report(tag, limit, today) == is_standing
+
+    made = planting.cuts()
+    plan = advise(tree, limit, made: made)
+    [cut_so_far, taken] = [made, plan.cuts].map(cuts => {
+      tree.branches.filter(branch => falls(branch.tag, cuts)).sum(branch => branch.live_wood())
+    }) else panic("there are two")
+
+    expect taken == cut_so_far or taken * 100 <= tree.live_wood() * limit
+    for at in made.size..plan.cuts.size {
+      if plan.cuts[at].reason.other() is some(other) {
+        expect not falls(other, plan.cuts[..at + 1])
+      }
+    }
+
+    for later in outlook.after(plan).next_winter {
+      if later.fault.reason.other() is some(other) { expect not falls(other, plan.cuts) }
+    }
   }
 }
 

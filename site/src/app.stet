@@ -12,9 +12,14 @@ import ./orchard { Orchard }
 import ./planting { Planting }
 import ./workspace { Workspace }
 
-// No handler ticks off a cut against a limit of its own, or dates one by anything but the clock.
+// No handler records a cut against a limit of its own, or dates one by anything but the clock.
 claim never uses Planting.record except [Orchard.record]
 claim before Orchard.record(_, _, _, day) { garden.today returned day }
+claim never uses Planting.report except [Orchard.report]
+claim before Orchard.report(_, _, _, day) { garden.today returned day }
+
+// A cut that isn't ticked off is recorded only after a yes.
+claim before Orchard.report(_, _, _, _) { dialog.confirm returned true }
 
 // A tree's cuts are wiped only by the clock, or once the owner has agreed to delete it.
 claim never uses Planting.new except [Orchard.plant, Orchard.plant_example]

@@ -95,7 +95,7 @@ pub view Describing(id: Int, planting: Planting, edit bearing: Int, on.done) {
           />
         } else {
           <p class="muted">
-            "Pick a branch, here or in the drawing, to change it or add a side branch."
+            "Pick a branch, here or in the drawing, to change it, add a side branch or say that you’ve cut it."
           </p>
         }
         <BranchList planting={planting} selected={@selected} on.select={@selected = value}/>

@@ -25,7 +25,7 @@ pub data Step {
 
 pub fn steps(plan: Plan) -> List<Step> { List.filled_by(plan.cuts.size, at => step(plan, at)) }
 
-fn step(plan: Plan, at: Size) -> Step {
+pub fn step(plan: Plan, at: Size) -> Step {
   next = plan.cuts[at]
   before = Plan(plan.tree, plan.limit, made: plan.cuts[..at])
   fallen = cut.falling(plan.tree, before.cuts, next.tag).map(branch => branch.tag)

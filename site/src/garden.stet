@@ -7,6 +7,7 @@ import ./cut { Cut }
 import ./limit { Limit }
 import ./orchard { Orchard }
 import ./planting { Planting, Recorded }
+import ./tag { Tag }
 
 // Only `:unsent` outlasts a browser that's killed. Earlier versions saved in `:local`, and what
 // they left there stands in until the first change.
@@ -45,4 +46,9 @@ pub fn change<R: Owned>(id: Int, make_change: pure fn(edit Planting) -> R) -> ig
 pub fn record(id: Int, made: Cut) -> Recorded {
   day = today()
   @store.change(saved => saved.record(id, made, day))
+}
+
+pub fn report(id: Int, tag: Tag) -> Bool {
+  day = today()
+  @store.change(saved => saved.report(id, tag, day))
 }

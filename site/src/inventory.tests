@@ -44,8 +44,8 @@ test "whichever standing branch is cut, it can be counted, once and with all tha
   // Late in the work, B and G are spared, A2 is kept, and nearly all the limit is spent.
   earlier: List<Text> = if is_late { ["A1", "F", "C", "H"] } else { [] }
   if is_late {
-    steps.set_limit(tab, 30)
     make_cuts(tab, 4)
+    steps.set_limit(tab, 30)
     steps.choose(tab, "I’d rather keep A2")
     steps.set_limit(tab, 20)
   }

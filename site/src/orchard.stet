@@ -6,7 +6,8 @@ import ./cut { Cut, removed, whole }
 import ./example
 import ./limit { Limit }
 import ./plan { is_fair }
-import ./planting { Planting, Recorded, is_counted, made_after }
+import ./planting { Planting, Recorded, is_as_reported, is_counted, made_after }
+import ./tag { Tag }
 
 pub const example_id = 0
 
@@ -95,4 +96,22 @@ pub fn Orchard.record(edit self, id: Int, next: Cut, today: Date) -> Recorded {
   } else {
     :not_standing
   }
+}
+
+pub fn Orchard.report(edit self, id: Int, tag: Tag, today: Date) -> Bool {
+  spec before = (old @trees).get(id)
+  claim result == (before is some(was) and was.is_standing(tag))
+  claim are_other_trees_alike(old self, self, id)
+  claim if before is some(was) {
+    @trees.get(id) is some(now) and identical(now.tree, was.tree) and is_counted(was, now, tag)
+  }
+
+  // Its reason comes from the advice for the limit that's saved.
+  claim if result and before is some(was) {
+    @trees.get(id)?.made.last() is some(last)
+      and last.on == today
+      and is_as_reported(was, @yearly_limit, tag, last.cut)
+  }
+
+  edit @trees.get(id) is some(planting) and planting.report(tag, @yearly_limit, today)
 }

@@ -113,6 +113,7 @@ type Step =
   | cut_for_rub(Slot)
   | cut_for_damage(Slot)
   | cut_for_shape(Slot)
+  | report(Slot)
   | undo
   | set_limit(Limit)
   | wait(Months)
@@ -198,6 +199,14 @@ fn take_step(edit orchard: Orchard, edit model: Model, step: Step) {
       tick_off(edit orchard, edit model, Cut { tag: tags[slot], reason: :dead })
     :cut_for_shape(slot) =>
       tick_off(edit orchard, edit model, Cut { tag: tags[slot], reason: :upright })
+    :report(slot) => {
+      plan = advice.advise(planting.tree, orchard.yearly_limit, made: planting.cuts())
+      target = model.standing().first_where(twig => twig.branch.tag == tags[slot])
+      expect orchard.report(id, tags[slot], date_in(model.month)) == (target is not none)
+      if target is some(twig) {
+        model.cut(twig, plan.cuts.last_where(it => it.tag == tags[slot])?.reason else :own)
+      }
+    }
     :undo => undo(edit orchard, edit model)
     :set_limit(percent) => {
       orchard.set_limit(percent)

@@ -2,6 +2,7 @@
 // in `tree` until the year is over, so that they go on counting toward the limit.
 import json { Json }
 import time { Date }
+import ./advice
 import ./branch { Branch }
 import ./cut { Cut, is_gone, removed, whole }
 import ./limit { Limit }
@@ -91,7 +92,39 @@ pub spec fn made_after(before: [Made], next: Cut, recorded: Recorded, today: Dat
   }
 }
 
-// For a cut that was ticked off by mistake. Only the latest one can be taken back.
+// Counts a cut that the owner has made, whatever the rules say. It has a reason only if this
+// winter's advice lists that very branch. Returns false if the branch isn't standing.
+pub fn Planting.report(edit self, tag: Tag, limit: Limit, today: Date) -> Bool {
+  claim result == (old self).is_standing(tag)
+  claim identical(@tree, old @tree) and is_counted(old self, self, tag)
+  claim if result {
+    @made.last() is some(last)
+      and @made == old @made + [last]
+      and last.on == today
+      and is_as_reported(old self, limit, tag, last.cut)
+  } else {
+    @made == old @made
+  }
+
+  if not @is_standing(tag) { return false }
+  plan = advice.advise(@tree, limit, made: @cuts())
+  advised = plan.cuts[plan.made_count..].first_where(next => next.tag == tag)
+  @made.push(Made { cut: advised else Cut { tag, reason: :own }, on: today })
+  true
+}
+
+// What claims mean by the cut that a report of `tag` should record.
+pub spec fn is_as_reported(was: Planting, limit: Limit, tag: Tag, recorded: Cut) -> Bool {
+  advised = advice.advise(was.tree, limit, made: was.cuts()).cuts[was.made.size..]
+  recorded.tag == tag
+    and if advised.any(next => next.tag == tag) {
+      advised.has(recorded)
+    } else {
+      recorded.reason == :own
+    }
+}
+
+// For a cut that was recorded by mistake. Only the latest one can be taken back.
 pub fn Planting.take_back(edit self, tag: Tag) {
   spec before = old @made
   claim identical(@tree, old @tree)

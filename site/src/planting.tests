@@ -122,3 +122,22 @@ test "a spared branch that's erased no longer shields its parent" {
   planting.erase(a1)
   expect planting.record(Cut { tag: a, reason: :upright }, 50, day("2027-01-09")) == :as_advised
 }
+
+test "a reported cut spares what its advice would have, and an own cut spares nothing" {
+  // B is a fifth of the live wood, and A1, which rubs it, is a tenth.
+  (limit, reason, then) =
+    each((10, cut.Reason.rubbing(b), Recorded.as_own), (9, cut.Reason.own, Recorded.as_advised))
+  var planting = sample()
+  expect planting.describe(stick(b, :south, 100), [a1])
+  expect planting.report(a1, limit, day("2027-01-09"))
+  expect planting.cuts() == [Cut { tag: a1, reason }]
+  expect planting.record(Cut { tag: b, reason: :upright }, 50, day("2027-01-09")) == then
+}
+
+test "a report counts once, and dates the fresh limit as any cut does" {
+  var planting = pruned()
+  expect planting.report(a, 0, day("2027-02-20"))
+  for tag in [a, a1, helpers.e] { expect not planting.report(tag, 0, day("2027-03-01")) }
+  expect planting.cuts() == [broken(a1), Cut { tag: a, reason: :own }]
+  expect planting.renewal() == day("2027-12-20")
+}

@@ -5,6 +5,7 @@ import ./branch { Branch }
 import ./cut { Reason }
 import ./explanation { Alternative }
 import ./outlook { Delay }
+import ./plan { Plan }
 import ./tag { Tag }
 
 pub fn tags(all: [Tag]) -> Text { locale.list(all.map(tag => tag.label())) }
@@ -71,6 +72,19 @@ pub table harm(reason: Reason) -> Str {
   :inward      => "An open middle dries quickly, and lets the sun reach the fruit."
   :upright     => "Upright growth shades the middle, and bears little fruit."
   :own         => "You cut it yourself."
+}
+
+// What the owner is told before the last of a plan's cuts is recorded on her word.
+pub fn consequences(plan: Plan) -> Text {
+  step = explanation.step(plan, plan.cuts.size - 1)
+  total = plan.share_after(plan.cuts.size)
+  var told = "It starts {whereabouts(step.branch)}. Cutting it takes {wood(step.share)}"
+  if not step.carried.is_empty() { told.add(", including {tags(step.carried)}") }
+  if step.share > 0 and total > plan.limit * 10 {
+    told.add(". That makes {percent(total)} this year, which passes the limit of {plan.limit}%")
+  }
+
+  "{told}."
 }
 
 pub fn not_standing(tag: Tag) -> Text {
