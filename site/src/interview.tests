@@ -97,3 +97,18 @@ test "answers are saved only onto the tree that they were begun on" {
   expect tab.is_visible("The tree has changed in another tab, so nothing was erased.")
     == (begun == :erasing and meanwhile != :nothing)
 }
+
+test "a yes about a branch that another tab has replaced is asked again" {
+  meanwhile = each(Meanwhile.cankered, Meanwhile.replaced)
+  tab = open_example()
+  pick_h(tab, "I’ve cut this")
+  change_elsewhere(meanwhile)
+  tab.click("Yes, I’ve cut it")
+  if meanwhile == :replaced {
+    expect tab.has_text(css("dialog"), "It starts 250 cm up the trunk, pointing south.")
+    tab.click("No")
+  }
+
+  expect rows(tab).last()
+    == if meanwhile == :replaced { "H · 250 cm, south" } else { "H · 200 cm, north-west cut" }
+}
