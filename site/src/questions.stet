@@ -99,7 +99,8 @@ pub view Questions(id: Int, planting: Planting, draft: Draft, on.finish) {
         if not draft.is_new and @following is not none {
           <button type="button" on.click={on.finish()}>"Save {@tag.label()}"</button>
         }
-        <button class="primary">
+        // Each question has its own button, so that the page drops the rest of a double press.
+        <button class="primary" key={@question}>
           if @following is none { "Save {@tag.label()}" } else { "Next" }
         </button>
       </div>

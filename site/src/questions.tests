@@ -20,14 +20,15 @@ test "a double click on Next moves on by one question, and doesn't save" {
 type Subject = first_branch | new_branch | changed_branch
 type Device = mouse | touch_screen | phone
 
-// The second press is at the same place as the first, whatever has come to be there.
+// The second press is at the same place on the screen, whatever has come to be there.
 fn press_twice(tab: BrowserTab, target: Str, device: Device) {
   if device == :mouse { return tab.double_click(target) }
   tab.hover(target)
-  (button, page) = (tab.bounding_box(target), tab.bounding_box(css("html")))
-  (x, y) = (button.x + button.width / 2.0 - page.x, button.y + button.height / 2.0 - page.y)
+  button = tab.bounding_box(target)
+  (x, y) = (button.x + button.width / 2.0, button.y + button.height / 2.0)
   for _ in 0..2 {
-    tab.finger_down(css("html"), x, y)
+    page = tab.bounding_box(css("html"))
+    tab.finger_down(css("html"), x - page.x, y - page.y)
     tab.finger_up()
     test_tabs.wait(150ms)
   }
