@@ -120,3 +120,17 @@ test "a branch that carries a cut can't be erased" {
   tab.click(css(".tag[data-tag=A] .ticket"))
   expect tab.is_visible("Branch A") and not tab.is_visible("Erase")
 }
+
+test "shortening a branch and lengthening it again leaves its side branch where it was" {
+  tab = open_example()
+  steps.select(tab, "B")
+  for button in ["Change", "Size"] { tab.click(button) }
+  tab.press_in("Length to its tip", "home")
+  tab.click("Save B")
+  expect tab.texts(role(:treeitem)).has("B1 · 80 cm, south-east")
+
+  for button in ["Change", "Size"] { tab.click(button) }
+  tab.type("Length to its tip", "155")
+  tab.click("Save B")
+  expect tab.texts(role(:treeitem)).has("B1 · 80 cm, south-east")
+}
