@@ -3,7 +3,7 @@ import json { Json }
 import ./branch { Branch, Centimeters }
 import ./compass
 import ./cut { is_gone }
-import ./planting { Planting }
+import ./planting { Planting, are_others_alike }
 import ./tag { Tag }
 import ./tree { Tree }
 
@@ -81,6 +81,9 @@ pub fn Draft.save_to(self, edit planting: Planting) -> Tag? {
           == (@rubs.has(other) and other != tag and planting.tree.has(other))
       }
   }
+
+  // Answers about one branch never change another.
+  claim if result is some(tag) { are_others_alike(before.tree, planting.tree, tag) }
 
   // No answers undo the owner's wish to keep a branch.
   claim every was in before.tree.branches {

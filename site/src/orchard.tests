@@ -237,7 +237,7 @@ test "over the years, a saved tree agrees with a plain model" (sketch: Sketch, s
     planting = tree_in(orchard)
     left = cut.tree_after(planting.tree, planting.cuts())
     standing = model.standing().sorted_by(twig => twig.branch.tag)
-    expect left.branches.map(branch => branch.tag).sorted() == standing.map(twig => twig.branch.tag)
+    expect left.branches.sorted_by(branch => branch.tag) == standing.map(twig => twig.branch)
     expect (left.live_wood(), planting.tree.live_wood()) == (volume(standing), volume(model.twigs))
     for twig in standing {
       rubbed = standing.filter(other => model.are_rubbing(twig, other))

@@ -169,11 +169,9 @@ pub fn Planting.describe(edit self, branch: Branch, rubs: [Tag]) -> Bool {
   true
 }
 
-// Every branch but the one with `tag` is still there, and at most starts somewhere else.
+// Every branch but the one with `tag` is still there, just as it was.
 pub spec fn are_others_alike(before: Tree, after: Tree, tag: Tag) -> Bool {
-  every was in before.branches {
-    was.tag == tag or any now in after.branches { now == Branch { ..was, start: now.start } }
-  }
+  every was in before.branches { was.tag == tag or after.branches.has(was) }
 }
 
 pub fn Planting.set_kept(edit self, tag: Tag, is_kept: Bool) {
