@@ -70,7 +70,14 @@ table likeness(millimeters: Int) -> Str {
   else    => "a wrist, or more"
 }
 
-pub view Bulk(branch: Branch, on.answer: Branch) {
+fn length_hint(side: Branch?) -> Text {
+  arm = "An arm is about 70 cm."
+  furthest = side else return arm
+  "{arm} It can’t be set below {furthest.start} cm, where {furthest.tag.label()} starts."
+}
+
+// `side` is the side branch that starts furthest along this one, if there is one.
+pub view Bulk(branch: Branch, side: Branch?, on.answer: Branch) {
   <Measure
     label="Thickness at its base"
     reading="{branch.thickness} mm"
@@ -84,10 +91,10 @@ pub view Bulk(branch: Branch, on.answer: Branch) {
       on.input={on.answer(Branch { ..branch, thickness: value })}
     />
   </Measure>
-  <Measure label="Length to its tip" reading="{branch.length} cm" hint="An arm is about 70 cm.">
+  <Measure label="Length to its tip" reading="{branch.length} cm" hint={length_hint(side)}>
     <input
       type="range"
-      min="5"
+      min={side?.start else 5}
       max={most_centimeters}
       step="5"
       value={branch.length}

@@ -27,6 +27,14 @@ pub view Describing(id: Int, planting: Planting, edit bearing: Int, on.done) {
   }
 
   fn finish() {
+    // The slider doesn't go that low, but an earlier version's did, and its answers may be open.
+    if @asked is some(unsaved) and not unsaved.is_new and planting.is_too_short(unsaved.branch) {
+      interview.keep(id, Draft { ..unsaved, question: :size })
+      Window.focus("question")
+      toasts.show("That wasn’t saved, since it’s too short for a side branch.", kind: :warning)
+      return
+    }
+
     @selected = interview.finish(id)
     Window.focus("next-branch")
     if @selected is none {

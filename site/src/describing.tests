@@ -126,11 +126,60 @@ test "shortening a branch and lengthening it again leaves its side branch where 
   steps.select(tab, "B")
   for button in ["Change", "Size"] { tab.click(button) }
   tab.press_in("Length to its tip", "home")
+  expect tab.texts(css("output")) == ["34 mm", "80 cm"]
+  expect tab.has_text(css(".answer"), "It can’t be set below 80 cm, where B1 starts.")
   tab.click("Save B")
+  expect tab.has_text(css(".selected"), "80 cm long")
   expect tab.texts(role(:treeitem)).has("B1 · 80 cm, south-east")
 
   for button in ["Change", "Size"] { tab.click(button) }
   tab.type("Length to its tip", "155")
   tab.click("Save B")
+  expect tab.has_text(css(".selected"), "155 cm long")
   expect tab.texts(role(:treeitem)).has("B1 · 80 cm, south-east")
+}
+
+test "a length is held by the furthest side branch, even one that's been cut, or else by none" {
+  tab = steps.open_example_cuts()
+  steps.make_cuts(tab, 1)
+  (name, least) = each(("A", 65), ("D", 5))
+  steps.select(tab, name)
+  for button in ["Change", "Size"] { tab.click(button) }
+  tab.press_in("Length to its tip", "home")
+  expect tab.texts(css("output"))[1] == "{least} cm"
+  expect tab.has_text(css(".answer"), "where A1 starts") == (name == "A")
+}
+
+test "a length that an earlier version left in open answers is asked again" {
+  tab = open_example()
+  steps.select(tab, "B")
+  for button in ["Change", "Health", "Cankered"] { tab.click(button) }
+  tab.store(
+    :unsent,
+    "drafts",
+    tab.stored(:unsent, "drafts")?.replace(`"length":155`, `"length":50`),
+  )
+  tab.click("Save B")
+  expect tab.is_visible("That wasn’t saved, since it’s too short for a side branch.")
+  tab.type("Length to its tip", "100")
+  tab.click("Save B")
+  expect tab.has_text(css(".selected"), "100 cm long")
+  expect tab.texts(role(:treeitem))[3..5]
+    == ["B · 85 cm, east cankered, rubs C", "B1 · 80 cm, south-east"]
+}
+
+test "a branch that an earlier version saved too short for a cut shoot can still be changed" {
+  tab = steps.open_example_cuts()
+  steps.make_cuts(tab, 1)
+  tab.store(
+    :unsent,
+    "garden",
+    tab.stored(:unsent, "garden")?.replace(`"length":150`, `"length":50`),
+  )
+  tab.reload()
+  steps.select(tab, "A")
+  for button in ["Change", "Size", "Next", "Cankered", "Save A"] { tab.click(button) }
+  expect tab.has_text(css(".selected"), "50 cm long") and not tab.has_text(css(".selected"), "150")
+  expect tab.texts(role(:treeitem))[..2]
+    == ["A · 70 cm, west cankered", "A1 · 65 cm, south-west cut"]
 }

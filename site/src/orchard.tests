@@ -142,8 +142,12 @@ fn save(
     twig => model.has_fallen(twig)
       and (twig.branch.tag == branch.tag or twig.branch.tag == branch.tag.parent())
   )
-  expect orchard.change(id, it => answered.save_to(edit it) is none) == is_cut
-  if not is_cut { model.describe(branch, [rub]) }
+  is_too_short = model.find(branch.tag) is some(was)
+    and branch.length != was.branch.length
+    and model.twigs.any(twig => twig.parent == was.number and twig.branch.start > branch.length)
+  is_refused = is_cut or is_too_short
+  expect orchard.change(id, it => answered.save_to(edit it) is none) == is_refused
+  if not is_refused { model.describe(branch, [rub]) }
 }
 
 fn tick_off(edit orchard: Orchard, edit model: Model, next: Cut) -> ignorable Recorded {

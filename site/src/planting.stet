@@ -136,10 +136,24 @@ pub fn Planting.take_back(edit self, tag: Tag) {
   if @made.last()?.cut.tag == tag { @made.pop() }
 }
 
-// Saves the answers about a branch. Returns false if it has been cut, or has nothing to grow from.
+// Whether these answers set a length that ends before a side branch starts, even one that has been
+// cut. Earlier versions could save such a length, and leaving it as it is isn't setting it.
+pub fn Planting.is_too_short(self, branch: Branch) -> Bool {
+  claim result
+    == (@tree.get(branch.tag)?.length != branch.length and any side in @tree.branches {
+      side.tag.parent() == branch.tag and side.start > branch.length
+    })
+
+  side = @tree.furthest_side(branch.tag) else return false
+  side.start > branch.length and @tree.get(branch.tag)?.length != branch.length
+}
+
+// Saves the answers about a branch. Returns false if it has been cut, has nothing to grow from, or
+// is too short.
 pub fn Planting.describe(edit self, branch: Branch, rubs: [Tag]) -> Bool {
   spec has_parent = if branch.tag.parent() is some(parent) { old @tree.has(parent) } else { true }
-  claim result == (has_parent and not is_gone(branch.tag, @cuts()))
+  claim result
+    == (has_parent and not is_gone(branch.tag, @cuts()) and not (old self).is_too_short(branch))
   claim @made == old @made and removed(@tree, @cuts()) == removed(old @tree, @cuts())
   claim if result { @tree.branches.has(branch) } else { identical(self, old self) }
 
@@ -153,19 +167,8 @@ pub fn Planting.describe(edit self, branch: Branch, rubs: [Tag]) -> Bool {
 
   claim are_others_alike(old @tree, @tree, branch.tag)
 
-  if not @put_standing(branch) { return false }
+  if @is_too_short(branch) or not @put_standing(branch) { return false }
   @tree.set_rubs(branch.tag, rubs)
-
-  // If the branch is now shorter, whatever started beyond its tip moves back to it.
-  spec described = @tree
-  for side in @tree.growing_on(branch.tag) {
-    invariant @made == old @made and removed(@tree, @cuts()) == removed(old @tree, @cuts())
-    invariant every tag: Tag { @tree.has(tag) == described.has(tag) }
-    invariant are_others_alike(old @tree, @tree, branch.tag)
-
-    if side.start > branch.length { _ = @put_standing(Branch { ..side, start: branch.length }) }
-  }
-
   true
 }
 

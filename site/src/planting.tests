@@ -96,10 +96,12 @@ test "once one of a rubbing pair is ticked off, the other can't be for that rub"
   expect planting.record(broken(second), 50, day("2027-01-09")) == :as_advised
 }
 
-test "a side branch stays on a branch that's shortened" {
-  var planting = sample()
-  expect planting.describe(stick(a, :north, 80), [])
-  expect planting.tree.get(a1)?.start == 80
+test "a branch can be shortened as far as its furthest side branch, even one that's been cut" {
+  var planting = each(sample(), pruned())
+  expect planting.describe(stick(helpers.a2, :west, 20, start: 40), [])
+  expect not planting.describe(stick(a, :north, 145), [])
+  expect planting.describe(stick(a, :north, 150), [])
+  expect planting.tree.get(a1)?.start == 150
 }
 
 test "a branch that's erased and described again has lost its rubs, but is still spared" {

@@ -44,6 +44,11 @@ pub fn Tree.growing_on(self, parent: Tag?) -> List<Branch> {
   @branches.filter(branch => branch.tag.parent() == parent).sorted_by(branch => branch.tag)
 }
 
+// The branch that starts furthest along this one.
+pub fn Tree.furthest_side(self, tag: Tag) -> Branch? {
+  @branches.filter(branch => branch.tag.parent() == tag).max_by(branch => branch.start)
+}
+
 // The tag for one more branch on `parent`, or none if it has no room for another.
 pub fn Tree.free_tag(self, parent: Tag?) -> Tag? {
   claim if result is some(tag) {
