@@ -73,7 +73,7 @@ table likeness(millimeters: Int) -> Str {
 fn length_hint(side: Branch?) -> Text {
   arm = "An arm is about 70 cm."
   furthest = side else return arm
-  "{arm} It can’t be set below {furthest.start} cm, where {furthest.tag.label()} starts."
+  "{arm} The length can’t go below {furthest.start} cm, where {furthest.tag.label()} starts."
 }
 
 // `side` is the side branch that starts furthest along this one, if there is one.

@@ -127,7 +127,7 @@ test "shortening a branch and lengthening it again leaves its side branch where 
   for button in ["Change", "Size"] { tab.click(button) }
   tab.press_in("Length to its tip", "home")
   expect tab.texts(css("output")) == ["34 mm", "80 cm"]
-  expect tab.has_text(css(".answer"), "It can’t be set below 80 cm, where B1 starts.")
+  expect tab.has_text(css(".answer"), "The length can’t go below 80 cm, where B1 starts.")
   tab.click("Save B")
   expect tab.has_text(css(".selected"), "80 cm long")
   expect tab.texts(role(:treeitem)).has("B1 · 80 cm, south-east")

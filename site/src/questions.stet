@@ -84,7 +84,11 @@ pub view Questions(id: Int, planting: Planting, draft: Draft, on.finish) {
       match @question {
         :height => <answers.Height branch={draft.branch} most={@longest} on.answer={answer(value)}/>
         :direction => <answers.Heading branch={draft.branch} on.answer={answer(value)}/>
-        :size => <answers.Bulk branch={draft.branch} side={planting.tree.furthest_side(@tag)} on.answer={answer(value)}/>
+        :size => <answers.Bulk
+          branch={draft.branch}
+          side={planting.tree.furthest_side(@tag)}
+          on.answer={answer(value)}
+        />
         :health => <answers.Condition branch={draft.branch} on.answer={answer(value)}/>
         :rubbing => <answers.Rubbing
           neighbors={draft.neighbors(planting)}
