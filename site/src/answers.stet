@@ -70,8 +70,18 @@ table likeness(millimeters: Int) -> Str {
   else    => "a wrist, or more"
 }
 
-fn length_hint(side: Branch?) -> Text {
+// A branch reaches its furthest side branch, and goes on past the start of its damage.
+fn least_length(branch: Branch, side: Branch?) -> Int {
+  max(side?.start else 5, branch.damage_at + 5)
+}
+
+fn length_hint(branch: Branch, side: Branch?) -> Text {
   arm = "An arm is about 70 cm."
+  least = least_length(branch, side)
+  if least > (side?.start else 5) {
+    return "{arm} The length can’t go below {least} cm, since the damage starts at {branch.damage_at} cm."
+  }
+
   furthest = side else return arm
   "{arm} The length can’t go below {furthest.start} cm, where {furthest.tag.label()} starts."
 }
@@ -91,10 +101,10 @@ pub view Bulk(branch: Branch, side: Branch?, on.answer: Branch) {
       on.input={on.answer(Branch { ..branch, thickness: value })}
     />
   </Measure>
-  <Measure label="Length to its tip" reading="{branch.length} cm" hint={length_hint(side)}>
+  <Measure label="Length to its tip" reading="{branch.length} cm" hint={length_hint(branch, side)}>
     <input
       type="range"
-      min={side?.start else 5}
+      min={least_length(branch, side)}
       max={most_centimeters}
       step="5"
       value={branch.length}
@@ -111,6 +121,10 @@ view Measure(label: Str, reading: Str, hint: Str = "", children: view()) {
   </div>
 }
 
+fn with_health(branch: Branch, health: Health) -> Branch {
+  Branch { ..branch, health, damage_at: if health.is_local() { branch.damage_at } else { 0 } }
+}
+
 pub view Condition(branch: Branch, on.answer: Branch) {
   <fieldset class="choices" aria-label="Health">
     for health in Health.all {
@@ -120,12 +134,28 @@ pub view Condition(branch: Branch, on.answer: Branch) {
           name="health"
           aria-label={health.label}
           checked={branch.health == health}
-          on.change={on.answer(Branch { ..branch, health })}
+          on.change={on.answer(with_health(branch, health))}
         />
         <span><strong>{health.label}</strong><small class="muted">{health.sign}</small></span>
       </label>
     }
   </fieldset>
+  if branch.health.is_local() {
+    <Measure
+      label="Where the damage starts"
+      reading={if branch.damage_at == 0 { "At its base" } else { "{branch.damage_at} cm" }}
+      hint="Measure from its base to the nearest damage."
+    >
+      <input
+        type="range"
+        min="0"
+        max={branch.length - 5}
+        step="5"
+        value={branch.damage_at}
+        on.input={on.answer(Branch { ..branch, damage_at: value })}
+      />
+    </Measure>
+  }
 }
 
 pub view Rubbing(neighbors: List<Tag>, rubs: List<Tag>, on.toggle: Tag) {

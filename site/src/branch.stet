@@ -8,6 +8,7 @@ pub const most_centimeters = 300
 pub const most_millimeters = 100
 
 pub type Centimeters = Int where 5 <= it <= most_centimeters
+pub type Distance = Int where 0 <= it <= most_centimeters
 pub type Millimeters = Int where 3 <= it <= most_millimeters
 
 pub table Health | label: Str      | sign: Str {
@@ -16,6 +17,9 @@ pub table Health | label: Str      | sign: Str {
   cankered       | "Cankered"      | "Sunken, flaking patches, often in rings."
   dead           | "Dead"          | "Brittle, and brown under the bark when you scratch it."
 }
+
+// Canker or a split starts somewhere along a branch, and the wood before that is sound.
+pub fn Health.is_local(self) -> Bool { self is :cankered | :broken }
 
 pub table Slope | label: Str | degrees: Int {
   drooping      | "Drooping" | -15
@@ -33,9 +37,11 @@ pub data Branch {
   length: Centimeters,
   thickness: Millimeters,
   health: Health = :sound,
+  // How far along it its canker or split starts.
+  damage_at: Distance = 0,
   // The owner wants it whatever the advice, perhaps because it holds the bird feeder.
   is_kept: Bool = false,
-}
+} where damage_at < length
 
 pub Branch is Json
 

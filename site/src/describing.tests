@@ -183,3 +183,43 @@ test "a branch that an earlier version saved too short for a cut shoot can still
   expect tab.texts(role(:treeitem))[..2]
     == ["A · 70 cm, west cankered", "A1 · 65 cm, south-west cut"]
 }
+
+test "canker or a split starts from the base to 5 cm short of the tip, and is drawn there" {
+  (health, mark) = each(("Cankered", ".canker"), ("Split or torn", ".split"))
+  tab = open_first_question()
+  answer(tab, 80, "east", 30, 100)
+  expect not tab.is_visible("Where the damage starts")
+  tab.click(health)
+  expect tab.texts(css("output")) == ["At its base"]
+  expect tab.attribute("Where the damage starts", "max") == "95"
+
+  // The line along a branch has a point at each tenth of its length.
+  spine = (tab.attribute(css(".limb .halo"), "d") else "M")[1..].split('L').list()
+  for centimeters in [0, 60] {
+    tab.type("Where the damage starts", "{centimeters}")
+    expect tab.count(css("{mark}[transform^='translate({spine[centimeters / 10]})']")) == 1
+  }
+
+  tab.click("Save A")
+  tab.reload()
+  steps.select(tab, "A")
+  for button in ["Change", "Health"] { tab.click(button) }
+  expect tab.texts(css("output")) == ["60 cm"]
+  tab.click("Dead")
+  expect not tab.is_visible("Where the damage starts")
+}
+
+test "a slip with a branch's length neither moves its damage nor cures it" {
+  tab = open_example()
+  steps.damage(tab, "B", "Split or torn", 120)
+  for button in ["Change", "Size"] { tab.click(button) }
+  tab.press_in("Length to its tip", "home")
+  expect tab.texts(css("output")) == ["34 mm", "125 cm"]
+  expect tab.has_text(css(".answer"), "can’t go below 125 cm, since the damage starts at 120 cm.")
+  tab.click("Health")
+  expect tab.texts(css("output")) == ["120 cm"]
+
+  for button in ["Sound", "Size"] { tab.click(button) }
+  tab.press_in("Length to its tip", "home")
+  expect tab.texts(css("output")) == ["34 mm", "80 cm"]
+}

@@ -1,5 +1,5 @@
 // Short ways to describe a tree in a test.
-import ./branch { Branch, Centimeters, Health, Slope }
+import ./branch { Branch, Centimeters, Distance, Health, Slope }
 import ./compass { Direction }
 import ./tag { Tag }
 import ./tree { Tree }
@@ -25,8 +25,9 @@ pub fn stick(
   start: Centimeters = 100,
   slope: Slope = :rising,
   is_kept: Bool = false,
+  damage_at: Distance = 0,
 ) -> Branch {
-  Branch { tag, start, direction, slope, length, thickness: 10, health, is_kept }
+  Branch { tag, start, direction, slope, length, thickness: 10, health, damage_at, is_kept }
 }
 
 pub fn tree_of(branches: [Branch], rubs: [(Tag, Tag)] = []) -> Tree {

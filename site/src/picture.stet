@@ -115,10 +115,10 @@ view Limb(bough: Bough, scene: Scene, camera: Camera, on.pick) {
     <path class="twigs" d={strokes.twig_lines(@twigs, camera)}/>
     <path class="wood" d={strokes.outline(bough, camera)}/>
     if @health == :cankered {
-      for part in [30, 42, 58] {
+      for spot in 0..3 {
         <ellipse
           class="canker"
-          transform={strokes.placed(bough, camera, F64(part) / 100.0)}
+          transform={strokes.placed(bough, camera, bough.in_damage(F64(spot) / 2.0))}
           rx={@girth + 3.0}
           ry={@girth * 0.8 + 1.0}
         />
@@ -127,8 +127,8 @@ view Limb(bough: Bough, scene: Scene, camera: Camera, on.pick) {
     if @health == :broken {
       <path
         class="split"
-        transform={strokes.placed(bough, camera, 0.4)}
-        d="M-9-12l9 7-3 3 13 3-7 3 5 9-11-8 3-3-13-3 7-3Z"
+        transform={strokes.placed(bough, camera, bough.in_damage(0.0))}
+        d="M0-3l11-3-6-8 15 9-5 3 19 3-11 4 7 9-16-8 4-4Z"
       />
     }
     if @health != :dead {

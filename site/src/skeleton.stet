@@ -16,6 +16,14 @@ pub fn Bough.at(self, part: F64) -> Spot {
   Spot { ..spot, up: max(spot.up, 2.0) }
 }
 
+// The part of the way along that's so many centimeters from the base.
+pub fn Bough.part_at(self, centimeters: Int) -> F64 { F64(centimeters) / F64(@branch.length) }
+
+// Damage is drawn over a hand's length at most. `depth` goes from 0 where it starts to 1.
+pub fn Bough.in_damage(self, depth: F64) -> F64 {
+  @part_at(@branch.damage_at) + @part_at(min(@branch.length - @branch.damage_at, 20)) * depth
+}
+
 // Nobody is asked about the trunk, since it's never cut. It's drawn to suit the branches.
 pub fn of(tree: Tree) -> Skeleton {
   mains = tree.growing_on(none)

@@ -66,3 +66,12 @@ pub fn report(tab: BrowserTab, name: Str) {
   tab.click("I’ve cut this")
   tab.click("Yes, I’ve cut it")
 }
+
+// Gives one of the tree's branches canker or a split, so far along it.
+pub fn damage(tab: BrowserTab, name: Str, health: Str, centimeters: Int) {
+  select(tab, name)
+  for button in ["Change", "Health"] { tab.click(button) }
+  tab.click(health)
+  tab.type("Where the damage starts", "{centimeters}")
+  tab.click("Save {name}")
+}
