@@ -1,7 +1,7 @@
 // Chooses the cuts, one at a time. This is a gardener's judgment, and has no proofs: it only
 // proposes, and `Plan.add` decides whether a cut is allowed.
 import ./balance
-import ./cut { Cut, Reason, is_gone }
+import ./cut { Cut, Reason }
 import ./faults
 import ./limit { Limit, share }
 import ./plan { Plan }
@@ -40,79 +40,80 @@ pub type Hold =
   | spared
   | outweighed
 
+// The tree as a plan's cuts leave it, and the faults that it still has.
+pub type Survey {
+  pub readonly plan: Plan,
+  pub readonly left: Tree,
+  pub readonly open: List<Cut>,
+  lean: Int,
+}
+
+pub fn Survey.new(plan: Plan) -> Survey {
+  left = plan.remaining()
+  Survey { plan, lean: balance.lean(left, []).percent, open: faults.find(left), left }
+}
+
 // Returns the cuts that have been made, followed by those to make.
 pub fn advise(tree: Tree, limit: Limit, made: [Cut] = []) -> Plan {
   claim identical(result.tree, tree) and result.limit == limit and result.made() == made
 
-  all_faults = faults.find(tree)
   var plan = Plan(tree, limit, made: made)
-  while best_cut(plan, still_open(all_faults, plan.cuts)) is some(next) {
+  while Survey(plan).best_cut() is some(next) {
     if not plan.add(next) { panic("a cut that nothing holds back is allowed") }
   }
 
   plan
 }
 
-// The faults that some cuts leave. A pair's fault is cured as soon as either branch has gone.
-pub fn still_open(all_faults: [Cut], cuts: [Cut]) -> List<Cut> {
-  all_faults.filter(fault => {
-    not is_gone(fault.tag, cuts)
-      and not (fault.reason.other() is some(other) and is_gone(other, cuts))
-  })
-}
-
-fn best_cut(plan: Plan, open: [Cut]) -> Cut? {
+fn Survey.best_cut(self) -> Cut? {
   // Only the most urgent faults that can be cured need to be compared.
   for urgency in 0..=turn(:upright) {
-    ready = open.filter(fault => turn(fault.reason) == urgency and is_ready(plan, open, fault))
-    best = ready.min_by(fault => {
-      (-worth(plan, open, fault), cut.live_wood_falling(plan.tree, plan.cuts, fault))
-    })
-
+    ready = @open.filter(fault => turn(fault.reason) == urgency and @is_ready(fault))
+    best = ready.min_by(fault => (-@worth(fault), @wood(fault)))
     if best is not none { return best }
   }
 
   none
 }
 
-// There's no point in cutting a shoot from a damaged branch that's about to come off whole.
-fn is_ready(plan: Plan, open: [Cut], fault: Cut) -> Bool {
-  hold(plan, open, fault) is none and not open.any(other => {
+// There's no point in cutting a shoot from damaged wood that's about to come off.
+fn Survey.is_ready(self, fault: Cut) -> Bool {
+  @hold(fault) is none and not @open.any(other => {
     other.reason.is_damage()
       and other.tag != fault.tag
-      and other.tag.carries(fault.tag)
-      and hold(plan, open, other) is none
+      and other.takes(@left, fault.tag)
+      and @hold(other) is none
   })
 }
 
-// Says why one of the `open` faults shouldn't be cured after the plan's cuts, if there's a reason.
-pub fn hold(plan: Plan, open: [Cut], fault: Cut) -> Hold? {
-  refusal = plan.refusal(fault)
+// Says why a cut for one of the open faults shouldn't be made next, if there's a reason.
+pub fn Survey.hold(self, fault: Cut) -> Hold? {
+  refusal = @plan.refusal(fault)
   if refusal == :kept { return :kept }
-  if fault.reason.other() is some(other) and is_ailing(plan.tree, other) { return :other_is_ailing }
-  if plan.is_spared_from(fault) { return :spared }
+  if fault.reason.other() is some(other) and @is_ailing(other) { return :other_is_ailing }
+  if @plan.is_spared_from(fault) { return :spared }
   if refusal == :over_limit { return :over_limit }
   if refusal is not none {
     panic("an open fault is on standing wood, and its rub is real")
   }
 
-  if worth(plan, open, fault) <= 0 { :outweighed } else { none }
+  if @worth(fault) <= 0 { :outweighed } else { none }
 }
 
-fn is_ailing(tree: Tree, tag: Tag) -> Bool {
-  tree.branches.any(branch => branch.tag.carries(tag) and branch.health != :sound)
+fn Survey.is_ailing(self, tag: Tag) -> Bool {
+  @left.branches.any(branch => branch.tag.carries(tag) and branch.health != :sound)
 }
 
-fn worth(plan: Plan, open: [Cut], next: Cut) -> Int {
-  cured = open.filter(fault => is_cured_by(fault, next.tag)).sum(fault => points(fault.reason))
-  wood = cut.live_wood_falling(plan.tree, plan.cuts, next)
-  added_lean =
-    balance.lean(plan.tree, plan.cuts + [next]).percent - balance.lean(plan.tree, plan.cuts).percent
+fn Survey.wood(self, next: Cut) -> Int { cut.live_wood_falling(@left, [], next) }
 
-  cured - share(wood, plan.tree.live_wood()) / 10 - added_lean * points_per_lean
+fn Survey.worth(self, next: Cut) -> Int {
+  cured = @open.filter(fault => @is_cured_by(fault, next)).sum(fault => points(fault.reason))
+  added_lean = balance.lean(@left, [next]).percent - @lean
+  cured - share(@wood(next), @plan.tree.live_wood()) / 10 - added_lean * points_per_lean
 }
 
 // Two shoots that get in each other's way are no reason to cut the branch that carries both.
-fn is_cured_by(fault: Cut, tag: Tag) -> Bool {
-  tag.carries(fault.tag) and not (fault.reason.other() is some(other) and tag.carries(other))
+fn Survey.is_cured_by(self, fault: Cut, next: Cut) -> Bool {
+  next.takes(@left, fault.tag)
+    and not (fault.reason.other() is some(other) and next.takes(@left, other))
 }

@@ -1,6 +1,6 @@
 // How evenly a tree's live wood is spread round its trunk.
 import ./compass { Direction }
-import ./cut { Cut, is_gone }
+import ./cut { Cut, live_wood_left }
 import ./tree { Tree }
 
 // The lean is 0% if the sides cancel out, and 100% if all the live wood is on one side.
@@ -11,8 +11,7 @@ pub data Lean { percent: Int, toward: Direction }
 pub fn wood_by_side(tree: Tree, cuts: [Cut]) -> List<Int> {
   var sides = List.filled(Direction.all.size, 0)
   for branch in tree.branches {
-    if is_gone(branch.tag, cuts) { continue }
-    sides[Int(tree.main_branch(branch.tag).direction)] += branch.live_wood()
+    sides[Int(tree.main_branch(branch.tag).direction)] += live_wood_left(tree, branch, cuts)
   }
 
   sides

@@ -45,11 +45,35 @@ pub data Branch {
 
 pub Branch is Json
 
-// The branch's own living wood, without what grows from it. This is in proportion to its volume,
-// and is only ever compared with other wood, so it needs no unit.
+// The living wood in each centimeter of the branch. This is in proportion to its volume, and is
+// only ever compared with other wood, so it needs no unit.
+pub fn Branch.wood_per_centimeter(self) -> Int {
+  claim result >= 0
+  claim (result == 0) == (@health == :dead)
+
+  if @health == :dead { 0 } else { @thickness * @thickness }
+}
+
+// The branch's own living wood, without what grows from it.
 pub fn Branch.live_wood(self) -> Int {
   claim result >= 0
   claim (result == 0) == (@health == :dead)
 
-  if @health == :dead { 0 } else { @thickness * @thickness * @length }
+  @wood_per_centimeter() * @length
+}
+
+// Canker or a split is gone once the branch ends at or before its start.
+pub fn Branch.shortened(self, length: Centimeters) -> Branch {
+  claim result.tag == @tag and result.length == length
+  claim result.wood_per_centimeter() == @wood_per_centimeter()
+  claim if (@health == :cankered or @health == :broken) and length <= @damage_at {
+    result.health == :sound
+  } else {
+    result.health == @health
+  }
+
+  claim if length > @damage_at { result.damage_at == @damage_at }
+
+  if length > @damage_at { return Branch { ..self, length } }
+  Branch { ..self, length, health: if @health.is_local() { :sound } else { @health }, damage_at: 0 }
 }

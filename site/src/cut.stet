@@ -1,6 +1,6 @@
 // What a list of cuts does to a tree.
 import json { Json }
-import ./branch { Branch }
+import ./branch { Branch, Centimeters }
 import ./tag { Tag }
 import ./tree { Tree }
 
@@ -25,25 +25,91 @@ pub fn Reason.is_damage(self) -> Bool {
   self is :dead | :cankered | :broken
 }
 
-pub data Cut { tag: Tag, reason: Reason }
+pub data Cut {
+  tag: Tag,
+  reason: Reason,
+  // How much of the branch a shortening leaves. This is none if it comes off whole.
+  to: Centimeters? = none,
+}
+
 pub Cut is Json
 
-// A branch is gone if it was cut, or if anything that it grows from was.
-pub fn is_gone(tag: Tag, cuts: [Cut]) -> Bool {
-  claim result == any cut in cuts {
-    cut.tag == tag or cut.tag == tag.parent() or cut.tag == tag.parent()?.parent()
+// Whether the whole of a branch falls with this cut. A shortening takes the side branches that
+// start beyond it.
+pub fn Cut.takes(self, tree: Tree, tag: Tag) -> Bool {
+  claim result
+    == if @to is some(to) {
+      any side in tree.branches {
+        side.tag.parent() == @tag
+          and side.start > to
+          and (side.tag == tag or side.tag == tag.parent())
+      }
+    } else {
+      @tag == tag or @tag == tag.parent() or @tag == tag.parent()?.parent()
+    }
+
+  if not @tag.carries(tag) { return false }
+  to = @to else return true
+  tree.branches.any(side => side.start > to and side.tag.carries(tag) and side.tag.parent() == @tag)
+}
+
+pub fn Cut.takes_or_shortens(self, tree: Tree, tag: Tag) -> Bool {
+  @tag == tag or @takes(tree, tag)
+}
+
+pub fn is_gone(tree: Tree, tag: Tag, cuts: [Cut]) -> Bool { cuts.any(cut => cut.takes(tree, tag)) }
+
+// Whether a branch has gone or been shortened. Either ends its rubs.
+pub fn is_cut(tree: Tree, tag: Tag, cuts: [Cut]) -> Bool {
+  cuts.any(cut => cut.takes_or_shortens(tree, tag))
+}
+
+// How long a branch is after some cuts, if it's still standing.
+pub fn length_left(branch: Branch, cuts: [Cut]) -> Centimeters {
+  claim result <= branch.length and every cut in cuts {
+    if cut.tag == branch.tag and cut.to is some(to) { result <= to }
   }
 
-  cuts.any(cut => cut.tag.carries(tag))
+  claim result == branch.length or any cut in cuts { cut.tag == branch.tag and cut.to == result }
+
+  var length = branch.length
+  for cut in cuts {
+    if cut.tag == branch.tag and cut.to is some(to) { length = min(length, to) }
+  }
+
+  length
+}
+
+// A branch as some cuts leave it, or none if it isn't standing.
+pub fn branch_after(tree: Tree, tag: Tag, cuts: [Cut]) -> Branch? {
+  branch = try tree.get(tag)
+  if is_gone(tree, tag, cuts) { none } else { branch.shortened(length_left(branch, cuts)) }
+}
+
+// Whether the wood that `next` is to take is still there after the earlier cuts.
+pub fn is_there(tree: Tree, earlier: [Cut], next: Cut) -> Bool {
+  claim result
+    == (not is_gone(tree, next.tag, earlier) and any branch in tree.branches {
+      branch.tag == next.tag and (next.to else 0) < length_left(branch, earlier)
+    })
+
+  branch_after(tree, next.tag, earlier) is some(branch) and (next.to else 0) < branch.length
+}
+
+pub fn live_wood_left(tree: Tree, branch: Branch, cuts: [Cut]) -> Int {
+  claim 0 <= result <= branch.live_wood()
+
+  if is_gone(tree, branch.tag, cuts) { return 0 }
+  branch.wood_per_centimeter() * length_left(branch, cuts)
 }
 
 // What claims mean by the live wood that some cuts remove. It goes over the branches and not the
-// cuts, so cuts that overlap can't count a branch twice.
+// cuts, so cuts that overlap can't count any wood twice.
 pub spec fn removed(tree: Tree, cuts: [Cut]) -> Int {
-  tree.branches.sum(branch => if cuts.any(cut => cut.tag.carries(branch.tag)) {
+  tree.branches.sum(branch => if is_gone(tree, branch.tag, cuts) {
     branch.live_wood()
   } else {
-    0
+    branch.wood_per_centimeter() * (branch.length - length_left(branch, cuts))
   })
 }
 
@@ -53,32 +119,48 @@ pub fn live_wood_gone(tree: Tree, cuts: [Cut]) -> Int {
   claim result == removed(tree, cuts)
   claim 0 <= result <= whole(tree)
 
-  tree.branches.sum(branch => if is_gone(branch.tag, cuts) { branch.live_wood() } else { 0 })
+  tree.branches.sum(branch => branch.live_wood() - live_wood_left(tree, branch, cuts))
 }
 
-// The branches that fall when `tag` is cut, after the earlier cuts have been made.
-pub fn falling(tree: Tree, earlier: [Cut], tag: Tag) -> List<Branch> {
-  tree.branches.filter(branch => tag.carries(branch.tag) and not is_gone(branch.tag, earlier))
+// The branches that fall whole with `next`, after the earlier cuts have been made.
+pub fn falling(tree: Tree, earlier: [Cut], next: Cut) -> List<Branch> {
+  tree.branches.filter(
+    branch => next.takes(tree, branch.tag) and not is_gone(tree, branch.tag, earlier)
+  )
 }
 
 pub fn live_wood_falling(tree: Tree, earlier: [Cut], next: Cut) -> Int {
   // Each cut adds just its own wood to the total, whatever was cut before.
   claim removed(tree, earlier + [next]) == removed(tree, earlier) + result
 
-  falling(tree, earlier, next.tag).sum(branch => branch.live_wood())
+  tree.branches.sum(branch => live_wood_lost(tree, branch, earlier, next))
+}
+
+fn live_wood_lost(tree: Tree, branch: Branch, earlier: [Cut], next: Cut) -> Int {
+  if not next.takes_or_shortens(tree, branch.tag) { return 0 }
+  live_wood_left(tree, branch, earlier) - live_wood_left(tree, branch, earlier + [next])
+}
+
+// What claims mean by the branches that some cuts leave.
+pub spec fn branches_after(tree: Tree, cuts: [Cut]) -> [Branch] {
+  standing = tree.branches.filter(branch => not is_gone(tree, branch.tag, cuts))
+  standing.map(branch => branch.shortened(length_left(branch, cuts)))
 }
 
 pub fn tree_after(tree: Tree, cuts: [Cut]) -> Tree {
-  claim result.branches == tree.branches.filter(branch => not is_gone(branch.tag, cuts))
+  claim result.branches == branches_after(tree, cuts)
   claim whole(result) + removed(tree, cuts) == whole(tree)
   claim every one: Tag {
     every other: Tag {
       result.are_rubbing(one, other)
-        == (tree.are_rubbing(one, other) and not is_gone(one, cuts) and not is_gone(other, cuts))
+        == (tree.are_rubbing(one, other)
+          and not is_cut(tree, one, cuts)
+          and not is_cut(tree, other, cuts))
     }
   }
 
   var remaining = copy tree
-  remaining.remove(cuts.map(cut => cut.tag))
+  remaining.remove(tree.branches.map(branch => branch.tag).filter(tag => is_gone(tree, tag, cuts)))
+  remaining.shorten(cuts.map(cut => cut.tag), branch => length_left(branch, cuts))
   remaining
 }

@@ -71,7 +71,7 @@ pub view Cutting(id: Int, planting: Planting, plan: Plan, edit bearing: Int, on.
         </small>
       }
       for branch in plan.tree.branches key branch.tag.label() {
-        if not branch.is_kept or is_gone(branch.tag, plan.made()) { continue }
+        if not branch.is_kept or is_gone(plan.tree, branch.tag, plan.made()) { continue }
         <p class="kept">
           <Icon name={icons.heart}/>
           <span>"You’re keeping {branch.tag.label()}."</span>

@@ -56,7 +56,9 @@ fn side_branch(parent: Branch, tag: Tag) -> Branch {
 // The standing branches that this one could rub against.
 pub fn Draft.neighbors(self, planting: Planting) -> List<Tag> {
   tags = planting.tree.branches.map(other => other.tag)
-  tags.filter(tag => tag != @branch.tag and not is_gone(tag, planting.cuts())).sorted()
+  tags
+    .filter(tag => tag != @branch.tag and not is_gone(planting.tree, tag, planting.cuts()))
+    .sorted()
 }
 
 pub fn Draft.questions(self, planting: Planting) -> List<Question> {

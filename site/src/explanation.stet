@@ -28,7 +28,7 @@ pub fn steps(plan: Plan) -> List<Step> { List.filled_by(plan.cuts.size, at => st
 pub fn step(plan: Plan, at: Size) -> Step {
   next = plan.cuts[at]
   before = Plan(plan.tree, plan.limit, made: plan.cuts[..at])
-  fallen = cut.falling(plan.tree, before.cuts, next.tag).map(branch => branch.tag)
+  fallen = cut.falling(plan.tree, before.cuts, next).map(branch => branch.tag)
   Step {
     number: at + 1,
     cut: next,

@@ -1,6 +1,7 @@
 // Short ways to describe a tree in a test.
 import ./branch { Branch, Centimeters, Distance, Health, Slope }
 import ./compass { Direction }
+import ./cut { Cut }
 import ./tag { Tag }
 import ./tree { Tree }
 
@@ -29,6 +30,9 @@ pub fn stick(
 ) -> Branch {
   Branch { tag, start, direction, slope, length, thickness: 10, health, damage_at, is_kept }
 }
+
+// The owner's own shortening.
+pub fn own(tag: Tag, to: Centimeters) -> Cut { Cut { tag, reason: :own, to } }
 
 pub fn tree_of(branches: [Branch], rubs: [(Tag, Tag)] = []) -> Tree {
   var tree = Tree()

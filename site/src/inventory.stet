@@ -23,11 +23,12 @@ fn items_on(planting: Planting, parent: Tag?) -> List<Item> {
 }
 
 fn state_of(planting: Planting, branch: Branch) -> Text {
-  if is_gone(branch.tag, planting.cuts()) { return "cut" }
+  if is_gone(planting.tree, branch.tag, planting.cuts()) { return "cut" }
 
   var notes = List<Text>()
   if branch.health != :sound { notes.push(branch.health.label.lower_ascii()) }
-  rubbed = planting.tree.rubbed_by(branch.tag).filter(other => not is_gone(other, planting.cuts()))
+  rubbed = planting.tree.rubbed_by(branch.tag)
+    .filter(other => not is_gone(planting.tree, other, planting.cuts()))
   if not rubbed.is_empty() { notes.push("rubs {words.tags(rubbed)}") }
   if branch.is_kept { notes.push("kept") }
   notes.join(", ")
@@ -107,7 +108,7 @@ pub view BranchCard(id: Int, planting: Planting, branch: Branch, on.ask: Draft) 
   <section class="selected" aria-label="The selected branch">
     <h3>"Branch {@tag.label()}"</h3>
     <p class="muted">"{words.whereabouts(branch)}. {branch.slope.label}, {words.size(branch)}."</p>
-    if is_gone(@tag, planting.cuts()) {
+    if is_gone(planting.tree, @tag, planting.cuts()) {
       <p>"It has been cut, and counts toward this year’s limit."</p>
     } else {
       <div class="row">

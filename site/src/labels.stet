@@ -8,7 +8,8 @@ import ./strokes
 import ./tag { Tag }
 
 pub view Labels(scene: Scene, frame: Skeleton, camera: Camera, on.pick: Tag) {
-  live standing = frame.boughs.filter(bough => not is_gone(bough.branch.tag, scene.gone))
+  live standing =
+    frame.boughs.filter(bough => not is_gone(scene.tree, bough.branch.tag, scene.gone))
   live cuts =
     scene.numbered.filter_map(((number, tag)) => find(@standing, tag).map(bough => (number, bough)))
   live placed = pins.spread(

@@ -1,8 +1,7 @@
 // What's left to do once this winter's cuts are made.
-import ./advice { Hold }
-import ./cut { Cut, is_gone, removed, whole }
+import ./advice { Hold, Survey }
+import ./cut { Cut, is_cut, removed, whole }
 import ./explanation
-import ./faults
 import ./plan { Plan }
 
 pub type Delay =
@@ -24,24 +23,27 @@ pub fn after(plan: Plan) -> Outlook {
   // Next winter's cuts are within the same limit, on the tree that this winter leaves.
   claim removed(left, result.next_cuts()) * 100 <= whole(left) * plan.limit
 
-  // None of them is on wood that has gone, takes a kept branch, or is for a rub that's been cured.
+  // None of them is on wood that has gone, reaches a kept branch, or is for a rub that's been
+  // cured.
   claim every at, it in result.next_winter {
-    left.has(it.fault.tag) and every earlier in 0..at {
-      not result.next_winter[earlier].fault.tag.carries(it.fault.tag)
-    }
+    cut.is_there(left, result.next_cuts()[..at], it.fault)
   }
 
   claim every it in result.next_winter {
     every branch in left.branches {
-      if branch.is_kept { not it.fault.tag.carries(branch.tag) }
+      if branch.is_kept { not it.fault.takes_or_shortens(left, branch.tag) }
     }
   }
 
   claim every at, it in result.next_winter {
     if it.fault.reason is :rubbing(other) {
       plan.tree.are_rubbing(it.fault.tag, other)
-        and not is_gone(other, plan.cuts)
-        and every earlier in 0..=at { not result.next_winter[earlier].fault.tag.carries(other) }
+        and not is_cut(plan.tree, it.fault.tag, plan.cuts)
+        and not is_cut(plan.tree, other, plan.cuts)
+        and every earlier in 0..at { result.next_winter[earlier].fault.tag != it.fault.tag }
+        and every earlier in 0..=at {
+          not result.next_winter[earlier].fault.takes_or_shortens(left, other)
+        }
     }
   }
 
@@ -52,34 +54,28 @@ pub fn after(plan: Plan) -> Outlook {
   prove removed(left, following.cuts) * 100 <= whole(left) * plan.limit
   prove every next in following.cuts {
     every branch in left.branches {
-      if branch.is_kept { not next.tag.carries(branch.tag) }
+      if branch.is_kept { not next.takes_or_shortens(left, branch.tag) }
     }
   }
 
+  (now, later) = (Survey(plan), Survey(following))
   outlook = Outlook {
-    next_winter: following.cuts.map(fault => Leftover {
-      fault,
-      delay: :held(hold_on(plan, fault)),
-    }),
-    watch: once_each(open_after(following)
-      .map(fault => Leftover { fault, delay: delay_of(following, fault) })),
+    next_winter: following.cuts.map(fault => Leftover { fault, delay: :held(hold_on(now, fault)) }),
+    watch: once_each(later.open.map(fault => Leftover { fault, delay: delay_of(later, fault) })),
   }
 
   prove outlook.next_cuts() == following.cuts
   outlook
 }
 
-fn open_after(plan: Plan) -> List<Cut> { advice.still_open(faults.find(plan.tree), plan.cuts) }
-
-fn hold_on(plan: Plan, fault: Cut) -> Hold {
-  advice.hold(plan, open_after(plan), fault)
-    else panic("the advice stops only when every fault is held")
+fn hold_on(survey: Survey, fault: Cut) -> Hold {
+  survey.hold(fault) else panic("the advice stops only when every fault is held")
 }
 
-fn delay_of(plan: Plan, fault: Cut) -> Delay {
-  hold = hold_on(plan, fault)
+fn delay_of(survey: Survey, fault: Cut) -> Delay {
+  hold = hold_on(survey, fault)
   is_too_large =
-    hold == :over_limit and Plan(plan.remaining(), plan.limit).refusal(fault) == :over_limit
+    hold == :over_limit and Plan(survey.left, survey.plan.limit).refusal(fault) == :over_limit
   if is_too_large { :too_large } else { :held(hold) }
 }
 

@@ -74,7 +74,7 @@ test "on any tree, every damaged branch is cut, left for next winter or watched"
   outlook = after(plan)
   both_winters = plan.cuts + outlook.next_winter.map(leftover => leftover.fault)
   for branch in plan.tree.branches {
-    if branch.health == :sound or cut.is_gone(branch.tag, both_winters) { continue }
+    if branch.health == :sound or cut.is_gone(plan.tree, branch.tag, both_winters) { continue }
     expect outlook.watch.any(it => it.fault.tag == branch.tag and it.fault.reason.is_damage())
   }
 }

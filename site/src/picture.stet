@@ -103,9 +103,9 @@ view Limb(bough: Bough, scene: Scene, camera: Camera, on.pick) {
   <g
     role="presentation"
     class="limb"
-    class.gone={is_gone(@tag, scene.gone)}
-    class.marked={is_gone(@tag, scene.marked)}
-    class.later={is_gone(@tag, scene.later)}
+    class.gone={is_gone(scene.tree, @tag, scene.gone)}
+    class.marked={is_gone(scene.tree, @tag, scene.marked)}
+    class.later={is_gone(scene.tree, @tag, scene.later)}
     class.focus={scene.focus is some(focus) and focus.carries(@tag)}
     data-tag={@tag.label()}
     data-health={@health.name}

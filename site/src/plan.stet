@@ -1,8 +1,9 @@
 // One winter's cuts. The brief's rules are claims on the type, so no advice can break them,
 // however it's worked out.
-import ./cut { Cut, is_gone, live_wood_gone, removed, whole }
+import ./cut { Cut, is_cut, is_gone, live_wood_gone, removed, whole }
 import ./limit { Limit, is_within, share }
 import ./tree { Tree }
+import ./tag { Tag }
 
 // `tree` is as it stood before any cut. The first `made_count` cuts have been made, and the rest
 // are advice. Those that were made are facts, and stay even if the limit is lowered afterward.
@@ -15,32 +16,31 @@ pub type Plan {
   // The year's cuts are within the limit, or else the advice adds no live wood to them at all.
   claim removed(@tree, @cuts) * 100 <= whole(@tree) * @limit
     or removed(@tree, @cuts) == removed(@tree, @cuts[..@made_count])
-  // Nobody is told to cut a branch that isn't there, or that an earlier cut has taken.
-  claim every at in @made_count..@cuts.size {
-    @tree.has(@cuts[at].tag)
-      and every earlier in 0..at { not @cuts[earlier].tag.carries(@cuts[at].tag) }
-  }
-  // A branch is cut for rubbing only against one that it does rub, and that neither an earlier cut
-  // nor this one takes.
+  // Nobody is told to cut wood that isn't there, or that an earlier cut has taken.
+  claim every at in @made_count..@cuts.size { cut.is_there(@tree, @cuts[..at], @cuts[at]) }
+  // A branch is cut for rubbing only against one that it does rub. No earlier cut has taken or
+  // shortened either of them, and this one doesn't take the other.
   claim every at in @made_count..@cuts.size {
     if @cuts[at].reason is :rubbing(other) {
       @tree.are_rubbing(@cuts[at].tag, other)
-        and every earlier in 0..=at { not @cuts[earlier].tag.carries(other) }
+        and every earlier in 0..at { @cuts[earlier].tag != @cuts[at].tag }
+        and every earlier in 0..=at { not @cuts[earlier].takes_or_shortens(@tree, other) }
     }
   }
-  // No advice takes a branch that the owner wants to keep, unless it has gone already.
+  // No advice takes or shortens a branch that the owner wants to keep, unless it has gone already.
   claim every at in @made_count..@cuts.size {
     every branch in @tree.branches {
-      if branch.is_kept and @cuts[at].tag.carries(branch.tag) {
-        is_gone(branch.tag, @cuts[..@made_count])
+      if branch.is_kept and @cuts[at].takes_or_shortens(@tree, branch.tag) {
+        is_gone(@tree, branch.tag, @cuts[..@made_count])
       }
     }
   }
   // Once a cut has made room for a branch, only damage takes it, or anything that it grows from.
   claim every at in @made_count..@cuts.size {
     every earlier in 0..at {
-      if @cuts[earlier].reason.other() is some(spared) and @cuts[at].tag.carries(spared) {
-        @cuts[at].reason.is_damage() or not @tree.has(spared) or is_gone(spared, @cuts[..at])
+      if @cuts[earlier].reason.other() is some(spared)
+          and @cuts[at].takes_or_shortens(@tree, spared) {
+        @cuts[at].reason.is_damage() or not @tree.has(spared) or is_gone(@tree, spared, @cuts[..at])
       }
     }
   }
@@ -49,22 +49,27 @@ pub type Refusal = not_there | not_rubbing | kept | over_limit | spared
 
 // What claims mean by a cut that breaks none of the rules, when it follows `cuts`.
 pub spec fn is_fair(tree: Tree, limit: Limit, cuts: [Cut], next: Cut) -> Bool {
-  is_standing = tree.has(next.tag) and not is_gone(next.tag, cuts)
+  is_standing = cut.is_there(tree, cuts, next)
   is_affordable = removed(tree, cuts + [next]) * 100 <= whole(tree) * limit
     or removed(tree, cuts + [next]) == removed(tree, cuts)
   is_rub_real = if next.reason is :rubbing(other) {
-    tree.are_rubbing(next.tag, other) and not is_gone(other, cuts) and not next.tag.carries(other)
+    tree.are_rubbing(next.tag, other)
+      and not is_cut(tree, next.tag, cuts)
+      and not is_cut(tree, other, cuts)
+      and not next.takes_or_shortens(tree, other)
   } else {
     true
   }
 
   leaves_kept = every branch in tree.branches {
-    if branch.is_kept and next.tag.carries(branch.tag) { is_gone(branch.tag, cuts) }
+    if branch.is_kept and next.takes_or_shortens(tree, branch.tag) {
+      is_gone(tree, branch.tag, cuts)
+    }
   }
 
   leaves_spared = next.reason.is_damage() or every earlier in cuts {
-    if earlier.reason.other() is some(spared) and next.tag.carries(spared) {
-      not tree.has(spared) or is_gone(spared, cuts)
+    if earlier.reason.other() is some(spared) and next.takes_or_shortens(tree, spared) {
+      not tree.has(spared) or is_gone(tree, spared, cuts)
     }
   }
 
@@ -87,7 +92,7 @@ pub fn Plan.made(self) -> [Cut] {
 pub fn Plan.next_cut(self) -> Cut? { @cuts.get(@made_count) }
 
 pub fn Plan.remaining(self) -> Tree {
-  claim result.branches == @tree.branches.filter(branch => not is_gone(branch.tag, @cuts))
+  claim result.branches == cut.branches_after(@tree, @cuts)
 
   cut.tree_after(@tree, @cuts)
 }
@@ -105,13 +110,15 @@ pub fn Plan.share_after(self, count: Size) -> Int {
 pub fn Plan.refusal(self, next: Cut) -> Refusal? {
   claim (result is none) == is_fair(@tree, @limit, @cuts, next)
 
-  if not @tree.has(next.tag) or is_gone(next.tag, @cuts) { return :not_there }
+  if not cut.is_there(@tree, @cuts, next) { return :not_there }
   if next.reason is :rubbing(other) {
-    is_other_left = not is_gone(other, @cuts) and not next.tag.carries(other)
-    if not is_other_left or not @tree.are_rubbing(next.tag, other) { return :not_rubbing }
+    is_ended = is_cut(@tree, next.tag, @cuts) or is_cut(@tree, other, @cuts)
+    if is_ended or next.takes(@tree, other) or not @tree.are_rubbing(next.tag, other) {
+      return :not_rubbing
+    }
   }
 
-  if cut.falling(@tree, @cuts, next.tag).any(branch => branch.is_kept) { return :kept }
+  if @tree.branches.any(branch => branch.is_kept and @reaches(next, branch.tag)) { return :kept }
 
   wood = cut.live_wood_falling(@tree, @cuts, next)
   fits = wood == 0 or is_within(live_wood_gone(@tree, @cuts) + wood, @tree.live_wood(), @limit)
@@ -119,14 +126,15 @@ pub fn Plan.refusal(self, next: Cut) -> Refusal? {
   if @is_spared_from(next) { :spared } else { none }
 }
 
+// Whether `next` would take or shorten a branch that the plan's cuts leave standing.
+fn Plan.reaches(self, next: Cut, tag: Tag) -> Bool {
+  next.takes_or_shortens(@tree, tag) and @tree.has(tag) and not is_gone(@tree, tag, @cuts)
+}
+
 // Whether `next` would take a branch that another was cut to make room for, and not for damage.
 pub fn Plan.is_spared_from(self, next: Cut) -> Bool {
-  not next.reason.is_damage() and @cuts.any(earlier => {
-    earlier.reason.other() is some(spared)
-      and next.tag.carries(spared)
-      and @tree.has(spared)
-      and not is_gone(spared, @cuts)
-  })
+  not next.reason.is_damage()
+    and @cuts.any(earlier => earlier.reason.other() is some(spared) and @reaches(next, spared))
 }
 
 // Adds a cut to the advice, or returns false if the rules refuse it.
@@ -150,12 +158,15 @@ pub proof fn enough_is_left(plan: Plan) {
 pub proof fn one_rub_costs_one_branch(plan: Plan, earlier: Size, later: Size) {
   require earlier < later < plan.cuts.size and later >= plan.made_count
   claim plan.cuts[later].reason != :rubbing(plan.cuts[earlier].tag)
+
+  // Nor is a branch that's been shortened then cut for a rub of its own.
+  claim if plan.cuts[later].reason is :rubbing(_) { plan.cuts[later].tag != plan.cuts[earlier].tag }
 }
 
 // However little of the limit is left, it never stops dead wood from being cleared.
 pub proof fn dead_wood_is_free(plan: Plan, next: Cut) {
   require every branch in plan.tree.branches {
-    if next.tag.carries(branch.tag) { branch.health == :dead }
+    if next.takes_or_shortens(plan.tree, branch.tag) { branch.health == :dead }
   }
 
   claim plan.refusal(next) != :over_limit

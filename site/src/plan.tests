@@ -1,5 +1,5 @@
 import ./cut { Reason }
-import ./helpers { a, a1, a1a, b, b1, c, stick, tree_of }
+import ./helpers { a, a1, a1a, b, b1, c, own, stick, tree_of }
 import ./tag { Tag }
 
 // Its live wood comes to 1,000 cm of sticks, so 10 cm is one percent.
@@ -25,7 +25,7 @@ test "a cut takes all that grows from it, and what an earlier cut took isn't cou
   var plan = Plan(sample(), 20)
   expect plan.add(broken(a1a)) and plan.add(broken(a))
   expect [0, 1, 2].map(count => plan.share_after(count)) == [0, 30, 200]
-  expect cut.falling(plan.tree, plan.cuts[..1], a).map(branch => branch.tag) == [a, a1]
+  expect cut.falling(plan.tree, plan.cuts[..1], broken(a)).map(branch => branch.tag) == [a, a1]
   expect plan.refusal(broken(a1)) == :not_there
   expect not plan.remaining().has(a1)
 }
@@ -75,4 +75,25 @@ test "a branch that a cut made room for falls only for damage, even with its par
   // Once damage has taken it, there's nothing left to spare.
   expect Plan(sample(), 50, made: made + [broken(a1)]).refusal(Cut { tag: a, reason: :upright })
     is none
+}
+
+test "a shortening is of wood that's there, and costs only what's beyond it" {
+  // A is 120 cm, and A1, with 80 cm on it, starts at 100.
+  expect Plan(sample(), 2).refusal(Cut { ..broken(a), to: 100 }) is none
+  expect Plan(sample(), 10).refusal(Cut { ..broken(a), to: 95 }) == :over_limit
+  expect Plan(sample(), 50).refusal(Cut { ..broken(a), to: 120 }) == :not_there
+  expect Plan(sample(), 50, made: [own(a, 60)]).refusal(Cut { ..broken(a), to: 60 }) == :not_there
+}
+
+test "once either of a rubbing pair is shortened, neither is cut for that rub" {
+  plan = Plan(sample(), 50, made: [own(each(a1, c), 45)])
+  expect plan.refusal(Cut { tag: c, reason: :rubbing(a1) }) == :not_rubbing
+  expect plan.refusal(Cut { tag: a1, reason: :rubbing(c) }) == :not_rubbing
+}
+
+test "a kept branch isn't shortened, and its parent is shortened only as far as its start" {
+  expect Plan(sample(), 50).refusal(Cut { ..broken(helpers.e), to: 200 }) == :kept
+  tree = tree_of([stick(a, :north, 120), stick(a1, :east, 5, is_kept: true)])
+  expect Plan(tree, 50).refusal(Cut { ..broken(a), to: 100 }) is none
+  expect Plan(tree, 50).refusal(Cut { ..broken(a), to: 95 }) == :kept
 }

@@ -4,7 +4,7 @@ import json { Json }
 import time { Date }
 import ./advice
 import ./branch { Branch }
-import ./cut { Cut, is_gone, removed, whole }
+import ./cut { Cut, is_cut, is_gone, removed, whole }
 import ./limit { Limit }
 import ./plan { Plan, is_fair }
 import ./tag { Tag }
@@ -36,13 +36,15 @@ pub fn Planting.cuts(self) -> List<Cut> {
   @made.map(made => made.cut)
 }
 
-pub fn Planting.is_standing(self, tag: Tag) -> Bool { @tree.has(tag) and not is_gone(tag, @cuts()) }
+pub fn Planting.is_standing(self, tag: Tag) -> Bool {
+  @tree.has(tag) and not is_gone(@tree, tag, @cuts())
+}
 
 // The harm is wood that's really cut and isn't counted. So once the owner says that she's cut a
 // branch, the year's total is what it was, plus all that was standing on that branch.
 pub spec fn is_counted(was: Planting, now: Planting, tag: Tag) -> Bool {
   fallen = was.tree.branches.sum(branch => {
-    if tag.carries(branch.tag) and not is_gone(branch.tag, was.cuts()) {
+    if tag.carries(branch.tag) and not is_gone(was.tree, branch.tag, was.cuts()) {
       branch.live_wood()
     } else {
       0
@@ -50,7 +52,7 @@ pub spec fn is_counted(was: Planting, now: Planting, tag: Tag) -> Bool {
   })
 
   if was.tree.has(tag) {
-    is_gone(tag, now.cuts())
+    is_gone(now.tree, tag, now.cuts())
       and removed(now.tree, now.cuts()) == removed(was.tree, was.cuts()) + fallen
   } else {
     true
@@ -153,7 +155,9 @@ pub fn Planting.is_too_short(self, branch: Branch) -> Bool {
 pub fn Planting.describe(edit self, branch: Branch, rubs: [Tag]) -> Bool {
   spec has_parent = if branch.tag.parent() is some(parent) { old @tree.has(parent) } else { true }
   claim result
-    == (has_parent and not is_gone(branch.tag, @cuts()) and not (old self).is_too_short(branch))
+    == (has_parent
+      and not is_gone(@tree, branch.tag, @cuts())
+      and not (old self).is_too_short(branch))
   claim @made == old @made and removed(@tree, @cuts()) == removed(old @tree, @cuts())
   claim if result { @tree.branches.has(branch) } else { identical(self, old self) }
 
@@ -180,7 +184,7 @@ pub spec fn are_others_alike(before: Tree, after: Tree, tag: Tag) -> Bool {
 pub fn Planting.set_kept(edit self, tag: Tag, is_kept: Bool) {
   claim @made == old @made and @tree.rubs == old @tree.rubs
   claim every was in old @tree.branches {
-    is_chosen = was.tag == tag and not is_gone(tag, @cuts())
+    is_chosen = was.tag == tag and not is_gone(@tree, tag, @cuts())
     @tree.branches.has(if is_chosen { Branch { ..was, is_kept } } else { was })
   }
 
@@ -190,7 +194,7 @@ pub fn Planting.set_kept(edit self, tag: Tag, is_kept: Bool) {
 fn Planting.put_standing(edit self, branch: Branch) -> Bool {
   claim @made == old @made and removed(@tree, @cuts()) == removed(old @tree, @cuts())
 
-  not is_gone(branch.tag, @cuts()) and @tree.put(branch)
+  not is_gone(@tree, branch.tag, @cuts()) and @tree.put(branch)
 }
 
 // Erasing a branch that has been cut, or that carries a cut, would hand its wood back to the limit.
@@ -272,18 +276,16 @@ pub fn Planting.start_new_year(edit self, today: Date) {
   spec cuts = before.cuts()
   claim if before.is_year_over(today) { @made.is_empty() } else { identical(self, before) }
 
-  // What's left is just the branches that no cut took, and the rubs between them.
-  claim if before.is_year_over(today) {
-    @tree.branches == before.tree.branches.filter(branch => not is_gone(branch.tag, cuts))
-  }
+  // What's left is just the wood that no cut took, and the rubs between branches that weren't cut.
+  claim if before.is_year_over(today) { @tree.branches == cut.branches_after(before.tree, cuts) }
 
   claim if before.is_year_over(today) {
     every one: Tag {
       every other: Tag {
         @tree.are_rubbing(one, other)
           == (before.tree.are_rubbing(one, other)
-            and not is_gone(one, cuts)
-            and not is_gone(other, cuts))
+            and not is_cut(before.tree, one, cuts)
+            and not is_cut(before.tree, other, cuts))
       }
     }
   }

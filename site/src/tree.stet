@@ -1,6 +1,6 @@
 // A tree, as its owner has described it.
 import json { Json }
-import ./branch { Branch }
+import ./branch { Branch, Centimeters }
 import ./tag { Tag, tags_on }
 
 pub data Rub { one: Tag, other: Tag }
@@ -121,6 +121,12 @@ pub fn Tree.remove(edit self, tags: [Tag]) {
 
   @branches.retain(branch => not is_carried(branch.tag, tags))
   @rubs.retain(rub => not is_carried(rub.one, tags) and not is_carried(rub.other, tags))
+}
+
+// Gives each branch the length that's left of it, and ends the rubs of the `shortened` ones.
+pub fn Tree.shorten(edit self, shortened: [Tag], length_left: pure fn(Branch) -> Centimeters) {
+  @branches = @branches.map(branch => branch.shortened(length_left(branch)))
+  @rubs.retain(rub => not shortened.has(rub.one) and not shortened.has(rub.other))
 }
 
 fn is_carried(tag: Tag, by: [Tag]) -> Bool { by.any(other => other.carries(tag)) }
