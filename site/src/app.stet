@@ -16,10 +16,10 @@ import ./workspace { Workspace }
 claim never uses Planting.record except [Orchard.record]
 claim before Orchard.record(_, _, _, day) { garden.today returned day }
 claim never uses Planting.report except [Orchard.report]
-claim before Orchard.report(_, _, _, day) { garden.today returned day }
+claim before Orchard.report(_, _, _, day, _) { garden.today returned day }
 
 // A cut that isn't ticked off is recorded only after a yes.
-claim before Orchard.report(_, _, _, _) { dialog.confirm returned true }
+claim before Orchard.report(_, _, _, _, _) { dialog.confirm returned true }
 
 // A tree's cuts are wiped only by the clock, or once the owner has agreed to delete it.
 claim never uses Planting.new except [Orchard.plant, Orchard.plant_example]

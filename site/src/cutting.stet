@@ -13,7 +13,7 @@ import ./tag { Tag }
 import ./viewer { Viewer }
 import ./words
 
-type Choice = make(Cut) | keep(Tag) | reconsider(Tag) | take_back(Tag)
+type Choice = make(Cut) | keep(Tag) | reconsider(Tag) | take_back(Cut)
 
 // Each choice puts another cut under the same buttons. The pause, in which the branch falls, stops
 // a double click from answering for a cut that nobody has read.
@@ -31,7 +31,7 @@ action choose(id: Int, choice: Choice) {
     }
     :keep(tag) => _ = garden.change(id, it => it.set_kept(tag, true))
     :reconsider(tag) => _ = garden.change(id, it => it.set_kept(tag, false))
-    :take_back(tag) => _ = garden.change(id, it => it.take_back(tag))
+    :take_back(made) => _ = garden.change(id, it => it.take_back(made.tag, to: made.to))
   }
 
   Window.focus("advice")
@@ -144,7 +144,7 @@ view Checklist(steps: List<Step>, made_count: Int, on.choose: Choice) {
           <button
             class="link"
             aria-label="Undo cut {step.number}"
-            on.click={on.choose(:take_back(step.cut.tag))}
+            on.click={on.choose(:take_back(step.cut))}
           >
             "Undo"
           </button>

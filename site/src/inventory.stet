@@ -57,7 +57,7 @@ fn place_of(id: Int, tag: Tag) -> Text? {
 action ask_if_cut(id: Int, tag: Tag) {
   skip if running
 
-  while garden.trees.get(id) is some(planting) and planting.is_standing(tag) {
+  while garden.trees.get(id) is some(planting) and planting.can_cut(tag, none) {
     made = planting.cuts() + [Cut { tag, reason: :own }]
     place = place_of(id, tag)
     is_cut = await dialog.confirm(

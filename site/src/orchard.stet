@@ -2,6 +2,7 @@
 // against the limit that's saved with it.
 import json { Json }
 import time { Date }
+import ./branch { Centimeters }
 import ./cut { Cut, removed, whole }
 import ./example
 import ./limit { Limit }
@@ -76,13 +77,13 @@ pub fn Orchard.record(edit self, id: Int, next: Cut, today: Date) -> Recorded {
   spec before = (old @trees).get(id)
   claim (result == :as_advised)
     == (before is some(was) and is_fair(was.tree, @yearly_limit, was.cuts(), next))
-  claim (result != :not_standing) == (before is some(was) and was.is_standing(next.tag))
+  claim (result != :not_standing) == (before is some(was) and was.can_cut(next.tag, next.to))
   claim are_other_trees_alike(old self, self, id)
   claim if before is some(was) {
     @trees.get(id) is some(now)
       and identical(now.tree, was.tree)
       and now.made == made_after(was.made, next, result, today)
-      and is_counted(was, now, next.tag)
+      and is_counted(was, now, next.tag, next.to)
   }
 
   // Live wood is put down to the advice only if the year's total is then within the limit.
@@ -98,20 +99,20 @@ pub fn Orchard.record(edit self, id: Int, next: Cut, today: Date) -> Recorded {
   }
 }
 
-pub fn Orchard.report(edit self, id: Int, tag: Tag, today: Date) -> Bool {
+pub fn Orchard.report(edit self, id: Int, tag: Tag, today: Date, to: Centimeters? = none) -> Bool {
   spec before = (old @trees).get(id)
-  claim result == (before is some(was) and was.is_standing(tag))
+  claim result == (before is some(was) and was.can_cut(tag, to))
   claim are_other_trees_alike(old self, self, id)
   claim if before is some(was) {
-    @trees.get(id) is some(now) and identical(now.tree, was.tree) and is_counted(was, now, tag)
+    @trees.get(id) is some(now) and identical(now.tree, was.tree) and is_counted(was, now, tag, to)
   }
 
   // Its reason comes from the advice for the limit that's saved.
   claim if result and before is some(was) {
     @trees.get(id)?.made.last() is some(last)
       and last.on == today
-      and is_as_reported(was, @yearly_limit, tag, last.cut)
+      and is_as_reported(was, @yearly_limit, tag, to, last.cut)
   }
 
-  edit @trees.get(id) is some(planting) and planting.report(tag, @yearly_limit, today)
+  edit @trees.get(id) is some(planting) and planting.report(tag, @yearly_limit, today, to: to)
 }

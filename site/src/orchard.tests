@@ -1,14 +1,14 @@
 // Follows one tree through several years, beside a model that's written from README.md. The model
 // knows a branch by a number that's never reused, so it can't mistake a new one for an old one.
 import ./advice
-import ./branch { Branch }
+import ./branch { Branch, Centimeters }
 import ./cut { Reason }
 import ./draft
 import ./helpers { Sketch, Slot }
 import ./tag { Tag }
 
 data Twig { number: Int, parent: Int?, branch: Branch }
-data Tick { number: Int, made_room_for: Tag?, month: Int, was_live: Bool }
+data Tick { number: Int, to: Centimeters?, made_room_for: Tag?, month: Int, was_live: Bool }
 
 data Model {
   twigs: List<Twig> = [],
@@ -28,12 +28,34 @@ fn Model.line(self, number: Int) -> List<Int> {
 }
 
 fn Model.has_fallen(self, twig: Twig) -> Bool {
-  @ticks.any(tick => @line(twig.number).has(tick.number))
+  if @ticks.any(tick => tick.number == twig.number and tick.to is none) { return true }
+  parent = @twigs.first_where(other => other.number == twig.parent) else return false
+  @has_fallen(parent) or @is_beyond_end(parent.number, twig.branch.start)
 }
 
-fn Model.standing(self) -> List<Twig> { @twigs.filter(twig => not @has_fallen(twig)) }
+fn Model.is_beyond_end(self, number: Int, start: Int) -> Bool {
+  @ticks.any(tick => tick.number == number and tick.to is some(end) and start > end)
+}
+
+fn Model.is_ticked(self, twig: Twig) -> Bool { @ticks.any(tick => tick.number == twig.number) }
+
+fn Model.standing(self) -> List<Twig> {
+  var left = @twigs.filter(twig => not @has_fallen(twig))
+  for edit twig in left {
+    end = @ticks.last_where(tick => tick.number == twig.number)?.to else continue
+    if end <= twig.branch.damage_at {
+      twig.branch.damage_at = 0
+      if twig.branch.health != :dead { twig.branch.health = :sound }
+    }
+
+    twig.branch.length = end
+  }
+
+  left
+}
 
 fn Model.are_rubbing(self, one: Twig, other: Twig) -> Bool {
+  if @is_ticked(one) or @is_ticked(other) { return false }
   @rubs.has((one.number, other.number)) or @rubs.has((other.number, one.number))
 }
 
@@ -54,36 +76,50 @@ fn Model.describe(edit self, branch: Branch, rubs: [Tag]) {
   }
 }
 
-fn Model.falling_with(self, target: Twig) -> List<Twig> {
-  @standing().filter(twig => @line(twig.number).has(target.number))
+// The twig that a cut is on, if the wood that it takes is standing.
+fn Model.target(self, next: Cut) -> Twig? {
+  @standing()
+    .first_where(twig => twig.branch.tag == next.tag and twig.branch.length > (next.to else 0))
 }
 
-fn Model.allows(self, target: Twig, reason: Reason) -> Bool {
-  falling = @falling_with(target)
-  left = @standing().filter(twig => not falling.has(twig))
-  if falling.any(twig => twig.branch.is_kept) { return false }
-  if volume(falling) > 0 and volume(left) * 100 < volume(@twigs) * (100 - @limit) { return false }
+fn Model.allows(self, target: Twig, next: Cut) -> Bool {
+  var after = copy self
+  after.cut(target, next)
+  left = after.standing()
+  harmed = @standing().filter(twig => not left.has(twig))
+  if harmed.any(twig => twig.branch.is_kept) { return false }
+  if volume(left) < volume(@standing()) and volume(left) * 100 < volume(@twigs) * (100 - @limit) {
+    return false
+  }
 
-  if reason is :rubbing(other) {
+  if next.reason is :rubbing(other) {
     if not left.any(twig => twig.branch.tag == other and @are_rubbing(target, twig)) {
       return false
     }
   }
 
-  takes_spared = falling.any(twig => @ticks.any(tick => tick.made_room_for == twig.branch.tag))
-  not takes_spared or reason is :dead | :cankered | :broken
+  takes_spared = harmed.any(twig => @ticks.any(tick => tick.made_room_for == twig.branch.tag))
+  not takes_spared or next.reason is :dead | :cankered | :broken
 }
 
-fn Model.cut(edit self, target: Twig, reason: Reason) {
-  made_room_for = if reason is :rubbing(other) | :crowding(other) { some(other) } else { none }
-  was_live = volume(@falling_with(target)) > 0
-  @ticks.push(Tick { number: target.number, made_room_for, month: @month, was_live })
+fn Model.cut(edit self, target: Twig, next: Cut) {
+  made_room_for = if next.reason is :rubbing(other) | :crowding(other) { some(other) } else { none }
+  before = volume(@standing())
+  @ticks.push(Tick {
+    number: target.number,
+    to: next.to,
+    made_room_for,
+    month: @month,
+    was_live: false,
+  })
+
+  @ticks[@ticks.size - 1].was_live = volume(@standing()) < before
 }
 
 fn Model.tick(edit self, next: Cut) -> Recorded {
-  target = @standing().first_where(twig => twig.branch.tag == next.tag) else return :not_standing
-  is_allowed = @allows(target, next.reason)
-  @cut(target, if is_allowed { next.reason } else { :own })
+  target = @target(next) else return :not_standing
+  is_allowed = @allows(target, next)
+  @cut(target, if is_allowed { next } else { Cut { tag: next.tag, reason: :own, to: next.to } })
   if is_allowed { :as_advised } else { :as_own }
 }
 
@@ -97,6 +133,9 @@ fn Model.wait(edit self, months: Int) {
   @month += months
   since = (@ticks.last_where(tick => tick.was_live) else (@ticks.first() else return)).month
   if @month - since >= 10 {
+    @rubs = @rubs.filter(
+      ((one, other)) => not @ticks.any(tick => tick.number == one or tick.number == other)
+    )
     @twigs = @standing()
     @ticks = []
   }
@@ -113,7 +152,7 @@ type Step =
   | cut_for_rub(Slot)
   | cut_for_damage(Slot)
   | cut_for_shape(Slot)
-  | report(Slot)
+  | report(Slot, to: Centimeters?)
   | undo
   | set_limit(Limit)
   | wait(Months)
@@ -142,10 +181,14 @@ fn save(
     twig => model.has_fallen(twig)
       and (twig.branch.tag == branch.tag or twig.branch.tag == branch.tag.parent())
   )
+  is_shortened = model.find(branch.tag) is some(twig) and model.is_ticked(twig)
+  is_in_the_air = branch.tag.parent() is some(tag)
+    and model.find(tag) is some(parent)
+    and model.is_beyond_end(parent.number, branch.start)
   is_too_short = model.find(branch.tag) is some(was)
     and branch.length != was.branch.length
     and model.twigs.any(twig => twig.parent == was.number and twig.branch.start > branch.length)
-  is_refused = is_cut or is_too_short
+  is_refused = is_cut or is_shortened or is_in_the_air or is_too_short
   expect orchard.change(id, it => answered.save_to(edit it) is none) == is_refused
   if not is_refused { model.describe(branch, [rub]) }
 }
@@ -157,8 +200,8 @@ fn tick_off(edit orchard: Orchard, edit model: Model, next: Cut) -> ignorable Re
 }
 
 fn undo(edit orchard: Orchard, edit model: Model) {
-  last = tree_in(orchard).made.last()?.cut.tag else return
-  _ = orchard.change(id, it => it.take_back(last))
+  last = tree_in(orchard).made.last()?.cut else return
+  _ = orchard.change(id, it => it.take_back(last.tag, to: last.to))
   model.ticks.pop()
 }
 
@@ -183,7 +226,7 @@ fn take_step(edit orchard: Orchard, edit model: Model, step: Step) {
       _ = orchard.change(id, it => it.set_kept(tags[slot], is_kept))
       if model.standing().first_where(twig => twig.branch.tag == tags[slot]) is some(chosen) {
         for edit twig in model.twigs {
-          if twig == chosen { twig.branch.is_kept = is_kept }
+          if twig.number == chosen.number { twig.branch.is_kept = is_kept }
         }
       }
     }
@@ -203,12 +246,13 @@ fn take_step(edit orchard: Orchard, edit model: Model, step: Step) {
       tick_off(edit orchard, edit model, Cut { tag: tags[slot], reason: :dead })
     :cut_for_shape(slot) =>
       tick_off(edit orchard, edit model, Cut { tag: tags[slot], reason: :upright })
-    :report(slot) => {
+    :report(slot, to) => {
       plan = advice.advise(planting.tree, orchard.yearly_limit, made: planting.cuts())
-      target = model.standing().first_where(twig => twig.branch.tag == tags[slot])
-      expect orchard.report(id, tags[slot], date_in(model.month)) == (target is not none)
+      own = Cut { tag: tags[slot], reason: :own, to }
+      target = model.target(own)
+      expect orchard.report(id, own.tag, date_in(model.month), to: to) == (target is not none)
       if target is some(twig) {
-        model.cut(twig, plan.cuts.last_where(it => it.tag == tags[slot])?.reason else :own)
+        model.cut(twig, plan.cuts.last_where(it => it.tag == own.tag and it.to == to) else own)
       }
     }
     :undo => undo(edit orchard, edit model)
@@ -243,6 +287,8 @@ test "over the years, a saved tree agrees with a plain model" (sketch: Sketch, s
     standing = model.standing().sorted_by(twig => twig.branch.tag)
     expect left.branches.sorted_by(branch => branch.tag) == standing.map(twig => twig.branch)
     expect (left.live_wood(), planting.tree.live_wood()) == (volume(standing), volume(model.twigs))
+    expect cut.live_wood_gone(planting.tree, planting.cuts())
+      == volume(model.twigs) - volume(standing)
     for twig in standing {
       rubbed = standing.filter(other => model.are_rubbing(twig, other))
       expect left.rubbed_by(twig.branch.tag) == rubbed.map(other => other.branch.tag)

@@ -3,8 +3,8 @@
 import json { Json }
 import time { Date }
 import ./advice
-import ./branch { Branch }
-import ./cut { Cut, is_cut, is_gone, removed, whole }
+import ./branch { Branch, Centimeters }
+import ./cut { Cut, is_cut, is_gone, length_left, removed, whole }
 import ./limit { Limit }
 import ./plan { Plan, is_fair }
 import ./tag { Tag }
@@ -36,26 +36,40 @@ pub fn Planting.cuts(self) -> List<Cut> {
   @made.map(made => made.cut)
 }
 
-pub fn Planting.is_standing(self, tag: Tag) -> Bool {
-  @tree.has(tag) and not is_gone(@tree, tag, @cuts())
+// A branch as this year's cuts leave it, or none if it isn't standing.
+pub fn Planting.standing(self, tag: Tag) -> Branch? { cut.branch_after(@tree, tag, @cuts()) }
+
+// Whether there's still wood to take by shortening a branch `to` a length, or else by taking it
+// off.
+pub fn Planting.can_cut(self, tag: Tag, to: Centimeters?) -> Bool {
+  cut.is_there(@tree, @cuts(), Cut { tag, reason: :own, to })
 }
 
 // The harm is wood that's really cut and isn't counted. So once the owner says that she's cut a
-// branch, the year's total is what it was, plus all that was standing on that branch.
-pub spec fn is_counted(was: Planting, now: Planting, tag: Tag) -> Bool {
+// branch, the year's total is what it was, plus all that was standing beyond that cut.
+pub spec fn is_counted(was: Planting, now: Planting, tag: Tag, to: Centimeters?) -> Bool {
+  made = Cut { tag, reason: :own, to }
   fallen = was.tree.branches.sum(branch => {
-    if tag.carries(branch.tag) and not is_gone(was.tree, branch.tag, was.cuts()) {
-      branch.live_wood()
+    standing = if is_gone(was.tree, branch.tag, was.cuts()) {
+      0
+    } else {
+      length_left(branch, was.cuts())
+    }
+
+    if made.takes(was.tree, branch.tag) {
+      branch.wood_per_centimeter() * standing
+    } else if branch.tag == tag and to is some(end) and end < standing {
+      branch.wood_per_centimeter() * (standing - end)
     } else {
       0
     }
   })
 
-  if was.tree.has(tag) {
-    is_gone(now.tree, tag, now.cuts())
+  if was.can_cut(tag, to) {
+    not now.can_cut(tag, to)
       and removed(now.tree, now.cuts()) == removed(was.tree, was.cuts()) + fallen
   } else {
-    true
+    removed(now.tree, now.cuts()) == removed(was.tree, was.cuts())
   }
 }
 
@@ -65,10 +79,10 @@ pub type Recorded = as_advised | as_own | not_standing
 // all the same, so it's counted as the owner's own.
 pub fn Planting.record(edit self, next: Cut, limit: Limit, today: Date) -> Recorded {
   claim (result == :as_advised) == is_fair(old @tree, limit, old @cuts(), next)
-  claim (result == :not_standing) == not (old self).is_standing(next.tag)
+  claim (result == :not_standing) == not (old self).can_cut(next.tag, next.to)
   claim identical(@tree, old @tree)
   claim @made == made_after(old @made, next, result, today)
-  claim is_counted(old self, self, next.tag)
+  claim is_counted(old self, self, next.tag, next.to)
   claim if result == :as_advised {
     removed(@tree, @cuts()) * 100 <= whole(@tree) * limit
       or removed(@tree, @cuts()) == removed(@tree, old @cuts())
@@ -76,12 +90,15 @@ pub fn Planting.record(edit self, next: Cut, limit: Limit, today: Date) -> Recor
 
   // However old the advice was, one rub is never the reason for both branches.
   claim every made in old @made {
-    if next.reason == :rubbing(made.cut.tag) { result != :as_advised }
+    if next.reason is :rubbing(other) and (made.cut.tag == other or made.cut.tag == next.tag) {
+      result != :as_advised
+    }
   }
 
-  if not @is_standing(next.tag) { return :not_standing }
+  if not @can_cut(next.tag, next.to) { return :not_standing }
   is_allowed = Plan(@tree, limit, made: @cuts()).refusal(next) is none
-  @made.push(Made { cut: if is_allowed { next } else { Cut { ..next, reason: :own } }, on: today })
+  own = Cut { tag: next.tag, reason: :own, to: next.to }
+  @made.push(Made { cut: if is_allowed { next } else { own }, on: today })
   if is_allowed { :as_advised } else { :as_own }
 }
 
@@ -89,53 +106,78 @@ pub fn Planting.record(edit self, next: Cut, limit: Limit, today: Date) -> Recor
 pub spec fn made_after(before: [Made], next: Cut, recorded: Recorded, today: Date) -> [Made] {
   match recorded {
     :as_advised => before + [Made { cut: next, on: today }]
-    :as_own => before + [Made { cut: Cut { tag: next.tag, reason: :own }, on: today }]
+    :as_own => before + [Made { cut: Cut { tag: next.tag, reason: :own, to: next.to }, on: today }]
     :not_standing => before
   }
 }
 
 // Counts a cut that the owner has made, whatever the rules say. It has a reason only if this
-// winter's advice lists that very branch. Returns false if the branch isn't standing.
-pub fn Planting.report(edit self, tag: Tag, limit: Limit, today: Date) -> Bool {
-  claim result == (old self).is_standing(tag)
-  claim identical(@tree, old @tree) and is_counted(old self, self, tag)
+// winter's advice lists exactly that cut. Returns false if the wood isn't standing.
+pub fn Planting.report(
+  edit self,
+  tag: Tag,
+  limit: Limit,
+  today: Date,
+  to: Centimeters? = none,
+) -> Bool {
+  claim result == (old self).can_cut(tag, to)
+  claim identical(@tree, old @tree) and is_counted(old self, self, tag, to)
   claim if result {
     @made.last() is some(last)
       and @made == old @made + [last]
       and last.on == today
-      and is_as_reported(old self, limit, tag, last.cut)
+      and is_as_reported(old self, limit, tag, to, last.cut)
   } else {
     @made == old @made
   }
 
-  if not @is_standing(tag) { return false }
+  if not @can_cut(tag, to) { return false }
   plan = advice.advise(@tree, limit, made: @cuts())
-  advised = plan.cuts[plan.made_count..].first_where(next => next.tag == tag)
-  @made.push(Made { cut: advised else Cut { tag, reason: :own }, on: today })
+  advised = plan.cuts[plan.made_count..].first_where(next => next.tag == tag and next.to == to)
+  @made.push(Made { cut: advised else Cut { tag, reason: :own, to }, on: today })
   true
 }
 
 // What claims mean by the cut that a report of `tag` should record.
-pub spec fn is_as_reported(was: Planting, limit: Limit, tag: Tag, recorded: Cut) -> Bool {
+pub spec fn is_as_reported(
+  was: Planting,
+  limit: Limit,
+  tag: Tag,
+  to: Centimeters?,
+  recorded: Cut,
+) -> Bool {
   advised = advice.advise(was.tree, limit, made: was.cuts()).cuts[was.made.size..]
   recorded.tag == tag
-    and if advised.any(next => next.tag == tag) {
+    and recorded.to == to
+    and if advised.any(next => next.tag == tag and next.to == to) {
       advised.has(recorded)
     } else {
-      recorded.reason == :own
+      recorded == Cut { tag, reason: :own, to }
     }
 }
 
 // For a cut that was recorded by mistake. Only the latest one can be taken back.
-pub fn Planting.take_back(edit self, tag: Tag) {
+pub fn Planting.take_back(edit self, tag: Tag, to: Centimeters? = none) {
   spec before = old @made
   claim identical(@tree, old @tree)
-  claim @made == if before.last()?.cut.tag == tag { before[..before.size - 1] } else { before[..] }
+  claim @made
+    == if before.last() is some(last) and last.cut.tag == tag and last.cut.to == to {
+      before[..before.size - 1]
+    } else {
+      before[..]
+    }
 
-  // Every other cut goes on counting toward the limit.
-  claim every made in before { made.cut.tag == tag or @made.has(made) }
+  // Every other cut goes on counting toward the limit, even one on the same branch.
+  claim every made in before {
+    (made.cut.tag == tag and made.cut.to == to) or @made.has(made)
+  }
 
-  if @made.last()?.cut.tag == tag { @made.pop() }
+  if @made.last() is some(last) and last.cut.tag == tag and last.cut.to == to { @made.pop() }
+}
+
+// Whether these answers put a side branch beyond the end of a branch that's been shortened.
+pub fn Planting.is_beyond_end(self, branch: Branch) -> Bool {
+  @cuts().any(cut => cut.tag == branch.tag.parent() and cut.to is some(end) and branch.start > end)
 }
 
 // Whether these answers set a length that ends before a side branch starts, even one that has been
@@ -150,13 +192,14 @@ pub fn Planting.is_too_short(self, branch: Branch) -> Bool {
   side.start > branch.length and @tree.get(branch.tag)?.length != branch.length
 }
 
-// Saves the answers about a branch. Returns false if it has been cut, has nothing to grow from, or
-// is too short.
+// Saves the answers about a branch. Returns false if it has been taken or shortened, has nothing to
+// grow from, or is too short.
 pub fn Planting.describe(edit self, branch: Branch, rubs: [Tag]) -> Bool {
   spec has_parent = if branch.tag.parent() is some(parent) { old @tree.has(parent) } else { true }
   claim result
     == (has_parent
-      and not is_gone(@tree, branch.tag, @cuts())
+      and not is_cut(old @tree, branch.tag, @cuts())
+      and not (old self).is_beyond_end(branch)
       and not (old self).is_too_short(branch))
   claim @made == old @made and removed(@tree, @cuts()) == removed(old @tree, @cuts())
   claim if result { @tree.branches.has(branch) } else { identical(self, old self) }
@@ -171,7 +214,11 @@ pub fn Planting.describe(edit self, branch: Branch, rubs: [Tag]) -> Bool {
 
   claim are_others_alike(old @tree, @tree, branch.tag)
 
-  if @is_too_short(branch) or not @put_standing(branch) { return false }
+  if is_cut(@tree, branch.tag, @cuts()) or @is_beyond_end(branch) or @is_too_short(branch) {
+    return false
+  }
+
+  if not @tree.put(branch) { return false }
   @tree.set_rubs(branch.tag, rubs)
   true
 }
@@ -183,29 +230,26 @@ pub spec fn are_others_alike(before: Tree, after: Tree, tag: Tag) -> Bool {
 
 pub fn Planting.set_kept(edit self, tag: Tag, is_kept: Bool) {
   claim @made == old @made and @tree.rubs == old @tree.rubs
+  claim removed(@tree, @cuts()) == removed(old @tree, @cuts())
   claim every was in old @tree.branches {
-    is_chosen = was.tag == tag and not is_gone(@tree, tag, @cuts())
+    is_chosen = was.tag == tag and not is_gone(old @tree, tag, @cuts())
     @tree.branches.has(if is_chosen { Branch { ..was, is_kept } } else { was })
   }
 
-  if @tree.get(tag) is some(branch) { _ = @put_standing(Branch { ..branch, is_kept }) }
-}
-
-fn Planting.put_standing(edit self, branch: Branch) -> Bool {
-  claim @made == old @made and removed(@tree, @cuts()) == removed(old @tree, @cuts())
-
-  not is_gone(@tree, branch.tag, @cuts()) and @tree.put(branch)
+  if @tree.get(tag) is some(branch) and not is_gone(@tree, tag, @cuts()) {
+    _ = @tree.put(Branch { ..branch, is_kept })
+  }
 }
 
 // Erasing a branch that has been cut, or that carries a cut, would hand its wood back to the limit.
 pub fn Planting.can_erase(self, tag: Tag) -> Bool {
-  not @made.any(made => made.cut.tag.carries(tag) or tag.carries(made.cut.tag))
+  not @made.any(made => made.cut.takes(@tree, tag) or tag.carries(made.cut.tag))
 }
 
 // For a branch that was described by mistake.
 pub fn Planting.erase(edit self, tag: Tag) {
   spec is_clear = every made in old @made {
-    not made.cut.tag.carries(tag) and not tag.carries(made.cut.tag)
+    not made.cut.takes(old @tree, tag) and not tag.carries(made.cut.tag)
   }
 
   claim @made == old @made and removed(@tree, @cuts()) == removed(old @tree, @cuts())

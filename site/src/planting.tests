@@ -143,3 +143,36 @@ test "a report counts once, and dates the fresh limit as any cut does" {
   expect planting.cuts() == [broken(a1), Cut { tag: a, reason: :own }]
   expect planting.renewal() == day("2027-12-20")
 }
+
+test "a branch is shortened again and then taken, and Undo takes back only the cut that it names" {
+  var planting = sample()
+  for to in [some(branch.Centimeters(100)), some(50), none] {
+    expect planting.report(c, 0, day("2027-01-09"), to: to)
+    expect not planting.report(c, 0, day("2027-01-09"), to: to else 50)
+  }
+
+  planting.take_back(c, to: 50)
+  expect planting.standing(c) is none
+  for _ in 0..2 { planting.take_back(c) }
+  expect planting.standing(c)?.length == 50
+}
+
+test "a shortened branch is fixed until the new year, when it stands at its new length" {
+  var planting = sample()
+  expect planting.report(a, 0, day("2027-01-09"), to: 150)
+  shortened = copy planting
+  expect not planting.describe(stick(a, :north, 300), [])
+  expect not planting.describe(stick(a1, :east, 50, start: 155), [])
+  expect not planting.describe(stick(helpers.a2, :east, 50, start: 155), [])
+  planting.erase(a)
+  expect planting == shortened
+
+  // The side branch that stays is as free as any other.
+  expect planting.describe(stick(helpers.a2, :east, 50, start: 150), [])
+  planting.erase(a1)
+  expect not planting.tree.has(a1)
+
+  planting.start_new_year(day("2027-11-09"))
+  expect planting.tree.get(a) == stick(a, :north, 150)
+  expect planting.describe(stick(a, :north, 300), [])
+}
