@@ -45,7 +45,7 @@ pub view Cutting(id: Int, planting: Planting, plan: Plan, edit bearing: Int, on.
     tree: plan.tree,
     gone: plan.made(),
     marked: if @current is some(step) { [step.cut] } else { [] },
-    numbered: @steps.map(step => (step.number, step.cut.tag)),
+    numbered: @steps.map(step => (step.number, step.cut)),
     focus: @current?.cut.tag,
   }
 

@@ -31,6 +31,7 @@
 .buds { stroke: var(--bud); stroke-width: 3.6 }
 .halo { fill: none; stroke: transparent; transition: stroke 0.3s }
 .canker { fill: #2b1c16; stroke: #e0913c; stroke-width: 1.8 }
+.wound { fill: #f3dfb4; stroke: var(--bark); stroke-width: 1 }
 .split { fill: #fff3d6; stroke: #7a2e14; stroke-width: 1.4 }
 
 .limb[data-health="dead"] { --bark: var(--dead) }

@@ -1,7 +1,7 @@
 // The drawing of a tree. Its colors are in picture.css.
 import ./compass { Direction }
-import ./cut { Cut, is_gone }
-import ./skeleton { Bough, Skeleton }
+import ./cut { Cut }
+import ./skeleton { Bough, Skeleton, Stretch }
 import ./space { Camera, Spot }
 import ./strokes { Twig }
 import ./tag { Tag }
@@ -13,17 +13,22 @@ pub table Season | label: Str {
   autumn         | "In fruit"
 }
 
-// What to draw. The branches that `gone` takes are left out, those that `marked` takes are red, and
-// those that `later` takes are blue. Each of `numbered` gets a cutting line and its number, and
+// What to draw. The wood that `gone` takes is left out, what `marked` takes is red, and what
+// `later` takes is blue. Each of `numbered` gets a cutting line and its number, and
 // `focus` stands out from the rest.
 pub data Scene {
   tree: Tree,
   gone: List<Cut> = [],
   marked: List<Cut> = [],
   later: List<Cut> = [],
-  numbered: List<(Int, Tag)> = [],
+  numbered: List<(Int, Cut)> = [],
   focus: Tag? = none,
   season: Season = :winter,
+}
+
+// How many centimeters of a bough some cuts leave.
+pub fn Scene.end_of(self, bough: Bough, cuts: [Cut]) -> Int {
+  if cut.is_gone(@tree, bough.branch.tag, cuts) { 0 } else { cut.length_left(bough.branch, cuts) }
 }
 
 // A little off south, so that none of the eight directions points straight at the viewer.
@@ -93,42 +98,77 @@ view Trunk(frame: Skeleton, camera: Camera, season: Season) {
   </g>
 }
 
+// A bough is drawn in pieces that end where it's cut, so that each can have its color, or fall.
 view Limb(bough: Bough, scene: Scene, camera: Camera, on.pick) {
+  live ends = [scene.gone, scene.marked, scene.later].map(cuts => scene.end_of(bough, cuts))
+  live joints = Set.of(@ends + [0, bough.branch.length]).keys().sorted()
+
+  for at in 1..@joints.size key @joints[at - 1] {
+    <Piece
+      bough={bough}
+      from={@joints[at - 1]}
+      to={@joints[at]}
+      scene={scene}
+      camera={camera}
+      on.pick={on.pick()}
+    />
+  }
+}
+
+view Piece(bough: Bough, from: Int, to: Int, scene: Scene, camera: Camera, on.pick) {
   live tag = bough.branch.tag
   live health = bough.branch.health
-  live twigs = strokes.twigs_on(bough)
+  live stretch = Stretch { from: bough.part_at(from), to: bough.part_at(to) }
+  live twigs = strokes.twigs_on(bough, @stretch)
   live girth = strokes.girth(bough, camera)
+  live is_marked = from >= scene.end_of(bough, scene.marked)
+  live is_in_focus =
+    scene.focus is some(focus) and focus.carries(@tag) and (@is_marked or scene.marked.is_empty())
 
   // A click here is only a shortcut, since the lists beside the picture do the same by keyboard.
   <g
     role="presentation"
     class="limb"
-    class.gone={is_gone(scene.tree, @tag, scene.gone)}
-    class.marked={is_gone(scene.tree, @tag, scene.marked)}
-    class.later={is_gone(scene.tree, @tag, scene.later)}
-    class.focus={scene.focus is some(focus) and focus.carries(@tag)}
+    class.gone={from >= scene.end_of(bough, scene.gone)}
+    class.marked={@is_marked}
+    class.later={from >= scene.end_of(bough, scene.later)}
+    class.focus={@is_in_focus}
     data-tag={@tag.label()}
     data-health={@health.name}
     on.click={on.pick()}
   >
-    <path class="halo" d={strokes.center_line(bough, camera)} stroke-width={@girth * 2.0 + 14.0}/>
+    <path
+      class="halo"
+      d={strokes.center_line(bough, @stretch, camera)}
+      stroke-width={@girth * 2.0 + 14.0}
+    />
     <path class="twigs" d={strokes.twig_lines(@twigs, camera)}/>
-    <path class="wood" d={strokes.outline(bough, camera)}/>
+    <path class="wood" d={strokes.outline(bough, @stretch, camera)}/>
     if @health == :cankered {
       for spot in 0..3 {
+        part = bough.in_damage(F64(spot) / 3.0)
+        if not @stretch.has(part) { continue }
         <ellipse
           class="canker"
-          transform={strokes.placed(bough, camera, bough.in_damage(F64(spot) / 2.0))}
+          transform={strokes.placed(bough, camera, part)}
           rx={@girth + 3.0}
           ry={@girth * 0.8 + 1.0}
         />
       }
     }
-    if @health == :broken {
+    if @health == :broken and @stretch.has(bough.in_damage(0.0)) {
       <path
         class="split"
         transform={strokes.placed(bough, camera, bough.in_damage(0.0))}
         d="M0-3l11-3-6-8 15 9-5 3 19 3-11 4 7 9-16-8 4-4Z"
+      />
+    }
+    if to < bough.branch.length and to == scene.end_of(bough, scene.gone) {
+      <ellipse
+        class="wound"
+        transform={strokes.placed(bough, camera, @stretch.to)}
+        rx="2"
+        ry={@girth * 0.8 + 1.0}
       />
     }
     if @health != :dead {

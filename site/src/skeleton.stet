@@ -6,6 +6,14 @@ import ./tree { Tree }
 // A branch leaves its parent in a straight line, and bends toward the light as it goes.
 pub data Bough { branch: Branch, base: Spot, straight: Spot, bend: Spot }
 
+// A stretch of a bough, between two parts of the way along it.
+pub data Stretch { from: F64 = 0.0, to: F64 = 1.0 }
+
+pub fn Stretch.has(self, part: F64) -> Bool { @from <= part < @to }
+
+// One of eleven evenly spaced parts, from 0 to 10.
+pub fn Stretch.part(self, step: Int) -> F64 { @from + (@to - @from) * F64(step) / 10.0 }
+
 pub data Skeleton { trunk_height: F64, trunk_thickness: F64, boughs: List<Bough> }
 
 // `part` goes from 0 at the base to 1 at the tip.
@@ -19,9 +27,9 @@ pub fn Bough.at(self, part: F64) -> Spot {
 // The part of the way along that's so many centimeters from the base.
 pub fn Bough.part_at(self, centimeters: Int) -> F64 { F64(centimeters) / F64(@branch.length) }
 
-// Damage is drawn over a hand's length at most. `depth` goes from 0 where it starts to 1.
+// Damage is drawn over 30 cm at most. `depth` goes from 0 where it starts to 1.
 pub fn Bough.in_damage(self, depth: F64) -> F64 {
-  @part_at(@branch.damage_at) + @part_at(min(@branch.length - @branch.damage_at, 20)) * depth
+  @part_at(@branch.damage_at) + @part_at(min(@branch.length - @branch.damage_at, 30)) * depth
 }
 
 // Nobody is asked about the trunk, since it's never cut. It's drawn to suit the branches.

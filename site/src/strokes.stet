@@ -1,7 +1,7 @@
 // The SVG paths that a bough is drawn with. Twigs, leaves and fruit are only decoration, and come
 // from a seed, so that a branch looks the same each time.
 import random
-import ./skeleton { Bough, Skeleton }
+import ./skeleton { Bough, Skeleton, Stretch }
 import ./space { Camera, Point, Spot }
 
 // Wood is drawn thicker than life, or a young branch would be a hairline.
@@ -15,16 +15,16 @@ pub fn girth(bough: Bough, camera: Camera) -> F64 {
   half_width(F64(bough.branch.thickness), camera)
 }
 
-fn spine(bough: Bough, camera: Camera) -> List<Point> {
-  List.filled_by(11, step => camera.see(bough.at(F64(step) / 10.0)))
+fn spine(bough: Bough, stretch: Stretch, camera: Camera) -> List<Point> {
+  List.filled_by(11, step => camera.see(bough.at(stretch.part(step))))
 }
 
-pub fn center_line(bough: Bough, camera: Camera) -> Text {
-  "M" + spine(bough, camera).map(point => point.pair()).join("L")
+pub fn center_line(bough: Bough, stretch: Stretch, camera: Camera) -> Text {
+  "M" + spine(bough, stretch, camera).map(point => point.pair()).join("L")
 }
 
-pub fn outline(bough: Bough, camera: Camera) -> Text {
-  tapered(spine(bough, camera), girth(bough, camera))
+pub fn outline(bough: Bough, stretch: Stretch, camera: Camera) -> Text {
+  tapered(spine(bough, stretch, camera), stretch, girth(bough, camera))
 }
 
 pub fn trunk(skeleton: Skeleton, camera: Camera) -> Text {
@@ -35,34 +35,38 @@ pub fn trunk(skeleton: Skeleton, camera: Camera) -> Text {
   roots =
     "M{x + half * 2.2} {y + 3.0}Q{x + half} {y - 2.0} {x + half * 0.9} {y - 30.0}H{x - half * 0.9}"
       + "Q{x - half} {y - 2.0} {x - half * 2.2} {y + 3.0}Q{x} {y + 13.0} {x + half * 2.2} {y + 3.0}Z"
-  tapered(points, half) + roots
+  tapered(points, Stretch {}, half) + roots
 }
 
-// A shape that follows `points`, with a round base and a narrow tip.
-fn tapered(points: [Point], half: F64) -> Text {
+// A stretch of a shape that has a round base and a narrow tip. It follows `points`.
+fn tapered(points: [Point], stretch: Stretch, half: F64) -> Text {
   last = points.size - 1
   var left = List<Text>(), right = List<Text>()
   for at, point in points {
     along = (points[min(at + 1, last)] - points[max(at - 1, 0)]).unit()
-    across = along.turned(90.0) * (0.8 + (half - 0.8) * (1.0 - F64(at) / F64(last)).pow(0.75))
+    across = along.turned(90.0) * (0.8 + (half - 0.8) * max(1.0 - stretch.part(at), 0.0).pow(0.75))
     left.push((point + across).pair())
     right.push((point - across).pair())
   }
 
-  "M{(left + right.reversed()).join("L")}A{half} {half} 0 0 0 {left[0]}Z"
+  base = if stretch.from == 0.0 { "A{half} {half} 0 0 0 {left[0]}" } else { "" }
+  "M{(left + right.reversed()).join("L")}{base}Z"
 }
 
 pub data Twig { from: Spot, to: Spot }
 
-pub fn twigs_on(bough: Bough) -> List<Twig> {
+pub fn twigs_on(bough: Bough, stretch: Stretch) -> List<Twig> {
   tag = bough.branch.tag
   count = bough.branch.length / 11
-  roots = List.filled_by(count, at => bough.at(1.0 - 0.72 * F64(at) / F64(count)))
-  sprout(
-    roots,
+  parts = List.filled_by(count, at => 1.0 - 0.72 * F64(at) / F64(count))
+  twigs = sprout(
+    parts.map(part => bough.at(part)),
     bough.straight / bough.straight.length(),
     tag.limb * 1000 + tag.side * 30 + tag.shoot,
   )
+
+  // They run from the tip toward the base.
+  twigs[parts.count(part => part > stretch.to)..parts.count(part => part > stretch.from)]
 }
 
 pub fn twigs_on_trunk(skeleton: Skeleton) -> List<Twig> {

@@ -21,7 +21,7 @@ pub view Summary(planting: Planting, plan: Plan, edit bearing: Int) {
   live before = Scene {
     tree: plan.tree,
     marked: plan.cuts,
-    numbered: @steps.map(step => (step.number, step.cut.tag)),
+    numbered: @steps.map(step => (step.number, step.cut)),
   }
 
   live after = Scene {

@@ -1,0 +1,39 @@
+import test_tabs { BrowserTab, css }
+import ./steps { make_cuts, open_example_cuts }
+
+with test_tabs
+
+// The points along a branch, at each tenth of its length.
+fn spine(tab: BrowserTab, selector: Str) -> List<Text> {
+  (tab.attribute(css("{selector} .halo"), "d") else "M")[1..].split('L').list().map(it => "{it}")
+}
+
+test "a shortened branch is drawn as far as its cut, which is marked, and the rest has fallen" {
+  tab = open_example_cuts()
+  whole = spine(tab, ".limb[data-tag=A]")
+  make_cuts(tab, 1)
+
+  // This turns the cut of A1 into one that leaves 45 of A's 150 cm.
+  saved = tab.stored(:unsent, "garden")
+  tab.store(
+    :unsent,
+    "garden",
+    saved?.replace(
+      `"side":1,"shoot":0},"reason":"dead"`,
+      `"side":0,"shoot":0},"reason":"own","to":45`,
+    ),
+  )
+  stub = spine(tab, ".limb:not(.gone)[data-tag=A]")
+  expect (stub[0], stub[10]) == (whole[0], whole[3])
+  expect spine(tab, ".limb.gone[data-tag=A]")[0] == whole[3] and tab.count(css(".wound")) == 1
+  expect tab.count(css(".limb.gone")) == 2 and tab.texts(css(".tag"))[..2] == ["A", "A2"]
+  expect tab.attribute(css(".tag[data-tag=A] .string"), "d")?.starts_with("M{whole[3]}L") == true
+  expect tab.count(css(".cut-mark[data-tag=A]")) == 0
+
+  tab.click("Result")
+  expect spine(tab, ".before .limb.marked[data-tag=A]")[0] == whole[3]
+  expect tab.count(css(".before .limb.marked[data-tag=A2]")) == 0
+  expect tab.attribute(css(".before .cutting-line[data-tag=A] g"), "transform")
+      ?.starts_with("translate({whole[3]})")
+    == true
+}
