@@ -113,7 +113,7 @@ pub view Bulk(branch: Branch, side: Branch?, on.answer: Branch) {
   </Measure>
 }
 
-view Measure(label: Str, reading: Str, hint: Str = "", children: view()) {
+pub view Measure(label: Str, reading: Str, hint: Str = "", children: view()) {
   <div class="measure">
     <label><span>{label}</span>children()</label>
     <output>{reading}</output>

@@ -10,6 +10,7 @@ import ./garden
 import ./home { Home }
 import ./orchard { Orchard }
 import ./planting { Planting }
+import ./reporting
 import ./workspace { Workspace }
 
 // No handler records a cut against a limit of its own, or dates one by anything but the clock.
@@ -18,8 +19,8 @@ claim before Orchard.record(_, _, _, day) { garden.today returned day }
 claim never uses Planting.report except [Orchard.report]
 claim before Orchard.report(_, _, _, day, _) { garden.today returned day }
 
-// A cut that isn't ticked off is recorded only after a yes.
-claim before Orchard.report(_, _, _, _, _) { dialog.confirm returned true }
+// A cut that isn't ticked off is recorded only after a yes, and with the length that was given.
+claim before Orchard.report(_, _, _, _, to) { reporting.confirm returned :yes(to) }
 
 // A tree's cuts are wiped only by the clock, or once the owner has agreed to delete it.
 claim never uses Planting.new except [Orchard.plant, Orchard.plant_example]
@@ -49,6 +50,7 @@ view Page() {
       <Home/>
     }
     <dialog.ConfirmDialog/>
+    <reporting.ReportDialog/>
     <toasts.ToastList/>
   </div>
 }

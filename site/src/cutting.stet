@@ -27,7 +27,7 @@ action choose(id: Int, choice: Choice) {
         "The advice had changed, so {made.tag.label()} is recorded as your own cut.",
         kind: :warning,
       )
-      :not_standing => toasts.show(words.not_standing(made.tag), kind: :warning)
+      :not_standing => toasts.show(words.not_standing(made.tag, made.to), kind: :warning)
     }
     :keep(tag) => _ = garden.change(id, it => it.set_kept(tag, true))
     :reconsider(tag) => _ = garden.change(id, it => it.set_kept(tag, false))
@@ -139,7 +139,7 @@ view Checklist(steps: List<Step>, made_count: Int, on.choose: Choice) {
     for step in steps {
       <li class.made={step.is_made} aria-current={if step.number == made_count + 1 { "step" }}>
         <span class="numeral">"{step.number}"</span>
-        <span class="what">"{step.cut.tag.label()} {words.fault(step.cut.reason)}"</span>
+        <span class="what">{words.title(step.cut)}</span>
         if step.number == made_count {
           <button
             class="link"

@@ -1,7 +1,7 @@
 // The facts that the page gives about each cut of a plan.
 import ./balance { Lean }
 import ./branch { Branch }
-import ./cut { Cut, Reason }
+import ./cut { Cut, Reason, is_cut, is_gone }
 import ./limit { share }
 import ./plan { Plan, Refusal }
 import ./tag { Tag }
@@ -17,6 +17,8 @@ pub data Step {
   is_made: Bool,
   // The side branches that fall with it, and that no earlier cut has taken.
   carried: List<Tag>,
+  // The branches whose rubs with it a shortening ends, and that may touch it still.
+  parted: List<Tag>,
   share: Int,
   lean_before: Lean,
   lean_after: Lean,
@@ -35,6 +37,7 @@ pub fn step(plan: Plan, at: Size) -> Step {
     branch: plan.tree.get(next.tag) else panic("a branch that has been cut can't be erased"),
     is_made: at < plan.made_count,
     carried: fallen.filter(tag => tag != next.tag).sorted(),
+    parted: parted(plan, at),
     share: share_of(before, next),
     lean_before: balance.lean(plan.tree, before.cuts),
     lean_after: balance.lean(plan.tree, plan.cuts[..at + 1]),
@@ -45,6 +48,12 @@ pub fn step(plan: Plan, at: Size) -> Step {
       refusal: before.refusal(other),
     }),
   }
+}
+
+fn parted(plan: Plan, at: Size) -> List<Tag> {
+  (tree, tag, earlier) = (plan.tree, plan.cuts[at].tag, plan.cuts[..at])
+  if is_gone(tree, tag, plan.cuts) or is_cut(tree, tag, earlier) { return [] }
+  tree.rubbed_by(tag).filter(other => not is_gone(tree, other, plan.cuts) and not is_cut(tree, other, earlier))
 }
 
 // What `next` would add to the plan's total. Taking one rounded total from the other makes the

@@ -3,6 +3,7 @@
 import locale
 import storage
 import time { Date }
+import ./branch { Centimeters }
 import ./cut { Cut }
 import ./limit { Limit }
 import ./orchard { Orchard }
@@ -48,7 +49,7 @@ pub fn record(id: Int, made: Cut) -> Recorded {
   @store.change(saved => saved.record(id, made, day))
 }
 
-pub fn report(id: Int, tag: Tag) -> Bool {
+pub fn report(id: Int, tag: Tag, to: Centimeters?) -> Bool {
   day = today()
-  @store.change(saved => saved.report(id, tag, day))
+  @store.change(saved => saved.report(id, tag, day, to: to))
 }

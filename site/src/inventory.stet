@@ -4,11 +4,11 @@ import extra/tree_view { Item }
 import widgets/dialog
 import widgets/toasts
 import ./branch { Branch }
-import ./cut { Cut, is_gone }
+import ./cut { is_gone }
 import ./draft { Draft }
 import ./garden
-import ./plan { Plan }
 import ./planting { Planting }
+import ./reporting
 import ./tag { Tag }
 import ./words
 
@@ -48,34 +48,6 @@ pub view BranchList(planting: Planting, selected: Tag?, on.select: Tag) {
     selects_branches={true}
     on.select={select(value)}
   />
-}
-
-fn place_of(id: Int, tag: Tag) -> Text? {
-  words.whereabouts(try garden.trees.get(id)?.tree.get(tag))
-}
-
-action ask_if_cut(id: Int, tag: Tag) {
-  skip if running
-
-  while garden.trees.get(id) is some(planting) and planting.can_cut(tag, none) {
-    made = planting.cuts() + [Cut { tag, reason: :own }]
-    place = place_of(id, tag)
-    is_cut = await dialog.confirm(
-      "Have you cut {tag.label()}?",
-      detail: words.consequences(Plan(planting.tree, garden.yearly_limit, made: made)),
-      accept: "Yes, I’ve cut it",
-      decline: "No",
-    )
-
-    if not is_cut { return }
-
-    // If another tab has meanwhile given the tag to a branch elsewhere, she's asked about that one.
-    if place_of(id, tag) != place { continue }
-    if garden.report(id, tag) { return }
-    break
-  }
-
-  toasts.show(words.not_standing(tag), kind: :warning)
 }
 
 pub view BranchCard(id: Int, planting: Planting, branch: Branch, on.ask: Draft) {
@@ -122,7 +94,7 @@ pub view BranchCard(id: Int, planting: Planting, branch: Branch, on.ask: Draft) 
             <Icon name={icons.pencil}/>"Change"
           </button>
         }
-        <button class="small" on.click={ask_if_cut(id, @tag)}>
+        <button class="small" on.click={reporting.ask_if_cut(id, @tag)}>
           <Icon name={icons.scissors}/>"I’ve cut this"
         </button>
         if planting.can_erase(@tag) {

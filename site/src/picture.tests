@@ -1,5 +1,5 @@
 import test_tabs { BrowserTab, css }
-import ./steps { make_cuts, open_example_cuts }
+import ./steps { open_example_cuts }
 
 with test_tabs
 
@@ -11,18 +11,8 @@ fn spine(tab: BrowserTab, selector: Str) -> List<Text> {
 test "a shortened branch is drawn as far as its cut, which is marked, and the rest has fallen" {
   tab = open_example_cuts()
   whole = spine(tab, ".limb[data-tag=A]")
-  make_cuts(tab, 1)
-
-  // This turns the cut of A1 into one that leaves 45 of A's 150 cm.
-  saved = tab.stored(:unsent, "garden")
-  tab.store(
-    :unsent,
-    "garden",
-    saved?.replace(
-      `"side":1,"shoot":0},"reason":"dead"`,
-      `"side":0,"shoot":0},"reason":"own","to":45`,
-    ),
-  )
+  steps.report(tab, "A", left: 45)
+  tab.click("Cut")
   stub = spine(tab, ".limb:not(.gone)[data-tag=A]")
   expect (stub[0], stub[10]) == (whole[0], whole[3])
   expect spine(tab, ".limb.gone[data-tag=A]")[0] == whole[3] and tab.count(css(".wound")) == 1

@@ -61,9 +61,10 @@ pub fn select(tab: BrowserTab, name: Str) {
   tab.click(css("[role=treeitem]", showing: "{name} · "))
 }
 
-pub fn report(tab: BrowserTab, name: Str) {
+pub fn report(tab: BrowserTab, name: Str, left: Int = 0) {
   select(tab, name)
   tab.click("I’ve cut this")
+  if left > 0 { tab.type("How much is left", "{left}") }
   tab.click("Yes, I’ve cut it")
 }
 

@@ -99,13 +99,16 @@ view Entry(step: explanation.Step) {
   <li>
     <span class="numeral">"{step.number}"</span>
     <div>
-      <strong>"{step.cut.tag.label()} {words.fault(step.cut.reason)}"</strong>
+      <strong>{words.title(step.cut)}</strong>
       if step.is_made { " " <span class="badge success">"Done"</span> }
       <p class="muted">
         "{words.whereabouts(step.branch)}. Takes {words.wood(step.share)}"
         if not step.carried.is_empty() { ", including {words.tags(step.carried)}" }
         "."
       </p>
+      if not step.parted.is_empty() {
+        <p class="check">"Check that {step.cut.tag.label()} no longer touches {words.tags(step.parted)}."</p>
+      }
     </div>
   </li>
 }

@@ -1,8 +1,8 @@
 // How the page says things.
 import locale
 import ./balance { Lean }
-import ./branch { Branch }
-import ./cut { Reason }
+import ./branch { Branch, Centimeters }
+import ./cut { Cut, Reason }
 import ./explanation { Alternative }
 import ./outlook { Delay }
 import ./plan { Plan }
@@ -63,6 +63,13 @@ pub fn fault(reason: Reason) -> Text {
   }
 }
 
+// A cut, as it's named in a list.
+pub fn title(cut: Cut) -> Text {
+  why = "{cut.tag.label()} {fault(cut.reason)}"
+  to = cut.to else return why
+  if cut.reason == :own { "{why}: shortened to {to} cm" } else { "{why}: shorten to {to} cm" }
+}
+
 pub table harm(reason: Reason) -> Str {
   :dead        => "Dead wood lets rot in, and will never leaf again."
   :cankered    => "Canker spreads down a branch, and from there to the trunk."
@@ -78,7 +85,8 @@ pub table harm(reason: Reason) -> Str {
 pub fn consequences(plan: Plan) -> Text {
   step = explanation.step(plan, plan.cuts.size - 1)
   total = plan.share_after(plan.cuts.size)
-  var told = "It starts {whereabouts(step.branch)}. Cutting it takes {wood(step.share)}"
+  cutting = if step.cut.to is some(to) { "Shortening it to {to} cm" } else { "Cutting it" }
+  var told = "It starts {whereabouts(step.branch)}. {cutting} takes {wood(step.share)}"
   if not step.carried.is_empty() { told.add(", including {tags(step.carried)}") }
   if step.share > 0 and total > plan.limit * 10 {
     told.add(". That makes {percent(total)} this year, which passes the limit of {plan.limit}%")
@@ -87,7 +95,8 @@ pub fn consequences(plan: Plan) -> Text {
   "{told}."
 }
 
-pub fn not_standing(tag: Tag) -> Text {
+pub fn not_standing(tag: Tag, to: Centimeters?) -> Text {
+  if to is some(end) { return "Nothing of {tag.label()} is standing beyond {end} cm, so nothing was recorded." }
   "{tag.label()} is no longer standing, so nothing was recorded."
 }
 

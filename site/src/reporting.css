@@ -1,0 +1,3 @@
+/* The slider stays under the finger while the words below it change. */
+p { min-height: 6lh }
+footer { display: flex; gap: 0.5rem; justify-content: end }
