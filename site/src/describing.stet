@@ -35,6 +35,19 @@ pub view Describing(id: Int, planting: Planting, edit bearing: Int, on.done) {
       return
     }
 
+    // What it grows from may have been shortened since the questions began.
+    if @asked is some(unsaved)
+        and planting.is_beyond_end(unsaved.branch)
+        and not planting.is_cut(unsaved.branch.tag) {
+      interview.keep(id, Draft { ..unsaved, question: :height })
+      Window.focus("question")
+      toasts.show(
+        "That wasn’t saved, since it starts beyond the end of a shortened branch.",
+        kind: :warning,
+      )
+      return
+    }
+
     @selected = interview.finish(id)
     Window.focus("next-branch")
     if @selected is none {
@@ -48,7 +61,9 @@ pub view Describing(id: Int, planting: Planting, edit bearing: Int, on.done) {
       return
     }
 
-    if unsaved.question == :rubbing and tag != unsaved.branch.tag { questions.toggle_rub(id, tag) }
+    if unsaved.question == :rubbing and unsaved.neighbors(planting).has(tag) {
+      questions.toggle_rub(id, tag)
+    }
   }
 
   <div class="bench">

@@ -223,3 +223,35 @@ test "a slip with a branch's length neither moves its damage nor cures it" {
   tab.press_in("Length to its tip", "home")
   expect tab.texts(css("output")) == ["34 mm", "80 cm"]
 }
+
+test "a shortened branch can't be changed or erased, and nothing is put beyond its end" {
+  tab = open_example()
+  steps.report(tab, "A", left: 45)
+  expect tab.texts(role(:treeitem))[..3]
+    == ["A · 70 cm, west shortened to 45 cm", "A1 · 65 cm, south-west cut", "A2 · 45 cm, west"]
+  expect tab.has_text(css(".selected"), "34 mm thick and 45 cm long")
+  expect tab.texts(css(".selected button")) == ["Add a side branch", "I’ve cut this"]
+  tab.click("Add a side branch")
+  expect tab.texts(css("output")) == ["20 cm"]
+  expect tab.attribute("Distance from its base", "max") == "45"
+  tab.click("Cancel")
+
+  steps.select(tab, "A2")
+  expect tab.texts(css(".selected button"))
+    == ["Add a side branch", "Change", "I’ve cut this", "Erase"]
+  tab.click("Change")
+  expect tab.attribute("Distance from its base", "max") == "45"
+}
+
+test "a rub that a shortening has ended isn't asked about, and Undo brings it back" {
+  tab = open_example()
+  steps.report(tab, "B", left: 150)
+  steps.select(tab, "C")
+  for button in ["Change", "Rubbing", css(".tag[data-tag=B] .ticket")] { tab.click(button) }
+  expect tab.is_visible("Rubs A") and not tab.is_visible("Rubs B")
+  tab.click("Save C")
+  expect not tab.has_text(css(".branches"), "rubs")
+  tab.click("Cut")
+  steps.choose(tab, "Undo cut 1")
+  expect tab.texts(css(".checklist .what")).has("C rubs against B")
+}

@@ -2,7 +2,7 @@
 import json { Json }
 import ./branch { Branch, Centimeters }
 import ./compass
-import ./cut { is_gone }
+import ./cut { Cut }
 import ./planting { Planting, are_others_alike }
 import ./tag { Tag }
 import ./tree { Tree }
@@ -13,11 +13,11 @@ pub data Draft { branch: Branch, rubs: List<Tag> = [], is_new: Bool, question: Q
 pub Draft is Json
 
 // Starts a new branch on `parent`, or on the trunk, from a guess at what's likely to come next.
-pub fn sprouting(tree: Tree, parent: Tag?) -> Draft? {
+pub fn sprouting(tree: Tree, parent: Tag?, cuts: [Cut] = []) -> Draft? {
   tag = try tree.free_tag(parent)
   branch = match parent {
     none => next_main(tree, tag)
-    some(carrier) => side_branch(try tree.get(carrier), tag)
+    some(carrier) => side_branch(try cut.branch_after(tree, carrier, cuts), tag)
   }
 
   Draft { branch, is_new: true }
@@ -53,16 +53,22 @@ fn side_branch(parent: Branch, tag: Tag) -> Branch {
   }
 }
 
-// The standing branches that this one could rub against.
+// The branches that this one could rub against. Shortening one has ended its rubs for the year.
 pub fn Draft.neighbors(self, planting: Planting) -> List<Tag> {
   tags = planting.tree.branches.map(other => other.tag)
-  tags
-    .filter(tag => tag != @branch.tag and not is_gone(planting.tree, tag, planting.cuts()))
-    .sorted()
+  tags.filter(tag => tag != @branch.tag and not planting.is_cut(tag)).sorted()
 }
 
 pub fn Draft.questions(self, planting: Planting) -> List<Question> {
   Question.all.filter(question => question != :rubbing or not @neighbors(planting).is_empty())
+}
+
+// What's still true of open answers once the new year has forgotten `last_year`'s cuts. Otherwise
+// saving them could give a shortened branch its old length or its rubs back.
+pub fn Draft.carried_over(self, last_year: Planting) -> Draft? {
+  is_shortened = last_year.is_cut(@branch.tag) and last_year.standing(@branch.tag) is not none
+  if is_shortened or last_year.is_beyond_end(@branch) { return none }
+  Draft { ..self, rubs: @rubs.filter(other => not last_year.is_cut(other)) }
 }
 
 // Returns the tag that the branch was saved under, or none if there's no longer a place for it.

@@ -43,3 +43,12 @@ test "a side branch on a dead one is first guessed to be dead" {
     each((branch.Health.dead, branch.Health.dead), (branch.Health.cankered, branch.Health.sound))
   expect sprouting(tree_of([stick(a, :north, 100, health: health)]), a)?.branch.health == guess
 }
+
+test "answers that are open as the year turns don't undo a shortening" {
+  var planting =
+    Planting("Cox", tree: tree_of([stick(a, :north, 100), stick(b, :east, 100)], rubs: [(a, b)]))
+  open = [revising(planting.tree, a), sprouting(planting.tree, a), revising(planting.tree, b)]
+  today = time.Date.of(2027, 1, 9) else panic("that's a date")
+  expect planting.report(a, 20, today, to: 45)
+  expect open.map(it => it?.carried_over(planting)?.rubs.size) == [none, none, 0]
+}

@@ -3,6 +3,7 @@
 import storage
 import ./draft { Draft }
 import ./garden
+import ./planting { Planting }
 import ./tag { Tag }
 
 live store = storage.slot("drafts", Map<Int, Draft>(), area: :unsent)
@@ -13,6 +14,11 @@ pub fn keep(id: Int, draft: Draft) { @store.change(drafts => drafts[id] = draft)
 
 pub fn discard(id: Int) {
   @store.change(drafts => drafts.retain((other, _) => other != id))
+}
+
+pub fn carry_over(id: Int, last_year: Planting) {
+  draft = draft_for(id) else return
+  if draft.carried_over(last_year) is some(kept) { keep(id, kept) } else { discard(id) }
 }
 
 // Puts the draft on the tree, and returns its tag if there was still a place for it.

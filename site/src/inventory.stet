@@ -4,7 +4,6 @@ import extra/tree_view { Item }
 import widgets/dialog
 import widgets/toasts
 import ./branch { Branch }
-import ./cut { is_gone }
 import ./draft { Draft }
 import ./garden
 import ./planting { Planting }
@@ -23,13 +22,13 @@ fn items_on(planting: Planting, parent: Tag?) -> List<Item> {
 }
 
 fn state_of(planting: Planting, branch: Branch) -> Text {
-  if is_gone(planting.tree, branch.tag, planting.cuts()) { return "cut" }
+  left = planting.standing(branch.tag) else return "cut"
 
   var notes = List<Text>()
-  if branch.health != :sound { notes.push(branch.health.label.lower_ascii()) }
-  rubbed = planting.tree.rubbed_by(branch.tag)
-    .filter(other => not is_gone(planting.tree, other, planting.cuts()))
-  if not rubbed.is_empty() { notes.push("rubs {words.tags(rubbed)}") }
+  if planting.is_cut(branch.tag) { notes.push("shortened to {left.length} cm") }
+  if left.health != :sound { notes.push(left.health.label.lower_ascii()) }
+  rubbed = planting.tree.rubbed_by(branch.tag).filter(other => not planting.is_cut(other))
+  if not rubbed.is_empty() and not planting.is_cut(branch.tag) { notes.push("rubs {words.tags(rubbed)}") }
   if branch.is_kept { notes.push("kept") }
   notes.join(", ")
 }
@@ -52,6 +51,7 @@ pub view BranchList(planting: Planting, selected: Tag?, on.select: Tag) {
 
 pub view BranchCard(id: Int, planting: Planting, branch: Branch, on.ask: Draft) {
   live tag = branch.tag
+  live left = planting.standing(@tag)
 
   action ask_to_erase() {
     skip if running
@@ -79,17 +79,20 @@ pub view BranchCard(id: Int, planting: Planting, branch: Branch, on.ask: Draft) 
 
   <section class="selected" aria-label="The selected branch">
     <h3>"Branch {@tag.label()}"</h3>
-    <p class="muted">"{words.whereabouts(branch)}. {branch.slope.label}, {words.size(branch)}."</p>
-    if is_gone(planting.tree, @tag, planting.cuts()) {
+    <p class="muted">"{words.whereabouts(branch)}. {branch.slope.label}, {words.size(@left else branch)}."</p>
+    if @left is none {
       <p>"It has been cut, and counts toward this year’s limit."</p>
     } else {
+      if planting.is_cut(@tag) {
+        <p>"It has been shortened, so it can’t be changed until that’s undone or the new year starts."</p>
+      }
       <div class="row">
-        if draft.sprouting(planting.tree, @tag) is some(side) {
+        if draft.sprouting(planting.tree, @tag, cuts: planting.cuts()) is some(side) {
           <button class="small" on.click={on.ask(side)}>
             <Icon name={icons.git_branch}/>"Add a side branch"
           </button>
         }
-        if draft.revising(planting.tree, @tag) is some(revised) {
+        if not planting.is_cut(@tag) and draft.revising(planting.tree, @tag) is some(revised) {
           <button class="small" on.click={on.ask(revised)}>
             <Icon name={icons.pencil}/>"Change"
           </button>

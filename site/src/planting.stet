@@ -39,6 +39,9 @@ pub fn Planting.cuts(self) -> List<Cut> {
 // A branch as this year's cuts leave it, or none if it isn't standing.
 pub fn Planting.standing(self, tag: Tag) -> Branch? { cut.branch_after(@tree, tag, @cuts()) }
 
+// Whether a branch has been taken or shortened this year.
+pub fn Planting.is_cut(self, tag: Tag) -> Bool { is_cut(@tree, tag, @cuts()) }
+
 // Whether there's still wood to take by shortening a branch `to` a length, or else by taking it
 // off.
 pub fn Planting.can_cut(self, tag: Tag, to: Centimeters?) -> Bool {
@@ -214,7 +217,7 @@ pub fn Planting.describe(edit self, branch: Branch, rubs: [Tag]) -> Bool {
 
   claim are_others_alike(old @tree, @tree, branch.tag)
 
-  if is_cut(@tree, branch.tag, @cuts()) or @is_beyond_end(branch) or @is_too_short(branch) {
+  if @is_cut(branch.tag) or @is_beyond_end(branch) or @is_too_short(branch) {
     return false
   }
 

@@ -1,6 +1,7 @@
 // The turn of the year: when a fresh limit opens, and the screen that takes it up.
 import locale
 import ./garden
+import ./interview
 import ./picture { Scene }
 import ./planting { Planting, months_of_rest }
 import ./viewer { Viewer }
@@ -18,6 +19,7 @@ pub view NewWinter(id: Int, planting: Planting, edit bearing: Int, on.start) {
 
   fn start() {
     today = garden.today()
+    interview.carry_over(id, planting)
     on.start()
     garden.change(id, it => it.start_new_year(today))
   }
