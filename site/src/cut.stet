@@ -30,9 +30,24 @@ pub data Cut {
   reason: Reason,
   // How much of the branch a shortening leaves. This is none if it comes off whole.
   to: Centimeters? = none,
+  // The sound side branch that an advised shortening goes back to. If there's none, it's at a bud.
+  back_to: Tag? = none,
+  // It stops short of the cut to sound wood, which would be too much at once.
+  is_stage: Bool = false,
 }
 
 pub Cut is Json
+
+// No advised shortening leaves less than this.
+pub const least_left = 20
+
+pub fn Cut.is_advised_shortening(self) -> Bool { @to is not none and @reason != :own }
+
+// Whether only damage may take this branch for the rest of the winter.
+pub fn Cut.spares(self, branch: Branch) -> Bool {
+  is_at_cut = branch.tag == @back_to or (branch.tag.parent() == @tag and branch.start == @to)
+  @reason.other() == branch.tag or (@is_advised_shortening() and (branch.tag == @tag or is_at_cut))
+}
 
 // Whether the whole of a branch falls with this cut. A shortening takes the side branches that
 // start beyond it.

@@ -8,7 +8,15 @@ import ./helpers { Sketch, Slot }
 import ./tag { Tag }
 
 data Twig { number: Int, parent: Int?, branch: Branch }
-data Tick { number: Int, to: Centimeters?, made_room_for: Tag?, month: Int, was_live: Bool }
+
+data Tick {
+  number: Int,
+  to: Centimeters?,
+  is_advised: Bool,
+  spared: List<Tag>,
+  month: Int,
+  was_live: Bool,
+}
 
 data Model {
   twigs: List<Twig> = [],
@@ -98,17 +106,31 @@ fn Model.allows(self, target: Twig, next: Cut) -> Bool {
     }
   }
 
-  takes_spared = harmed.any(twig => @ticks.any(tick => tick.made_room_for == twig.branch.tag))
+  if next.to is some(end) {
+    is_sound = left.any(twig => twig.number == target.number and twig.branch.health == :sound)
+    if end < 20 or not (is_sound or next.is_stage) { return false }
+  }
+
+  if @ticks.any(tick => tick.number == target.number and tick.is_advised) { return false }
+  takes_spared = harmed.any(twig => @ticks.any(tick => {
+    is_at_cut =
+      twig.number == tick.number or (twig.parent == tick.number and twig.branch.start == tick.to)
+    tick.spared.has(twig.branch.tag) or (tick.is_advised and is_at_cut)
+  }))
+
   not takes_spared or next.reason is :dead | :cankered | :broken
 }
 
 fn Model.cut(edit self, target: Twig, next: Cut) {
-  made_room_for = if next.reason is :rubbing(other) | :crowding(other) { some(other) } else { none }
+  var spared = List<Tag>()
+  if next.reason is :rubbing(other) | :crowding(other) { spared.push(other) }
+  if next.back_to is some(side) { spared.push(side) }
   before = volume(@standing())
   @ticks.push(Tick {
     number: target.number,
     to: next.to,
-    made_room_for,
+    is_advised: next.reason != :own,
+    spared,
     month: @month,
     was_live: false,
   })
@@ -152,6 +174,7 @@ type Step =
   | cut_for_rub(Slot)
   | cut_for_damage(Slot)
   | cut_for_shape(Slot)
+  | shorten(Slot, to: Centimeters, is_stage: Bool)
   | report(Slot, to: Centimeters?)
   | undo
   | set_limit(Limit)
@@ -246,6 +269,8 @@ fn take_step(edit orchard: Orchard, edit model: Model, step: Step) {
       tick_off(edit orchard, edit model, Cut { tag: tags[slot], reason: :dead })
     :cut_for_shape(slot) =>
       tick_off(edit orchard, edit model, Cut { tag: tags[slot], reason: :upright })
+    :shorten(slot, to, is_stage) =>
+      tick_off(edit orchard, edit model, Cut { tag: tags[slot], reason: :broken, to, is_stage })
     :report(slot, to) => {
       plan = advice.advise(planting.tree, orchard.yearly_limit, made: planting.cuts())
       own = Cut { tag: tags[slot], reason: :own, to }

@@ -35,17 +35,37 @@ pub type Plan {
       }
     }
   }
-  // Once a cut has made room for a branch, only damage takes it, or anything that it grows from.
+  // Once a cut has spared a branch, only damage takes it, or anything that it grows from.
   claim every at in @made_count..@cuts.size {
     every earlier in 0..at {
-      if @cuts[earlier].reason.other() is some(spared)
-          and @cuts[at].takes_or_shortens(@tree, spared) {
-        @cuts[at].reason.is_damage() or not @tree.has(spared) or is_gone(@tree, spared, @cuts[..at])
+      every branch in @tree.branches {
+        if @cuts[earlier].spares(branch) and @cuts[at].takes_or_shortens(@tree, branch.tag) {
+          @cuts[at].reason.is_damage() or is_gone(@tree, branch.tag, @cuts[..at])
+        }
       }
     }
   }
+  // After an advised shortening, that branch gets no second cut.
+  claim every at in @made_count..@cuts.size {
+    every earlier in 0..at {
+      if @cuts[earlier].is_advised_shortening() { @cuts[earlier].tag != @cuts[at].tag }
+    }
+  }
+  claim every at in @made_count..@cuts.size { leaves_sound_wood(@tree, @cuts[at]) }
 
-pub type Refusal = not_there | not_rubbing | kept | over_limit | spared
+pub type Refusal = not_there | not_rubbing | kept | unsound | second_cut | over_limit | spared
+
+// A shortening leaves at least 20 cm, and either leaves no damage or says that it's a stage. This
+// has its own 20, so that it checks `least_left`.
+pub spec fn leaves_sound_wood(tree: Tree, next: Cut) -> Bool {
+  if next.to is some(to) {
+    to >= 20 and every branch in tree.branches {
+      if branch.tag == next.tag { next.is_stage or branch.shortened(to).health == :sound }
+    }
+  } else {
+    true
+  }
+}
 
 // What claims mean by a cut that breaks none of the rules, when it follows `cuts`.
 pub spec fn is_fair(tree: Tree, limit: Limit, cuts: [Cut], next: Cut) -> Bool {
@@ -68,12 +88,24 @@ pub spec fn is_fair(tree: Tree, limit: Limit, cuts: [Cut], next: Cut) -> Bool {
   }
 
   leaves_spared = next.reason.is_damage() or every earlier in cuts {
-    if earlier.reason.other() is some(spared) and next.takes_or_shortens(tree, spared) {
-      not tree.has(spared) or is_gone(tree, spared, cuts)
+    every branch in tree.branches {
+      if earlier.spares(branch) and next.takes_or_shortens(tree, branch.tag) {
+        is_gone(tree, branch.tag, cuts)
+      }
     }
   }
 
-  is_standing and is_affordable and is_rub_real and leaves_kept and leaves_spared
+  is_first = every earlier in cuts {
+    earlier.tag != next.tag or not earlier.is_advised_shortening()
+  }
+
+  is_standing
+    and is_affordable
+    and is_rub_real
+    and leaves_kept
+    and leaves_spared
+    and is_first
+    and leaves_sound_wood(tree, next)
 }
 
 pub fn Plan.new(tree: Tree, limit: Limit, made: [Cut] = []) -> Plan {
@@ -120,21 +152,32 @@ pub fn Plan.refusal(self, next: Cut) -> Refusal? {
 
   if @tree.branches.any(branch => branch.is_kept and @reaches(next, branch.tag)) { return :kept }
 
+  if next.to is some(to) {
+    is_cured = @tree.get(next.tag)?.shortened(to).health == :sound
+    if to < cut.least_left or not (is_cured or next.is_stage) { return :unsound }
+  }
+
+  if @cuts.any(earlier => earlier.tag == next.tag and earlier.is_advised_shortening()) {
+    return :second_cut
+  }
+
   wood = cut.live_wood_falling(@tree, @cuts, next)
   fits = wood == 0 or is_within(live_wood_gone(@tree, @cuts) + wood, @tree.live_wood(), @limit)
   if not fits { return :over_limit }
   if @is_spared_from(next) { :spared } else { none }
 }
 
-// Whether `next` would take or shorten a branch that the plan's cuts leave standing.
+// Whether `next` would take or shorten one of the tree's branches that's still standing.
 fn Plan.reaches(self, next: Cut, tag: Tag) -> Bool {
-  next.takes_or_shortens(@tree, tag) and @tree.has(tag) and not is_gone(@tree, tag, @cuts)
+  next.takes_or_shortens(@tree, tag) and not is_gone(@tree, tag, @cuts)
 }
 
-// Whether `next` would take a branch that another was cut to make room for, and not for damage.
+// Whether `next` would take a branch that an earlier cut has spared, and not for damage.
 pub fn Plan.is_spared_from(self, next: Cut) -> Bool {
   not next.reason.is_damage()
-    and @cuts.any(earlier => earlier.reason.other() is some(spared) and @reaches(next, spared))
+    and @tree.branches.any(
+      branch => @reaches(next, branch.tag) and @cuts.any(earlier => earlier.spares(branch))
+    )
 }
 
 // Adds a cut to the advice, or returns false if the rules refuse it.
@@ -161,6 +204,16 @@ pub proof fn one_rub_costs_one_branch(plan: Plan, earlier: Size, later: Size) {
 
   // Nor is a branch that's been shortened then cut for a rub of its own.
   claim if plan.cuts[later].reason is :rubbing(_) { plan.cuts[later].tag != plan.cuts[earlier].tag }
+}
+
+// The harm in a shortening is a useless stub, or damage that the owner believes has gone.
+pub proof fn no_damage_is_hidden(plan: Plan, at: Size) {
+  require plan.made_count <= at < plan.cuts.size and plan.cuts[at].to is not none
+  claim every branch in plan.remaining().branches {
+    if branch.tag == plan.cuts[at].tag and plan.cuts[at].reason != :own {
+      branch.length >= 20 and (branch.health == :sound or plan.cuts[at].is_stage)
+    }
+  }
 }
 
 // However little of the limit is left, it never stops dead wood from being cleared.

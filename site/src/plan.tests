@@ -97,3 +97,29 @@ test "a kept branch isn't shortened, and its parent is shortened only as far as 
   expect Plan(tree, 50).refusal(Cut { ..broken(a), to: 100 }) is none
   expect Plan(tree, 50).refusal(Cut { ..broken(a), to: 95 }) == :kept
 }
+
+test "a shortening leaves 20 cm, and leaves no damage unless it's a stage" {
+  plan =
+    Plan(tree_of([stick(a, :north, 90, health: :broken, damage_at: 60), stick(b, :south, 300)]), 50)
+  expect [15, 20, 60, 65].map(to => plan.refusal(Cut { ..broken(a), to }))
+    == [some(Refusal.unsound), none, none, some(Refusal.unsound)]
+  expect plan.refusal(Cut { ..broken(a), to: 65, is_stage: true }) is none
+  expect plan.refusal(Cut { ..broken(a), to: 15, is_stage: true }) == :unsound
+}
+
+test "an advised shortening spares its branch and a side branch at the cut, and an own one doesn't" {
+  advised = Plan(sample(), 50, made: [Cut { ..broken(a1), to: 45 }])
+  expect advised.refusal(broken(a1)) == :second_cut
+  expect advised.refusal(Cut { tag: a, reason: :upright }) == :spared
+  expect advised.refusal(broken(a)) is none
+  expect Plan(sample(), 50, made: [own(a1, 45)]).refusal(Cut { tag: a1, reason: :upright }) is none
+
+  // A1 starts 100 cm along A. It's still spared if that's corrected after a cut back to it.
+  (made, refusal) = each<(Cut, Refusal?)>(
+    (Cut { ..broken(a), to: 100 }, some(Refusal.spared)),
+    (Cut { ..broken(a), to: 105, back_to: a1 }, some(Refusal.spared)),
+    (Cut { ..broken(a), to: 105 }, none),
+    (own(a, 100), none),
+  )
+  expect Plan(sample(), 50, made: [made]).refusal(Cut { tag: a1, reason: :upright }) == refusal
+}

@@ -217,9 +217,7 @@ pub fn Planting.describe(edit self, branch: Branch, rubs: [Tag]) -> Bool {
 
   claim are_others_alike(old @tree, @tree, branch.tag)
 
-  if @is_cut(branch.tag) or @is_beyond_end(branch) or @is_too_short(branch) {
-    return false
-  }
+  if @is_cut(branch.tag) or @is_beyond_end(branch) or @is_too_short(branch) { return false }
 
   if not @tree.put(branch) { return false }
   @tree.set_rubs(branch.tag, rubs)
