@@ -38,6 +38,8 @@ pub type Hold =
   | other_is_ailing
   // Another branch has just been cut to make room for this one.
   | spared
+  // It has had its one cut for the winter, which was a shortening.
+  | shortened
   | outweighed
 
 // The tree as a plan's cuts leave it, and the faults that it still has.
@@ -90,11 +92,12 @@ fn Survey.is_ready(self, fault: Cut) -> Bool {
 pub fn Survey.hold(self, fault: Cut) -> Hold? {
   refusal = @plan.refusal(fault)
   if refusal == :kept { return :kept }
+  if refusal == :second_cut { return :shortened }
   if fault.reason.other() is some(other) and @is_ailing(other) { return :other_is_ailing }
   if @plan.is_spared_from(fault) { return :spared }
   if refusal == :over_limit { return :over_limit }
   if refusal is not none {
-    panic("an open fault is on standing wood, and its rub is real")
+    panic("an open fault is on standing wood, its rub is real, and its cut is to sound wood")
   }
 
   if @worth(fault) <= 0 { :outweighed } else { none }
@@ -114,6 +117,11 @@ fn Survey.worth(self, next: Cut) -> Int {
 
 // Two shoots that get in each other's way are no reason to cut the branch that carries both.
 fn Survey.is_cured_by(self, fault: Cut, next: Cut) -> Bool {
-  next.takes(@left, fault.tag)
-    and not (fault.reason.other() is some(other) and next.takes(@left, other))
+  match fault.reason {
+    :cankered | :broken => next.takes_or_shortens(@left, fault.tag)
+    :rubbing(other) =>
+      next.takes_or_shortens(@left, fault.tag) and not next.takes_or_shortens(@left, other)
+    :crowding(other) => next.takes(@left, fault.tag) and not next.takes(@left, other)
+    else => next.takes(@left, fault.tag)
+  }
 }

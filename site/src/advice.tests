@@ -128,56 +128,65 @@ test "a branch that another was cut for doesn't then fall with its parent" {
   expect advise(tree, 50, made: for_room).cuts == for_room
 }
 
-// These tests work out what's gone from each branch's line of parents, and not by `Tag.carries`.
-fn falls(tag: Tag, cuts: [Cut]) -> Bool {
-  cuts.any(cut => cut.tag == tag) or (tag.parent() is some(parent) and falls(parent, cuts))
+// These tests work out what's left from each branch's line of parents, and not by `Cut.takes`.
+fn length_after(tree: Tree, tag: Tag, cuts: [Cut]) -> Int {
+  branch = tree.get(tag) else return 0
+  if tag.parent() is some(parent) {
+    is_beyond = cuts.any(cut => cut.tag == parent and branch.start > (cut.to else 0))
+    if is_beyond or length_after(tree, parent, cuts) == 0 { return 0 }
+  }
+
+  cuts.filter(cut => cut.tag == tag).map(cut => Int(cut.to else 0)).min() else branch.length
+}
+
+fn volume_after(tree: Tree, cuts: [Cut]) -> Int {
+  live_branches = tree.branches.filter(branch => branch.health != :dead)
+  live_branches.sum(branch => branch.thickness.pow(2) * length_after(tree, branch.tag, cuts))
+}
+
+fn expect_the_rules(plan: Plan) {
+  (tree, cuts) = (plan.tree, plan.cuts)
+  (all, left) = (volume_after(tree, []), volume_after(tree, cuts))
+  expect plan.remaining().live_wood() == left and cut.live_wood_gone(tree, cuts) == all - left
+  expect left == volume_after(tree, plan.made()) or (all - left) * 100 <= all * plan.limit
+  for at in plan.made_count..cuts.size {
+    next = cuts[at]
+    if next.reason.other() is some(other) { expect length_after(tree, other, cuts[..at + 1]) > 0 }
+    if next.reason is :rubbing(other) {
+      expect cuts[..at].all(earlier => earlier.tag != next.tag and earlier.tag != other)
+    }
+
+    if next.to is some(to) {
+      expect to >= 20 and (next.is_stage or to + 15 <= (tree.get(next.tag)?.damage_at else 0))
+      expect cuts[at + 1..].all(later => later.tag != next.tag)
+    }
+  }
+
+  for later in outlook.after(plan).next_winter {
+    if later.fault.reason.other() is some(other) { expect length_after(tree, other, cuts) > 0 }
+    if later.fault.reason is :rubbing(other) {
+      expect cuts.all(made => made.tag != later.fault.tag and made.tag != other)
+    }
+  }
 }
 
 test "on any tree, the advice keeps the brief's rules" (sketch: helpers.Sketch, limit: Limit) {
-  tree = sketch.tree()
-  cuts = advise(tree, limit).cuts
-  var (taken, all) = (0, 0)
-  for branch in tree.branches {
-    volume = if branch.health == :dead { 0 } else { branch.thickness.pow(2) * branch.length }
-    all += volume
-    if falls(branch.tag, cuts) { taken += volume }
-  }
-
-  expect taken * 100 <= all * limit
-  for at, cut in cuts {
-    if cut.reason.other() is some(other) { expect not falls(other, cuts[..at + 1]) }
-  }
+  expect_the_rules(advise(sketch.tree(), limit))
 }
 
 test "whatever the owner has cut herself, the advice keeps the brief's rules" (
   sketch: helpers.Sketch,
   limit: Limit,
-  reported: [helpers.Slot; 3],
+  reported: [(helpers.Slot, branch.Centimeters?); 3],
 ) {
   tree = sketch.tree()
   today = time.Date.of(2027, 1, 9) else panic("that's a date")
   var planting = Planting("Cox", tree: tree)
-  for slot in reported {
+  for (slot, to) in reported {
     tag = helpers.sketch_tags[slot]
-    is_standing = tree.has(tag) and not falls(tag, planting.cuts())
-    expect planting.report(tag, limit, today) == is_standing
-
-    made = planting.cuts()
-    plan = advise(tree, limit, made: made)
-    [cut_so_far, taken] = [made, plan.cuts].map(cuts => {
-      tree.branches.filter(branch => falls(branch.tag, cuts)).sum(branch => branch.live_wood())
-    }) else panic("there are two")
-
-    expect taken == cut_so_far or taken * 100 <= tree.live_wood() * limit
-    for at in made.size..plan.cuts.size {
-      if plan.cuts[at].reason.other() is some(other) {
-        expect not falls(other, plan.cuts[..at + 1])
-      }
-    }
-
-    for later in outlook.after(plan).next_winter {
-      if later.fault.reason.other() is some(other) { expect not falls(other, plan.cuts) }
-    }
+    is_standing = length_after(tree, tag, planting.cuts()) > (to else 0)
+    expect planting.report(tag, limit, today, to: to) == is_standing
+    expect_the_rules(advise(tree, limit, made: planting.cuts()))
   }
 }
 
@@ -219,4 +228,20 @@ test "making a cut doesn't change the rest of the advice" (sketch: helpers.Sketc
   tree = sketch.tree()
   cuts = advise(tree, limit).cuts
   for count in 1..=cuts.size { expect advise(tree, limit, made: cuts[..count]).cuts == cuts }
+}
+
+test "a shoot is cut first if it's on the wood that stays, and not if it's beyond the cut" {
+  cankered = stick(a, :north, 200, health: :cankered, damage_at: 165)
+  shoots = [
+    stick(a1, :east, 20, health: :dead, start: 150),
+    stick(a2, :west, 20, health: :dead, start: 155),
+  ]
+  expect cuts_for(with_frame([cankered] + shoots[..]), 20) == [(a1, :dead), (a, :cankered)]
+}
+
+test "once its parent is cut back to sound wood, a shoot's rub is dealt with" {
+  cankered = stick(b, :east, 200, health: :cankered, damage_at: 195)
+  shoots = [stick(a1, :east, 20), stick(b1, :north, 20, is_kept: true)]
+  expect cuts_for(with_frame([cankered] + shoots[..], rubs: [(a1, b1)]), 20)
+    == [(b, :cankered), (a1, :rubbing(b1))]
 }

@@ -93,7 +93,7 @@ view NextCut(step: Step, count: Int, on.choose: Choice) {
 
   <p class="eyebrow">"Cut {step.number} of {count}"</p>
   <hgroup>
-    <h2>"Take off {@name}. It {words.fault(step.cut.reason)}."</h2>
+    <h2>"{words.order(step.cut)} It {words.fault(step.cut.reason)}."</h2>
     <p class="muted where">"Find it {words.whereabouts(step.branch)}."</p>
   </hgroup>
   <p class="why">
@@ -109,7 +109,7 @@ view NextCut(step: Step, count: Int, on.choose: Choice) {
     <dt>"Lean"</dt>
     <dd>{words.change_of_lean(step.lean_before, step.lean_after)}</dd>
     <dt>"How"</dt>
-    <dd>{words.method(step.branch, step.cut.reason)}</dd>
+    <dd>{words.method(step.branch, step.cut)}</dd>
   </dl>
   <div class="row">
     <button class="primary" on.click={on.choose(:make(step.cut))}>

@@ -1,7 +1,8 @@
 // Finds what's wrong with a tree. A fault is written as the cut that would cure it, so a pair that
 // rubs or crowds appears twice, once for each branch.
-import ./branch { Branch }
-import ./cut { Cut, Reason }
+import ./branch { Branch, Centimeters }
+import ./cut { Cut, Reason, least_left }
+import ./tag { Tag }
 import ./tree { Tree }
 
 // Two branches on one stem crowd each other if they start closer together than this.
@@ -13,8 +14,38 @@ table room_needed(degrees_apart: Int) -> Int {
 
 pub fn find(tree: Tree) -> List<Cut> {
   tree.branches.sorted_by(branch => branch.tag).flat_map(branch => {
-    reasons_to_cut(tree, branch).map(reason => Cut { tag: branch.tag, reason })
+    reasons_to_cut(tree, branch).map(reason => cure(tree, branch, reason))
   })
+}
+
+// Canker or a split is cut out with this much sound wood to spare.
+const margin = 15
+
+// The cut goes up to this much further, if it can then end at a side branch.
+const reach_for_side = 30
+
+fn cure(tree: Tree, branch: Branch, reason: Reason) -> Cut {
+  clear = branch.damage_at - margin
+  if reason is not :cankered | :broken or clear < least_left {
+    return Cut { tag: branch.tag, reason }
+  }
+
+  starts = sound_sides(tree, branch.tag).map(side => side.start)
+  near = starts.filter(start => max(clear - reach_for_side, least_left) <= start <= clear)
+  shortening(tree, branch.tag, reason, near.max() else clear)
+}
+
+pub fn shortening(tree: Tree, tag: Tag, reason: Reason, to: Centimeters) -> Cut {
+  Cut {
+    tag,
+    reason,
+    to,
+    back_to: sound_sides(tree, tag).first_where(side => side.start == to)?.tag,
+  }
+}
+
+fn sound_sides(tree: Tree, tag: Tag) -> List<Branch> {
+  tree.growing_on(tag).filter(side => side.health == :sound)
 }
 
 // The most pressing reason comes first.

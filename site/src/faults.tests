@@ -36,3 +36,26 @@ test "a branch has a fault for each branch that it rubs" {
   tree = tree_of(sticks, rubs: [(a, b), (helpers.c, a)])
   expect reasons_to_cut(tree, sticks[0]) == [:rubbing(b), :rubbing(helpers.c)]
 }
+
+fn cut_for(damage_at: branch.Distance, sides: [Branch] = []) -> (Centimeters?, Tag?) {
+  next = find(tree_of([stick(a, :north, 200, health: :broken, damage_at: damage_at)] + sides))[0]
+  (next.to, next.back_to)
+}
+
+test "the cut is 15 cm short of the damage, unless that leaves under 20 cm" {
+  expect [0, 30, 35, 195].map(at => cut_for(at).0) == [none, none, 20, 180]
+}
+
+test "the cut goes back to the furthest sound side branch that's within 30 cm, and 20 cm along" {
+  for (start, to) in [(50, 85), (55, 55), (85, 85), (90, 85)] {
+    expect cut_for(100, sides: [stick(a1, :north, 20, start: start)])
+      == (some(to), if start == to { some(a1) } else { none })
+  }
+
+  expect cut_for(50, sides: [stick(a1, :north, 20, start: 15)]).0 == 35
+  expect cut_for(50, sides: [stick(a1, :north, 20, start: 20)]).0 == 20
+  for health in branch.Health.all {
+    sides = [stick(a1, :north, 20, start: 60), stick(a2, :east, 20, health: health, start: 80)]
+    expect cut_for(100, sides: sides).1 == if health == :sound { a2 } else { a1 }
+  }
+}

@@ -68,8 +68,13 @@ pub fn after(plan: Plan) -> Outlook {
   outlook
 }
 
+// Next winter's cut for some damage may not be the one that's called for now. If nothing holds it
+// back, then what does is whatever holds this winter's.
 fn hold_on(survey: Survey, fault: Cut) -> Hold {
-  survey.hold(fault) else panic("the advice stops only when every fault is held")
+  if survey.hold(fault) is some(hold) { return hold }
+  cuts_now = survey.open.filter(it => it.tag == fault.tag and it.reason == fault.reason)
+  cuts_now.filter_map(it => survey.hold(it)).first()
+    else panic("the advice stops only when every fault is held")
 }
 
 fn delay_of(survey: Survey, fault: Cut) -> Delay {

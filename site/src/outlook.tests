@@ -74,7 +74,10 @@ test "on any tree, every damaged branch is cut, left for next winter or watched"
   outlook = after(plan)
   both_winters = plan.cuts + outlook.next_winter.map(leftover => leftover.fault)
   for branch in plan.tree.branches {
-    if branch.health == :sound or cut.is_gone(plan.tree, branch.tag, both_winters) { continue }
+    if cut.branch_after(plan.tree, branch.tag, both_winters)?.health is none | some(:sound) {
+      continue
+    }
+
     expect outlook.watch.any(it => it.fault.tag == branch.tag and it.fault.reason.is_damage())
   }
 }
@@ -100,8 +103,9 @@ test "a shoot that rubs its own parent is watched for the real reason that it st
 fn is_true_after(winter: Plan, leftover: Leftover) -> Bool {
   fault = leftover.fault
   left = winter.remaining()
-  falling = left.branches.filter(branch => fault.tag.carries(branch.tag))
-  wood = falling.sum(branch => branch.live_wood())
+  after = cut.tree_after(left, [fault])
+  falling = left.branches.filter(branch => not after.branches.has(branch))
+  wood = left.live_wood() - after.live_wood()
   spent = winter.tree.live_wood() - left.live_wood()
   match leftover.delay {
     :too_large => wood * 100 > left.live_wood() * winter.limit
@@ -110,7 +114,8 @@ fn is_true_after(winter: Plan, leftover: Leftover) -> Bool {
     :held(:kept) => falling.any(branch => branch.is_kept)
     :held(:other_is_ailing) => fault.reason.other() is some(other)
       and left.branches.any(branch => branch.tag.carries(other) and branch.health != :sound)
-    :held(:spared) => falling.any(branch => winter.cuts.any(it => it.reason.other() == branch.tag))
+    :held(:spared) => falling.any(branch => winter.cuts.any(it => it.spares(branch)))
+    :held(:shortened) => winter.cuts.any(it => it.tag == fault.tag and it.reason.is_damage())
 
     // Only a cut that the rules allow has been weighed.
     :held(:outweighed) => winter.refusal(fault) is none

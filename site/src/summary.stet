@@ -66,7 +66,7 @@ pub view Summary(planting: Planting, plan: Plan, edit bearing: Int) {
             "No cut is waiting. Look the tree over again once its leaves have fallen."
           </p>
         }
-        <Leftovers leftovers={@left.next_winter}/>
+        <Leftovers leftovers={@left.next_winter} is_due={true}/>
         if not @left.next_winter.is_empty() {
           <small class="muted">
             "These are blue in the picture. The tree will have grown by then, so the list may change."
@@ -106,6 +106,7 @@ view Entry(step: explanation.Step) {
         if not step.carried.is_empty() { ", including {words.tags(step.carried)}" }
         "."
       </p>
+      if words.point(step.cut) is some(point) { <p class="point">{point}</p> }
       if not step.parted.is_empty() {
         <p class="check">"Check that {step.cut.tag.label()} no longer touches {words.tags(step.parted)}."</p>
       }
@@ -113,13 +114,14 @@ view Entry(step: explanation.Step) {
   </li>
 }
 
-view Leftovers(leftovers: List<Leftover>) {
+// Those that are due are listed as cuts, and the others just as faults.
+view Leftovers(leftovers: List<Leftover>, is_due: Bool = false) {
   <ul>
     for leftover in leftovers key leftover.fault.tag.label() {
       <li>
         <span class="bullet"></span>
         <div>
-          <strong>"{leftover.fault.tag.label()} {words.fault(leftover.fault.reason)}"</strong>
+          <strong>if is_due { {words.chore(leftover)} } else { {words.finding(leftover.fault)} }</strong>
           <p class="muted">{words.delay(leftover.delay)}</p>
         </div>
       </li>

@@ -4,7 +4,7 @@ import ./balance { Lean }
 import ./branch { Branch, Centimeters }
 import ./cut { Cut, Reason }
 import ./explanation { Alternative }
-import ./outlook { Delay }
+import ./outlook { Delay, Leftover }
 import ./plan { Plan }
 import ./tag { Tag }
 
@@ -63,11 +63,37 @@ pub fn fault(reason: Reason) -> Text {
   }
 }
 
+pub fn finding(cut: Cut) -> Text { "{cut.tag.label()} {fault(cut.reason)}" }
+
 // A cut, as it's named in a list.
 pub fn title(cut: Cut) -> Text {
-  why = "{cut.tag.label()} {fault(cut.reason)}"
-  to = cut.to else return why
-  if cut.reason == :own { "{why}: shortened to {to} cm" } else { "{why}: shorten to {to} cm" }
+  to = cut.to else return finding(cut)
+  if cut.reason == :own {
+    "{finding(cut)}: shortened to {to} cm"
+  } else {
+    "{finding(cut)}: shorten to {to} cm"
+  }
+}
+
+// One of next winter's cuts.
+pub fn chore(next: Leftover) -> Text {
+  is_rest = next.fault.to is none and next.delay == :held(:shortened)
+  if is_rest { "{finding(next.fault)}: take off the rest" } else { title(next.fault) }
+}
+
+pub fn order(cut: Cut) -> Text {
+  if cut.to is some(to) {
+    "Shorten {cut.tag.label()} to {to} cm."
+  } else {
+    "Take off {cut.tag.label()}."
+  }
+}
+
+// Where to make an advised shortening.
+pub fn point(cut: Cut) -> Text? {
+  to = try cut.to
+  if cut.reason == :own { return none }
+  "Leave {to} cm, and cut just beyond {cut.back_to?.label() else "an outward bud"}."
 }
 
 pub table harm(reason: Reason) -> Str {
@@ -96,7 +122,10 @@ pub fn consequences(plan: Plan) -> Text {
 }
 
 pub fn not_standing(tag: Tag, to: Centimeters?) -> Text {
-  if to is some(end) { return "Nothing of {tag.label()} is standing beyond {end} cm, so nothing was recorded." }
+  if to is some(end) {
+    return "Nothing of {tag.label()} is standing beyond {end} cm, so nothing was recorded."
+  }
+
   "{tag.label()} is no longer standing, so nothing was recorded."
 }
 
@@ -115,8 +144,10 @@ pub fn delay(delay: Delay) -> Str {
     :too_large => "Taking it off would pass a whole year’s limit. Ask your designer about shortening it in stages."
     :held(:over_limit) => "The limit goes to other cuts first."
     :held(:kept) => "You’ve chosen to keep it, or something that grows from it."
-    :held(:other_is_ailing) => "The other branch is damaged or on damaged wood, so this one stays."
+    :held(:other_is_ailing) =>
+      "The other branch is damaged or on damaged wood, so this one stays for now."
     :held(:spared) => "Another cut makes room for it, so give it a summer."
+    :held(:shortened) => "It’s being shortened first, and a branch gets only one cut in a winter."
     :held(:outweighed) => "For now, the cut would cost more in wood and balance than it would cure."
   }
 }
@@ -124,20 +155,23 @@ pub fn delay(delay: Delay) -> Str {
 const thickest_for_secateurs = 15
 const thickest_for_loppers = 30
 
-pub fn method(branch: Branch, reason: Reason) -> Text {
+pub fn method(branch: Branch, cut: Cut) -> Text {
   tool = if branch.thickness <= thickest_for_secateurs {
     "Use secateurs."
   } else if branch.thickness <= thickest_for_loppers {
     "Use loppers or a pruning saw."
+  } else if cut.to is not none {
+    "Use a pruning saw. Take the weight off the end first, so that it can’t tear the bark."
   } else {
     "Use a pruning saw. Take off most of its length first, so that its weight can’t tear the bark."
   }
 
-  hygiene = if reason == :cankered {
+  hygiene = if cut.reason == :cankered {
     " Disinfect the blade afterward, and don’t compost the wood."
   } else {
     ""
   }
 
-  "{tool} Cut just outside the swollen collar at its base, and leave no stub.{hygiene}"
+  place = point(cut) else "Cut just outside the swollen collar at its base, and leave no stub."
+  "{tool} {place}{hygiene}"
 }

@@ -1,7 +1,7 @@
 import ./helpers { a, stick }
 
 fn method_for(thickness: branch.Millimeters, reason: Reason = :dead) -> Text {
-  method(Branch { ..stick(a, :north, 100), thickness }, reason)
+  method(Branch { ..stick(a, :north, 100), thickness }, Cut { tag: a, reason })
 }
 
 test "the tool suits the thickness, and canker calls for a clean blade" {
@@ -18,4 +18,13 @@ test "a lean is put into words" {
   expect even == "What’s left is well balanced."
   expect slight == "What’s left is a little heavy to the west."
   expect heavy.starts_with("What’s left is heavy to the west.")
+}
+
+test "nobody is told to take most of the length off a thick branch that's only to be shortened" {
+  expect method(
+    Branch { ..stick(a, :north, 100), thickness: 40 },
+    Cut { tag: a, reason: :broken, to: 80 },
+  )
+    == "Use a pruning saw. Take the weight off the end first, so that it can’t tear the bark. "
+      + "Leave 80 cm, and cut just beyond an outward bud."
 }

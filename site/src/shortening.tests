@@ -1,0 +1,120 @@
+// Advised shortenings on the example tree, whose wood is given in cutting.tests. A centimeter of F
+// has 484, and one of A or B has 1,156.
+import test_tabs { BrowserTab, css, wait }
+import ./steps { damage, make_cuts, open_example, set_limit }
+
+with test_tabs
+
+fn listed(tab: BrowserTab) -> List<Text> {
+  tab.click("Cut")
+  tab.texts(css(".checklist .what"))
+}
+
+fn shares(tab: BrowserTab) -> List<Text> { tab.texts(css(".share")) }
+
+fn total(tab: BrowserTab) -> Text { tab.texts(css(".gauge dd"))[1] }
+
+fn next_winter(tab: BrowserTab) -> List<Text> {
+  tab.click("Result")
+  tab.texts(css(".next-winter strong"))
+}
+
+test "canker near a tip costs only the end of the branch, which is sound in the new year" {
+  tab = open_example()
+  damage(tab, "F", "Cankered", 60)
+  expect listed(tab)
+    == ["A1 is dead", "F has canker: shorten to 45 cm", "C rubs against B", "G crowds H"]
+  expect shares(tab)[1] == "3.6%" and total(tab) == "17.9%"
+  make_cuts(tab, 1)
+  expect tab.is_visible("Shorten F to 45 cm. It has canker.")
+  expect tab.has_text(
+    css(".advice dl"),
+    "Leave 45 cm, and cut just beyond an outward bud. Disinfect",
+  )
+  expect tab.count(css(".limb[data-tag=F]")) == 2 and tab.count(css(".limb.marked .canker")) == 3
+
+  make_cuts(tab, 3)
+  expect tab.is_visible("Put the saw away.") and tab.count(css(".limb:not(.gone) .canker")) == 0
+  wait(310 * 24h)
+  tab.reload()
+  tab.click("Start this winter’s pruning")
+  steps.select(tab, "F")
+  expect tab.has_text(css(".selected"), "22 mm thick and 45 cm long") and tab.is_visible("Change")
+  expect tab.texts(test_tabs.role(:treeitem)).has("F · 160 cm, south-east")
+}
+
+test "a branch comes off whole once a shortening would leave under 20 cm" {
+  tab = open_example()
+  damage(tab, "F", "Cankered", 35)
+  expect listed(tab)[1] == "F has canker: shorten to 20 cm" and shares(tab)[1] == "5.2%"
+  damage(tab, "F", "Cankered", 30)
+  expect listed(tab) == ["A1 is dead", "F has canker", "C rubs against B", "H crowds G"]
+  expect total(tab) == "19.1%"
+}
+
+test "a split is cut back to a side branch, which ends the rub" {
+  tab = open_example()
+  damage(tab, "B", "Split or torn", 120)
+  expect listed(tab) == ["A1 is dead", "F has canker", "B is split or torn: shorten to 80 cm"]
+  expect total(tab) == "17.9%"
+  tab.click("Result")
+  expect tab.texts(css(".now .point")) == ["Leave 80 cm, and cut just beyond B1."]
+  expect tab.texts(css(".check")) == ["Check that B no longer touches C."]
+  expect tab.count(css(".after .limb:not(.gone)[data-tag=B1]")) == 1
+
+  set_limit(tab, 50)
+  expect not tab.has_text(css(".notes"), "rubs")
+  damage(tab, "B", "Split or torn", 130)
+  tab.click("Result")
+  expect tab.texts(css(".now .point")) == ["Leave 115 cm, and cut just beyond an outward bud."]
+}
+
+test "a shortening counts the side branch that it takes, and waits if it doesn't fit" {
+  tab = open_example()
+  damage(tab, "B", "Split or torn", 90)
+  expect listed(tab) == ["A1 is dead", "F has canker", "H crowds G", "A2 shoots straight up"]
+  expect total(tab) == "11.9%"
+  expect next_winter(tab) == ["B is split or torn: shorten to 75 cm"]
+  expect tab.count(css(".after .limb[data-tag=B]")) == 2 and tab.count(css(".after .later")) == 2
+
+  set_limit(tab, 25)
+  expect listed(tab)[2] == "B is split or torn: shorten to 75 cm"
+  make_cuts(tab, 2)
+  expect tab.texts(css(".advice dd"))[0] == "15.2% of the live wood, including B1"
+}
+
+test "a shortening that would take a kept shoot isn't made, and a dead shoot isn't cut back to" {
+  tab = steps.open_example_cuts()
+  steps.choose(tab, "I’d rather keep A1")
+  damage(tab, "A", "Cankered", 75)
+  expect listed(tab) == ["F has canker", "C rubs against B", "H crowds G"]
+  damage(tab, "A", "Cankered", 95)
+  expect listed(tab) == ["F has canker", "A has canker: shorten to 80 cm", "H crowds G"]
+  expect total(tab) == "19.6%"
+  tab.click("Result")
+  expect tab.texts(css(".now .point")) == ["Leave 80 cm, and cut just beyond an outward bud."]
+}
+
+test "a reported shortening keeps its reason only if it's exactly the advised cut" {
+  tab = open_example()
+  damage(tab, "F", "Cankered", 60)
+  left = each(45, 70, 60, 0)
+  steps.report(tab, "F", left: left)
+  expected: List<Text> = match left {
+    45 => ["F has canker: shorten to 45 cm"]
+    70 => ["F was your own cut: shortened to 70 cm", "F has canker: shorten to 45 cm"]
+    60 => ["F was your own cut: shortened to 60 cm"]
+    else => ["F was your own cut"]
+  }
+
+  expect listed(tab).filter(cut => cut.starts_with("F")) == expected
+  if left == 70 {
+    expect shares(tab)[..3] == ["2.0%", "0.0%", "1.6%"]
+
+    // She can't change it now, but she can still keep what's left.
+    make_cuts(tab, 1)
+    steps.choose(tab, "I’d rather keep F")
+    expect tab.is_visible("You’re keeping F.")
+      and listed(tab).count(cut => cut.starts_with("F")) == 1
+  }
+}
