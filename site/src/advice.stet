@@ -1,9 +1,9 @@
 // Chooses the cuts, one at a time. This is a gardener's judgment, and has no proofs: it only
 // proposes, and `Plan.add` decides whether a cut is allowed.
 import ./balance
-import ./cut { Cut, Reason }
+import ./cut { Cut, Reason, least_left }
 import ./faults
-import ./limit { Limit, share }
+import ./limit { Limit, is_within, share }
 import ./plan { Plan }
 import ./tag { Tag }
 import ./tree { Tree }
@@ -20,6 +20,9 @@ table points(reason: Reason) -> Int {
 }
 
 const points_per_lean = 2
+
+// A stage takes at least this many centimeters.
+const least_stage = 20
 
 // The limit is spent on the worst faults first.
 table turn(reason: Reason) -> Int {
@@ -73,9 +76,40 @@ fn Survey.best_cut(self) -> Cut? {
     ready = @open.filter(fault => turn(fault.reason) == urgency and @is_ready(fault))
     best = ready.min_by(fault => (-@worth(fault), @wood(fault)))
     if best is not none { return best }
+    if urgency == turn(:broken) and @first_stage() is some(stage) { return stage }
   }
 
   none
+}
+
+// Canker comes first, and then the order of the tags.
+fn Survey.first_stage(self) -> Cut? {
+  damage = @open.filter(fault => fault.reason is :cankered | :broken)
+  for fault in damage.sorted_by(fault => (turn(fault.reason), fault.tag)) {
+    if @stage_toward(fault) is some(stage) { return stage }
+  }
+
+  none
+}
+
+// If the cut to sound wood is too much for any one winter, this is the deepest lesser shortening
+// that nothing holds back.
+fn Survey.stage_toward(self, full: Cut) -> Cut? {
+  length = (try @left.get(full.tag)).length
+  var allowed = List<Cut>()
+  for step in reverse least_left / 5..=(length - least_stage) / 5 {
+    if step * 5 <= (full.to else 0) { break }
+    stage = Cut { ..faults.shortening(@left, full.tag, full.reason, step * 5), is_stage: true }
+
+    // What refuses one stage refuses all the deeper ones.
+    if @plan.refusal(stage) is not none { break }
+    allowed.push(stage)
+  }
+
+  if allowed.is_empty() { return none }
+  is_too_large = not is_within(@wood(full), @plan.tree.live_wood(), @plan.limit)
+  if not is_too_large and @worth(full) > 0 { return none }
+  allowed.last_where(stage => @worth(stage) > 0)
 }
 
 // There's no point in cutting a shoot from damaged wood that's about to come off.
@@ -115,7 +149,8 @@ fn Survey.worth(self, next: Cut) -> Int {
   cured - share(@wood(next), @plan.tree.live_wood()) / 10 - added_lean * points_per_lean
 }
 
-// Two shoots that get in each other's way are no reason to cut the branch that carries both.
+// A stage is weighed as if it cured the damage. Two shoots that get in each other's way are no
+// reason to cut the branch that carries both.
 fn Survey.is_cured_by(self, fault: Cut, next: Cut) -> Bool {
   match fault.reason {
     :cankered | :broken => next.takes_or_shortens(@left, fault.tag)

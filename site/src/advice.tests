@@ -62,18 +62,22 @@ test "one cut cures two rubs, if the same branch is in both" {
 
 test "a sound branch isn't cut for rubbing against a cankered one that's too large to go" {
   tree = with_frame(
-    [stick(a1, :east, 20), stick(e, :north_east, 300, health: :cankered, start: 200)],
+    [stick(a1, :east, 10), stick(e, :north_east, 300, health: :cankered, start: 200)],
     rubs: [(a1, e)],
   )
-  expect cuts_for(tree, 20) == []
-  expect cuts_for(tree, 30) == [(e, :cankered)]
+
+  // At 1%, A1 would fit, and no stage does.
+  expect cuts_for(tree, 1) == []
+  expect advise(tree, 20).cuts == [Cut { tag: e, reason: :cankered, to: 80, is_stage: true }]
+  expect advise(tree, 30).cuts == [Cut { tag: e, reason: :cankered }]
 }
 
 test "a sound branch isn't cut for rubbing against a shoot on cankered wood" {
   shoots = [stick(a1, :east, 20), stick(b1, :north, 20, is_kept: true)]
   expect cuts_for(with_frame(shoots, rubs: [(a1, b1)]), 20) == [(a1, :rubbing(b1))]
   cankered = stick(b, :east, 200, health: :cankered)
-  expect cuts_for(with_frame([cankered] + shoots[..], rubs: [(a1, b1)]), 20) == []
+  expect advise(with_frame([cankered] + shoots[..], rubs: [(a1, b1)]), 20).cuts
+    == [Cut { tag: b, reason: :cankered, to: 100, back_to: b1, is_stage: true }]
 }
 
 test "two shoots that crowd each other cost one shoot, and not the branch that carries both" {
@@ -244,4 +248,55 @@ test "once its parent is cut back to sound wood, a shoot's rub is dealt with" {
   shoots = [stick(a1, :east, 20), stick(b1, :north, 20, is_kept: true)]
   expect cuts_for(with_frame([cankered] + shoots[..], rubs: [(a1, b1)]), 20)
     == [(b, :cankered), (a1, :rubbing(b1))]
+}
+
+fn stages_for(more: [Branch], limit: Limit, rubs: [(Tag, Tag)] = []) -> List<(Tag, Int)> {
+  cuts = advise(with_frame(more, rubs: rubs), limit).cuts
+  cuts.map(cut => (cut.tag, if cut.is_stage { cut.to else 0 } else { 0 }))
+}
+
+test "stages come after other cuts for damage and before rubbing, canker first and then by tag" {
+  // The limit is 172 of 860 cm, and B1 takes 10 of that. A stage takes 160, and A1 would take 50.
+  shoots = [stick(a1, :north, 50, start: 20), stick(b1, :east, 10, health: :broken)]
+  split = [stick(b, :east, 200, health: :broken), stick(c, :south, 200, health: :broken)]
+  expect stages_for(shoots + split[..], 20, rubs: [(a1, d)]) == [(b1, 0), (b, 40)]
+  cankered = stick(d, :west, 200, health: :cankered)
+  expect stages_for(shoots + split[..] + [cankered], 20) == [(b1, 0), (d, 40)]
+}
+
+test "a stage takes at least 20 cm, and can clear the damage" {
+  // The cut to sound wood takes 45 of 800 cm.
+  cankered = stick(a, :north, 200, health: :cankered, damage_at: 170)
+  expect [2, 3, 4, 6].map(limit => stages_for([cankered], limit))
+    == [[], [(a, 180)], [(a, 170)], [(a, 0)]]
+}
+
+test "a stage is no deeper than is worth making, and stops at a kept side branch" {
+  split = stick(a, :north, 300, health: :broken)
+  expect stages_for([split, stick(a1, :east, 5, start: 150, is_kept: true)], 30) == [(a, 150)]
+
+  // Taking 40 cm costs 20 points for wood and 50 for lean, and 45 cm would cost all 80.
+  lopsided = tree_of([stick(a, :north, 100, health: :broken), stick(b, :south, 100)])
+  expect advise(lopsided, 50).cuts.map(cut => cut.to) == [60]
+}
+
+test "on any tree, a stage is advised only where the full cut is too much, and is less" (
+  sketch: helpers.Sketch,
+  limit: Limit,
+) {
+  plan = advise(sketch.tree(), limit)
+  for at, next in plan.cuts {
+    if not next.is_stage { continue }
+    before = Survey(Plan(plan.tree, limit, made: plan.cuts[..at]))
+    full = before.open.first_where(it => it.tag == next.tag) else panic("it's damaged")
+    to = next.to else panic("a stage is a shortening")
+    expect full.reason == next.reason and to > (full.to else 0) and to % 5 == 0
+    expect length_after(plan.tree, next.tag, before.plan.cuts) - to >= 20
+    wood = before.left.live_wood() - volume_after(before.left, [full])
+    expect wood * 100 > plan.tree.live_wood() * limit or before.worth(full) <= 0
+    expect before.hold(next) is none
+    for deeper in 20..to by 5 {
+      expect deeper <= (full.to else 0) or before.hold(Cut { ..next, to: deeper }) is not none
+    }
+  }
 }

@@ -3,6 +3,7 @@ import icons { Icon }
 import widgets/toasts
 import ./cut { Cut, is_gone }
 import ./explanation { Step }
+import ./faults
 import ./garden
 import ./gauge { Gauge }
 import ./picture { Scene }
@@ -98,6 +99,7 @@ view NextCut(step: Step, count: Int, on.choose: Choice) {
   </hgroup>
   <p class="why">
     {words.harm(step.cut.reason)}
+    if words.stage(step.branch, step.cut) is some(stage) { " {stage}" }
     if step.alternative is some(other) { " {words.why_not(other)}" }
   </p>
   <dl>
@@ -122,6 +124,8 @@ view NextCut(step: Step, count: Int, on.choose: Choice) {
 }
 
 view Finished(plan: Plan) {
+  live damaged = faults.find(plan.remaining()).filter(fault => fault.reason.is_damage())
+
   if plan.cuts.is_empty() {
     <h2>"Nothing to cut this winter."</h2>
     <p>"No cut is both worth making and within the limit."</p>
@@ -130,6 +134,12 @@ view Finished(plan: Plan) {
     <h2>"Put the saw away."</h2>
     <p>
       "That’s all for this winter. Leave the cuts unpainted, since they close best in the open air."
+    </p>
+  }
+  if not @damaged.is_empty() {
+    <p class="damage">
+      "Some damage stays."
+      for fault in @damaged key fault.tag.label() { " {words.finding(fault)}." }
     </p>
   }
 }

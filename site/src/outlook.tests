@@ -25,14 +25,19 @@ test "next winter's limit is a share of what this winter leaves" {
   // A1 is 100 of 1,000 cm, and B1 is then 100 of 900, or 11.1%.
   shoots = [stick(a1, :north, 100, health: :cankered), stick(b1, :east, 100, health: :broken)]
   split = Cut { tag: b1, reason: :broken }
-  expect outlook_for(shoots, 11)
-    == Outlook { next_winter: [], watch: [Leftover { fault: split, delay: :too_large }] }
+  expect outlook_for(shoots, 11) == Outlook {
+    next_winter: [
+      Leftover { fault: Cut { ..split, to: 20, is_stage: true }, delay: :held(:over_limit) },
+    ],
+    watch: [Leftover { fault: split, delay: :held(:shortened) }],
+  }
+
   expect outlook_for(shoots, 12)
     == Outlook { next_winter: [Leftover { fault: split, delay: :held(:over_limit) }], watch: [] }
 }
 
-test "a branch that no year's limit could cover isn't promised for next winter" {
-  outlook = outlook_for([stick(e, :north, 300, health: :cankered, start: 200, slope: :upright)], 20)
+test "a branch that no year's limit could cover, even in stages, isn't promised for next winter" {
+  outlook = outlook_for([stick(e, :north, 300, health: :cankered, start: 200, slope: :upright)], 1)
   expect outlook.next_winter.is_empty()
   expect outlook.watch == [Leftover { fault: Cut { tag: e, reason: :cankered }, delay: :too_large }]
 }
@@ -129,6 +134,41 @@ test "on any tree, the reason that's given for leaving a fault is true" (
   plan = advice.advise(sketch.tree(), limit)
   outlook = after(plan)
   following = Plan(plan.remaining(), limit, made: outlook.next_winter.map(it => it.fault))
-  for leftover in outlook.next_winter { expect is_true_after(plan, leftover) }
+  for leftover in outlook.next_winter {
+    // A stage that only next winter calls for waits because this winter's full cut has to.
+    is_free = Survey(plan).hold(leftover.fault) is none
+    full =
+      Survey(plan).open.first_where(it => it.tag == leftover.fault.tag and it.reason.is_damage())
+    fault = if is_free {
+      full else panic("only a cut for damage can differ")
+    } else {
+      leftover.fault
+    }
+
+    expect is_true_after(plan, Leftover { ..leftover, fault })
+  }
+
   for leftover in outlook.watch { expect is_true_after(following, leftover) }
+}
+
+test "a cut that waits for the limit can be too large for the smaller tree, and become a stage" {
+  // At 25%, A's 201 cm are within this year's 204, and over next year's 200.
+  outlook = outlook_for(
+    [stick(a, :north, 201, health: :cankered), stick(b1, :east, 15, health: :cankered)],
+    25,
+  )
+  stage = Cut { tag: a, reason: :cankered, to: 20, is_stage: true }
+  expect outlook.next_winter == [Leftover { fault: stage, delay: :held(:over_limit) }]
+}
+
+test "two branches that start close together still crowd once a shortening has ended their rub" {
+  pair = [stick(a, :north, 200, health: :broken, damage_at: 195), stick(e, :north, 30, start: 110)]
+  tree = tree_of(frame() + pair[..], rubs: [(a, e)])
+  shortening = Cut { tag: a, reason: :broken, to: 180 }
+  crowding = Cut { tag: e, reason: :crowding(a) }
+  expect advice.advise(tree, 20).cuts == [shortening, crowding]
+
+  // If her own cut has spent the limit, both are next winter's.
+  plan = advice.advise(tree, 20, made: [helpers.own(b, 30)])
+  expect after(plan).next_winter.map(it => it.fault) == [shortening, crowding]
 }

@@ -35,6 +35,7 @@ test "canker near a tip costs only the end of the branch, which is sound in the 
 
   make_cuts(tab, 3)
   expect tab.is_visible("Put the saw away.") and tab.count(css(".limb:not(.gone) .canker")) == 0
+  expect tab.count(css(".damage")) == 0
   wait(310 * 24h)
   tab.reload()
   tab.click("Start this winter’s pruning")
@@ -117,4 +118,47 @@ test "a reported shortening keeps its reason only if it's exactly the advised cu
     expect tab.is_visible("You’re keeping F.")
       and listed(tab).count(cut => cut.starts_with("F")) == 1
   }
+}
+
+// Four equal main branches that point four ways. A is split at its base.
+fn open_split_tree() -> BrowserTab {
+  tab = steps.open_first_question()
+  steps.answer(tab, 60, "north", 30, 100, health: "Split or torn")
+  tab.click("Save A")
+  for (name, height, direction) in [("B", 80, "east"), ("C", 100, "south"), ("D", 120, "west")] {
+    tab.click("Next main branch")
+    steps.answer(tab, height, direction, 30, 100)
+    tab.click("Next")
+    tab.click("Save {name}")
+  }
+
+  tab
+}
+
+test "damage on a large branch is treated in stages, and next winter carries the work on" {
+  set_time_limit(120s)
+  tab = open_split_tree()
+  for percent in [20, 30] {
+    set_limit(tab, percent)
+    expect listed(tab) == ["A is split or torn: shorten to 20 cm, as a stage"]
+      and total(tab) == "20.0%"
+    expect tab.has_text(css(".why"), "This is a stage")
+      and tab.has_text(css(".why"), "damage stays")
+    expect next_winter(tab) == ["A is split or torn: take off the rest"]
+    expect tab.has_text(css(".now"), "This is a stage")
+  }
+
+  set_limit(tab, 4)
+  expect listed(tab).is_empty() and tab.is_visible("Nothing to cut this winter.")
+  expect tab.texts(css(".damage")) == ["Some damage stays. A is split or torn."]
+
+  set_limit(tab, 10)
+  expect listed(tab) == ["A is split or torn: shorten to 60 cm, as a stage"]
+  make_cuts(tab, 1)
+  set_limit(tab, 50)
+  tab.reload()
+  expect listed(tab) == ["A is split or torn: shorten to 60 cm, as a stage"]
+  expect tab.texts(css(".damage")) == ["Some damage stays. A is split or torn."]
+  set_limit(tab, 10)
+  expect next_winter(tab) == ["A is split or torn: shorten to 25 cm, as a stage"]
 }

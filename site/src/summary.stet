@@ -107,6 +107,7 @@ view Entry(step: explanation.Step) {
         "."
       </p>
       if words.point(step.cut) is some(point) { <p class="point">{point}</p> }
+      if words.stage(step.branch, step.cut) is some(stage) { <p class="stage">{stage}</p> }
       if not step.parted.is_empty() {
         <p class="check">"Check that {step.cut.tag.label()} no longer touches {words.tags(step.parted)}."</p>
       }
@@ -122,7 +123,7 @@ view Leftovers(leftovers: List<Leftover>, is_due: Bool = false) {
         <span class="bullet"></span>
         <div>
           <strong>if is_due { {words.chore(leftover)} } else { {words.finding(leftover.fault)} }</strong>
-          <p class="muted">{words.delay(leftover.delay)}</p>
+          <p class="muted">{words.delay(leftover)}</p>
         </div>
       </li>
     }

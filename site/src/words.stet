@@ -4,7 +4,7 @@ import ./balance { Lean }
 import ./branch { Branch, Centimeters }
 import ./cut { Cut, Reason }
 import ./explanation { Alternative }
-import ./outlook { Delay, Leftover }
+import ./outlook { Leftover }
 import ./plan { Plan }
 import ./tag { Tag }
 
@@ -68,11 +68,8 @@ pub fn finding(cut: Cut) -> Text { "{cut.tag.label()} {fault(cut.reason)}" }
 // A cut, as it's named in a list.
 pub fn title(cut: Cut) -> Text {
   to = cut.to else return finding(cut)
-  if cut.reason == :own {
-    "{finding(cut)}: shortened to {to} cm"
-  } else {
-    "{finding(cut)}: shorten to {to} cm"
-  }
+  if cut.reason == :own { return "{finding(cut)}: shortened to {to} cm" }
+  "{finding(cut)}: shorten to {to} cm{if cut.is_stage { ", as a stage" } else { "" }}"
 }
 
 // One of next winter's cuts.
@@ -94,6 +91,17 @@ pub fn point(cut: Cut) -> Text? {
   to = try cut.to
   if cut.reason == :own { return none }
   "Leave {to} cm, and cut just beyond {cut.back_to?.label() else "an outward bud"}."
+}
+
+pub fn stage(branch: Branch, cut: Cut) -> Text? {
+  if not cut.is_stage { return none }
+  rest = if (try cut.to) > branch.damage_at {
+    "Some of the damage stays, for another winter."
+  } else {
+    "It still takes all the damage, with less sound wood to spare."
+  }
+
+  "This is a stage, since the full cut would be too much at once. {rest}"
 }
 
 pub table harm(reason: Reason) -> Str {
@@ -139,8 +147,9 @@ pub fn why_not(other: Alternative) -> Text {
   }
 }
 
-pub fn delay(delay: Delay) -> Str {
-  match delay {
+pub fn delay(leftover: Leftover) -> Str {
+  match leftover.delay {
+    :too_large if leftover.fault.reason is :cankered | :broken => "Cutting out the damage would pass a whole year’s limit, and there’s no stage to make yet. Ask your designer about it."
     :too_large => "Taking it off would pass a whole year’s limit. Ask your designer about shortening it in stages."
     :held(:over_limit) => "The limit goes to other cuts first."
     :held(:kept) => "You’ve chosen to keep it, or something that grows from it."

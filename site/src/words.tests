@@ -28,3 +28,11 @@ test "nobody is told to take most of the length off a thick branch that's only t
     == "Use a pruning saw. Take the weight off the end first, so that it can’t tear the bark. "
       + "Leave 80 cm, and cut just beyond an outward bud."
 }
+
+test "a stage says whether any damage stays" {
+  split = stick(a, :north, 100, health: :broken, damage_at: 60)
+  said =
+    [60, 65].map(to => stage(split, Cut { tag: a, reason: :broken, to, is_stage: true }) else "")
+  expect said.map(text => text.contains("damage stays")) == [false, true]
+  expect said.all(text => text.starts_with("This is a stage"))
+}
