@@ -17,13 +17,18 @@ fn mark(scene: Scene, standing: [Bough], number: Int, next: Cut) -> Mark? {
   Mark { number, bough, part: if next.to is some(to) { bough.part_at(to) } else { collar(bough) } }
 }
 
+fn is_tagged(scene: Scene, tag: Tag) -> Bool {
+  not scene.has_few_tags or tag.is_main() or scene.numbered.any(((_, cut)) => cut.tag == tag)
+}
+
 pub view Labels(scene: Scene, frame: Skeleton, camera: Camera, on.pick: Tag) {
   live standing =
     frame.boughs.filter(bough => not is_gone(scene.tree, bough.branch.tag, scene.gone))
   live cuts = scene.numbered.filter_map(((number, cut)) => mark(scene, @standing, number, cut))
+  live tagged = @standing.filter(bough => is_tagged(scene, bough.branch.tag))
   live placed = pins.spread(
     @cuts.map(it => below(it, camera))
-      + @standing.map(bough => beyond_tip(bough, bough.part_at(scene.end_of(bough, scene.gone)), camera))
+      + @tagged.map(bough => beyond_tip(bough, bough.part_at(scene.end_of(bough, scene.gone)), camera))
   )
 
   for rub in scene.tree.rubs key "{rub.one.label()} {rub.other.label()}" {
@@ -32,7 +37,7 @@ pub view Labels(scene: Scene, frame: Skeleton, camera: Camera, on.pick: Tag) {
     other = find(@standing, rub.other) else continue
     <Spark one={one} other={other} camera={camera}/>
   }
-  for at, bough in @standing key bough.branch.tag.label() {
+  for at, bough in @tagged key bough.branch.tag.label() {
     tag = bough.branch.tag
     pin = @placed[@cuts.size + at]
     <g

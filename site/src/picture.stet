@@ -23,6 +23,8 @@ pub data Scene {
   later: List<Cut> = [],
   numbered: List<(Int, Cut)> = [],
   focus: Tag? = none,
+  // Only main branches and those with a numbered cut get tags.
+  has_few_tags: Bool = false,
   season: Season = :winter,
 }
 

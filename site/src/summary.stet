@@ -12,6 +12,9 @@ import ./rose { Rose }
 import ./viewer { Viewer }
 import ./words
 
+// On a tree with more branches than this, a tag for each would hide the cuts.
+const most_tagged = 15
+
 pub view Summary(planting: Planting, plan: Plan, edit bearing: Int) {
   var season = Season.winter
 
@@ -22,6 +25,7 @@ pub view Summary(planting: Planting, plan: Plan, edit bearing: Int) {
     tree: plan.tree,
     marked: plan.cuts,
     numbered: @steps.map(step => (step.number, step.cut)),
+    has_few_tags: plan.tree.branches.size > most_tagged,
   }
 
   live after = Scene {
@@ -109,7 +113,9 @@ view Entry(step: explanation.Step) {
       if words.point(step.cut) is some(point) { <p class="point">{point}</p> }
       if words.stage(step.branch, step.cut) is some(stage) { <p class="stage">{stage}</p> }
       if not step.parted.is_empty() {
-        <p class="check">"Check that {step.cut.tag.label()} no longer touches {words.tags(step.parted)}."</p>
+        <p class="check">
+          "Check that {step.cut.tag.label()} no longer touches {words.tags(step.parted)}."
+        </p>
       }
     </div>
   </li>
@@ -122,7 +128,9 @@ view Leftovers(leftovers: List<Leftover>, is_due: Bool = false) {
       <li>
         <span class="bullet"></span>
         <div>
-          <strong>if is_due { {words.chore(leftover)} } else { {words.finding(leftover.fault)} }</strong>
+          <strong>
+            if is_due { {words.chore(leftover)} } else { {words.finding(leftover.fault)} }
+          </strong>
           <p class="muted">{words.delay(leftover)}</p>
         </div>
       </li>

@@ -54,3 +54,21 @@ test "only the pruned tree is shown in fruit" {
   expect tab.count(css(".after .limb:not(.gone) .apples")) == 7
     and tab.count(css(".before .apples")) == 0
 }
+
+test "above 15 branches, Before tags only the main ones and those that are cut" {
+  set_time_limit(120s)
+  tab = steps.open_example()
+  for name in ["D", "E", "G", "B", "D1"] {
+    tab.click("Result")
+    expect tab.count(css(".before .tag")) == tab.count(css(".before .limb"))
+    steps.select(tab, name)
+    for button in ["Add a side branch", "Rubbing", css("form .primary")] { tab.click(button) }
+  }
+
+  steps.set_limit(tab, 0)
+  steps.report(tab, "B1", left: 30)
+  expect tab.count(css(".tag")) == 16
+  tab.click("Result")
+  expect tab.texts(css(".before .tag")) == ["A", "A1", "B", "B1", "C", "D", "E", "F", "G", "H"]
+  expect tab.count(css(".after .tag")) == 15
+}
