@@ -64,7 +64,9 @@ pub fn Branch.live_wood(self) -> Int {
 
 // Canker or a split is gone once the branch ends at or before its start.
 pub fn Branch.shortened(self, length: Centimeters) -> Branch {
-  claim result.tag == @tag and result.length == length
+  claim result.tag == @tag and result.length == length and result.is_kept == @is_kept
+  claim (result.start, result.direction, result.slope, result.thickness)
+    == (@start, @direction, @slope, @thickness)
   claim result.wood_per_centimeter() == @wood_per_centimeter()
   claim if (@health == :cankered or @health == :broken) and length <= @damage_at {
     result.health == :sound

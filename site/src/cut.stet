@@ -45,6 +45,12 @@ pub fn Cut.is_advised_shortening(self) -> Bool { @to is not none and @reason != 
 
 // Whether only damage may take this branch for the rest of the winter.
 pub fn Cut.spares(self, branch: Branch) -> Bool {
+  claim if @reason == :rubbing(branch.tag) or @reason == :crowding(branch.tag) { result }
+  claim if @reason == :own { not result }
+  claim if @reason != :own and @to is some(to) {
+    if branch.tag == @tag or (branch.tag.parent() == @tag and branch.start == to) { result }
+  }
+
   is_at_cut = branch.tag == @back_to or (branch.tag.parent() == @tag and branch.start == @to)
   @reason.other() == branch.tag or (@is_advised_shortening() and (branch.tag == @tag or is_at_cut))
 }
@@ -79,16 +85,29 @@ pub fn is_cut(tree: Tree, tag: Tag, cuts: [Cut]) -> Bool {
   cuts.any(cut => cut.takes_or_shortens(tree, tag))
 }
 
-// How long a branch is after some cuts, if it's still standing.
-pub fn length_left(branch: Branch, cuts: [Cut]) -> Centimeters {
-  claim result <= branch.length and every cut in cuts {
+// What claims mean by a branch's length after some cuts: the least that any of them leaves.
+pub spec fn shortest(branch: Branch, cuts: [Cut]) -> Int {
+  claim 5 <= result <= branch.length and every cut in cuts {
     if cut.tag == branch.tag and cut.to is some(to) { result <= to }
   }
 
-  claim result == branch.length or any cut in cuts { cut.tag == branch.tag and cut.to == result }
+  claim result == branch.length or any cut in cuts {
+    cut.tag == branch.tag and cut.to is some(to) and to == result
+  }
+
+  last = cuts.last() else return branch.length
+  before = shortest(branch, cuts[..cuts.size - 1])
+  if last.tag == branch.tag and last.to is some(to) { min(before, to) } else { before }
+}
+
+// How long a branch is after some cuts, if it's still standing.
+pub fn length_left(branch: Branch, cuts: [Cut]) -> Centimeters {
+  claim result == shortest(branch, cuts)
 
   var length = branch.length
-  for cut in cuts {
+  for at, cut in cuts {
+    invariant length == shortest(branch, cuts[..at])
+
     if cut.tag == branch.tag and cut.to is some(to) { length = min(length, to) }
   }
 
@@ -105,27 +124,71 @@ pub fn branch_after(tree: Tree, tag: Tag, cuts: [Cut]) -> Branch? {
 pub fn is_there(tree: Tree, earlier: [Cut], next: Cut) -> Bool {
   claim result
     == (not is_gone(tree, next.tag, earlier) and any branch in tree.branches {
-      branch.tag == next.tag and (next.to else 0) < length_left(branch, earlier)
+      branch.tag == next.tag and (next.to else 0) < shortest(branch, earlier)
     })
 
   branch_after(tree, next.tag, earlier) is some(branch) and (next.to else 0) < branch.length
 }
 
 pub fn live_wood_left(tree: Tree, branch: Branch, cuts: [Cut]) -> Int {
-  claim 0 <= result <= branch.live_wood()
+  claim result == branch.live_wood() - lost(tree, branch, cuts)
 
   if is_gone(tree, branch.tag, cuts) { return 0 }
   branch.wood_per_centimeter() * length_left(branch, cuts)
 }
 
+// What claims mean by the live wood that some cuts take from one branch.
+pub spec fn lost(tree: Tree, branch: Branch, cuts: [Cut]) -> Int {
+  claim 0 <= result <= branch.live_wood()
+
+  if cuts.any(cut => cut.takes(tree, branch.tag)) {
+    branch.live_wood()
+  } else {
+    branch.wood_per_centimeter() * (branch.length - shortest(branch, cuts))
+  }
+}
+
 // What claims mean by the live wood that some cuts remove. It goes over the branches and not the
 // cuts, so cuts that overlap can't count any wood twice.
 pub spec fn removed(tree: Tree, cuts: [Cut]) -> Int {
-  tree.branches.sum(branch => if is_gone(tree, branch.tag, cuts) {
-    branch.live_wood()
+  tree.branches.sum(branch => lost(tree, branch, cuts))
+}
+
+// What claims mean by the live wood of one branch that the earlier cuts leave beyond `next`.
+pub spec fn beyond(tree: Tree, branch: Branch, earlier: [Cut], next: Cut) -> Int {
+  claim result >= 0
+
+  standing = shortest(branch, earlier)
+  if earlier.any(cut => cut.takes(tree, branch.tag)) {
+    0
+  } else if next.takes(tree, branch.tag) {
+    branch.wood_per_centimeter() * standing
+  } else if next.tag == branch.tag and next.to is some(end) and end < standing {
+    branch.wood_per_centimeter() * (standing - end)
   } else {
-    branch.wood_per_centimeter() * (branch.length - length_left(branch, cuts))
-  })
+    0
+  }
+}
+
+proof fn branch_loses_what_is_beyond(tree: Tree, branch: Branch, earlier: [Cut], next: Cut) {
+  claim lost(tree, branch, earlier + [next])
+    == lost(tree, branch, earlier) + beyond(tree, branch, earlier, next)
+
+  prove (earlier + [next])[..earlier.size] == earlier
+}
+
+// However often a branch is shortened, each cut adds just the wood that was still beyond it.
+pub proof fn each_cut_counts_once(tree: Tree, earlier: [Cut], next: Cut) {
+  claim removed(tree, earlier + [next])
+    == removed(tree, earlier) + tree.branches.sum(branch => beyond(tree, branch, earlier, next))
+  claim removed(tree, earlier + [next]) >= removed(tree, earlier)
+
+  prove every branch in tree.branches {
+    lost(tree, branch, earlier + [next])
+      == lost(tree, branch, earlier) + beyond(tree, branch, earlier, next)
+  } by {
+    branch_loses_what_is_beyond(tree, branch, earlier, next)
+  }
 }
 
 pub spec fn whole(tree: Tree) -> Int { tree.branches.sum(branch => branch.live_wood()) }
@@ -147,13 +210,18 @@ pub fn falling(tree: Tree, earlier: [Cut], next: Cut) -> List<Branch> {
 pub fn live_wood_falling(tree: Tree, earlier: [Cut], next: Cut) -> Int {
   // Each cut adds just its own wood to the total, whatever was cut before.
   claim removed(tree, earlier + [next]) == removed(tree, earlier) + result
+  claim result == tree.branches.sum(branch => beyond(tree, branch, earlier, next))
 
-  tree.branches.sum(branch => live_wood_lost(tree, branch, earlier, next))
+  proof each_cut_counts_once(tree, earlier, next)
+  tree.branches.sum(branch => live_wood_beyond(tree, branch, earlier, next))
 }
 
-fn live_wood_lost(tree: Tree, branch: Branch, earlier: [Cut], next: Cut) -> Int {
-  if not next.takes_or_shortens(tree, branch.tag) { return 0 }
-  live_wood_left(tree, branch, earlier) - live_wood_left(tree, branch, earlier + [next])
+fn live_wood_beyond(tree: Tree, branch: Branch, earlier: [Cut], next: Cut) -> Int {
+  claim result == beyond(tree, branch, earlier, next)
+
+  if next.takes(tree, branch.tag) { return live_wood_left(tree, branch, earlier) }
+  if next.tag != branch.tag or is_gone(tree, branch.tag, earlier) { return 0 }
+  branch.wood_per_centimeter() * max(length_left(branch, earlier) - (next.to else 0), 0)
 }
 
 // What claims mean by the branches that some cuts leave.
@@ -175,7 +243,22 @@ pub fn tree_after(tree: Tree, cuts: [Cut]) -> Tree {
   }
 
   var remaining = copy tree
-  remaining.remove(tree.branches.map(branch => branch.tag).filter(tag => is_gone(tree, tag, cuts)))
-  remaining.shorten(cuts.map(cut => cut.tag), branch => length_left(branch, cuts))
+  gone = tree.branches.map(branch => branch.tag).filter(tag => is_gone(tree, tag, cuts))
+  prove every branch in tree.branches {
+    gone.any(tag => tag.carries(branch.tag)) == is_gone(tree, branch.tag, cuts)
+  }
+
+  remaining.remove(gone)
+  prove remaining.branches == tree.branches.filter(branch => not is_gone(tree, branch.tag, cuts))
+  shortened = cuts.map(cut => cut.tag)
+  prove every tag: Tag {
+    remaining.has(tag) == (tree.has(tag) and not is_gone(tree, tag, cuts))
+  }
+
+  prove every tag: Tag {
+    is_cut(tree, tag, cuts) == (shortened.has(tag) or is_gone(tree, tag, cuts))
+  }
+
+  remaining.shorten(shortened, branch => length_left(branch, cuts))
   remaining
 }

@@ -53,7 +53,8 @@ pub fn step(plan: Plan, at: Size) -> Step {
 fn parted(plan: Plan, at: Size) -> List<Tag> {
   (tree, tag, earlier) = (plan.tree, plan.cuts[at].tag, plan.cuts[..at])
   if is_gone(tree, tag, plan.cuts) or is_cut(tree, tag, earlier) { return [] }
-  tree.rubbed_by(tag).filter(other => not is_gone(tree, other, plan.cuts) and not is_cut(tree, other, earlier))
+  tree.rubbed_by(tag)
+    .filter(other => not is_gone(tree, other, plan.cuts) and not is_cut(tree, other, earlier))
 }
 
 // What `next` would add to the plan's total. Taking one rounded total from the other makes the

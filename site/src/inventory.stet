@@ -28,7 +28,10 @@ fn state_of(planting: Planting, branch: Branch) -> Text {
   if planting.is_cut(branch.tag) { notes.push("shortened to {left.length} cm") }
   if left.health != :sound { notes.push(left.health.label.lower_ascii()) }
   rubbed = planting.tree.rubbed_by(branch.tag).filter(other => not planting.is_cut(other))
-  if not rubbed.is_empty() and not planting.is_cut(branch.tag) { notes.push("rubs {words.tags(rubbed)}") }
+  if not rubbed.is_empty() and not planting.is_cut(branch.tag) {
+    notes.push("rubs {words.tags(rubbed)}")
+  }
+
   if branch.is_kept { notes.push("kept") }
   notes.join(", ")
 }
@@ -79,12 +82,16 @@ pub view BranchCard(id: Int, planting: Planting, branch: Branch, on.ask: Draft) 
 
   <section class="selected" aria-label="The selected branch">
     <h3>"Branch {@tag.label()}"</h3>
-    <p class="muted">"{words.whereabouts(branch)}. {branch.slope.label}, {words.size(@left else branch)}."</p>
+    <p class="muted">
+      "{words.whereabouts(branch)}. {branch.slope.label}, {words.size(@left else branch)}."
+    </p>
     if @left is none {
       <p>"It has been cut, and counts toward this year’s limit."</p>
     } else {
       if planting.is_cut(@tag) {
-        <p>"It has been shortened, so it can’t be changed until that’s undone or the new year starts."</p>
+        <p>
+          "It has been shortened, so it can’t be changed until that’s undone or the new year starts."
+        </p>
       }
       <div class="row">
         if draft.sprouting(planting.tree, @tag, cuts: planting.cuts()) is some(side) {

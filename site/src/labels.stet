@@ -27,8 +27,9 @@ pub view Labels(scene: Scene, frame: Skeleton, camera: Camera, on.pick: Tag) {
   live cuts = scene.numbered.filter_map(((number, cut)) => mark(scene, @standing, number, cut))
   live tagged = @standing.filter(bough => is_tagged(scene, bough.branch.tag))
   live placed = pins.spread(
-    @cuts.map(it => below(it, camera))
-      + @tagged.map(bough => beyond_tip(bough, bough.part_at(scene.end_of(bough, scene.gone)), camera))
+    @cuts.map(it => below(it, camera)) + @tagged.map(
+      bough => beyond_tip(bough, bough.part_at(scene.end_of(bough, scene.gone)), camera)
+    )
   )
 
   for rub in scene.tree.rubs key "{rub.one.label()} {rub.other.label()}" {

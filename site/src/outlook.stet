@@ -2,7 +2,7 @@
 import ./advice { Hold, Survey }
 import ./cut { Cut, is_cut, removed, whole }
 import ./explanation
-import ./plan { Plan }
+import ./plan { Plan, leaves_sound_wood }
 
 pub type Delay =
   | held(Hold)
@@ -35,6 +35,7 @@ pub fn after(plan: Plan) -> Outlook {
     }
   }
 
+  claim every it in result.next_winter { leaves_sound_wood(left, it.fault) }
   claim every at, it in result.next_winter {
     if it.fault.reason is :rubbing(other) {
       plan.tree.are_rubbing(it.fault.tag, other)
@@ -58,6 +59,18 @@ pub fn after(plan: Plan) -> Outlook {
     }
   }
 
+  prove every next in following.cuts {
+    if next.reason is :rubbing(other) { left.are_rubbing(next.tag, other) }
+  }
+
+  prove every next in following.cuts {
+    if next.reason is :rubbing(other) {
+      plan.tree.are_rubbing(next.tag, other)
+        and not is_cut(plan.tree, next.tag, plan.cuts)
+        and not is_cut(plan.tree, other, plan.cuts)
+    }
+  }
+
   (now, later) = (Survey(plan), Survey(following))
   outlook = Outlook {
     next_winter: following.cuts.map(fault => Leftover { fault, delay: :held(hold_on(now, fault)) }),
@@ -65,6 +78,7 @@ pub fn after(plan: Plan) -> Outlook {
   }
 
   prove outlook.next_cuts() == following.cuts
+  prove every at, it in outlook.next_winter { it.fault == following.cuts[at] }
   outlook
 }
 

@@ -125,6 +125,7 @@ pub fn Plan.next_cut(self) -> Cut? { @cuts.get(@made_count) }
 
 pub fn Plan.remaining(self) -> Tree {
   claim result.branches == cut.branches_after(@tree, @cuts)
+  claim whole(result) + removed(@tree, @cuts) == whole(@tree)
 
   cut.tree_after(@tree, @cuts)
 }
@@ -195,6 +196,11 @@ pub fn Plan.add(edit self, next: Cut) -> Bool {
 pub proof fn enough_is_left(plan: Plan) {
   require plan.made_count == 0
   claim whole(plan.remaining()) * 100 >= whole(plan.tree) * (100 - plan.limit)
+
+  prove removed(plan.tree, plan.cuts[..0]) == 0
+  prove whole(plan.tree) * plan.limit >= 0
+  prove removed(plan.tree, plan.cuts) * 100 <= whole(plan.tree) * plan.limit
+  prove whole(plan.remaining()) + removed(plan.tree, plan.cuts) == whole(plan.tree)
 }
 
 // The harm that the rule on rubbing is there to stop is losing both branches to one rub.

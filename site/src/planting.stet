@@ -4,7 +4,7 @@ import json { Json }
 import time { Date }
 import ./advice
 import ./branch { Branch, Centimeters }
-import ./cut { Cut, is_cut, is_gone, length_left, removed, whole }
+import ./cut { Cut, is_cut, is_gone, removed, whole }
 import ./limit { Limit }
 import ./plan { Plan, is_fair }
 import ./tag { Tag }
@@ -52,22 +52,7 @@ pub fn Planting.can_cut(self, tag: Tag, to: Centimeters?) -> Bool {
 // branch, the year's total is what it was, plus all that was standing beyond that cut.
 pub spec fn is_counted(was: Planting, now: Planting, tag: Tag, to: Centimeters?) -> Bool {
   made = Cut { tag, reason: :own, to }
-  fallen = was.tree.branches.sum(branch => {
-    standing = if is_gone(was.tree, branch.tag, was.cuts()) {
-      0
-    } else {
-      length_left(branch, was.cuts())
-    }
-
-    if made.takes(was.tree, branch.tag) {
-      branch.wood_per_centimeter() * standing
-    } else if branch.tag == tag and to is some(end) and end < standing {
-      branch.wood_per_centimeter() * (standing - end)
-    } else {
-      0
-    }
-  })
-
+  fallen = was.tree.branches.sum(branch => cut.beyond(was.tree, branch, was.cuts(), made))
   if was.can_cut(tag, to) {
     not now.can_cut(tag, to)
       and removed(now.tree, now.cuts()) == removed(was.tree, was.cuts()) + fallen
@@ -101,8 +86,26 @@ pub fn Planting.record(edit self, next: Cut, limit: Limit, today: Date) -> Recor
   if not @can_cut(next.tag, next.to) { return :not_standing }
   is_allowed = Plan(@tree, limit, made: @cuts()).refusal(next) is none
   own = Cut { tag: next.tag, reason: :own, to: next.to }
-  @made.push(Made { cut: if is_allowed { next } else { own }, on: today })
+  @count(if is_allowed { next } else { own }, today)
   if is_allowed { :as_advised } else { :as_own }
+}
+
+fn Planting.count(edit self, next: Cut, today: Date) {
+  proved require @can_cut(next.tag, next.to)
+  claim identical(@tree, old @tree) and @made == old @made + [Made { cut: next, on: today }]
+  claim @cuts() == old @cuts() + [next]
+  claim is_counted(old self, self, next.tag, next.to)
+  claim removed(@tree, @cuts()) >= removed(@tree, old @cuts())
+
+  spec earlier = @cuts()
+  spec own = Cut { tag: next.tag, reason: :own, to: next.to }
+  proof cut.each_cut_counts_once(@tree, earlier, next)
+  prove every branch in @tree.branches {
+    cut.beyond(@tree, branch, earlier, next) == cut.beyond(@tree, branch, earlier, own)
+  }
+
+  @made.push(Made { cut: next, on: today })
+  prove @cuts() == earlier + [next]
 }
 
 // What claims mean by each way that a cut is recorded.
@@ -137,7 +140,7 @@ pub fn Planting.report(
   if not @can_cut(tag, to) { return false }
   plan = advice.advise(@tree, limit, made: @cuts())
   advised = plan.cuts[plan.made_count..].first_where(next => next.tag == tag and next.to == to)
-  @made.push(Made { cut: advised else Cut { tag, reason: :own, to }, on: today })
+  @count(advised else Cut { tag, reason: :own, to }, today)
   true
 }
 
@@ -207,6 +210,9 @@ pub fn Planting.describe(edit self, branch: Branch, rubs: [Tag]) -> Bool {
   claim @made == old @made and removed(@tree, @cuts()) == removed(old @tree, @cuts())
   claim if result { @tree.branches.has(branch) } else { identical(self, old self) }
 
+  // What's saved is standing, so it isn't beyond the end of a shortened branch.
+  claim if result { not is_cut(@tree, branch.tag, @cuts()) }
+
   // It rubs just the branches that were ticked, whatever had its tag before.
   claim if result {
     every other: Tag {
@@ -219,8 +225,23 @@ pub fn Planting.describe(edit self, branch: Branch, rubs: [Tag]) -> Bool {
 
   if @is_cut(branch.tag) or @is_beyond_end(branch) or @is_too_short(branch) { return false }
 
+  spec before = @tree
   if not @tree.put(branch) { return false }
   @tree.set_rubs(branch.tag, rubs)
+  prove every made in @cuts() {
+    every tag: Tag { made.takes(@tree, tag) == made.takes(before, tag) }
+  }
+
+  prove every other in before.branches {
+    cut.lost(@tree, other, @cuts()) == cut.lost(before, other, @cuts())
+  }
+
+  prove cut.lost(@tree, branch, @cuts()) == 0
+  prove every other in before.branches {
+    if other.tag == branch.tag { cut.lost(@tree, other, @cuts()) == 0 }
+  }
+
+  prove removed(before, @cuts()) == before.branches.sum(other => cut.lost(@tree, other, @cuts()))
   true
 }
 

@@ -49,7 +49,10 @@ pub view Questions(id: Int, planting: Planting, draft: Draft, on.finish) {
   live following = @questions.get(@position + 1)
   live tag = draft.branch.tag
   live longest = (@tag.parent()
-      .map(parent => (planting.standing(parent) else planting.tree.get(parent))?.length else most_centimeters))
+      .map(
+        parent => (planting.standing(parent) else planting.tree.get(parent))?.length
+          else most_centimeters
+      ))
     else most_centimeters
 
   fn answer(branch: Branch) { interview.keep(id, Draft { ..draft, branch }) }

@@ -125,6 +125,16 @@ pub fn Tree.remove(edit self, tags: [Tag]) {
 
 // Gives each branch the length that's left of it, and ends the rubs of the `shortened` ones.
 pub fn Tree.shorten(edit self, shortened: [Tag], length_left: pure fn(Branch) -> Centimeters) {
+  claim @branches == (old @branches).map(branch => branch.shortened(length_left(branch)))
+  claim every one: Tag {
+    every other: Tag {
+      @are_rubbing(one, other)
+        == ((old self).are_rubbing(one, other)
+          and not shortened.has(one)
+          and not shortened.has(other))
+    }
+  }
+
   @branches = @branches.map(branch => branch.shortened(length_left(branch)))
   @rubs.retain(rub => not shortened.has(rub.one) and not shortened.has(rub.other))
 }
