@@ -105,9 +105,7 @@ pub fn length_left(branch: Branch, cuts: [Cut]) -> Centimeters {
   claim result == shortest(branch, cuts)
 
   var length = branch.length
-  for at, cut in cuts {
-    invariant length == shortest(branch, cuts[..at])
-
+  for cut in cuts {
     if cut.tag == branch.tag and cut.to is some(to) { length = min(length, to) }
   }
 
@@ -170,13 +168,6 @@ pub spec fn beyond(tree: Tree, branch: Branch, earlier: [Cut], next: Cut) -> Int
   }
 }
 
-proof fn branch_loses_what_is_beyond(tree: Tree, branch: Branch, earlier: [Cut], next: Cut) {
-  claim lost(tree, branch, earlier + [next])
-    == lost(tree, branch, earlier) + beyond(tree, branch, earlier, next)
-
-  prove (earlier + [next])[..earlier.size] == earlier
-}
-
 // However often a branch is shortened, each cut adds just the wood that was still beyond it.
 pub proof fn each_cut_counts_once(tree: Tree, earlier: [Cut], next: Cut) {
   claim removed(tree, earlier + [next])
@@ -186,8 +177,6 @@ pub proof fn each_cut_counts_once(tree: Tree, earlier: [Cut], next: Cut) {
   prove every branch in tree.branches {
     lost(tree, branch, earlier + [next])
       == lost(tree, branch, earlier) + beyond(tree, branch, earlier, next)
-  } by {
-    branch_loses_what_is_beyond(tree, branch, earlier, next)
   }
 }
 

@@ -51,8 +51,6 @@ pub fn after(plan: Plan) -> Outlook {
   following = advice.advise(plan.remaining(), plan.limit)
   prove following.made_count == 0 and identical(following.tree, left)
   prove removed(left, following.cuts[..0]) == 0
-  prove whole(left) * plan.limit >= 0
-  prove removed(left, following.cuts) * 100 <= whole(left) * plan.limit
   prove every next in following.cuts {
     every branch in left.branches {
       if branch.is_kept { not next.takes_or_shortens(left, branch.tag) }

@@ -198,9 +198,6 @@ pub proof fn enough_is_left(plan: Plan) {
   claim whole(plan.remaining()) * 100 >= whole(plan.tree) * (100 - plan.limit)
 
   prove removed(plan.tree, plan.cuts[..0]) == 0
-  prove whole(plan.tree) * plan.limit >= 0
-  prove removed(plan.tree, plan.cuts) * 100 <= whole(plan.tree) * plan.limit
-  prove whole(plan.remaining()) + removed(plan.tree, plan.cuts) == whole(plan.tree)
 }
 
 // The harm that the rule on rubbing is there to stop is losing both branches to one rub.

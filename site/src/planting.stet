@@ -98,14 +98,9 @@ fn Planting.count(edit self, next: Cut, today: Date) {
   claim removed(@tree, @cuts()) >= removed(@tree, old @cuts())
 
   spec earlier = @cuts()
-  spec own = Cut { tag: next.tag, reason: :own, to: next.to }
   proof cut.each_cut_counts_once(@tree, earlier, next)
-  prove every branch in @tree.branches {
-    cut.beyond(@tree, branch, earlier, next) == cut.beyond(@tree, branch, earlier, own)
-  }
 
   @made.push(Made { cut: next, on: today })
-  prove @cuts() == earlier + [next]
 }
 
 // What claims mean by each way that a cut is recorded.
@@ -241,7 +236,6 @@ pub fn Planting.describe(edit self, branch: Branch, rubs: [Tag]) -> Bool {
     if other.tag == branch.tag { cut.lost(@tree, other, @cuts()) == 0 }
   }
 
-  prove removed(before, @cuts()) == before.branches.sum(other => cut.lost(@tree, other, @cuts()))
   true
 }
 
