@@ -39,6 +39,19 @@ test "a cut of a branch that the tab hasn't heard is kept is counted as the owne
   expect tab.is_visible("You’re keeping A1.")
 }
 
+test "a shortening that would leave canker that the tab hasn't heard has moved is the owner's own" {
+  tab = steps.open_example()
+  steps.damage(tab, "F", "Cankered", 60)
+  tab.click("Cut")
+  make_cuts(tab, 1)
+  moved = tab.stored(:unsent, "garden")?.replace(`"damage_at":60`, `"damage_at":40`)
+  tab.store(:unsent, "garden", moved, is_heard: false)
+  make_cuts(tab, 1)
+  expect tab.is_visible("The advice had changed, so F is recorded as your own cut.")
+  expect tab.texts(css(".checklist .what"))[1..3]
+    == ["F was your own cut: shortened to 45 cm", "F has canker: shorten to 25 cm"]
+}
+
 test "Undo in a tab that hasn't heard of a later cut takes back neither" {
   tab = open_example_cuts()
   make_cuts(tab, 2)
@@ -79,6 +92,15 @@ test "a garden that the first version saved still opens, with its cut counted" {
 
   // B is 10,000 out of 118,000.
   expect tab.texts(css(".gauge dd")) == ["8.5%", "8.5%", "20%"]
+}
+
+test "damage in a garden that an earlier version saved is at the base" {
+  tab = open_tab("/")
+  tab.store(:local, "garden", first_save.replace(`30,"health":"sound"`, `30,"health":"cankered"`))
+  tab.visit("/?tree=1")
+  steps.select(tab, "A")
+  for button in ["Change", "Health"] { tab.click(button) }
+  expect tab.texts(css("output")) == ["At its base"]
 }
 
 test "the first change to a garden from the first version keeps the rest of it" {

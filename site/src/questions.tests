@@ -17,7 +17,7 @@ test "a double click on Next moves on by one question, and doesn't save" {
   expect tab.is_visible("Save I") and tab.stored(:unsent, "garden") == saved
 }
 
-type Subject = first_branch | new_branch | changed_branch
+type Subject = first_branch | new_branch | changed_branch | cankered_branch
 type Device = mouse | touch_screen | phone
 
 // The second press is at the same place on the screen, whatever has come to be there.
@@ -43,6 +43,7 @@ fn open_questions(subject: Subject, device: Device, browser: Str) -> BrowserTab 
     :first_branch => ["Describe my tree", "Describe the lowest branch"]
     :new_branch => ["Try an example", "Next main branch"]
     :changed_branch => ["Try an example", css("[role=treeitem]", showing: "B · "), "Change"]
+    :cankered_branch => ["Try an example", css("[role=treeitem]", showing: "F · "), "Change"]
   }
 
   for button in buttons { tab.click(button) }

@@ -162,3 +162,35 @@ test "damage on a large branch is treated in stages, and next winter carries the
   set_limit(tab, 10)
   expect next_winter(tab) == ["A is split or torn: shorten to 25 cm, as a stage"]
 }
+
+// Makes the advised cut of F to 45 cm, while answers are open about it or about a new side branch.
+fn shorten_under(button: Str) -> BrowserTab {
+  tab = open_example()
+  damage(tab, "F", "Cankered", 60)
+  for next in [button, "Rubbing", "Cut"] { tab.click(next) }
+  make_cuts(tab, 2)
+  tab
+}
+
+test "answers that a shortening has overtaken aren't saved" {
+  tab = shorten_under("Change")
+  for button in ["Finish them", "Save F"] { tab.click(button) }
+  expect tab.is_visible("That wasn’t saved, since the branch has been cut or erased.")
+}
+
+test "a side branch that a shortening has left in the air is asked about again" {
+  tab = shorten_under("Add a side branch")
+  for button in ["Finish them", "Save F1"] { tab.click(button) }
+  expect tab.is_visible("That wasn’t saved, since it starts beyond the end of a shortened branch.")
+  tab.type("Distance from its base", "40")
+  for button in ["Rubbing", "Save F1"] { tab.click(button) }
+  expect tab.has_text(css(".selected"), "40 cm along F")
+}
+
+test "answers that a shortening has overtaken don't come back in the new year" {
+  tab = shorten_under(each("Change", "Add a side branch"))
+  wait(310 * 24h)
+  tab.reload()
+  tab.click("Start this winter’s pruning")
+  expect tab.is_visible("8 main branches so far")
+}
