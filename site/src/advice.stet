@@ -50,12 +50,12 @@ pub type Survey {
   pub readonly plan: Plan,
   pub readonly left: Tree,
   pub readonly open: List<Cut>,
-  lean: Int,
+  wood_by_side: List<Int>,
 }
 
 pub fn Survey.new(plan: Plan) -> Survey {
   left = plan.remaining()
-  Survey { plan, lean: balance.lean(left, []).percent, open: faults.find(left), left }
+  Survey { plan, wood_by_side: balance.wood_by_side(left, []), open: faults.find(left), left }
 }
 
 // Returns the cuts that have been made, followed by those to make.
@@ -73,9 +73,9 @@ pub fn advise(tree: Tree, limit: Limit, made: [Cut] = []) -> Plan {
 fn Survey.best_cut(self) -> Cut? {
   // Only the most urgent faults that can be cured need to be compared.
   for urgency in 0..=turn(:upright) {
-    ready = @open.filter(fault => turn(fault.reason) == urgency and @is_ready(fault))
-    best = ready.min_by(fault => (-@worth(fault), @wood(fault)))
-    if best is not none { return best }
+    due = @open.filter(fault => turn(fault.reason) == urgency)
+    ranked = due.map(fault => ((-@worth(fault), @wood(fault)), fault)).sorted_by(it => it.0)
+    if ranked.first_where(it => @is_ready(it.1)) is some((_, best)) { return best }
     if urgency == turn(:broken) and @first_stage() is some(stage) { return stage }
   }
 
@@ -145,8 +145,11 @@ fn Survey.wood(self, next: Cut) -> Int { cut.live_wood_falling(@left, [], next) 
 
 fn Survey.worth(self, next: Cut) -> Int {
   cured = @open.filter(fault => @is_cured_by(fault, next)).sum(fault => points(fault.reason))
-  added_lean = balance.lean(@left, [next]).percent - @lean
-  cured - share(@wood(next), @plan.tree.live_wood()) / 10 - added_lean * points_per_lean
+  wood = @wood(next)
+  var lightened = copy @wood_by_side
+  lightened[Int(@left.main_branch(next.tag).direction)] -= wood
+  added_lean = balance.lean_of(lightened).percent - balance.lean_of(@wood_by_side).percent
+  cured - share(wood, @plan.tree.live_wood()) / 10 - added_lean * points_per_lean
 }
 
 // A stage is weighed as if it cured the damage. Two shoots that get in each other's way are no

@@ -17,8 +17,9 @@ pub fn wood_by_side(tree: Tree, cuts: [Cut]) -> List<Int> {
   sides
 }
 
-pub fn lean(tree: Tree, cuts: [Cut]) -> Lean {
-  sides = wood_by_side(tree, cuts)
+pub fn lean(tree: Tree, cuts: [Cut]) -> Lean { lean_of(wood_by_side(tree, cuts)) }
+
+pub fn lean_of(sides: [Int]) -> Lean {
   if sides.sum() == 0 { return Lean { percent: 0, toward: :north } }
 
   eastward = F64(Direction.all.sum(side => sides[Int(side)] * side.eastward))
