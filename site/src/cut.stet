@@ -78,10 +78,16 @@ pub fn Cut.takes_or_shortens(self, tree: Tree, tag: Tag) -> Bool {
   @tag == tag or @takes(tree, tag)
 }
 
-pub fn is_gone(tree: Tree, tag: Tag, cuts: [Cut]) -> Bool { cuts.any(cut => cut.takes(tree, tag)) }
+pub fn is_gone(tree: Tree, tag: Tag, cuts: [Cut]) -> Bool {
+  claim result == any cut in cuts { cut.takes(tree, tag) }
+
+  cuts.any(cut => cut.takes(tree, tag))
+}
 
 // Whether a branch has gone or been shortened. Either ends its rubs.
 pub fn is_cut(tree: Tree, tag: Tag, cuts: [Cut]) -> Bool {
+  claim result == any cut in cuts { cut.tag == tag or cut.takes(tree, tag) }
+
   cuts.any(cut => cut.takes_or_shortens(tree, tag))
 }
 
