@@ -226,4 +226,7 @@ pub proof fn dead_wood_is_free(plan: Plan, next: Cut) {
   }
 
   claim plan.refusal(next) != :over_limit
+
+  prove every branch in plan.tree.branches { cut.beyond(plan.tree, branch, plan.cuts, next) == 0 }
+  prove cut.live_wood_falling(plan.tree, plan.cuts, next) == 0
 }

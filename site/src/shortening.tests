@@ -64,7 +64,11 @@ test "a split is cut back to a side branch, which ends the rub" {
   expect tab.count(css(".after .limb:not(.gone)[data-tag=B1]")) == 1
 
   set_limit(tab, 50)
-  expect not tab.has_text(css(".notes"), "rubs") and tab.has_text(css(".now"), "C crowds B")
+  expect not tab.has_text(css(".notes"), "rubs")
+
+  // They still crowd, though neither is worth losing for that.
+  expect tab.texts(css(".watch li"))
+    == ["B crowds C For now, the cut would cost more in wood and balance than it would cure."]
   damage(tab, "B", "Split or torn", 130)
   tab.click("Result")
   expect tab.texts(css(".now .point")) == ["Leave 115 cm, and cut just beyond an outward bud."]
