@@ -43,6 +43,8 @@ pub type Hold =
   | spared
   // It has had its one cut for the winter, which was a shortening.
   | shortened
+  // The branch that it crowds is shortened this winter.
+  | other_is_shortened(Tag)
   | outweighed
 
 // The tree as a plan's cuts leave it, and the faults that it still has.
@@ -127,7 +129,11 @@ pub fn Survey.hold(self, fault: Cut) -> Hold? {
   refusal = @plan.refusal(fault)
   if refusal == :kept { return :kept }
   if refusal == :second_cut { return :shortened }
-  if fault.reason.other() is some(other) and @is_ailing(other) { return :other_is_ailing }
+  if fault.reason.other() is some(other) {
+    if refusal == :crowds_shortened { return :other_is_shortened(other) }
+    if @is_ailing(other) { return :other_is_ailing }
+  }
+
   if @plan.is_spared_from(fault) { return :spared }
   if refusal == :over_limit { return :over_limit }
   if refusal is not none {
@@ -153,13 +159,16 @@ fn Survey.worth(self, next: Cut) -> Int {
 }
 
 // A stage is weighed as if it cured the damage. Two shoots that get in each other's way are no
-// reason to cut the branch that carries both.
+// reason to cut the branch that carries both. Crowding a shortened branch earns nothing, or it
+// could tip the scales for a cut that goes by another reason.
 fn Survey.is_cured_by(self, fault: Cut, next: Cut) -> Bool {
   match fault.reason {
     :cankered | :broken => next.takes_or_shortens(@left, fault.tag)
     :rubbing(other) =>
       next.takes_or_shortens(@left, fault.tag) and not next.takes_or_shortens(@left, other)
-    :crowding(other) => next.takes(@left, fault.tag) and not next.takes(@left, other)
+    :crowding(other) => next.takes(@left, fault.tag)
+      and not next.takes(@left, other)
+      and not fault.reason.crowds_shortened(@plan.cuts)
     else => next.takes(@left, fault.tag)
   }
 }

@@ -160,6 +160,9 @@ fn expect_the_rules(plan: Plan) {
       expect cuts[..at].all(earlier => earlier.tag != next.tag and earlier.tag != other)
     }
 
+    // Nor is it shortened later in the list.
+    if next.reason is :crowding(other) { expect cuts.all(any_cut => any_cut.tag != other) }
+
     if next.to is some(to) {
       expect to >= 20 and (next.is_stage or to + 15 <= (tree.get(next.tag)?.damage_at else 0))
       expect cuts[at + 1..].all(later => later.tag != next.tag)
@@ -299,4 +302,22 @@ test "on any tree, a stage is advised only where the full cut is too much, and i
       expect deeper <= (full.to else 0) or before.hold(Cut { ..next, to: deeper }) is not none
     }
   }
+}
+
+test "no branch is cut for crowding one that's shortened, whoever shortens it" {
+  small = stick(e, :north, 30, start: 110)
+  expect cuts_for(with_frame([small]), 20) == [(e, :crowding(a))]
+  split = stick(a, :north, 200, health: :broken, damage_at: 195)
+  expect cuts_for(with_frame([small, split]), 20) == [(a, :broken)]
+  made = [helpers.own(a, 180)]
+  expect advise(with_frame([small]), 20, made: made).cuts == made
+}
+
+test "crowding a shortened branch doesn't tip the scales for another fault" {
+  // E costs 12 points for wood and about 28 for lean. It earns 25 for being upright, and 30 more
+  // for crowding.
+  pair = [stick(a, :north, 100, is_kept: true), stick(e, :north, 100, start: 110, slope: :upright)]
+  expect cuts_for(with_frame(pair), 20) == [(e, :crowding(a))]
+  made = [helpers.own(a, 95)]
+  expect advise(with_frame(pair), 20, made: made).cuts == made
 }

@@ -91,6 +91,13 @@ pub fn is_cut(tree: Tree, tag: Tag, cuts: [Cut]) -> Bool {
   cuts.any(cut => cut.takes_or_shortens(tree, tag))
 }
 
+// Whether a fault is that of crowding a branch that one of the cuts shortens.
+pub fn Reason.crowds_shortened(self, cuts: [Cut]) -> Bool {
+  claim result == any cut in cuts { cut.to is not none and self == :crowding(cut.tag) }
+
+  self is :crowding(other) and cuts.any(cut => cut.tag == other and cut.to is not none)
+}
+
 // What claims mean by a branch's length after some cuts: the least that any of them leaves.
 pub spec fn shortest(branch: Branch, cuts: [Cut]) -> Int {
   claim 5 <= result <= branch.length and every cut in cuts {

@@ -52,6 +52,17 @@ test "a shortening that would leave canker that the tab hasn't heard has moved i
     == ["F was your own cut: shortened to 45 cm", "F has canker: shorten to 25 cm"]
 }
 
+test "a cut for crowding a branch that the tab hasn't heard is shortened is the owner's own" {
+  tab = open_example_cuts()
+  steps.set_limit(tab, 25)
+  make_cuts(tab, 3)
+  behind_its_back(tab, () => steps.report(tab, "H", left: 65))
+  tab.click("Cut")
+  expect tab.is_visible("Take off G. It crowds H.")
+  make_cuts(tab, 1)
+  expect tab.is_visible("The advice had changed, so G is recorded as your own cut.")
+}
+
 test "Undo in a tab that hasn't heard of a later cut takes back neither" {
   tab = open_example_cuts()
   make_cuts(tab, 2)

@@ -106,6 +106,10 @@ fn Model.allows(self, target: Twig, next: Cut) -> Bool {
     }
   }
 
+  if next.reason is :crowding(other) and @find(other) is some(crowded) {
+    if @ticks.any(tick => tick.number == crowded.number and tick.to is not none) { return false }
+  }
+
   if next.to is some(end) {
     is_sound = left.any(twig => twig.number == target.number and twig.branch.health == :sound)
     if end < 20 or not (is_sound or next.is_stage) { return false }
@@ -172,6 +176,7 @@ type Step =
   | keep(Slot, Bool)
   | follow_advice
   | cut_for_rub(Slot)
+  | cut_for_room(Slot, Slot)
   | cut_for_damage(Slot)
   | cut_for_shape(Slot)
   | shorten(Slot, to: Centimeters, is_stage: Bool)
@@ -265,6 +270,8 @@ fn take_step(edit orchard: Orchard, edit model: Model, step: Step) {
       next = Cut { tag: tags[slot], reason: :rubbing(other) }
       if tick_off(edit orchard, edit model, next) == :as_own { undo(edit orchard, edit model) }
     }
+    :cut_for_room(slot, other) =>
+      tick_off(edit orchard, edit model, Cut { tag: tags[slot], reason: :crowding(tags[other]) })
     :cut_for_damage(slot) =>
       tick_off(edit orchard, edit model, Cut { tag: tags[slot], reason: :dead })
     :cut_for_shape(slot) =>

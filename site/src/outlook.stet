@@ -48,6 +48,10 @@ pub fn after(plan: Plan) -> Outlook {
     }
   }
 
+  claim every at, it in result.next_winter {
+    not it.fault.reason.crowds_shortened(result.next_cuts()[..at])
+  }
+
   following = advice.advise(plan.remaining(), plan.limit)
   prove following.made_count == 0 and identical(following.tree, left)
   prove removed(left, following.cuts[..0]) == 0

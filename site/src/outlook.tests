@@ -120,6 +120,9 @@ fn is_true_after(winter: Plan, leftover: Leftover) -> Bool {
     :held(:other_is_ailing) => fault.reason.other() is some(other)
       and left.branches.any(branch => branch.tag.carries(other) and branch.health != :sound)
     :held(:spared) => falling.any(branch => winter.cuts.any(it => it.spares(branch)))
+    :held(:other_is_shortened(other)) => fault.reason == :crowding(other)
+      and left.has(other)
+      and winter.cuts.any(it => it.tag == other)
     :held(:shortened) => winter.cuts.any(it => it.tag == fault.tag and it.reason.is_damage())
 
     // Only a cut that the rules allow has been weighed.
@@ -161,14 +164,18 @@ test "a cut that waits for the limit can be too large for the smaller tree, and 
   expect outlook.next_winter == [Leftover { fault: stage, delay: :held(:over_limit) }]
 }
 
-test "two branches that start close together still crowd once a shortening has ended their rub" {
+test "a branch that crowds a shortened one waits a winter, whether or not they rubbed" {
   pair = [stick(a, :north, 200, health: :broken, damage_at: 195), stick(e, :north, 30, start: 110)]
-  tree = tree_of(frame() + pair[..], rubs: [(a, e)])
+  tree = tree_of(frame() + pair[..], rubs: if each(true, false) { [(a, e)] } else { [] })
   shortening = Cut { tag: a, reason: :broken, to: 180 }
   crowding = Cut { tag: e, reason: :crowding(a) }
-  expect advice.advise(tree, 20).cuts == [shortening, crowding]
+  waiting = Leftover { fault: crowding, delay: :held(:other_is_shortened(a)) }
+  expect advice.advise(tree, 20).cuts == [shortening]
+  expect after(advice.advise(tree, 20)).next_winter == [waiting]
 
-  // If her own cut has spent the limit, both are next winter's.
-  plan = advice.advise(tree, 20, made: [helpers.own(b, 30)])
-  expect after(plan).next_winter.map(it => it.fault) == [shortening, crowding]
+  // If her own cut has spent the limit, the shortening is next winter's, and the other waits again.
+  outlook = after(advice.advise(tree, 20, made: [helpers.own(b, 30)]))
+  expect outlook.next_winter.map(it => it.fault) == [shortening]
+  expect outlook.watch
+    == [Leftover { fault: Cut { tag: a, reason: :crowding(e) }, delay: :held(:shortened) }]
 }

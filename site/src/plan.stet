@@ -52,8 +52,22 @@ pub type Plan {
     }
   }
   claim every at in @made_count..@cuts.size { leaves_sound_wood(@tree, @cuts[at]) }
+  // Once a branch is shortened, by advice or by the owner, no other is cut for crowding it.
+  claim every at in @made_count..@cuts.size {
+    every earlier in 0..at {
+      if @cuts[earlier].to is not none { @cuts[at].reason != :crowding(@cuts[earlier].tag) }
+    }
+  }
 
-pub type Refusal = not_there | not_rubbing | kept | unsound | second_cut | over_limit | spared
+pub type Refusal =
+  | not_there
+  | not_rubbing
+  | kept
+  | unsound
+  | second_cut
+  | crowds_shortened
+  | over_limit
+  | spared
 
 // A shortening leaves at least 20 cm, and either leaves no damage or says that it's a stage. This
 // has its own 20, so that it checks `least_left`.
@@ -105,6 +119,7 @@ pub spec fn is_fair(tree: Tree, limit: Limit, cuts: [Cut], next: Cut) -> Bool {
     and leaves_kept
     and leaves_spared
     and is_first
+    and not next.reason.crowds_shortened(cuts)
     and leaves_sound_wood(tree, next)
 }
 
@@ -161,6 +176,8 @@ pub fn Plan.refusal(self, next: Cut) -> Refusal? {
   if @cuts.any(earlier => earlier.tag == next.tag and earlier.is_advised_shortening()) {
     return :second_cut
   }
+
+  if next.reason.crowds_shortened(@cuts) { return :crowds_shortened }
 
   wood = cut.live_wood_falling(@tree, @cuts, next)
   fits = wood == 0 or is_within(live_wood_gone(@tree, @cuts) + wood, @tree.live_wood(), @limit)

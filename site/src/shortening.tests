@@ -124,6 +124,31 @@ test "a reported shortening keeps its reason only if it's exactly the advised cu
   }
 }
 
+test "no branch is cut to make room for a stub, and next winter's list says why it waits" {
+  tab = open_example()
+  damage(tab, "G", "Split or torn", 40)
+  set_limit(tab, 25)
+  expect listed(tab) == [
+    "A1 is dead",
+    "F has canker",
+    "G is split or torn: shorten to 25 cm",
+    "C rubs against B",
+    "A2 shoots straight up",
+  ]
+  expect total(tab) == "22.7%"
+  tab.click("Result")
+  expect tab.texts(css(".next-winter li")) == ["H crowds G It waits because G is being shortened."]
+}
+
+test "a branch that the owner has shortened may itself go for crowding, and the page says why" {
+  tab = open_example()
+  steps.report(tab, "G", left: 25)
+  set_limit(tab, 25)
+  expect listed(tab).filter(cut => cut.contains("crowds")) == ["G crowds H"]
+  make_cuts(tab, 3)
+  expect tab.has_text(css(".why"), "H isn’t cut to make room for a branch that’s been shortened.")
+}
+
 // Four equal main branches that point four ways. A is split at its base.
 fn open_split_tree() -> BrowserTab {
   tab = steps.open_first_question()

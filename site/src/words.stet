@@ -141,13 +141,14 @@ pub fn why_not(other: Alternative) -> Text {
   name = other.tag.label()
   match other.refusal {
     some(:kept) => "Cutting {name} instead would take a branch that you’re keeping."
+    some(:crowds_shortened) => "{name} isn’t cut to make room for a branch that’s been shortened."
     some(:over_limit) =>
       "Cutting {name} instead would take {wood(other.share)}, and pass the limit."
     else => "Cutting {name} instead would take {wood(other.share)}, and leave a lean of {lean(other.lean)}."
   }
 }
 
-pub fn delay(leftover: Leftover) -> Str {
+pub fn delay(leftover: Leftover) -> Text {
   match leftover.delay {
     :too_large if leftover.fault.reason is :cankered | :broken => "Cutting out the damage would pass a whole year’s limit, and there’s no stage to make yet. Ask your designer about it."
     :too_large => "Taking it off would pass a whole year’s limit. Ask your designer about shortening it in stages."
@@ -157,6 +158,7 @@ pub fn delay(leftover: Leftover) -> Str {
       "The other branch is damaged or on damaged wood, so this one stays for now."
     :held(:spared) => "Another cut makes room for it, so give it a summer."
     :held(:shortened) => "It’s being shortened first, and a branch gets only one cut in a winter."
+    :held(:other_is_shortened(other)) => "It waits because {other.label()} is being shortened."
     :held(:outweighed) => "For now, the cut would cost more in wood and balance than it would cure."
   }
 }
