@@ -1,8 +1,10 @@
 // Keeps the orchard in the browser. Each change is made to what's saved now, which another tab may
 // have changed.
 import locale
+import page
 import storage
 import time { Date }
+import ./backup { Backup }
 import ./branch { Centimeters }
 import ./cut { Cut }
 import ./limit { Limit }
@@ -52,4 +54,9 @@ pub fn record(id: Int, made: Cut) -> Recorded {
 pub fn report(id: Int, tag: Tag, to: Centimeters?) -> Bool {
   day = today()
   @store.change(saved => saved.report(id, tag, day, to: to))
+}
+
+pub fn back_up(id: Int) -> Backup? {
+  (fresh, day) = (page.uuid(), today())
+  @store.change(saved => saved.back_up(id, fresh, day))
 }

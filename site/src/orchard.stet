@@ -2,6 +2,7 @@
 // against the limit that's saved with it.
 import json { Json }
 import time { Date }
+import ./backup { Backup }
 import ./branch { Centimeters }
 import ./cut { Cut, removed, whole }
 import ./example
@@ -15,10 +16,15 @@ pub const example_id = 0
 pub type Orchard {
   pub readonly yearly_limit: Limit = limit.usual,
   pub readonly trees: Map<Int, Planting> = Map(),
+  // The id of the tree that has each mark. A tree gets its mark when it's first copied, since ids
+  // and names are alike from one garden to the next.
+  pub readonly marks: Map<Text, Int> = Map(),
   next_id: Int = 1,
 }
   // The next id is free.
   claim @next_id > example_id and every id, _ in @trees { id < @next_id }
+  // A mark goes with its tree, so a fresh example isn't taken for one that was deleted.
+  claim every _, id in @marks { @trees.has(id) }
   claim every pub method except [set_limit] { @yearly_limit == old @yearly_limit }
 
 pub Orchard is Json
@@ -60,6 +66,25 @@ pub fn Orchard.forget(edit self, id: Int) {
   claim not @trees.has(id) and are_other_trees_alike(old self, self, id)
 
   @trees.retain((other, _) => other != id)
+  @marks.retain((_, other) => other != id)
+}
+
+// Returns a copy of a tree, or none if there's no such tree. If it has no mark yet, it gets `fresh`.
+pub fn Orchard.back_up(edit self, id: Int, fresh: Str, today: Date) -> Backup? {
+  claim identical(@trees, old @trees) and (result is none) == not @trees.has(id)
+  claim if result is some(saved) {
+    identical(some(saved.planting), @trees.get(id))
+      and saved.limit == @yearly_limit
+      and @marks.get(saved.mark) == id
+  }
+
+  // No tree loses its mark, so its earlier copies are still known.
+  claim every mark, marked in old @marks { mark == fresh or @marks.get(mark) == marked }
+
+  planting = try @trees.get(id)
+  mark: Text = @marks.keys().first_where(it => @marks.get(it) == id) else fresh
+  @marks[mark] = id
+  Backup { mark, saved_on: today, limit: @yearly_limit, planting }
 }
 
 // Returns none if there's no such tree.

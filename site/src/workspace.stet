@@ -3,6 +3,7 @@ import router
 import unicode
 import widgets/tabs
 import ./advice
+import ./copying { SaveCopy }
 import ./cutting { Cutting }
 import ./describing { Describing }
 import ./garden
@@ -46,6 +47,7 @@ pub view Workspace(id: Int, planting: Planting) {
     <header>
       <h1 class="sr-only">{planting.name}</h1>
       <NameField id={id} name={planting.name}/>
+      <SaveCopy id={id}/>
       if not @is_rested {
         <tabs.Tabs
           id="stages"
