@@ -1,13 +1,33 @@
 // Copies of the example tree, whose wood is given in cutting.tests.
-import test_tabs { BrowserTab, TestFile, css, open_tab }
-import ./steps { open_example }
+import test_tabs { BrowserTab, css, open_tab, role, wait }
+import ./steps { make_cuts, open_elsewhere, open_example, open_example_cuts, open_file, save_copy }
 
 with test_tabs
 
-fn save_copy(tab: BrowserTab) -> TestFile {
-  tab.click("Save a copy")
-  tab.downloads().last() else panic("a copy is downloaded")
+fn listed(tab: BrowserTab) -> List<Text> {
+  tab.click("Cut")
+  tab.texts(css(".checklist .what"))
 }
+
+fn totals(tab: BrowserTab) -> List<Text> { tab.texts(css(".gauge dd")) }
+
+fn cards(tab: BrowserTab) -> List<Text> {
+  tab.click("Which Branch to Cut")
+  tab.texts(css(".caption > div"))
+}
+
+fn all_stored(tab: BrowserTab) -> List<Text?> {
+  ["garden", "drafts"].map(key => tab.stored(:unsent, key))
+}
+
+const usual_advice: List<Text> = ["A1 is dead", "F has canker", "C rubs against B", "H crowds G"]
+
+const lighter_advice: List<Text> = [
+  "A1 is dead",
+  "F has canker",
+  "H crowds G",
+  "A2 shoots straight up",
+]
 
 test "a copy is one file, named after the tree, from any of its stages" {
   tab = open_example()
@@ -21,4 +41,114 @@ test "a tree's copies all have its mark, even after a reload" {
   first = save_copy(tab)
   tab.reload()
   expect save_copy(tab).text() == first.text()
+}
+
+test "a copy takes a tree's cuts and their dates to another browser" {
+  tab = open_example()
+  steps.damage(tab, "F", "Cankered", 60)
+  tab.click("Cut")
+  make_cuts(tab, 2)
+  tab.type("The tree’s name", "Bramley")
+  saved = save_copy(tab)
+  expect saved.name.contains("Bramley")
+  tab.click("Result")
+  renewal = tab.texts(css(".renewal"))
+  expect renewal == ["A fresh limit opens on January 1, 2028, after 10 months’ rest."]
+  tab.close()
+
+  wait(3 * 24h)
+  phone = open_elsewhere(saved)
+  for _ in 0..2 {
+    expect phone.value("The tree’s name") == "Bramley" and phone.count(css(".other-limit")) == 0
+    phone.click("Cut")
+    expect phone.texts(css(".made .what")) == ["A1 is dead", "F has canker: shorten to 45 cm"]
+    expect totals(phone) == ["3.6%", "17.9%", "20%"]
+    expect phone.is_visible("Take off C. It rubs against B.")
+    phone.click("Result")
+    expect phone.texts(css(".renewal")) == renewal
+    phone.reload()
+  }
+}
+
+test "a copy has the kept branches, and not the half-given answers" {
+  tab = open_example_cuts()
+  make_cuts(tab, 2)
+  for button in ["I’d rather keep C", "Undo cut 2", "Undo cut 1"] { steps.choose(tab, button) }
+  steps.select(tab, "D")
+  tab.click("Change")
+  tab.type("Height above the ground", "240")
+
+  phone = open_elsewhere(save_copy(tab))
+  rows = phone.texts(role(:treeitem))
+  expect rows.has("C · 100 cm, east rubs B, kept") and rows.has("D · 115 cm, north")
+  expect listed(phone) == lighter_advice and totals(phone)[1] == "11.9%"
+  expect phone.count(css(".unsaved")) == 0 and tab.is_visible("Save D")
+}
+
+test "opening a copy leaves the limit alone, and gives both" {
+  tab = open_example()
+  steps.set_limit(tab, 15)
+  phone = open_elsewhere(save_copy(tab))
+  expect phone.texts(css(".other-limit")) == [
+    "This copy was saved under a limit of 15%. The limit here is 20%, and the advice follows that.",
+  ]
+  expect phone.is_visible("Limit 20%") and listed(phone) == usual_advice
+  steps.set_limit(phone, 15)
+  expect listed(phone) == lighter_advice and phone.count(css(".other-limit")) == 0
+}
+
+test "a copy that's opened eleven months later has had its rest" {
+  tab = open_example_cuts()
+  make_cuts(tab, 4)
+  saved = save_copy(tab)
+  tab.close()
+  wait(337 * 24h)
+  phone = open_elsewhere(saved)
+  expect phone.is_visible("Your tree has had its rest.") and phone.is_visible("Save a copy")
+  phone.click("Start this winter’s pruning")
+  expect phone.count(role(:treeitem)) == 7
+}
+
+test "a file that isn't a good copy is refused with a reason, and changes nothing" {
+  good = save_copy(open_example())
+  phone = open_tab("/", browser: "phone")
+  for button in ["Describe my tree", "Describe the lowest branch"] { phone.click(button) }
+  before = all_stored(phone)
+  photograph: List<u8> = [0xff, 0xd8, 0xff, 0xe0, 0, 0x10, 'J', 'F', 'I', 'F']
+  files: List<(List<u8>, Text)> = [
+    ([], "That file is empty."),
+    (photograph, "That file isn’t a copy of a tree."),
+    (good.body[..good.body.size / 2], "part of it is missing."),
+    (good.body.replace(`"length":125`, `"length":900`), "a measurement that’s out of range."),
+  ]
+  for (contents, reason) in files {
+    open_file(phone, contents)
+    expect phone.has_text(role(:alert), reason) and all_stored(phone) == before
+  }
+
+  open_file(phone, good.body)
+  expect phone.count(css(".refusal")) == 0 and listed(phone) == usual_advice
+  expect cards(phone) == ["My apple tree 0 branches", "The example tree 11 branches"]
+}
+
+test "the example is a different tree in each browser, and once it's been deleted" {
+  tab = open_example()
+  saved = save_copy(tab)
+  other = if each(true, false) { open_tab("/", browser: "phone") } else { tab }
+  if other == tab {
+    for button in ["Which Branch to Cut", "Delete The example tree", role(:button, "Delete")] {
+      tab.click(button)
+    }
+  }
+
+  other.click("Try an example")
+  _ = save_copy(other)
+  open_file(other, saved.body)
+  expect cards(other) == ["The example tree 11 branches", "The example tree 11 branches"]
+}
+
+test "a browser that can store nothing more can still save a copy" {
+  tab = open_example()
+  tab.set_storage_full(true)
+  expect listed(open_elsewhere(save_copy(tab))) == usual_advice
 }

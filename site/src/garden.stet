@@ -19,6 +19,7 @@ live store = storage.slot("garden", @earlier.value, area: :unsent)
 
 pub live yearly_limit = @store.value.yearly_limit
 pub live trees = @store.value.trees
+pub live marks = @store.value.marks
 
 live is_unreadable = @store.is_unreadable or (@store.found is none and @earlier.is_unreadable)
 
@@ -60,3 +61,5 @@ pub fn back_up(id: Int) -> Backup? {
   (fresh, day) = (page.uuid(), today())
   @store.change(saved => saved.back_up(id, fresh, day))
 }
+
+pub fn adopt(saved: Backup) -> Int? { @store.change(here => here.adopt(saved)) }

@@ -175,3 +175,12 @@ test "however a save is cut short, the page shows either its trees or a warning"
   expect tab.is_visible("Your trees") == (saved == first_save)
   expect tab.has_text(css("body"), "couldn’t be read") == (saved != first_save)
 }
+
+test "a tree that the first version saved can be copied" {
+  tab = open_tab("/")
+  tab.store(:local, "garden", first_save)
+  tab.visit("/?tree=1")
+  phone = steps.open_elsewhere(steps.save_copy(tab))
+  phone.click("Cut")
+  expect phone.texts(css(".made .what")) == ["B rubs against A"]
+}

@@ -4,7 +4,7 @@
 .words { display: grid; gap: 1.5rem }
 h1 { font-size: clamp(2.1rem, 4.6vw, 3.6rem); line-height: 1.05; font-weight: 600 }
 .lead { font-size: 1.2rem; line-height: 1.55; color: var(--muted-foreground) }
-.words button { min-height: 3rem; padding-inline: 1.3rem; font-size: 1.05rem }
+.words :global(button) { min-height: 3rem; padding-inline: 1.3rem; font-size: 1.05rem }
 
 .promises {
   display: grid;

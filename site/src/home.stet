@@ -2,6 +2,7 @@
 import icons { Icon }
 import router
 import widgets/dialog
+import ./copying { OpenCopy }
 import ./cut
 import ./example
 import ./garden
@@ -24,6 +25,7 @@ pub view Home() {
             if garden.trees.is_empty() { "Describe my tree" } else { "Describe another tree" }
           </button>
           <button on.click={router.push("?tree={garden.plant_example()}")}>"Try an example"</button>
+          <OpenCopy/>
         </div>
         <ol class="promises">
           <li><strong>"Describe"</strong>"A tape measure helps, but a fair guess will do."</li>

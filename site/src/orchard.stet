@@ -87,6 +87,26 @@ pub fn Orchard.back_up(edit self, id: Int, fresh: Str, today: Date) -> Backup? {
   Backup { mark, saved_on: today, limit: @yearly_limit, planting }
 }
 
+// Adds a copy's tree and returns its id, or returns none if that very tree is here already.
+pub fn Orchard.adopt(edit self, saved: Backup) -> Int? {
+  claim (result is none) == (old @marks).has(saved.mark)
+  claim if result is some(id) {
+    identical(@trees.get(id), some(saved.planting))
+      and not (old @trees).has(id)
+      and @marks.get(saved.mark) == id
+      and are_other_trees_alike(old self, self, id)
+  } else {
+    identical(self, old self)
+  }
+
+  if @marks.has(saved.mark) { return none }
+  id = @next_id
+  @trees[id] = saved.planting
+  @marks[saved.mark] = id
+  @next_id += 1
+  id
+}
+
 // Returns none if there's no such tree.
 pub fn Orchard.change<R: Owned>(
   edit self,

@@ -1,5 +1,5 @@
 // What a person does on the page, for page tests to share.
-import test_tabs { BrowserTab, css, open_tab, wait }
+import test_tabs { BrowserTab, TestFile, css, open_tab, wait }
 
 pub fn open_example() -> BrowserTab {
   tab = open_tab("/")
@@ -75,4 +75,21 @@ pub fn damage(tab: BrowserTab, name: Str, health: Str, centimeters: Int) {
   tab.click(health)
   tab.type("Where the damage starts", "{centimeters}")
   tab.click("Save {name}")
+}
+
+pub fn save_copy(tab: BrowserTab) -> TestFile {
+  tab.click("Save a copy")
+  tab.downloads().last() else panic("a copy is downloaded")
+}
+
+pub fn open_file(tab: BrowserTab, contents: [u8]) {
+  tab.click("Which Branch to Cut")
+  tab.add_file("chosen.json", "application/json", contents)
+  tab.type(css("input[type=file]"), "chosen.json")
+}
+
+pub fn open_elsewhere(saved: TestFile) -> BrowserTab {
+  phone = open_tab("/", browser: "phone")
+  open_file(phone, saved.body)
+  phone
 }

@@ -1,5 +1,6 @@
 // How the page says things.
 import locale
+import ./backup { Flaw }
 import ./balance { Lean }
 import ./branch { Branch, Centimeters }
 import ./cut { Cut, Reason }
@@ -161,6 +162,14 @@ pub fn delay(leftover: Leftover) -> Text {
     :held(:other_is_shortened(other)) => "It waits because {other.label()} is being shortened."
     :held(:outweighed) => "For now, the cut would cost more in wood and balance than it would cure."
   }
+}
+
+pub table flaw(flaw: Flaw) -> Str {
+  :unreadable => "That file couldn’t be read. Try choosing it again."
+  :empty      => "That file is empty."
+  :not_a_copy => "That file isn’t a copy of a tree. Choose one that was made by “Save a copy”."
+  :incomplete => "That copy is damaged, or part of it is missing."
+  :altered    => "That copy has something in it that this page can’t use, such as a measurement that’s out of range. It may have been edited."
 }
 
 const thickest_for_secateurs = 15

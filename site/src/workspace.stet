@@ -3,7 +3,7 @@ import router
 import unicode
 import widgets/tabs
 import ./advice
-import ./copying { SaveCopy }
+import ./copying { LimitNotice, SaveCopy }
 import ./cutting { Cutting }
 import ./describing { Describing }
 import ./garden
@@ -60,6 +60,7 @@ pub view Workspace(id: Int, planting: Planting) {
         </tabs.Tabs>
       }
     </header>
+    <LimitNotice id={id}/>
     if @is_rested {
       <NewWinter id={id} planting={planting} bearing={edit @bearing} on.start={go_to(:describe)}/>
     } else {
