@@ -29,7 +29,10 @@ claim before Orchard.forget(_, _) { dialog.confirm returned true }
 
 // A branch is erased only after a yes, and saving answers never undoes a wish to keep one.
 claim before Planting.erase(_, _) { dialog.confirm returned true }
-claim never uses Planting.describe except [Draft.save_to]
+claim never uses Planting.describe except [Draft.save_to, Planting.restore]
+
+// A tree goes back to a copy only after a yes.
+claim before Planting.restore(_, _) { dialog.confirm returned true }
 
 const config = site.Config { base: "./" }
 

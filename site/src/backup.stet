@@ -16,6 +16,18 @@ pub fn Backup.file_name(self) -> Text { "{@planting.name}.json" }
 
 pub fn Backup.written(self) -> Text { json.encode(self) }
 
+// Takes a tree back to this copy. If one of the two has moved on to a later year, the other's cuts
+// are history, and don't count against the fresh limit.
+pub fn Backup.restore_to(self, edit planting: Planting, today: Date) {
+  var saved = copy @planting
+  if planting.is_rested(@saved_on) { planting.start_new_year(today) }
+  if planting.made.first() is some(first) and saved.is_rested(first.on) {
+    saved.start_new_year(today)
+  }
+
+  planting.restore(saved)
+}
+
 // Why a file can't be opened.
 pub type Flaw = unreadable | empty | not_a_copy | incomplete | altered
 

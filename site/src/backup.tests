@@ -1,6 +1,8 @@
 import ./advice
-import ./branch { Centimeters }
-import ./helpers { Sketch, Slot }
+import ./branch { Branch, Centimeters }
+import ./example
+import ./helpers { Sketch, Slot, a, a1, a1a, a2, b, c, f, stick, tree_of }
+import ./tag { Tag }
 import ./orchard { Orchard }
 
 const day = Date.of(2027, 1, 9) else panic("that's a date")
@@ -8,7 +10,7 @@ const day = Date.of(2027, 1, 9) else panic("that's a date")
 fn example_copy() -> Text {
   var garden = Orchard()
   garden.plant_example()
-  expect garden.report(orchard.example_id, helpers.f, day)
+  expect garden.report(orchard.example_id, f, day)
   garden.back_up(orchard.example_id, "mark", day)?.written() else panic("it was planted")
 }
 
@@ -59,4 +61,94 @@ test "a copy that breaks a rule, or has something from a later version, is refus
 
 test "JSON of another kind isn't taken for a copy" {
   expect read_from(each("\{}", "[]", "null", json.encode(Orchard()))) fails Flaw.not_a_copy
+}
+
+fn months_on(months: Int) -> Date { day.plus_months(months) else panic("it's not that late") }
+
+fn after_cutting(
+  take planting: Planting,
+  tag: Tag,
+  month: Int,
+  to: Centimeters? = none,
+) -> Planting {
+  expect planting.report(tag, 20, months_on(month), to: to)
+  planting
+}
+
+fn restored(take here: Planting, saved: Planting, saved_in: Int, month: Int) -> Planting {
+  Backup { mark: "mark", saved_on: months_on(saved_in), limit: 20, planting: saved }.restore_to(
+    edit here,
+    months_on(month),
+  )
+  here
+}
+
+// A rub can be listed either way round.
+fn expect_alike(one: Planting, other: Planting) {
+  expect one.made == other.made and one.tree.branches == other.tree.branches
+  expect one.tree.branches.all(it => one.tree.rubbed_by(it.tag) == other.tree.rubbed_by(it.tag))
+}
+
+fn cut_tags(planting: Planting) -> List<Tag> { planting.cuts().map(cut => cut.tag) }
+
+test "last year's copy neither spends this year's limit nor renews it" {
+  saved = after_cutting(Planting("Cox", tree: example.apple), f, 0)
+  var here = copy saved
+  here.start_new_year(months_on(12))
+  now = restored(after_cutting(here, c, 12), saved, 0, 13)
+  expect cut_tags(now) == [c] and not now.tree.has(f) and now.renewal() == months_on(22)
+}
+
+test "a copy from a later year replaces cuts that have had their rest, and no others" {
+  here = after_cutting(Planting("Cox", tree: example.apple), f, 0)
+  var later = copy here
+  later.start_new_year(months_on(12))
+  expect later.describe(stick(f, :south, 30), [])
+  expect restored(here, later, 12, 12) == later
+
+  // The other phone's clock is a year fast.
+  expect restored(here, later, 12, 1).made == here.made
+}
+
+test "a copy from before last year's cuts doesn't undo them, until the new year forgets them" {
+  saved = Planting("Cox", tree: example.apple)
+  here = after_cutting(saved, f, 1)
+  expect_alike(restored(here, saved, 0, 12), here)
+}
+
+test "an early copy whose own rest is over doesn't end the year for a later cut" {
+  saved = after_cutting(Planting("Cox", tree: example.apple), f, 0)
+  here = after_cutting(saved, c, 3)
+  expect_alike(restored(here, saved, 0, 11), here)
+}
+
+test "a cut branch that the copy never had stays, with what it grows from" {
+  saved = Planting("Cox", tree: tree_of([stick(b, :south, 100)]))
+  grown = [stick(a, :north, 200), stick(a1, :east, 50), stick(a2, :west, 50), stick(b, :east, 90)]
+  here = after_cutting(Planting("Muddle", tree: tree_of(grown, rubs: [(a1, b)])), a1, 0)
+  now = restored(here, saved, 0, 0)
+  expect now.tree.branches == [grown[0], grown[1], stick(b, :south, 100)]
+  expect now.made == here.made and now.name == "Cox" and now.tree.are_rubbing(a1, b)
+}
+
+test "a copy's answers give way where they'd leave a side branch in the air" {
+  (long, side) = (stick(a, :north, 200), stick(a1, :east, 50, start: 150))
+  here = Planting("Cox", tree: tree_of([long, side]))
+  short = Planting("Cox", tree: tree_of([stick(a, :north, 100)]))
+  expect restored(after_cutting(here, a1, 0), short, 0, 0).tree == here.tree
+
+  far = Planting("Cox", tree: tree_of([long, Branch { ..side, start: 190 }]))
+  expect restored(after_cutting(here, a, 0, to: 160), far, 0, 0).tree == here.tree
+}
+
+test "lengths that depend on each other all come back, past a cut elsewhere" {
+  trees = [200, 50].map(length => tree_of([
+    stick(a, :north, length),
+    stick(a1, :east, length, start: length),
+    stick(a1a, :east, length, start: length),
+    stick(b, :south, 100),
+  ]))
+  (from, to) = each((0, 1), (1, 0))
+  here = after_cutting(Planting("Cox", tree: trees[from]), b, 0)
+  expect restored(here, Planting("Cox", tree: trees[to]), 0, 0).tree == trees[to]
 }

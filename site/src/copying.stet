@@ -1,12 +1,15 @@
 // "Save a copy" and "Open a copy".
 import browser
 import icons { Icon }
+import locale
 import router
 import uploads
+import widgets/dialog
 import ./backup { Backup, Flaw }
 import ./garden
 import ./interview
 import ./limit { Limit }
+import ./planting { Planting }
 import ./words
 
 // The tree that this tab last opened from a copy, and the limit that the copy was saved under.
@@ -29,6 +32,35 @@ fn read_copy(file: File) -> Backup {
   backup.read_from(await Files.read_bytes(file) else fail Flaw.unreadable)
 }
 
+// Returns the tree's id, or none if the owner would rather leave it as it is.
+fn bring_in(saved: Backup) -> Int? {
+  if garden.adopt(saved) is some(id) { return id }
+  here = garden.trees.get(try garden.marks.get(saved.mark)) else panic("a mark goes with its tree")
+  is_wanted = await dialog.confirm(
+    "You already have this tree, as “{here.name}”. Go back to the copy?",
+    detail: consequences(here, saved),
+    accept: "Yes, go back",
+    decline: "No",
+    is_destructive: true,
+  )
+
+  // If another tab has meanwhile deleted the tree, it's new here again.
+  if is_wanted { garden.restore(saved) else garden.adopt(saved) } else { none }
+}
+
+fn consequences(here: Planting, saved: Backup) -> Text {
+  var told = "That brings back the name “{saved.planting.name}” and the answers that were saved on {locale.date(saved.saved_on, :long)}. Any half-given answers are dropped."
+  if not here.made.is_empty() and not here.is_rested(saved.saved_on) {
+    told.add(" This year’s cuts still count, so what’s been cut keeps the answers that it has now.")
+  }
+
+  if here.tree.branches.any(branch => branch.is_kept) {
+    told.add(" A branch that you’re keeping stays kept.")
+  }
+
+  told
+}
+
 pub view OpenCopy() {
   var refusal: Flaw? = none
 
@@ -41,7 +73,7 @@ pub view OpenCopy() {
       return
     }
 
-    id = garden.adopt(saved) else (garden.marks.get(saved.mark) else return)
+    id = await bring_in(saved) else return
     interview.discard(id)
     @opened = Opened { id, limit: saved.limit }
     router.push("?tree={id}")

@@ -152,3 +152,108 @@ test "a browser that can store nothing more can still save a copy" {
   tab.set_storage_full(true)
   expect listed(open_elsewhere(save_copy(tab))) == usual_advice
 }
+
+fn go_back(tab: BrowserTab, saved: test_tabs.TestFile) {
+  open_file(tab, saved.body)
+  tab.click("Yes, go back")
+}
+
+fn set_length(tab: BrowserTab, name: Str, centimeters: Int) {
+  steps.select(tab, name)
+  for button in ["Change", "Size"] { tab.click(button) }
+  tab.type("Length to its tip", "{centimeters}")
+  tab.click("Save {name}")
+}
+
+test "a muddled tree goes back to its copy after a yes, and a no changes nothing" {
+  tab = open_example()
+  saved = save_copy(tab)
+  steps.select(tab, "H")
+  for button in ["Erase", css("dialog button", text: "Erase")] { tab.click(button) }
+  set_length(tab, "D", 60)
+  tab.type("The tree’s name", "Muddle")
+  tab.click("Next main branch")
+  muddled = all_stored(tab)
+
+  open_file(tab, saved.body)
+  expect tab.is_visible("You already have this tree, as “Muddle”. Go back to the copy?")
+  if each(true, false) { tab.click("No") } else { tab.press("escape") }
+  expect all_stored(tab) == muddled and cards(tab) == ["Muddle 10 branches"]
+
+  go_back(tab, saved)
+  steps.select(tab, "D")
+  expect tab.has_text(css(".selected"), "28 mm thick and 125 cm long")
+  expect listed(tab) == usual_advice and totals(tab)[1] == "19.1%"
+  expect tab.count(css(".unsaved")) == 0 and cards(tab) == ["The example tree 11 branches"]
+}
+
+test "a tree is known for itself, and not by its name" {
+  [first, second] = [("tab", "north"), ("phone", "south")].map(((browser, direction)) => {
+    tab = open_tab("/", browser: browser)
+    for button in ["Describe my tree", "Describe the lowest branch"] { tab.click(button) }
+    steps.answer(tab, 70, direction, 25, 110)
+    tab.click("Save A")
+    tab
+  }) else panic("there are two")
+
+  saved = save_copy(first)
+  _ = save_copy(second)
+  open_file(second, saved.body)
+  expect second.count(css("dialog")) == 0
+  expect cards(second) == ["My apple tree 1 branch", "My apple tree 1 branch"]
+
+  go_back(second, saved)
+  expect cards(second) == ["My apple tree 1 branch", "My apple tree 1 branch"]
+  for id, direction in ["south", "north"] {
+    second.visit("/?tree={id + 1}")
+    expect second.texts(role(:treeitem)) == ["A · 70 cm, {direction}"]
+  }
+}
+
+test "going back to a copy hands back no wood, and no wish to keep a branch" {
+  tab = open_example()
+  saved = save_copy(tab)
+  set_length(tab, "F", 110)
+  set_length(tab, "D", 130)
+  tab.click("Cut")
+  make_cuts(tab, 2)
+  steps.choose(tab, "I’d rather keep C")
+  open_file(tab, saved.body)
+  expect tab.has_text(css("dialog"), "This year’s cuts still count")
+    and tab.has_text(css("dialog"), "stays kept")
+  tab.click("Yes, go back")
+
+  // F is still 53,240, and with D as it was, that's out of 759,740.
+  expect listed(tab) == lighter_advice and totals(tab) == ["7.1%", "12.4%", "20%"]
+  expect tab.is_visible("You’re keeping C.")
+}
+
+test "cuts that were made with another phone come back with its copy" {
+  tab = open_example()
+  phone = open_elsewhere(save_copy(tab))
+  steps.report(tab, "H")
+  phone.click("Cut")
+  make_cuts(phone, 2)
+  go_back(tab, save_copy(phone))
+  tab.click("Cut")
+  expect tab.texts(css(".made .what")) == ["H crowds G", "A1 is dead", "F has canker"]
+  expect totals(tab) == ["8.8%", "19.1%", "20%"]
+  expect cards(tab) == ["The example tree 8 branches, after 3 cuts"]
+}
+
+test "a yes counts what another tab did while the question was open" {
+  tab = open_example()
+  open_file(tab, save_copy(tab).body)
+  other = open_tab("/")
+  is_deleted = each(true, false)
+  if is_deleted {
+    for button in ["Delete The example tree", role(:button, "Delete")] { other.click(button) }
+  } else {
+    for button in ["The example tree", "Cut"] { other.click(button) }
+    make_cuts(other, 2)
+  }
+
+  tab.click("Yes, go back")
+  left = if is_deleted { "11 branches" } else { "9 branches, after 2 cuts" }
+  expect cards(tab) == ["The example tree {left}"] and cards(other) == cards(tab)
+}

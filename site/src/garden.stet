@@ -63,3 +63,8 @@ pub fn back_up(id: Int) -> Backup? {
 }
 
 pub fn adopt(saved: Backup) -> Int? { @store.change(here => here.adopt(saved)) }
+
+pub fn restore(saved: Backup) -> Int? {
+  day = today()
+  @store.change(here => here.restore(saved, day))
+}

@@ -107,6 +107,20 @@ pub fn Orchard.adopt(edit self, saved: Backup) -> Int? {
   id
 }
 
+// Takes the tree that a copy is of back to it. Returns its id, or none if it isn't here.
+pub fn Orchard.restore(edit self, saved: Backup, today: Date) -> Int? {
+  claim result == (old @marks).get(saved.mark) and identical(@marks, old @marks)
+  claim if result is some(id) {
+    are_other_trees_alike(old self, self, id)
+  } else {
+    identical(self, old self)
+  }
+
+  id = try @marks.get(saved.mark)
+  if edit @trees.get(id) is some(planting) { saved.restore_to(edit planting, today) }
+  id
+}
+
 // Returns none if there's no such tree.
 pub fn Orchard.change<R: Owned>(
   edit self,

@@ -278,6 +278,34 @@ pub fn Planting.erase(edit self, tag: Tag) {
   if @can_erase(tag) { @tree.remove([tag]) }
 }
 
+// Goes back to a copy of this tree from the same year. A cut is a fact wherever it was recorded, so
+// the cuts here stay, and the copy's others follow them. A branch that either keeps is kept.
+pub fn Planting.restore(edit self, saved: Planting) {
+  claim @name == saved.name
+
+  kept = (@tree.branches + saved.tree.branches).filter(branch => branch.is_kept)
+  @name = saved.name
+  if @made.is_empty() { @tree = saved.tree } else { @answer_as(saved.tree) }
+  for branch in kept { @set_kept(branch.tag, true) }
+  for made in saved.made {
+    if @can_cut(made.cut.tag, made.cut.to) { @count(made.cut, made.on) }
+  }
+}
+
+// Erases and describes branches to match `wanted`, as far as this year's cuts allow.
+fn Planting.answer_as(edit self, wanted: Tree) {
+  for tag in @tree.branches.map(branch => branch.tag) {
+    if not wanted.has(tag) { @erase(tag) }
+  }
+
+  // A new branch needs its parent to go first, and a shorter one needs its side branches to.
+  outward = wanted.branches.sorted_by(branch => branch.tag)
+  for branch in outward + outward.reversed() {
+    rubs = wanted.rubbed_by(branch.tag).filter(other => not @is_cut(other))
+    _ = @describe(branch, rubs + @tree.rubbed_by(branch.tag).filter(other => @is_cut(other)))
+  }
+}
+
 // The day that a new year's limit opens, or none if nothing has been cut. Dead wood can be cleared
 // at any time, so that doesn't put the day off.
 pub fn Planting.renewal(self) -> Date? {
