@@ -1,7 +1,9 @@
 import ./advice
 import ./branch { Branch, Centimeters }
+import ./cut
 import ./example
 import ./helpers { Sketch, Slot, a, a1, a1a, a2, b, c, f, stick, tree_of }
+import ./outlook
 import ./tag { Tag }
 import ./orchard { Orchard }
 
@@ -151,4 +153,25 @@ test "lengths that depend on each other all come back, past a cut elsewhere" {
   (from, to) = each((0, 1), (1, 0))
   here = after_cutting(Planting("Cox", tree: trees[from]), b, 0)
   expect restored(here, Planting("Cox", tree: trees[to]), 0, 0).tree == trees[to]
+}
+
+// The two trees have nothing in common but their tags, which is the worst that two phones can do.
+test "whatever a copy holds, going back to it hands back no wood and leaves advice to give" (
+  sketches: [Sketch; 2],
+  reported: [[(Slot, Centimeters?); 2]; 2],
+) {
+  var both = sketches.map(sketch => Planting("Cox", tree: sketch.tree()))
+  for at in 0..2 {
+    for (slot, to) in reported[at] {
+      _ = both[at].report(helpers.sketch_tags[slot], 20, day, to: to)
+    }
+  }
+
+  (here, saved) = (both[0], both[1])
+  now = restored(here, saved, 0, 0)
+  expect now.made.starts_with(here.made)
+  expect cut.live_wood_gone(now.tree, here.cuts()) == cut.live_wood_gone(here.tree, here.cuts())
+  expect saved.cuts().all(it => not now.can_cut(it.tag, it.to))
+  expect_alike(restored(now, saved, 0, 0), now)
+  _ = outlook.after(advice.advise(now.tree, 20, made: now.cuts()))
 }

@@ -257,3 +257,22 @@ test "a yes counts what another tab did while the question was open" {
   left = if is_deleted { "11 branches" } else { "9 branches, after 2 cuts" }
   expect cards(tab) == ["The example tree {left}"] and cards(other) == cards(tab)
 }
+
+test "a copy whose cuts have been edited into nonsense still shows on every stage" {
+  tab = open_example()
+  steps.report(tab, "F", left: 70)
+  steps.report(tab, "G")
+  (good, bad) = each(
+    (`"to":70`, `"to":300`),
+    (`"cut":{"tag":{"limb":7`, `"cut":{"tag":{"limb":6`),
+    (`"reason":"own"`, `"reason":{"rubbing":{"limb":26}}`),
+    (`"on":"2027`, `"on":"9999`),
+  )
+  saved = save_copy(tab)
+  expect saved.text().contains(good)
+  phone = open_elsewhere(test_tabs.TestFile { ..saved, body: saved.body.replace(good, bad) })
+  for stage in ["Cut", "Result"] {
+    phone.click(stage)
+    expect totals(phone)[2] == "20%"
+  }
+}

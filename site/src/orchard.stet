@@ -69,7 +69,8 @@ pub fn Orchard.forget(edit self, id: Int) {
   @marks.retain((_, other) => other != id)
 }
 
-// Returns a copy of a tree, or none if there's no such tree. If it has no mark yet, it gets `fresh`.
+// Returns a copy of a tree, or none if there's no such tree. If it has no mark yet, it gets
+// `fresh`.
 pub fn Orchard.back_up(edit self, id: Int, fresh: Str, today: Date) -> Backup? {
   claim identical(@trees, old @trees) and (result is none) == not @trees.has(id)
   claim if result is some(saved) {

@@ -1,6 +1,7 @@
 // Follows one tree through several years, beside a model that's written from README.md. The model
 // knows a branch by a number that's never reused, so it can't mistake a new one for an old one.
 import ./advice
+import ./backup
 import ./branch { Branch, Centimeters }
 import ./cut { Reason }
 import ./draft
@@ -84,6 +85,21 @@ fn Model.describe(edit self, branch: Branch, rubs: [Tag]) {
   }
 }
 
+fn Model.refuses(self, branch: Branch) -> Bool {
+  is_cut = @twigs.any(
+    twig => @has_fallen(twig)
+      and (twig.branch.tag == branch.tag or twig.branch.tag == branch.tag.parent())
+  )
+  is_shortened = @find(branch.tag) is some(twig) and @is_ticked(twig)
+  is_in_the_air = branch.tag.parent() is some(tag)
+    and @find(tag) is some(parent)
+    and @is_beyond_end(parent.number, branch.start)
+  is_too_short = @find(branch.tag) is some(was)
+    and branch.length != was.branch.length
+    and @twigs.any(twig => twig.parent == was.number and twig.branch.start > branch.length)
+  is_cut or is_shortened or is_in_the_air or is_too_short
+}
+
 // The twig that a cut is on, if the wood that it takes is standing.
 fn Model.target(self, next: Cut) -> Twig? {
   @standing()
@@ -129,8 +145,7 @@ fn Model.cut(edit self, target: Twig, next: Cut) {
   var spared = List<Tag>()
   if next.reason is :rubbing(other) | :crowding(other) { spared.push(other) }
   if next.back_to is some(side) { spared.push(side) }
-  before = volume(@standing())
-  @ticks.push(Tick {
+  @add(Tick {
     number: target.number,
     to: next.to,
     is_advised: next.reason != :own,
@@ -138,7 +153,11 @@ fn Model.cut(edit self, target: Twig, next: Cut) {
     month: @month,
     was_live: false,
   })
+}
 
+fn Model.add(edit self, tick: Tick) {
+  before = volume(@standing())
+  @ticks.push(tick)
   @ticks[@ticks.size - 1].was_live = volume(@standing()) < before
 }
 
@@ -157,14 +176,71 @@ fn Model.erase(edit self, tag: Tag) {
 
 fn Model.wait(edit self, months: Int) {
   @month += months
-  since = (@ticks.last_where(tick => tick.was_live) else (@ticks.first() else return)).month
-  if @month - since >= 10 {
+  @renew_by(@month)
+}
+
+fn Model.renew_by(edit self, month: Int) {
+  latest = @ticks.filter(tick => tick.was_live).max_by(tick => tick.month)
+  since = (latest else (@ticks.first() else return)).month
+  if month - since >= 10 {
     @rubs = @rubs.filter(
       ((one, other)) => not @ticks.any(tick => tick.number == one or tick.number == other)
     )
     @twigs = @standing()
     @ticks = []
   }
+}
+
+fn Model.keep(edit self, tag: Tag, is_kept: Bool) {
+  chosen = @standing().first_where(twig => twig.branch.tag == tag) else return
+  for edit twig in @twigs {
+    if twig.number == chosen.number { twig.branch.is_kept = is_kept }
+  }
+}
+
+// A copy knows branches only by their tags.
+fn Model.go_back(edit self, take saved: Model) {
+  @renew_by(saved.month)
+  if @ticks.first() is some(first) { saved.renew_by(first.month) }
+  kept = (@twigs + saved.twigs).filter(twig => twig.branch.is_kept)
+  if @ticks.is_empty() {
+    (@twigs, @rubs, @grown) = (saved.twigs, saved.rubs, max(@grown, saved.grown))
+  } else {
+    for twig in copy @twigs {
+      if saved.find(twig.branch.tag) is none { @erase(twig.branch.tag) }
+    }
+
+    // This is more rounds than a tree has levels, so the order can't matter.
+    for _ in 0..6 {
+      for twig in saved.twigs { @answer_as(saved, twig) }
+    }
+  }
+
+  for twig in kept { @keep(twig.branch.tag, true) }
+  for tick in saved.ticks {
+    tag = saved.twigs.first_where(twig => twig.number == tick.number)?.branch.tag else continue
+    target = @target(Cut { tag, reason: :own, to: tick.to }) else continue
+    @add(Tick { ..tick, number: target.number })
+  }
+}
+
+fn Model.lists_rub(self, one: Tag, other: Tag) -> Bool {
+  (some(first), some(second)) = (@find(one), @find(other)) else return false
+  @rubs.has((first.number, second.number)) or @rubs.has((second.number, first.number))
+}
+
+fn Model.answer_as(edit self, saved: Model, twig: Twig) {
+  if twig.branch.tag.parent() is some(parent) and @find(parent) is none { return }
+  if @refuses(twig.branch) { return }
+
+  // A branch that's been cut keeps its answers, and its rubs are among them.
+  rubbed = @twigs.filter(other => if @has_fallen(other) or @is_ticked(other) {
+    @lists_rub(twig.branch.tag, other.branch.tag)
+  } else {
+    saved.lists_rub(twig.branch.tag, other.branch.tag)
+  })
+
+  @describe(twig.branch, rubbed.map(other => other.branch.tag))
 }
 
 type Months = Int where 0 <= it <= 12
@@ -184,6 +260,8 @@ type Step =
   | undo
   | set_limit(Limit)
   | wait(Months)
+  | save_copy
+  | go_back
 
 type Steps = List<Step> where it.size <= 30
 
@@ -205,18 +283,7 @@ fn save(
   asked = unsaved else return
   branch = Branch { ..answers, tag: asked.branch.tag, is_kept: asked.branch.is_kept }
   answered = draft.Draft { ..asked, branch, rubs: [rub] }
-  is_cut = model.twigs.any(
-    twig => model.has_fallen(twig)
-      and (twig.branch.tag == branch.tag or twig.branch.tag == branch.tag.parent())
-  )
-  is_shortened = model.find(branch.tag) is some(twig) and model.is_ticked(twig)
-  is_in_the_air = branch.tag.parent() is some(tag)
-    and model.find(tag) is some(parent)
-    and model.is_beyond_end(parent.number, branch.start)
-  is_too_short = model.find(branch.tag) is some(was)
-    and branch.length != was.branch.length
-    and model.twigs.any(twig => twig.parent == was.number and twig.branch.start > branch.length)
-  is_refused = is_cut or is_shortened or is_in_the_air or is_too_short
+  is_refused = model.refuses(branch)
   expect orchard.change(id, it => answered.save_to(edit it) is none) == is_refused
   if not is_refused { model.describe(branch, [rub]) }
 }
@@ -233,7 +300,16 @@ fn undo(edit orchard: Orchard, edit model: Model) {
   model.ticks.pop()
 }
 
-fn take_step(edit orchard: Orchard, edit model: Model, step: Step) {
+// The latest copy, and the model as it was then.
+data Shelf { file: Text, model: Model }
+
+fn shelve(edit orchard: Orchard, model: Model) -> Shelf {
+  saved =
+    orchard.back_up(id, "mark {model.month}", date_in(model.month)) else panic("it was planted")
+  Shelf { file: saved.written(), model }
+}
+
+fn take_step(edit orchard: Orchard, edit model: Model, edit shelf: Shelf, step: Step) {
   tags = helpers.sketch_tags
   planting = tree_in(orchard)
   match step {
@@ -252,11 +328,7 @@ fn take_step(edit orchard: Orchard, edit model: Model, step: Step) {
     }
     :keep(slot, is_kept) => {
       _ = orchard.change(id, it => it.set_kept(tags[slot], is_kept))
-      if model.standing().first_where(twig => twig.branch.tag == tags[slot]) is some(chosen) {
-        for edit twig in model.twigs {
-          if twig.number == chosen.number { twig.branch.is_kept = is_kept }
-        }
-      }
+      model.keep(tags[slot], is_kept)
     }
     :follow_advice => {
       plan = advice.advise(planting.tree, orchard.yearly_limit, made: planting.cuts())
@@ -297,6 +369,12 @@ fn take_step(edit orchard: Orchard, edit model: Model, step: Step) {
       today = date_in(model.month)
       _ = orchard.change(id, it => it.start_new_year(today))
     }
+    :save_copy => shelf = shelve(edit orchard, model)
+    :go_back => {
+      saved = backup.read_from(shelf.file)
+      expect orchard.adopt(saved) is none and orchard.restore(saved, date_in(model.month)) == id
+      model.go_back(shelf.model)
+    }
   }
 }
 
@@ -310,8 +388,10 @@ test "over the years, a saved tree agrees with a plain model" (sketch: Sketch, s
     model.describe(branch, rubs)
   }
 
+  var shelf = shelve(edit orchard, model)
   for step in steps {
-    take_step(edit orchard, edit model, step)
+    take_step(edit orchard, edit model, edit shelf, step)
+    expect orchard.yearly_limit == model.limit and orchard.trees.size == 1
     orchard = json.decode<Orchard>(json.encode(orchard))
 
     planting = tree_in(orchard)
