@@ -2,7 +2,7 @@
 import json { Json }
 import time { Date }
 import ./limit { Limit }
-import ./planting { Planting }
+import ./planting { Planting, wood_cut }
 
 // `mark` says which tree it is in any garden, whatever it's called there.
 pub data Backup { mark: Text, saved_on: Date, limit: Limit, planting: Planting }
@@ -14,11 +14,22 @@ pub Backup is Json {
 
 pub fn Backup.file_name(self) -> Text { "{@planting.name}.json" }
 
-pub fn Backup.written(self) -> Text { json.encode(self) }
+pub fn Backup.written(self) -> Text {
+  claim json.spells(result, self)
+
+  json.encode(self)
+}
 
 // Takes a tree back to this copy. If one of the two has moved on to a later year, the other's cuts
 // are history, and don't count against the fresh limit.
 pub fn Backup.restore_to(self, edit planting: Planting, today: Date) {
+  // Until its year is over, a tree keeps every cut, whatever dates the copy has.
+  spec before = old planting
+  claim if not before.is_year_over(today) {
+    planting.made.starts_with(before.made)
+      and wood_cut(planting.tree, planting.made) >= wood_cut(before.tree, before.made)
+  }
+
   var saved = copy @planting
   if planting.is_rested(@saved_on) { planting.start_new_year(today) }
   if planting.made.first() is some(first) and saved.is_rested(first.on) {
@@ -34,8 +45,12 @@ pub type Flaw = unreadable | empty | not_a_copy | incomplete | altered
 // The types check what's read, as they do a saved garden. A copy with anything that only a later
 // version knows is refused too, since leaving that out could change what a cut means.
 pub fn read_from(file: [u8]) -> Backup {
-  if file.is_empty() { fail Flaw.empty }
+  claim every saved: Backup {
+    if json.spells(file, saved) { succeeds and result == saved }
+  }
+
   json.decode_saved<Backup>(file) catch e {
+    if file.is_empty() { fail Flaw.empty }
     if not file.contains(`"which_branch_to_cut"`) { fail Flaw.not_a_copy }
     fail if e.cause == :not_json { Flaw.incomplete } else { Flaw.altered }
   }

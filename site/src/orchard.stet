@@ -117,6 +117,10 @@ pub fn Orchard.restore(edit self, saved: Backup, today: Date) -> Int? {
     identical(self, old self)
   }
 
+  claim if result is some(id) and (old @trees).get(id) is some(was) {
+    @trees.get(id) is some(now) and (was.is_year_over(today) or now.made.starts_with(was.made))
+  }
+
   id = try @marks.get(saved.mark)
   if edit @trees.get(id) is some(planting) { saved.restore_to(edit planting, today) }
   id

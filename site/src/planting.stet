@@ -283,26 +283,93 @@ pub fn Planting.erase(edit self, tag: Tag) {
 pub fn Planting.restore(edit self, saved: Planting) {
   claim @name == saved.name
 
-  kept = (@tree.branches + saved.tree.branches).filter(branch => branch.is_kept)
-  @name = saved.name
-  if @made.is_empty() { @tree = saved.tree } else { @answer_as(saved.tree) }
-  for branch in kept { @set_kept(branch.tag, true) }
-  for made in saved.made {
-    if @can_cut(made.cut.tag, made.cut.to) { @count(made.cut, made.on) }
+  // With nothing cut here, every branch has the copy's answers.
+  claim if (old @made).is_empty() { has_same_answers(saved.tree, @tree) }
+
+  // The harm is a cut that's forgotten, so no wood that the copy has cut is left standing.
+  claim every made in saved.made { not @can_cut(made.cut.tag, made.cut.to) }
+
+  // Nor is one made up, or given another reason or date.
+  claim every made in @made { (old @made).has(made) or saved.made.has(made) }
+
+  claim every was in old @tree.branches {
+    if was.is_kept { is_kept_if_standing(@tree, @cuts(), was.tag) }
   }
+
+  claim every was in saved.tree.branches {
+    if was.is_kept { is_kept_if_standing(@tree, @cuts(), was.tag) }
+  }
+
+  kept = (@tree.branches + saved.tree.branches).filter(branch => branch.is_kept)
+  if @made.is_empty() { @tree = saved.tree } else { @answer_as(saved.tree) }
+  @keep_all(kept)
+  @count_all(saved.made)
+  @name = saved.name
+}
+
+spec fn is_kept_if_standing(tree: Tree, cuts: [Cut], tag: Tag) -> Bool {
+  every branch in tree.branches {
+    branch.tag != tag or branch.is_kept or is_gone(tree, tag, cuts)
+  }
+}
+
+// The two trees differ at most in which branches are kept.
+spec fn has_same_answers(one: Tree, other: Tree) -> Bool {
+  one.rubs == other.rubs
+    and one.branches.size == other.branches.size
+    and every at, branch in one.branches {
+      other.branches[at] == Branch { ..branch, is_kept: other.branches[at].is_kept }
+    }
 }
 
 // Erases and describes branches to match `wanted`, as far as this year's cuts allow.
 fn Planting.answer_as(edit self, wanted: Tree) {
+  claim @made == old @made and removed(@tree, @cuts()) == removed(old @tree, @cuts())
+
   for tag in @tree.branches.map(branch => branch.tag) {
+    invariant @made == old @made and removed(@tree, @cuts()) == removed(old @tree, @cuts())
+
     if not wanted.has(tag) { @erase(tag) }
   }
 
   // A new branch needs its parent to go first, and a shorter one needs its side branches to.
   outward = wanted.branches.sorted_by(branch => branch.tag)
   for branch in outward + outward.reversed() {
+    invariant @made == old @made and removed(@tree, @cuts()) == removed(old @tree, @cuts())
+
     rubs = wanted.rubbed_by(branch.tag).filter(other => not @is_cut(other))
     _ = @describe(branch, rubs + @tree.rubbed_by(branch.tag).filter(other => @is_cut(other)))
+  }
+}
+
+fn Planting.keep_all(edit self, kept: [Branch]) {
+  claim @made == old @made and removed(@tree, @cuts()) == removed(old @tree, @cuts())
+  claim has_same_answers(old @tree, @tree)
+  claim every branch in kept { is_kept_if_standing(@tree, @cuts(), branch.tag) }
+
+  for at, branch in kept {
+    invariant every earlier in kept[..at] { is_kept_if_standing(@tree, @cuts(), earlier.tag) }
+    invariant @made == old @made and removed(@tree, @cuts()) == removed(old @tree, @cuts())
+    invariant has_same_answers(old @tree, @tree)
+
+    @set_kept(branch.tag, true)
+  }
+}
+
+// Counts each of some cuts whose wood is still standing here.
+fn Planting.count_all(edit self, others: [Made]) {
+  claim identical(@tree, old @tree) and @made.starts_with(old @made)
+  claim removed(@tree, @cuts()) >= removed(@tree, old @cuts())
+  claim every made in others { not @can_cut(made.cut.tag, made.cut.to) }
+  claim every made in @made { (old @made).has(made) or others.has(made) }
+
+  for at, made in others {
+    invariant identical(@tree, old @tree) and @made.starts_with(old @made)
+    invariant removed(@tree, @cuts()) >= removed(@tree, old @cuts())
+    invariant every earlier in others[..at] { not @can_cut(earlier.cut.tag, earlier.cut.to) }
+    invariant every counted in @made { (old @made).has(counted) or others.has(counted) }
+
+    if @can_cut(made.cut.tag, made.cut.to) { @count(made.cut, made.on) }
   }
 }
 
