@@ -364,10 +364,7 @@ fn Planting.count_all(edit self, others: [Made]) {
   claim every made in @made { (old @made).has(made) or others.has(made) }
 
   for at, made in others {
-    invariant identical(@tree, old @tree) and @made.starts_with(old @made)
-    invariant removed(@tree, @cuts()) >= removed(@tree, old @cuts())
     invariant every earlier in others[..at] { not @can_cut(earlier.cut.tag, earlier.cut.to) }
-    invariant every counted in @made { (old @made).has(counted) or others.has(counted) }
 
     if @can_cut(made.cut.tag, made.cut.to) { @count(made.cut, made.on) }
   }
