@@ -8,14 +8,11 @@ import widgets/dialog
 import ./backup { Backup, Flaw }
 import ./garden
 import ./interview
-import ./limit { Limit }
 import ./planting { Planting }
 import ./words
 
-// The tree that this tab last opened from a copy, and the limit that the copy was saved under.
-data Opened { id: Int, limit: Limit }
-
-var opened: Opened? = none
+// The copy that this tab last opened.
+var opened: Backup? = none
 
 pub view SaveCopy(id: Int) {
   fn save() {
@@ -39,7 +36,7 @@ fn bring_in(saved: Backup) -> Int? {
   is_wanted = await dialog.confirm(
     "You already have this tree, as “{here.name}”. Go back to the copy?",
     detail: consequences(here, saved),
-    accept: "Yes, go back",
+    accept: "Yes, use the copy",
     decline: "No",
     is_destructive: true,
   )
@@ -70,17 +67,17 @@ pub view OpenCopy() {
     @refusal = none
     saved = await read_copy(file) catch flaw {
       @refusal = flaw
+      Window.focus("refusal")
       return
     }
 
     id = await bring_in(saved) else return
     interview.discard(id)
-    @opened = Opened { id, limit: saved.limit }
+    @opened = saved
     router.push("?tree={id}")
   }
 
   <uploads.FileButton
-    class="open-copy"
     accept=".json,application/json"
     multiple={false}
     on.files={for file in value { open(file) }}
@@ -88,12 +85,16 @@ pub view OpenCopy() {
     <Icon name={icons.folder_open}/>"Open a copy"
   </uploads.FileButton>
   if @refusal is some(flaw) {
-    <p class="alert warning refusal" role="alert">"{words.flaw(flaw)} Nothing was changed."</p>
+    <p class="alert warning refusal" id="refusal" tabindex="-1" role="alert">
+      "{words.flaw(flaw)} Nothing was changed."
+    </p>
   }
 }
 
 pub view LimitNotice(id: Int) {
-  if @opened is some(last) and last.id == id and last.limit != garden.yearly_limit {
+  if @opened is some(last)
+      and garden.marks.get(last.mark) == id
+      and last.limit != garden.yearly_limit {
     <p class="alert warning other-limit" role="status">
       "This copy was saved under a limit of {last.limit}%. The limit here is {garden.yearly_limit}%, and the advice follows that."
     </p>

@@ -155,7 +155,7 @@ test "a browser that can store nothing more can still save a copy" {
 
 fn go_back(tab: BrowserTab, saved: test_tabs.TestFile) {
   open_file(tab, saved.body)
-  tab.click("Yes, go back")
+  tab.click("Yes, use the copy")
 }
 
 fn set_length(tab: BrowserTab, name: Str, centimeters: Int) {
@@ -221,7 +221,7 @@ test "going back to a copy hands back no wood, and no wish to keep a branch" {
   open_file(tab, saved.body)
   expect tab.has_text(css("dialog"), "This year’s cuts still count")
     and tab.has_text(css("dialog"), "stays kept")
-  tab.click("Yes, go back")
+  tab.click("Yes, use the copy")
 
   // F is still 53,240, and with D as it was, that's out of 759,740.
   expect listed(tab) == lighter_advice and totals(tab) == ["7.1%", "12.4%", "20%"]
@@ -253,7 +253,7 @@ test "a yes counts what another tab did while the question was open" {
     make_cuts(other, 2)
   }
 
-  tab.click("Yes, go back")
+  tab.click("Yes, use the copy")
   left = if is_deleted { "11 branches" } else { "9 branches, after 2 cuts" }
   expect cards(tab) == ["The example tree {left}"] and cards(other) == cards(tab)
 }
@@ -275,4 +275,31 @@ test "a copy whose cuts have been edited into nonsense still shows on every stag
     phone.click(stage)
     expect totals(phone)[2] == "20%"
   }
+}
+
+test "a fresh example isn't said to come from the copy of one that was deleted" {
+  tab = open_example()
+  saved = save_copy(tab)
+  steps.set_limit(tab, 15)
+  go_back(tab, saved)
+  expect tab.has_text(css(".other-limit"), "a limit of 20%. The limit here is 15%")
+  for button in [
+    "Which Branch to Cut",
+    "Delete The example tree",
+    role(:button, "Delete"),
+    "Try an example",
+  ] {
+    tab.click(button)
+  }
+
+  expect tab.count(css(".other-limit")) == 0
+}
+
+test "on a phone, the reason for a refusal is in sight" {
+  tab = open_tab("/")
+  tab.resize(360, 740)
+  open_file(tab, "Dear Ada")
+  wait(1s)
+  box = tab.bounding_box(role(:alert))
+  expect box.y >= 0 and box.y + box.height <= 741
 }
