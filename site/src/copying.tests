@@ -303,3 +303,81 @@ test "on a phone, the reason for a refusal is in sight" {
   box = tab.bounding_box(role(:alert))
   expect box.y >= 0 and box.y + box.height <= 741
 }
+
+const eleven_months = 337 * 24h
+
+fn start_next_winter(tab: BrowserTab) {
+  tab.click("Which Branch to Cut")
+  wait(eleven_months)
+  tab.visit("/?tree=0")
+  tab.click("Start this winter’s pruning")
+}
+
+fn expect_refused(tab: BrowserTab, saved: test_tabs.TestFile, naming: Str) {
+  before = all_stored(tab)
+  open_file(tab, saved.body)
+  expect tab.count(css("dialog")) == 0 and all_stored(tab) == before
+  expect tab.has_text(css(".refusal"), "doesn’t know that {naming} cut in an earlier year")
+}
+
+test "a copy from before last year's cut is refused, then and in later years" {
+  set_time_limit(120s)
+  tab = open_example()
+  saved = save_copy(tab)
+  steps.report(tab, "B")
+  start_next_winter(tab)
+  for _ in 0..2 {
+    expect_refused(tab, saved, "B and B1 were")
+    tab.reload()
+  }
+
+  expect cards(tab) == ["The example tree 9 branches"]
+  tab.click("The example tree")
+  expect listed(tab) == lighter_advice and totals(tab)[1] == "16.2%"
+  make_cuts(tab, 4)
+  start_next_winter(tab)
+  expect_refused(tab, saved, "A1, A2, B, B1, F, and H were")
+  expect cards(open_elsewhere(saved)) == ["The example tree 11 branches"]
+}
+
+test "a later copy from a phone that never heard of a cut is refused before the new year too" {
+  set_time_limit(120s)
+  tab = open_example()
+  first = save_copy(tab)
+  phone = open_elsewhere(first)
+  steps.report(tab, "B")
+  for each_tab in [tab, phone] { each_tab.click("Which Branch to Cut") }
+  wait(eleven_months)
+  phone.click("The example tree")
+  expect_refused(tab, save_copy(phone), "B and B1 were")
+  expect cards(tab) == ["The example tree 9 branches, after 1 cut"]
+
+  go_back(tab, first)
+  tab.click("Start this winter’s pruning")
+  expect tab.count(role(:treeitem)) == 9
+}
+
+test "a copy opens in the new year if it knows of all last year's cuts, whoever has their tags" {
+  set_time_limit(120s)
+  tab = open_example_cuts()
+  make_cuts(tab, 2)
+  first = save_copy(tab)
+  make_cuts(tab, 2)
+  second = save_copy(tab)
+  start_next_winter(tab)
+  set_length(tab, "D", 60)
+  expect_refused(tab, first, "C and H were")
+  tab.click("The example tree")
+  steps.select(tab, "D")
+  expect tab.has_text(css(".selected"), "60 cm long")
+
+  go_back(tab, second)
+  tab.click("Start this winter’s pruning")
+  steps.select(tab, "D")
+  expect tab.count(role(:treeitem)) == 7 and tab.has_text(css(".selected"), "125 cm long")
+  expect listed(tab) == ["A2 shoots straight up"] and totals(tab)[1] == "3.8%"
+
+  for button in ["Describe", "Next main branch", "Rubbing", "Save C"] { tab.click(button) }
+  go_back(tab, save_copy(tab))
+  expect tab.texts(role(:treeitem)).has("C · 205 cm, east") and tab.count(role(:treeitem)) == 8
+}
