@@ -4,6 +4,7 @@ import router
 import site
 import widgets/dialog
 import widgets/toasts
+import ./backup { Backup }
 import ./designer { LimitButton }
 import ./draft { Draft }
 import ./garden
@@ -33,6 +34,9 @@ claim never uses Planting.describe except [Draft.save_to, Planting.restore]
 
 // A tree goes back to a copy only after a yes.
 claim before Planting.restore(_, _) { dialog.confirm returned true }
+
+// Nothing goes around the check for earlier years' cuts.
+claim never uses Planting.restore except [Backup.restore_to]
 
 const config = site.Config { base: "./" }
 

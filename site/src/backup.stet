@@ -3,6 +3,7 @@ import json { Json }
 import time { Date }
 import ./limit { Limit }
 import ./planting { Planting, wood_cut }
+import ./tag { Tag }
 
 // `mark` says which tree it is in any garden, whatever it's called there.
 pub data Backup { mark: Text, saved_on: Date, limit: Limit, planting: Planting }
@@ -20,6 +21,13 @@ pub fn Backup.written(self) -> Text {
   json.encode(self)
 }
 
+// Fails if going back to this copy would undo a cut that a tree has had in an earlier year.
+pub fn Backup.check_against(self, take planting: Planting, today: Date) {
+  if planting.is_rested(@saved_on) { planting.start_new_year(today) }
+  missed = planting.past.filter(loss => @planting.has_missed(loss))
+  if not missed.is_empty() { fail Flaw.outdated(missed.map(loss => loss.branch.tag)) }
+}
+
 // Takes a tree back to this copy. If one of the two has moved on to a later year, the other's cuts
 // are history, and don't count against the fresh limit.
 pub fn Backup.restore_to(self, edit planting: Planting, today: Date) {
@@ -30,6 +38,7 @@ pub fn Backup.restore_to(self, edit planting: Planting, today: Date) {
       and wood_cut(planting.tree, planting.made) >= wood_cut(before.tree, before.made)
   }
 
+  @check_against(planting, today)
   var saved = copy @planting
   if planting.is_rested(@saved_on) { planting.start_new_year(today) }
   if planting.made.first() is some(first) and saved.is_rested(first.on) {
@@ -40,7 +49,14 @@ pub fn Backup.restore_to(self, edit planting: Planting, today: Date) {
 }
 
 // Why a file can't be opened.
-pub type Flaw = unreadable | empty | not_a_copy | incomplete | altered
+pub type Flaw =
+  | unreadable
+  | empty
+  | not_a_copy
+  | incomplete
+  | altered
+  // It still has wood that was cut from these branches in an earlier year.
+  | outdated(List<Tag>)
 
 // The types check what's read, as they do a saved garden. A copy with anything that only a later
 // version knows is refused too, since leaving that out could change what a cut means.

@@ -112,10 +112,72 @@ test "a copy from a later year replaces cuts that have had their rest, and no ot
   expect restored(here, later, 12, 1).made == here.made
 }
 
-test "a copy from before last year's cuts doesn't undo them, until the new year forgets them" {
+test "a copy from before last year's cuts doesn't undo them while they're on record" {
   saved = Planting("Cox", tree: example.apple)
   here = after_cutting(saved, f, 1)
   expect_alike(restored(here, saved, 0, 12), here)
+}
+
+fn renewed(take planting: Planting, month: Int) -> Planting {
+  planting.start_new_year(months_on(month))
+  expect planting.made.is_empty()
+  planting
+}
+
+fn with_branch(take planting: Planting, branch: Branch) -> Planting {
+  expect planting.describe(branch, [])
+  planting
+}
+
+test "a copy is refused for last year's shortening only if it has the old wood beyond the cut" {
+  uncut = Planting("Cox", tree: example.apple)
+  pruned = after_cutting(after_cutting(uncut, f, 0, to: 70), f, 0, to: 45)
+  here = renewed(pruned, 11)
+  for stale in [uncut, after_cutting(uncut, f, 0, to: 70)] {
+    expect restored(here, stale, 0, 11) fails Flaw.outdated(_)
+  }
+
+  for (saved, length) in [
+    (pruned, 45),
+    (with_branch(uncut, stick(f, :south, 40)), 40),
+    (with_branch(here, stick(f, :south, 90)), 90),
+  ] {
+    expect restored(here, saved, 11, 11).standing(f)?.length == length
+  }
+}
+
+test "knowing of one cut under a tag doesn't stand for a later one" {
+  health = each(branch.Health.sound, branch.Health.dead)
+  first = renewed(after_cutting(Planting("Cox", tree: example.apple), f, 0), 10)
+  saved = with_branch(first, stick(f, :south, 30, health: health))
+  here = renewed(after_cutting(saved, f, 10), 20)
+  expect restored(here, saved, 10, 20) fails Flaw.outdated(_)
+}
+
+test "a cut that two phones recorded on different days is known to both" {
+  uncut = Planting("Cox", tree: example.apple)
+  (mine, theirs) = each((0, 2), (2, 0))
+  here = renewed(after_cutting(uncut, f, mine), 12)
+  saved = with_branch(renewed(after_cutting(uncut, f, theirs), 12), stick(f, :south, 30))
+  expect restored(here, saved, 12, 12).tree == saved.tree
+}
+
+test "a copy that never had a cut branch opens, and the cut is still remembered" {
+  without = Planting("Cox", tree: tree_of([stick(a, :north, 100)]))
+  with_b = with_branch(without, stick(b, :south, 100))
+  now = restored(renewed(after_cutting(with_b, b, 0), 11), without, 0, 11)
+  expect now.tree == without.tree
+  expect restored(now, with_b, 0, 11) fails Flaw.outdated(_)
+}
+
+test "a copy carries earlier years' cuts to a tree that hadn't heard of them" {
+  uncut = Planting("Cox", tree: example.apple)
+  saved = renewed(after_cutting(uncut, f, 0), 11)
+  expect restored(restored(uncut, saved, 11, 11), uncut, 0, 11) fails Flaw.outdated(_)
+
+  // If a cut here holds the old F in place, this tree's own copies don't pass it off as a new one.
+  held = restored(after_cutting(uncut, f, 11, to: 50), saved, 11, 11)
+  expect restored(saved, held, 11, 11) fails Flaw.outdated(_)
 }
 
 test "an early copy whose own rest is over doesn't end the year for a later cut" {

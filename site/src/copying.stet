@@ -25,14 +25,19 @@ pub view SaveCopy(id: Int) {
   </button>
 }
 
-fn read_copy(file: File) -> Backup {
-  backup.read_from(await Files.read_bytes(file) else fail Flaw.unreadable)
+fn open_copy(file: File) {
+  saved = backup.read_from(await Files.read_bytes(file) else fail Flaw.unreadable)
+  id = await bring_in(saved) else return
+  interview.discard(id)
+  @opened = saved
+  router.push("?tree={id}")
 }
 
 // Returns the tree's id, or none if the owner would rather leave it as it is.
 fn bring_in(saved: Backup) -> Int? {
   if garden.adopt(saved) is some(id) { return id }
   here = garden.trees.get(try garden.marks.get(saved.mark)) else panic("a mark goes with its tree")
+  saved.check_against(here, garden.today())
   is_wanted = await dialog.confirm(
     "You already have this tree, as “{here.name}”. Go back to the copy?",
     detail: consequences(here, saved),
@@ -65,16 +70,10 @@ pub view OpenCopy() {
     restart if running
 
     @refusal = none
-    saved = await read_copy(file) catch flaw {
+    await open_copy(file) catch flaw {
       @refusal = flaw
       Window.focus("refusal")
-      return
     }
-
-    id = await bring_in(saved) else return
-    interview.discard(id)
-    @opened = saved
-    router.push("?tree={id}")
   }
 
   <uploads.FileButton

@@ -381,3 +381,31 @@ test "a copy opens in the new year if it knows of all last year's cuts, whoever 
   go_back(tab, save_copy(tab))
   expect tab.texts(role(:treeitem)).has("C · 205 cm, east") and tab.count(role(:treeitem)) == 8
 }
+
+test "a copy from before trees remembered their past opens under the same rule" {
+  tab = open_example()
+  before = save_copy(tab)
+  steps.report(tab, "B")
+  after = save_copy(tab)
+  [stale, good] = [before, after].map(saved => {
+    expect saved.text().contains(`,"past":[]`)
+    test_tabs.TestFile { ..saved, body: saved.body.replace(`,"past":[]`, "") }
+  }) else panic("there are two")
+
+  start_next_winter(tab)
+  expect_refused(tab, stale, "B and B1 were")
+  go_back(tab, good)
+  expect cards(tab) == ["The example tree 9 branches, after 1 cut"]
+}
+
+test "a yes is refused if another tab started the new year while the question was open" {
+  tab = open_example()
+  saved = save_copy(tab)
+  steps.report(tab, "H")
+  open_file(tab, saved.body)
+  wait(eleven_months)
+  open_tab("/?tree=0").click("Start this winter’s pruning")
+  before = all_stored(tab)
+  tab.click("Yes, use the copy")
+  expect tab.has_text(css(".refusal"), "that H was cut") and all_stored(tab) == before
+}

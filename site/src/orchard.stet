@@ -108,16 +108,18 @@ pub fn Orchard.adopt(edit self, saved: Backup) -> Int? {
   id
 }
 
-// Takes the tree that a copy is of back to it. Returns its id, or none if it isn't here.
+// Takes the tree that a copy is of back to it. Returns its id, or none if it isn't here. Fails if
+// the copy is out of date.
 pub fn Orchard.restore(edit self, saved: Backup, today: Date) -> Int? {
-  claim result == (old @marks).get(saved.mark) and identical(@marks, old @marks)
-  claim if result is some(id) {
+  claim if succeeds { result == (old @marks).get(saved.mark) }
+  claim identical(@marks, old @marks)
+  claim if succeeds and result is some(id) {
     are_other_trees_alike(old self, self, id)
   } else {
     identical(self, old self)
   }
 
-  claim if result is some(id) and (old @trees).get(id) is some(was) {
+  claim if succeeds and result is some(id) and (old @trees).get(id) is some(was) {
     @trees.get(id) is some(now) and (was.is_year_over(today) or now.made.starts_with(was.made))
   }
 

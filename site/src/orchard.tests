@@ -19,10 +19,14 @@ data Tick {
   was_live: Bool,
 }
 
+// How much of a branch was left by a year whose rest began in `month`.
+data Scar { tag: Tag, left: Int, month: Int }
+
 data Model {
   twigs: List<Twig> = [],
   rubs: List<(Int, Int)> = [],
   ticks: List<Tick> = [],
+  scars: List<Scar> = [],
   limit: Int = 20,
   month: Int = 0,
   grown: Int = 0,
@@ -61,6 +65,10 @@ fn Model.standing(self) -> List<Twig> {
   }
 
   left
+}
+
+fn Model.length_of(self, tag: Tag) -> Int {
+  @standing().first_where(twig => twig.branch.tag == tag)?.branch.length else 0
 }
 
 fn Model.are_rubbing(self, one: Twig, other: Twig) -> Bool {
@@ -183,6 +191,13 @@ fn Model.renew_by(edit self, month: Int) {
   latest = @ticks.filter(tick => tick.was_live).max_by(tick => tick.month)
   since = (latest else (@ticks.first() else return)).month
   if month - since >= 10 {
+    for twig in @twigs {
+      left = @length_of(twig.branch.tag)
+      if left < twig.branch.length {
+        @scars.push(Scar { tag: twig.branch.tag, left, month: since })
+      }
+    }
+
     @rubs = @rubs.filter(
       ((one, other)) => not @ticks.any(tick => tick.number == one or tick.number == other)
     )
@@ -198,10 +213,16 @@ fn Model.keep(edit self, tag: Tag, is_kept: Bool) {
   }
 }
 
-// A copy knows branches only by their tags.
-fn Model.go_back(edit self, take saved: Model) {
+// A copy knows branches only by their tags. Returns false if it's refused.
+fn Model.go_back(edit self, take saved: Model) -> Bool {
+  var renewed = copy self
+  renewed.renew_by(saved.month)
+  unknown = renewed.scars.filter(scar => not saved.scars.has(scar))
+  if unknown.any(scar => saved.length_of(scar.tag) > scar.left) { return false }
+
   @renew_by(saved.month)
   if @ticks.first() is some(first) { saved.renew_by(first.month) }
+  @scars += saved.scars.filter(scar => not @scars.has(scar))
   kept = (@twigs + saved.twigs).filter(twig => twig.branch.is_kept)
   if @ticks.is_empty() {
     (@twigs, @rubs, @grown) = (saved.twigs, saved.rubs, max(@grown, saved.grown))
@@ -222,6 +243,8 @@ fn Model.go_back(edit self, take saved: Model) {
     target = @target(Cut { tag, reason: :own, to: tick.to }) else continue
     @add(Tick { ..tick, number: target.number })
   }
+
+  true
 }
 
 fn Model.lists_rub(self, one: Tag, other: Tag) -> Bool {
@@ -372,8 +395,12 @@ fn take_step(edit orchard: Orchard, edit model: Model, edit shelf: Shelf, step: 
     :save_copy => shelf = shelve(edit orchard, model)
     :go_back => {
       saved = backup.read_from(shelf.file)
-      expect orchard.adopt(saved) is none and orchard.restore(saved, date_in(model.month)) == id
-      model.go_back(shelf.model)
+      expect orchard.adopt(saved) is none
+      if model.go_back(shelf.model) {
+        expect orchard.restore(saved, date_in(model.month)) == id
+      } else {
+        expect orchard.restore(saved, date_in(model.month)) fails backup.Flaw.outdated(_)
+      }
     }
   }
 }

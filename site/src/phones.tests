@@ -77,7 +77,14 @@ fn World.save(edit self) {
 fn World.go_back(edit self, which: Which, saved: Backup) {
   today = @today
   edit phone = @phones[which]
-  saved.restore_to(edit phone.planting, today)
+  before = copy phone.planting
+  saved.restore_to(edit phone.planting, today) catch _ {
+    expect phone.planting == before
+
+    // A copy that's just like the tree is never out of date.
+    expect saved.planting != before
+  }
+
   for now in phone.standing() {
     expect now.length <= (phone.left.get(now.thickness) else 100)
   }

@@ -6,6 +6,7 @@ import ./advice
 import ./branch { Branch, Centimeters }
 import ./cut { Cut, is_cut, is_gone, removed, whole }
 import ./limit { Limit }
+import ./loss { Loss }
 import ./plan { Plan, is_fair }
 import ./tag { Tag }
 import ./tree { Tree }
@@ -16,13 +17,20 @@ pub const months_of_rest = 10
 
 pub data Made { cut: Cut, on: Date }
 
-pub type Planting { pub name: Text, pub readonly tree: Tree, pub readonly made: List<Made> = [] }
+pub type Planting {
+  pub name: Text,
+  pub readonly tree: Tree,
+  pub readonly made: List<Made> = [],
+  // What earlier years' cuts took, so that an old copy can't bring it back.
+  pub readonly past: List<Loss> = [],
+}
   // allow(slow-guard): A young tree has a few dozen branches.
   claim every made in @made { @tree.has(made.cut.tag) }
   // Only Undo and the new year hand wood back, whatever methods are added later.
   claim every pub method except [take_back, start_new_year] {
     @made.starts_with(old @made) and wood_cut(@tree, @made) >= wood_cut(old @tree, old @made)
   }
+  claim every pub method { @past.starts_with(old @past) }
 
 pub spec fn wood_cut(tree: Tree, made: [Made]) -> Int { removed(tree, made.map(it => it.cut)) }
 
@@ -278,6 +286,12 @@ pub fn Planting.erase(edit self, tag: Tag) {
   if @can_erase(tag) { @tree.remove([tag]) }
 }
 
+// Whether this tree has the wood of a loss standing, and no record by which it could be new wood.
+pub fn Planting.has_missed(self, loss: Loss) -> Bool {
+  @can_cut(loss.branch.tag, loss.left)
+    and not @past.any(known => known == loss or known.covers(loss.branch.tag, loss.left, loss.on))
+}
+
 // Goes back to a copy of this tree from the same year. A cut is a fact wherever it was recorded, so
 // the cuts here stay, and the copy's others follow them. A branch that either keeps is kept.
 pub fn Planting.restore(edit self, saved: Planting) {
@@ -304,6 +318,7 @@ pub fn Planting.restore(edit self, saved: Planting) {
   if @made.is_empty() { @tree = saved.tree } else { @answer_as(saved.tree) }
   @keep_all(kept)
   @count_all(saved.made)
+  @learn_from(saved)
   @name = saved.name
 }
 
@@ -367,6 +382,16 @@ fn Planting.count_all(edit self, others: [Made]) {
     invariant every earlier in others[..at] { not @can_cut(earlier.cut.tag, earlier.cut.to) }
 
     if @can_cut(made.cut.tag, made.cut.to) { @count(made.cut, made.on) }
+  }
+}
+
+// Takes on a copy's earlier years. A loss is left out if its wood had to stay here, since the
+// record would then pass that wood off as new.
+fn Planting.learn_from(edit self, saved: Planting) {
+  for loss in saved.past {
+    (tag, left) = (loss.branch.tag, loss.left)
+    has_stayed = @can_cut(tag, left) and not saved.can_cut(tag, left)
+    if not has_stayed and not @past.has(loss) { @past.push(loss) }
   }
 }
 
@@ -450,6 +475,16 @@ pub fn Planting.start_new_year(edit self, today: Date) {
   }
 
   if not @is_rested(today) { return }
+  @past += @losses().filter(loss => not @past.has(loss))
   @tree = cut.tree_after(@tree, @cuts())
   @made = []
+}
+
+// What this year's cuts have taken, branch by branch.
+fn Planting.losses(self) -> List<Loss> {
+  year_end = @renewal() else return []
+  @tree.branches.filter_map(branch => {
+    latest = try @made.last_where(made => made.cut.takes_or_shortens(@tree, branch.tag))
+    Loss { branch, left: @standing(branch.tag)?.length, on: latest.on, year_end }
+  })
 }

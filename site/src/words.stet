@@ -164,12 +164,19 @@ pub fn delay(leftover: Leftover) -> Text {
   }
 }
 
-pub table flaw(flaw: Flaw) -> Str {
-  :unreadable => "That file couldn’t be read. Try choosing it again."
-  :empty      => "That file is empty."
-  :not_a_copy => "That file isn’t a copy of a tree. Choose one that was made by “Save a copy”."
-  :incomplete => "That copy is damaged, or part of it is missing."
-  :altered    => "That copy has something in it that this page can’t use, such as a measurement that’s out of range. It may have been edited."
+pub fn flaw(flaw: Flaw) -> Text {
+  match flaw {
+    :unreadable => "That file couldn’t be read. Try choosing it again."
+    :empty => "That file is empty."
+    :not_a_copy => "That file isn’t a copy of a tree. Choose one that was made by “Save a copy”."
+    :incomplete => "That copy is damaged, or part of it is missing."
+    :altered => "That copy has something in it that this page can’t use, such as a measurement that’s out of range. It may have been edited."
+    :outdated(missed) => {
+      named = Set.of(missed.sorted()).keys()
+      verb = if named.size == 1 { "was" } else { "were" }
+      "That copy doesn’t know that {tags(named)} {verb} cut in an earlier year. Going back to it would bring back wood that has gone, and the advice would be wrong."
+    }
+  }
 }
 
 const thickest_for_secateurs = 15
