@@ -1,4 +1,4 @@
-import test_tabs { css, open_tab }
+import test_tabs { BrowserTab, css, open_tab }
 import ./steps { make_cuts, open_example_cuts, set_limit }
 
 with test_tabs
@@ -66,4 +66,31 @@ test "with room for either branch of a rub, the advice says what the other would
     css(".why"),
     "Cutting B instead would take 26.7% of the live wood, and leave a lean of 44% west.",
   )
+}
+
+// A killed browser opens with what it had last written out, and the rest comes back a moment later.
+fn reopen_after_crash(tab: BrowserTab, address: Str, written_out: Text?) {
+  latest = tab.stored(:unsent, "garden")
+  tab.store(:unsent, "garden", written_out, is_heard: false)
+  tab.visit(address)
+  tab.store(:unsent, "garden", latest)
+}
+
+test "the designer's link sets the limit after a crash, and the cuts are still there" {
+  tab = open_example_cuts()
+  written_out = if each(true, false) { tab.stored(:unsent, "garden") } else { none }
+  make_cuts(tab, 2)
+  reopen_after_crash(tab, "/?limit=10", written_out)
+  expect tab.is_visible("Your designer’s yearly limit is 10%.")
+  for button in ["The example tree", "Cut"] { tab.click(button) }
+  for _ in 0..2 {
+    expect tab.texts(css(".gauge dd")) == ["6.5%", "8.8%", "10%"]
+    expect tab.texts(css(".checklist .what")) == ["A1 is dead", "F has canker", "H crowds G"]
+    expect tab.count(css(".made")) == 2
+    tab.reload()
+  }
+
+  set_limit(tab, 15)
+  tab.reload()
+  expect tab.is_visible("Limit 15%")
 }
