@@ -94,3 +94,40 @@ test "the designer's link sets the limit after a crash, and the cuts are still t
   tab.reload()
   expect tab.is_visible("Limit 15%")
 }
+
+type Event = set_here | set_elsewhere | link_elsewhere | change_elsewhere | change_here
+
+test "the limit is the last that anyone chose, and no notice of a link gives another" {
+  set_time_limit(120s)
+  tab = open_tab("/?limit=30")
+  is_good = each(true, false)
+  latest = tab.stored(:unsent, "garden")
+  has_crashed = each(true, false)
+  reopen_after_crash(
+    tab,
+    if is_good { "/?limit=10" } else { "/?limit=lots" },
+    if has_crashed { none } else { latest },
+  )
+
+  var chosen = if is_good { 10 } else { 30 }
+  expect tab.has_text(css("body"), if is_good { "limit is 10%." } else { "stays at 30%." })
+  event = each(Event.all)
+  match event {
+    :set_here => set_limit(tab, 15)
+    :set_elsewhere => set_limit(open_tab("/"), 15)
+    :link_elsewhere => _ = open_tab("/?limit=15")
+    :change_elsewhere => open_tab("/").click("Try an example")
+    :change_here => {
+      tab.set_storage_full(true)
+      tab.click("Try an example")
+    }
+  }
+
+  if event is :set_here | :set_elsewhere | :link_elsewhere { chosen = 15 }
+  expect tab.is_visible("Limit {chosen}%")
+  for other in [10, 15, 20, 30].filter(percent => percent != chosen) {
+    for notice in ["limit is {other}%.", "stays at {other}%."] {
+      expect not tab.has_text(css("body"), notice)
+    }
+  }
+}
