@@ -7,23 +7,48 @@ import widgets/toasts
 import ./garden
 import ./limit { Limit }
 
+type Notice = set_to(Limit) | unreadable
+
+// What the page has still to say about the link that opened it.
+var notice: Notice? = none
+
 task follow_link {
   restart on router.query("limit")
 
   given = router.query("limit") else return
   match Limit.of(given.to_int() else -1) {
     some(percent) => {
-      garden.set_limit(percent)
-      toasts.show("Your designer’s yearly limit is {percent}%.", kind: :success)
+      garden.follow_link(percent)
+      @notice = :set_to(percent)
     }
-    none => toasts.show(
-      "That link’s limit couldn’t be read, so it stays at {garden.yearly_limit}%.",
-      kind: :warning,
-    )
+    none => @notice = :unreadable
   }
 
   // Otherwise a reload would undo any later change.
   router.replace("./")
+}
+
+// A toast that has a button goes when its task is stopped, so this one never outlasts its limit.
+task give_notice {
+  restart on @notice, garden.yearly_limit
+
+  match @notice else return {
+    :set_to(percent) if percent == garden.yearly_limit => _ = await toasts.show_with_button(
+      "Your designer’s yearly limit is {percent}%.",
+      "OK",
+      kind: :success,
+      duration: 5s,
+    )
+    :set_to(_) => {}
+    :unreadable => _ = await toasts.show_with_button(
+      "That link’s limit couldn’t be read, so it stays at {garden.yearly_limit}%.",
+      "OK",
+      kind: :warning,
+      duration: 5s,
+    )
+  }
+
+  @notice = none
 }
 
 table character(percent: Limit) -> Str {

@@ -131,3 +131,9 @@ test "the limit is the last that anyone chose, and no notice of a link gives ano
     }
   }
 }
+
+test "the link doesn't hide the loss of a garden that comes back unreadable" {
+  tab = open_tab("/?limit=10")
+  tab.store(:unsent, "garden", "\{")
+  expect tab.is_visible("Limit 10%") and tab.has_text(css("body"), "couldn’t be read")
+}

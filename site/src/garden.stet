@@ -8,14 +8,14 @@ import ./backup { Backup }
 import ./branch { Centimeters }
 import ./cut { Cut }
 import ./limit { Limit }
-import ./orchard { Orchard }
+import ./orchard { Link, Orchard }
 import ./planting { Planting, Recorded }
 import ./tag { Tag }
 
 // Only `:unsent` outlasts a browser that's killed. Earlier versions saved in `:local`, and what
 // they left there stands in until the first change.
 live earlier = storage.slot("garden", Orchard())
-live store = storage.slot("garden", @earlier.value, area: :unsent)
+live store = storage.slot("garden", @earlier.value, area: :unsent, on.outside_change: catch_up())
 
 pub live yearly_limit = @store.value.yearly_limit
 pub live trees = @store.value.trees
@@ -31,6 +31,23 @@ pub live has_lost_save = @was_unreadable or @is_unreadable
 pub fn today() -> Date { locale.local_date(Clock.now()) else time.date(Clock.now()) }
 
 pub fn set_limit(percent: Limit) { @store.change(saved => saved.set_limit(percent)) }
+
+// The designer's link that opened this tab.
+var followed: Link? = none
+
+pub fn follow_link(percent: Limit) {
+  @followed = Link { visit: page.uuid(), percent }
+  catch_up()
+}
+
+// What a crash took comes back a moment after the page opens, in place of the garden that the link
+// has just changed. Another tab's change differs from that in having the link's visit on record.
+fn catch_up() {
+  link = @followed else return
+  if @store.value.has_followed(link) { return }
+  @was_unreadable = @has_lost_save
+  @store.change(saved => saved.follow(link))
+}
 
 // Returns the new tree's id.
 pub fn plant() -> Int { @store.change(saved => saved.plant()) }

@@ -13,19 +13,25 @@ import ./tag { Tag }
 
 pub const example_id = 0
 
+// One opening of a designer's link. No other has the same `visit`.
+pub data Link { visit: Text, percent: Limit }
+
 pub type Orchard {
   pub readonly yearly_limit: Limit = limit.usual,
   pub readonly trees: Map<Int, Planting> = Map(),
   // The id of the tree that has each mark. A tree gets its mark when it's first copied, since ids
   // and names are alike from one garden to the next.
   pub readonly marks: Map<Text, Int> = Map(),
+  // The visits that have set the limit, whatever it's been changed to since.
+  visits: List<Text> = [],
   next_id: Int = 1,
 }
   // The next id is free.
   claim @next_id > example_id and every id, _ in @trees { id < @next_id }
   // A mark goes with its tree, so a fresh example isn't taken for one that was deleted.
   claim every _, id in @marks { @trees.has(id) }
-  claim every pub method except [set_limit] { @yearly_limit == old @yearly_limit }
+  claim every pub method except [set_limit, follow] { @yearly_limit == old @yearly_limit }
+  claim every pub method { @visits.starts_with(old @visits) }
 
 pub Orchard is Json
 
@@ -41,6 +47,18 @@ pub fn Orchard.set_limit(edit self, percent: Limit) {
   claim @yearly_limit == percent and identical(@trees, old @trees)
 
   @yearly_limit = percent
+}
+
+pub fn Orchard.has_followed(self, link: Link) -> Bool { @visits.has(link.visit) }
+
+// Sets the link's limit once, so that following it again can't undo a later choice.
+pub fn Orchard.follow(edit self, link: Link) {
+  claim @has_followed(link) and identical(@trees, old @trees) and identical(@marks, old @marks)
+  claim @yearly_limit == if (old self).has_followed(link) { old @yearly_limit } else { link.percent }
+
+  if @has_followed(link) { return }
+  @yearly_limit = link.percent
+  @visits.push(link.visit)
 }
 
 // Returns the new tree's id.
