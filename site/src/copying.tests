@@ -409,3 +409,24 @@ test "a yes is refused if another tab started the new year while the question wa
   tab.click("Yes, use the copy")
   expect tab.has_text(css(".refusal"), "that H was cut") and all_stored(tab) == before
 }
+
+test "a kept branch that the copy lacks stays kept, whether or not anything has been cut" {
+  set_time_limit(120s)
+  tab = open_example()
+  saved = save_copy(tab)
+  steps.add_side(tab, "C", "Dead")
+  tab.click("Cut")
+  make_cuts(tab, 1)
+  steps.choose(tab, "I’d rather keep C1")
+  is_undone = each(false, true)
+  if is_undone { steps.choose(tab, "Undo cut 1") }
+  set_length(tab, "D", 60)
+
+  go_back(tab, saved)
+  rows = tab.texts(role(:treeitem))
+  expect rows.size == 12 and rows.has("C1 · 65 cm, south-east dead, kept")
+  steps.select(tab, "D")
+  expect tab.has_text(css(".selected"), "125 cm long")
+  expect listed(tab) == lighter_advice and totals(tab)[1] == "11.9%"
+  expect tab.count(css(".made")) == if is_undone { 0 } else { 1 }
+}

@@ -93,3 +93,18 @@ pub fn open_elsewhere(saved: TestFile) -> BrowserTab {
   open_file(phone, saved.body)
   phone
 }
+
+// Adds a side branch with the answers that are offered, apart from its health and any `size`.
+pub fn add_side(tab: BrowserTab, parent: Str, health: Str, size: (Int, Int)? = none) {
+  select(tab, parent)
+  tab.click("Add a side branch")
+  if size is some((thickness, length)) {
+    tab.click("Size")
+    tab.type("Thickness at its base", "{thickness}")
+    tab.type("Length to its tip", "{length}")
+  }
+
+  tab.click("Health")
+  tab.click(health)
+  for button in ["Rubbing", "Save {parent}1"] { tab.click(button) }
+}
