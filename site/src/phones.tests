@@ -6,6 +6,7 @@ import ./branch { Branch, Centimeters }
 import ./cut
 import ./helpers { a, a1, a1a, b, c, stick, tree_of }
 import ./planting { Planting }
+import ./tag { Tag }
 
 type Which = Int where 0 <= it < 2
 type Pick = Int where 0 <= it < 6
@@ -20,8 +21,9 @@ type Step =
 // Several things happen in each season, and then each phone saves a copy.
 data Season { steps: [Step; 3], is_a_year_on: Bool }
 
-// `left` has how much of each branch the cuts that were reported on this phone have left.
-data Phone { planting: Planting, left: Map<Int, Int> = Map() }
+// `reported` has the cuts that were reported on this phone, and `left` what they left of each
+// branch.
+data Phone { planting: Planting, reported: List<Tag> = [], left: Map<Int, Int> = Map() }
 
 data World { phones: List<Phone>, shelf: List<Backup> = [], today: Date, grown: Int = 20 }
 
@@ -57,6 +59,7 @@ fn World.report(edit self, which: Which, pick: Pick, is_whole: Bool) {
   before = phone.standing()
   to = if is_whole { none } else { Centimeters.of(chosen.length - 30) }
   expect phone.planting.report(chosen.tag, 20, today, to: to)
+  phone.reported.push(chosen.tag)
   for was in before {
     length = phone.standing().first_where(it => it.thickness == was.thickness)?.length else 0
     if length < was.length { phone.left[was.thickness] = length }
@@ -76,8 +79,10 @@ fn World.save(edit self) {
 
 fn World.go_back(edit self, which: Which, saved: Backup) {
   today = @today
+  elsewhere = copy @phones[1 - which].reported
   edit phone = @phones[which]
   before = copy phone.planting
+  kept = phone.standing().filter(it => it.is_kept and not elsewhere.any(tag => tag.carries(it.tag)))
   saved.restore_to(edit phone.planting, today) catch _ {
     expect phone.planting == before
 
@@ -87,6 +92,13 @@ fn World.go_back(edit self, which: Which, saved: Backup) {
 
   for now in phone.standing() {
     expect now.length <= (phone.left.get(now.thickness) else 100)
+  }
+
+  // A kept branch that nobody has cut is still kept, and has its own answers or the copy's.
+  for was in kept {
+    now = phone.planting.standing(was.tag) else panic("a kept branch was lost")
+    in_copy = saved.planting.standing(was.tag)
+    expect now.is_kept and (now.thickness == was.thickness or now.thickness == in_copy?.thickness)
   }
 }
 
@@ -100,7 +112,7 @@ fn planted() -> World {
   World { phones: [phone, phone], today: Date.of(2027, 1, 9) else panic("that's a date") }
 }
 
-test "going back to any copy brings back no wood that was cut on that phone" (
+test "going back to any copy brings back no wood that was cut here, and loses no kept branch" (
   seasons: [Season; 5],
 ) {
   var world = planted()
