@@ -45,6 +45,12 @@ pub fn Backup.restore_to(self, edit planting: Planting, today: Date) {
     saved.start_new_year(today)
   }
 
+  // A branch that's kept here may have grown since the copy's cuts, under a tag that they freed.
+  if planting.keeps_any_cut_in(saved) {
+    if planting.made.is_empty() { saved.start_new_year(today) }
+    saved = saved.caught_up_with(planting)
+  }
+
   planting.restore(saved)
 }
 

@@ -172,7 +172,8 @@ test "a copy that never had a cut branch opens, and the cut is still remembered"
 
 test "a copy carries earlier years' cuts to a tree that hadn't heard of them" {
   uncut = Planting("Cox", tree: example.apple)
-  saved = renewed(after_cutting(uncut, f, 0), 11)
+  var saved = renewed(after_cutting(uncut, f, 0), 11)
+  if each(true, false) { saved = with_branch(saved, stick(f, :north, 30)) }
   expect restored(restored(uncut, saved, 11, 11), uncut, 0, 11) fails Flaw.outdated(_)
 
   // If a cut here holds the old F in place, this tree's own copies don't pass it off as a new one.
@@ -193,6 +194,66 @@ test "a cut branch that the copy never had stays, with what it grows from" {
   now = restored(here, saved, 0, 0)
   expect now.tree.branches == [grown[0], grown[1], stick(b, :south, 100)]
   expect now.made == here.made and now.name == "Cox" and now.tree.are_rubbing(a1, b)
+}
+
+test "a kept branch that the copy never had stays, with its rubs and what it grows from" {
+  saved = Planting("Cox", tree: tree_of([stick(b, :south, 100), stick(c, :west, 100)]))
+  grown = [
+    stick(a, :north, 200),
+    stick(a1, :east, 50, is_kept: true),
+    stick(a1a, :east, 20),
+    stick(a2, :west, 50),
+    stick(b, :east, 90),
+    stick(c, :west, 100),
+  ]
+  var here = Planting("Muddle", tree: tree_of(grown, rubs: [(a1, b), (b, c)]))
+  if each(true, false) { here = after_cutting(here, c, 0, to: 50) }
+  now = restored(here, saved, 0, 0)
+  expect now.tree.branches == [grown[0], grown[1], stick(b, :south, 100), grown[5]]
+  expect now.tree.rubbed_by(a1) == [b]
+}
+
+test "a copy's length gives way to a kept side branch beyond it" {
+  sticks = [stick(a, :north, 200), stick(a1, :east, 50, start: 150, is_kept: true)]
+  here = Planting("Cox", tree: tree_of(sticks))
+  short = Planting("Cox", tree: tree_of([stick(a, :north, 100)]))
+  expect restored(here, short, 0, 0).tree == here.tree
+}
+
+test "last year's cuts in a copy don't take a kept branch that has grown since" {
+  (to, grown) = each<(Centimeters?, List<Branch>)>(
+    (none, [stick(f, :north, 30, is_kept: true)]),
+    (45, [stick(f, :south, 90), stick(Tag { ..f, side: 1 }, :east, 30, start: 80, is_kept: true)]),
+  )
+
+  var saved = after_cutting(Planting("Cox", tree: example.apple), f, 0, to: to)
+  var here = renewed(saved, 11)
+  match each("as saved", "forgotten here", "still in its year") {
+    "forgotten here" => here = Planting("Cox", tree: here.tree)
+    "still in its year" => saved = after_cutting(saved, c, 9, to: 100)
+    else => {}
+  }
+
+  for branch in grown { here = with_branch(here, branch) }
+  now = restored(here, saved, 9, 11)
+  expect grown.all(branch => now.standing(branch.tag) == branch)
+  expect now.made == saved.made[1..]
+}
+
+test "a kept branch that another phone has cut is gone, in that year or a later one" {
+  uncut = Planting("Cox", tree: example.apple)
+  pruned = after_cutting(uncut, c, 0)
+  (saved, month) = each((pruned, 0), (pruned, 11), (renewed(pruned, 11), 11))
+  here = with_branch(uncut, stick(helpers.c1, :east, 30, is_kept: true))
+  expect restored(here, saved, month, month).standing(c) is none
+}
+
+test "a shoot that fell in a copy doesn't come back on a new side branch with its parent's tag" {
+  sticks = [stick(a, :north, 100), stick(a1, :east, 50, start: 60), stick(a1a, :east, 20)]
+  uncut = Planting("Cox", tree: tree_of(sticks))
+  shortened = after_cutting(renewed(after_cutting(uncut, a1, 0), 11), a, 11, to: 40)
+  here = with_branch(shortened, stick(a1, :west, 30, start: 40))
+  expect restored(here, after_cutting(uncut, a, 11, to: 40), 11, 11) == here
 }
 
 test "a copy's answers give way where they'd leave a side branch in the air" {

@@ -54,7 +54,8 @@ pub fn Orchard.has_followed(self, link: Link) -> Bool { @visits.has(link.visit) 
 // Sets the link's limit once, so that following it again can't undo a later choice.
 pub fn Orchard.follow(edit self, link: Link) {
   claim @has_followed(link) and identical(@trees, old @trees) and identical(@marks, old @marks)
-  claim @yearly_limit == if (old self).has_followed(link) { old @yearly_limit } else { link.percent }
+  claim @yearly_limit
+    == if (old self).has_followed(link) { old @yearly_limit } else { link.percent }
 
   if @has_followed(link) { return }
   @yearly_limit = link.percent

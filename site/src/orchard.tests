@@ -20,7 +20,7 @@ data Tick {
 }
 
 // How much of a branch was left by a year whose rest began in `month`.
-data Scar { tag: Tag, left: Int, month: Int }
+data Scar { branch: Branch, left: Int, month: Int }
 
 data Model {
   twigs: List<Twig> = [],
@@ -194,7 +194,7 @@ fn Model.renew_by(edit self, month: Int) {
     for twig in @twigs {
       left = @length_of(twig.branch.tag)
       if left < twig.branch.length {
-        @scars.push(Scar { tag: twig.branch.tag, left, month: since })
+        @scars.push(Scar { branch: twig.branch, left, month: since })
       }
     }
 
@@ -213,27 +213,71 @@ fn Model.keep(edit self, tag: Tag, is_kept: Bool) {
   }
 }
 
+// Whether this has the scar of a cut that was made in `month`, or of a later or a deeper one.
+fn Model.knows(self, tag: Tag, left: Int, month: Int) -> Bool {
+  @scars.any(scar => scar.branch.tag == tag and scar.left <= left and month < scar.month + 10)
+}
+
+fn Model.tag_of(self, tick: Tick) -> Tag {
+  @twigs.first_where(twig => twig.number == tick.number)?.branch.tag
+    else panic("it can't be erased")
+}
+
+// Whether this copy's cuts would take one of a tree's twigs.
+fn Model.takes_from(self, tree: Model, twig: Twig) -> Bool {
+  ticks = @ticks.filter_map(tick => Tick { ..tick, number: try tree.find(@tag_of(tick))?.number })
+  Model { ..tree, ticks }.has_fallen(twig)
+}
+
+// Makes history of the cuts that are scars on a tree.
+fn Model.catch_up(edit self, tree: Model) {
+  over = @ticks.filter(tick => tree.knows(@tag_of(tick), tick.to else 0, tick.month))
+  @twigs = Model { ..self, ticks: over }.standing()
+  @rubs.retain(((one, other)) => not over.any(tick => tick.number == one or tick.number == other))
+  @ticks =
+    @ticks.filter(tick => not over.has(tick) and @twigs.any(twig => twig.number == tick.number))
+}
+
 // A copy knows branches only by their tags. Returns false if it's refused.
 fn Model.go_back(edit self, take saved: Model) -> Bool {
   var renewed = copy self
   renewed.renew_by(saved.month)
-  unknown = renewed.scars.filter(scar => not saved.scars.has(scar))
-  if unknown.any(scar => saved.length_of(scar.tag) > scar.left) { return false }
+  unknown = renewed.scars.filter(scar => not saved.knows(scar.branch.tag, scar.left, scar.month))
+  if unknown.any(scar => saved.length_of(scar.branch.tag) > scar.left) { return false }
 
   @renew_by(saved.month)
   if @ticks.first() is some(first) { saved.renew_by(first.month) }
+  if @twigs.any(twig => twig.branch.is_kept and (saved.takes_from(self, twig) or (saved.find(twig.branch.tag) is some(there) and saved.has_fallen(there)))) {
+    if @ticks.is_empty() { saved.renew_by(@month) }
+    saved.catch_up(self)
+  }
+
+  felled = saved.scars.filter(scar => scar.left == 0 and not @knows(scar.branch.tag, 0, scar.month))
+  gone = @standing().filter(twig => felled.any(scar => {
+    (scar.branch.tag, scar.branch.start, scar.branch.direction)
+      == (twig.branch.tag, twig.branch.start, twig.branch.direction)
+  }))
+
   @scars += saved.scars.filter(scar => not @scars.has(scar))
   kept = (@twigs + saved.twigs).filter(twig => twig.branch.is_kept)
-  if @ticks.is_empty() {
+  extra = kept.filter(
+    twig => saved.find(twig.branch.tag) is none
+      and not gone.any(it => @line(twig.number).has(it.number))
+  )
+  staying = @twigs.filter(
+    twig => saved.find(twig.branch.tag) is none
+      and extra.any(it => @line(it.number).has(twig.number))
+  )
+  if @ticks.is_empty() and extra.is_empty() {
     (@twigs, @rubs, @grown) = (saved.twigs, saved.rubs, max(@grown, saved.grown))
   } else {
     for twig in copy @twigs {
-      if saved.find(twig.branch.tag) is none { @erase(twig.branch.tag) }
+      if saved.find(twig.branch.tag) is none and not staying.has(twig) { @erase(twig.branch.tag) }
     }
 
     // This is more rounds than a tree has levels, so the order can't matter.
     for _ in 0..6 {
-      for twig in saved.twigs { @answer_as(saved, twig) }
+      for twig in saved.twigs { @answer_as(saved, twig, staying) }
     }
   }
 
@@ -252,12 +296,16 @@ fn Model.lists_rub(self, one: Tag, other: Tag) -> Bool {
   @rubs.has((first.number, second.number)) or @rubs.has((second.number, first.number))
 }
 
-fn Model.answer_as(edit self, saved: Model, twig: Twig) {
-  if twig.branch.tag.parent() is some(parent) and @find(parent) is none { return }
+fn Model.answer_as(edit self, saved: Model, twig: Twig, staying: [Twig]) {
+  if twig.branch.tag.parent() is some(parent) {
+    here = @find(parent) else return
+    if saved.find(parent) is some(there) and saved.has_fallen(there) and not saved.takes_from(self, here) { return }
+  }
+
   if @refuses(twig.branch) { return }
 
-  // A branch that's been cut keeps its answers, and its rubs are among them.
-  rubbed = @twigs.filter(other => if @has_fallen(other) or @is_ticked(other) {
+  // A branch that's been cut or has to stay keeps its answers, and its rubs are among them.
+  rubbed = @twigs.filter(other => if @has_fallen(other) or @is_ticked(other) or staying.has(other) {
     @lists_rub(twig.branch.tag, other.branch.tag)
   } else {
     saved.lists_rub(twig.branch.tag, other.branch.tag)

@@ -292,13 +292,50 @@ pub fn Planting.has_missed(self, loss: Loss) -> Bool {
     and not @past.any(known => known == loss or known.covers(loss.branch.tag, loss.left, loss.on))
 }
 
+// Whether a copy shows that a branch here fell in an earlier year, unheard of. A branch that starts
+// elsewhere or points another way only shares its tag with the one that fell.
+pub fn Planting.has_fallen_in(self, saved: Planting, tag: Tag) -> Bool {
+  saved.past.any(loss => {
+    loss.left is none
+      and loss.branch.tag.carries(tag)
+      and @has_missed(loss)
+      and @tree.get(loss.branch.tag) is some(here)
+      and (here.start, here.direction) == (loss.branch.start, loss.branch.direction)
+  })
+}
+
+// Whether a copy's cuts would take a branch that's kept here, where it starts in either tree.
+pub fn Planting.keeps_any_cut_in(self, saved: Planting) -> Bool {
+  @tree.branches.any(branch => {
+    branch.is_kept
+      and (is_gone(@tree, branch.tag, saved.cuts()) or is_gone(saved.tree, branch.tag, saved.cuts()))
+  })
+}
+
+// This tree, once the cuts that are already in another's past have been taken off it for good.
+pub fn Planting.caught_up_with(self, other: Planting) -> Planting {
+  over = @made.filter(
+    made => other.past.any(loss => loss.covers(made.cut.tag, made.cut.to, made.on))
+  )
+  tree = cut.tree_after(@tree, over.map(made => made.cut))
+  Planting { ..self, tree, made: @made.filter(made => not over.has(made) and tree.has(made.cut.tag)) }
+}
+
 // Goes back to a copy of this tree from the same year. A cut is a fact wherever it was recorded, so
 // the cuts here stay, and the copy's others follow them. A branch that either keeps is kept.
 pub fn Planting.restore(edit self, saved: Planting) {
   claim @name == saved.name
 
-  // With nothing cut here, every branch has the copy's answers.
-  claim if (old @made).is_empty() { has_same_answers(saved.tree, @tree) }
+  // With nothing cut here, and nothing kept that the copy lacks, every branch has its answers.
+  spec has_all_kept = every was in old @tree.branches { saved.tree.has(was.tag) or not was.is_kept }
+  claim if (old @made).is_empty() and has_all_kept { has_same_answers(saved.tree, @tree) }
+
+  // The harm is a kept branch that's lost. One that the copy lacks stays just as it is.
+  claim every was in old @tree.branches {
+    if was.is_kept and not (old self).has_fallen_in(saved, was.tag) {
+      if saved.tree.has(was.tag) { @tree.has(was.tag) } else { @tree.branches.has(was) }
+    }
+  }
 
   // The harm is a cut that's forgotten, so no wood that the copy has cut is left standing.
   claim every made in saved.made { not @can_cut(made.cut.tag, made.cut.to) }
@@ -315,7 +352,15 @@ pub fn Planting.restore(edit self, saved: Planting) {
   }
 
   kept = (@tree.branches + saved.tree.branches).filter(branch => branch.is_kept)
-  if @made.is_empty() { @tree = saved.tree } else { @answer_as(saved.tree) }
+  extra = kept
+    .map(branch => branch.tag)
+    .filter(tag => not saved.tree.has(tag) and not @has_fallen_in(saved, tag))
+  if @made.is_empty() and extra.is_empty() {
+    @tree = saved.tree
+  } else {
+    @answer_as(saved, extra)
+  }
+
   @keep_all(kept)
   @count_all(saved.made)
   @learn_from(saved)
@@ -337,14 +382,18 @@ spec fn has_same_answers(one: Tree, other: Tree) -> Bool {
     }
 }
 
-// Erases and describes branches to match `wanted`, as far as this year's cuts allow.
-fn Planting.answer_as(edit self, wanted: Tree) {
+// Erases and describes branches to match a copy, as far as this year's cuts allow. The `extra`
+// branches stay, with their rubs and all that they grow from.
+fn Planting.answer_as(edit self, saved: Planting, extra: [Tag]) {
   claim @made == old @made and removed(@tree, @cuts()) == removed(old @tree, @cuts())
 
-  for tag in @tree.branches.map(branch => branch.tag) {
+  (wanted, cuts) = (saved.tree, saved.cuts())
+  unwanted = @tree.branches.map(branch => branch.tag).filter(tag => not wanted.has(tag))
+  staying = unwanted.filter(tag => extra.any(other => tag.carries(other)))
+  for tag in unwanted {
     invariant @made == old @made and removed(@tree, @cuts()) == removed(old @tree, @cuts())
 
-    if not wanted.has(tag) { @erase(tag) }
+    if not staying.has(tag) { @erase(tag) }
   }
 
   // A new branch needs its parent to go first, and a shorter one needs its side branches to.
@@ -352,8 +401,12 @@ fn Planting.answer_as(edit self, wanted: Tree) {
   for branch in outward + outward.reversed() {
     invariant @made == old @made and removed(@tree, @cuts()) == removed(old @tree, @cuts())
 
+    // A shoot that fell in the copy would come back if its side branch starts short of the cut here.
+    if branch.tag.parent() is some(parent) and is_gone(wanted, parent, cuts) and not is_gone(@tree, parent, cuts) { continue }
+
     rubs = wanted.rubbed_by(branch.tag).filter(other => not @is_cut(other))
-    _ = @describe(branch, rubs + @tree.rubbed_by(branch.tag).filter(other => @is_cut(other)))
+    fixed = @tree.rubbed_by(branch.tag).filter(other => @is_cut(other) or staying.has(other))
+    _ = @describe(branch, rubs + fixed)
   }
 }
 
@@ -385,13 +438,15 @@ fn Planting.count_all(edit self, others: [Made]) {
   }
 }
 
-// Takes on a copy's earlier years. A loss is left out if its wood had to stay here, since the
-// record would then pass that wood off as new.
+// Takes on a copy's earlier years. A loss is left out if its wood had to stay here with its own
+// answers, since the record would then pass that wood off as new.
 fn Planting.learn_from(edit self, saved: Planting) {
   for loss in saved.past {
-    (tag, left) = (loss.branch.tag, loss.left)
-    has_stayed = @can_cut(tag, left) and not saved.can_cut(tag, left)
-    if not has_stayed and not @past.has(loss) { @past.push(loss) }
+    tag = loss.branch.tag
+    is_as_saved = @tree.get(tag) is some(here)
+      and saved.tree.get(tag) is some(there)
+      and here == Branch { ..there, is_kept: here.is_kept }
+    if (is_as_saved or not @can_cut(tag, loss.left)) and not @past.has(loss) { @past.push(loss) }
   }
 }
 
