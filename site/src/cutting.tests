@@ -127,3 +127,25 @@ test "each tag hangs from its own branch's tip, and each number from its cut" {
       == "translate({pointer.cut('L').1 else "nowhere"})"
   }
 }
+
+// G1 has 32,400 of live wood, which makes 787,300 in all, and G has 30,685.
+fn open_with_cankered_g1(split_at: Int) -> BrowserTab {
+  tab = steps.open_example()
+  steps.damage(tab, "G", "Split or torn", split_at)
+  steps.add_side(tab, "G", "Cankered", size: (18, 100))
+  tab.click("Cut")
+  tab
+}
+
+test "a split doesn't take the room of canker that's on another split branch" {
+  tab = open_with_cankered_g1(0)
+  steps.damage(tab, "C", "Split or torn", 0)
+  steps.add_side(tab, "C", "Dead")
+  tab.click("Cut")
+  expect listed(tab)
+    == ["A1 is dead", "F has canker", "G is split or torn", "C1 is dead", "A2 shoots straight up"]
+  expect totals(tab)[1] == "17.1%"
+  tab.click("Result")
+  expect tab.has_text(css(".now li", showing: "G is split"), "8.0% of the live wood, including G1")
+  expect tab.texts(css(".next-winter strong")).has("C is split or torn")
+}
