@@ -1,5 +1,6 @@
 import time
 import ./branch { Branch }
+import ./compass
 import ./helpers { a, a1, a1a, a2, b, b1, c, c1, d, e, f, stick, tree_of }
 import ./outlook
 import ./planting { Planting }
@@ -320,4 +321,60 @@ test "crowding a shortened branch doesn't tip the scales for another fault" {
   expect cuts_for(with_frame(pair), 20) == [(e, :crowding(a))]
   made = [helpers.own(a, 95)]
   expect advise(with_frame(pair), 20, made: made).cuts == made
+}
+
+table place_in_readme(reason: Reason, is_stage: Bool) -> Int {
+  _         | true => 3
+  :dead     | _    => 0
+  :cankered | _    => 1
+  :broken   | _    => 2
+  _         | _    => 4
+}
+
+// Every branch is damaged or nearly, and of a like size, so the limit is tight and lean hardly
+// counts.
+data Ailing { healths: [branch.Health; 10], lengths: [Length; 10], places: [helpers.Slot; 10] }
+
+type Length = Int where 20 <= it <= 120
+
+fn Ailing.tree(self) -> Tree {
+  tree_of(
+    List.filled_by(
+      10,
+      at => stick(
+        helpers.sketch_tags[at],
+        compass.Direction.all[at * 3 % 8],
+        @lengths[at],
+        health: @healths[at],
+        start: 20,
+        damage_at: if @places[at] < 5 { 0 } else { @lengths[at] * @places[at] / 10 },
+      ),
+    )
+  )
+}
+
+fn expect_the_order(plan: Plan) {
+  at_the_end = Survey(plan)
+  for fault in at_the_end.open {
+    place = place_in_readme(fault.reason, false)
+    if place > 1 or at_the_end.hold(fault) != :over_limit { continue }
+
+    // Without the cuts for later faults, it would have to wait all the same. Any wood that fell
+    // with them and is as urgent as this is still counted.
+    later = plan.cuts.filter(next => place_in_readme(next.reason, next.is_stage) > place)
+    as_urgent = Survey(Plan(plan.tree, plan.limit)).open.filter(other => {
+      place_in_readme(other.reason, false) <= place and cut.is_gone(plan.tree, other.tag, later)
+    })
+
+    rest = plan.cuts.filter(next => not later.has(next)) + as_urgent
+    expect Survey(Plan(plan.tree, plan.limit, made: rest)).hold(fault) is not none
+  }
+}
+
+test "on any tree, no canker or dead branch waits because a later fault took its room" (
+  sketch: helpers.Sketch,
+  ailing: Ailing,
+  limit: Limit,
+) {
+  for tree in [sketch.tree(), ailing.tree()] { expect_the_order(advise(tree, limit)) }
 }
