@@ -247,7 +247,11 @@ fn Model.go_back(edit self, take saved: Model) -> Bool {
 
   @renew_by(saved.month)
   if @ticks.first() is some(first) { saved.renew_by(first.month) }
-  if @twigs.any(twig => twig.branch.is_kept and (saved.takes_from(self, twig) or (saved.find(twig.branch.tag) is some(there) and saved.has_fallen(there)))) {
+  if @twigs.any(
+    twig => twig.branch.is_kept
+      and (saved.takes_from(self, twig)
+        or (saved.find(twig.branch.tag) is some(there) and saved.has_fallen(there)))
+  ) {
     if @ticks.is_empty() { saved.renew_by(@month) }
     saved.catch_up(self)
   }
@@ -299,7 +303,11 @@ fn Model.lists_rub(self, one: Tag, other: Tag) -> Bool {
 fn Model.answer_as(edit self, saved: Model, twig: Twig, staying: [Twig]) {
   if twig.branch.tag.parent() is some(parent) {
     here = @find(parent) else return
-    if saved.find(parent) is some(there) and saved.has_fallen(there) and not saved.takes_from(self, here) { return }
+    if saved.find(parent) is some(there)
+        and saved.has_fallen(there)
+        and not saved.takes_from(self, here) {
+      return
+    }
   }
 
   if @refuses(twig.branch) { return }

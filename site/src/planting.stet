@@ -308,17 +308,21 @@ pub fn Planting.has_fallen_in(self, saved: Planting, tag: Tag) -> Bool {
 pub fn Planting.keeps_any_cut_in(self, saved: Planting) -> Bool {
   @tree.branches.any(branch => {
     branch.is_kept
-      and (is_gone(@tree, branch.tag, saved.cuts()) or is_gone(saved.tree, branch.tag, saved.cuts()))
+      and (is_gone(@tree, branch.tag, saved.cuts())
+        or is_gone(saved.tree, branch.tag, saved.cuts()))
   })
 }
 
 // This tree, once the cuts that are already in another's past have been taken off it for good.
-pub fn Planting.caught_up_with(self, other: Planting) -> Planting {
-  over = @made.filter(
-    made => other.past.any(loss => loss.covers(made.cut.tag, made.cut.to, made.on))
-  )
+pub fn Planting.caught_up_with(take self, other: Planting) -> Planting {
+  over =
+    @made.filter(made => other.past.any(loss => loss.covers(made.cut.tag, made.cut.to, made.on)))
   tree = cut.tree_after(@tree, over.map(made => made.cut))
-  Planting { ..self, tree, made: @made.filter(made => not over.has(made) and tree.has(made.cut.tag)) }
+  Planting {
+    ..self,
+    tree,
+    made: @made.filter(made => not over.has(made) and tree.has(made.cut.tag)),
+  }
 }
 
 // Goes back to a copy of this tree from the same year. A cut is a fact wherever it was recorded, so
@@ -355,11 +359,7 @@ pub fn Planting.restore(edit self, saved: Planting) {
   extra = kept
     .map(branch => branch.tag)
     .filter(tag => not saved.tree.has(tag) and not @has_fallen_in(saved, tag))
-  if @made.is_empty() and extra.is_empty() {
-    @tree = saved.tree
-  } else {
-    @answer_as(saved, extra)
-  }
+  if @made.is_empty() and extra.is_empty() { @tree = saved.tree } else { @answer_as(saved, extra) }
 
   @keep_all(kept)
   @count_all(saved.made)
@@ -401,8 +401,13 @@ fn Planting.answer_as(edit self, saved: Planting, extra: [Tag]) {
   for branch in outward + outward.reversed() {
     invariant @made == old @made and removed(@tree, @cuts()) == removed(old @tree, @cuts())
 
-    // A shoot that fell in the copy would come back if its side branch starts short of the cut here.
-    if branch.tag.parent() is some(parent) and is_gone(wanted, parent, cuts) and not is_gone(@tree, parent, cuts) { continue }
+    // A shoot that fell in the copy would come back if its side branch starts short of the cut
+    // here.
+    if branch.tag.parent() is some(parent)
+        and is_gone(wanted, parent, cuts)
+        and not is_gone(@tree, parent, cuts) {
+      continue
+    }
 
     rubs = wanted.rubbed_by(branch.tag).filter(other => not @is_cut(other))
     fixed = @tree.rubbed_by(branch.tag).filter(other => @is_cut(other) or staying.has(other))
