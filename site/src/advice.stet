@@ -73,15 +73,42 @@ pub fn advise(tree: Tree, limit: Limit, made: [Cut] = []) -> Plan {
 }
 
 fn Survey.best_cut(self) -> Cut? {
+  // The cuts that are waiting to fall with another. No later turn may take their room.
+  var waiting = List<Cut>()
+
   // Only the most urgent faults that can be cured need to be compared.
   for urgency in 0..=turn(:upright) {
     due = @open.filter(fault => turn(fault.reason) == urgency)
     ranked = due.map(fault => ((-@worth(fault), @wood(fault)), fault)).sorted_by(it => it.0)
-    if ranked.first_where(it => @is_ready(it.1)) is some((_, best)) { return best }
-    if urgency == turn(:broken) and @first_stage() is some(stage) { return stage }
+    earlier = copy waiting
+    for (_, fault) in ranked {
+      if @hold(fault) is not none or not @has_room(fault, beside: earlier) { continue }
+      if not @is_about_to_fall(fault) and not @tips_against(fault, earlier) { return fault }
+      if @wood(fault) > 0 and @has_room(fault, beside: waiting) { waiting.push(fault) }
+    }
+
+    if urgency == turn(:broken) {
+      // There's no room for what it was to fall with, so it goes alone.
+      if waiting.first() is some(alone) { return alone }
+      if @first_stage() is some(stage) { return stage }
+    }
   }
 
   none
+}
+
+// Whether a cut that's allowed by itself is still within the limit with some others.
+fn Survey.has_room(self, next: Cut, beside: [Cut]) -> Bool {
+  if beside.is_empty() { return true }
+  wood = cut.live_wood_gone(@plan.tree, @plan.cuts + beside + [next])
+  is_within(wood, @plan.tree.live_wood(), @plan.limit)
+}
+
+// Whether `next` would leave the tree so uneven that a waiting cut is no longer worth making.
+fn Survey.tips_against(self, next: Cut, waiting: [Cut]) -> Bool {
+  if waiting.is_empty() { return false }
+  after = Survey(Plan(@plan.tree, @plan.limit, made: @plan.cuts + [next]))
+  waiting.any(other => after.left.has(other.tag) and after.worth(other) <= 0)
 }
 
 // Canker comes first, and then the order of the tags.
@@ -115,8 +142,8 @@ fn Survey.stage_toward(self, full: Cut) -> Cut? {
 }
 
 // There's no point in cutting a shoot from damaged wood that's about to come off.
-fn Survey.is_ready(self, fault: Cut) -> Bool {
-  @hold(fault) is none and not @open.any(other => {
+fn Survey.is_about_to_fall(self, fault: Cut) -> Bool {
+  @open.any(other => {
     other.reason.is_damage()
       and other.tag != fault.tag
       and other.takes(@left, fault.tag)

@@ -323,6 +323,31 @@ test "crowding a shortened branch doesn't tip the scales for another fault" {
   expect advise(with_frame(pair), 20, made: made).cuts == made
 }
 
+test "canker on split wood goes with it if that leaves the other canker its room, or else alone" {
+  // Of 1,000 cm, each split branch is 40, and the canker on it is 60.
+  pairs = [
+    stick(a1, :north, 40, health: :broken),
+    stick(a1a, :north, 60, health: :cankered),
+    stick(b1, :east, 40, health: :broken),
+    stick(Tag { ..b1, shoot: 1 }, :east, 60, health: :cankered),
+  ]
+  reasons = [12, 16, 20].map(limit => cuts_for(with_frame(pairs), limit).map(cut => cut.1))
+  expect reasons == [[:cankered, :cankered], [:broken, :cankered], [:broken, :broken]]
+}
+
+test "a later cut doesn't tip the balance against one that's waiting to fall with another" {
+  // Without C, taking A1 and its live shoot would cost as much in wood and lean as it cures.
+  (shoot, opposite) = each<(Length, Length)>((61, 66), (59, 61))
+  tree = Ailing {
+    healths: [:broken, :dead, :sound, :dead, :sound, :sound, :cankered, :dead, :dead, :dead],
+    lengths: [20, 20, shoot, 20, opposite, 20, 20, 20, 20, 20],
+    places: [0; 10],
+  }.tree()
+
+  left = advise(tree, 44).remaining()
+  expect not left.has(a1) and not left.has(c)
+}
+
 table place_in_readme(reason: Reason, is_stage: Bool) -> Int {
   _         | true => 3
   :dead     | _    => 0
@@ -367,7 +392,9 @@ fn expect_the_order(plan: Plan) {
     })
 
     rest = plan.cuts.filter(next => not later.has(next)) + as_urgent
-    expect Survey(Plan(plan.tree, plan.limit, made: rest)).hold(fault) is not none
+    without = Survey(Plan(plan.tree, plan.limit, made: rest))
+    cure = without.open.first_where(it => it.tag == fault.tag) else panic("it's still damaged")
+    expect without.hold(cure) is not none
   }
 }
 
