@@ -149,3 +149,45 @@ test "a split doesn't take the room of canker that's on another split branch" {
   expect tab.has_text(css(".now li", showing: "G is split"), "8.0% of the live wood, including G1")
   expect tab.texts(css(".next-winter strong")).has("C is split or torn")
 }
+
+const hygiene = "Disinfect the blade afterward, and don’t compost the wood."
+
+test "a cut that takes canker with it names it on Cut and Result, and calls for a clean blade" {
+  (split_at, order, total) = each((0, "Take off G.", "17.1%"), (50, "Shorten G to 35 cm.", "15.5%"))
+  tab = open_with_cankered_g1(split_at)
+  expect listed(tab).map(title => title.cut(' ').0) == ["A1", "F", "G", "A2"]
+  expect totals(tab)[1] == total
+  make_cuts(tab, 2)
+  expect tab.is_visible("{order} It is split or torn.")
+  expect tab.has_text(css(".advice"), "G1 has canker") and tab.has_text(css(".advice"), hygiene)
+
+  // It's still said once the cut has been made.
+  for _ in 0..2 {
+    tab.click("Result")
+    expect tab.has_text(css(".now li", showing: "G is split"), "G1 has canker")
+    tab.click("Cut")
+    make_cuts(tab, 1)
+  }
+}
+
+test "a cut that leaves canker to another gives no warning" {
+  tab = open_with_cankered_g1(70)
+  expect listed(tab)[1..4].sorted()
+    == ["F has canker", "G is split or torn: shorten to 55 cm", "G1 has canker"]
+  expect totals(tab)[1] == "14.6%"
+  make_cuts(tab, 1)
+  for _ in 0..2 {
+    expect tab.has_text(css(".advice"), hygiene)
+    make_cuts(tab, 1)
+  }
+
+  expect tab.is_visible("Shorten G to 55 cm. It is split or torn.")
+  expect not tab.has_text(css(".advice"), "canker") and not tab.has_text(css(".advice"), hygiene)
+}
+
+test "next winter's list names canker that's to fall with another cut" {
+  tab = open_with_cankered_g1(0)
+  steps.report(tab, "A")
+  tab.click("Result")
+  expect tab.has_text(css(".next-winter li", showing: "G is split"), "G1 has canker")
+}
