@@ -1,4 +1,7 @@
+import ./advice
 import ./helpers { a, stick }
+import ./limit { Limit }
+import ./tree { Tree }
 
 fn method_for(thickness: branch.Millimeters, reason: Reason = :dead) -> Text {
   method(Branch { ..stick(a, :north, 100), thickness }, Cut { tag: a, reason })
@@ -35,4 +38,20 @@ test "a stage says whether any damage stays" {
     [60, 65].map(to => stage(split, Cut { tag: a, reason: :broken, to, is_stage: true }) else "")
   expect said.map(text => text.contains("damage stays")) == [false, true]
   expect said.all(text => text.starts_with("This is a stage"))
+}
+
+fn cankered_length(tree: Tree) -> Int {
+  tree.branches.filter(it => it.health == :cankered).sum(it => it.length - it.damage_at)
+}
+
+test "on any tree, an advised cut calls for a clean blade just if it lessens the cankered wood" (
+  sketch: helpers.Sketch,
+  limit: Limit,
+) {
+  plan = advice.advise(sketch.tree(), limit)
+  for at, step in explanation.steps(plan) {
+    before = cut.tree_after(plan.tree, plan.cuts[..at])
+    is_cankered = cankered_length(cut.tree_after(before, [step.cut])) < cankered_length(before)
+    expect method(step.branch, step.cut).contains("Disinfect") == is_cankered
+  }
 }
