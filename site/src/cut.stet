@@ -209,6 +209,21 @@ pub fn falling(tree: Tree, earlier: [Cut], next: Cut) -> List<Branch> {
   )
 }
 
+// The branches that lose cankered wood to `next`, whatever its reason is.
+pub fn canker_falling(tree: Tree, earlier: [Cut], next: Cut) -> List<Tag> {
+  claim every branch in tree.branches {
+    has_canker = branch.health == :cankered and branch.damage_at < shortest(branch, earlier)
+    result.has(branch.tag) == (has_canker and beyond(tree, branch, earlier, next) > 0)
+  }
+
+  cankered = tree.branches.filter(branch => {
+    branch.shortened(length_left(branch, earlier)).health == :cankered
+      and live_wood_beyond(tree, branch, earlier, next) > 0
+  })
+
+  cankered.map(branch => branch.tag).sorted()
+}
+
 pub fn live_wood_falling(tree: Tree, earlier: [Cut], next: Cut) -> Int {
   // Each cut adds just its own wood to the total, whatever was cut before.
   claim removed(tree, earlier + [next]) == removed(tree, earlier) + result

@@ -102,6 +102,7 @@ view NextCut(step: Step, count: Int, on.choose: Choice) {
     if words.stage(step.branch, step.cut) is some(stage) { " {stage}" }
     if step.alternative is some(other) { " {words.why_not(other)}" }
   </p>
+  if words.canker(step.cut, step.cankered) is some(canker) { <p><strong>{canker}</strong></p> }
   <dl>
     <dt>"Takes"</dt>
     <dd>
@@ -111,7 +112,7 @@ view NextCut(step: Step, count: Int, on.choose: Choice) {
     <dt>"Lean"</dt>
     <dd>{words.change_of_lean(step.lean_before, step.lean_after)}</dd>
     <dt>"How"</dt>
-    <dd>{words.method(step.branch, step.cut)}</dd>
+    <dd>{words.method(step.branch, step.cut, step.cankered)}</dd>
   </dl>
   <div class="row">
     <button class="primary" on.click={on.choose(:make(step.cut))}>

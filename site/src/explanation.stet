@@ -17,6 +17,8 @@ pub data Step {
   is_made: Bool,
   // The side branches that fall with it, and that no earlier cut has taken.
   carried: List<Tag>,
+  // The branches whose canker it takes, which may include its own.
+  cankered: List<Tag>,
   // The branches whose rubs with it a shortening ends, and that may touch it still.
   parted: List<Tag>,
   share: Int,
@@ -37,6 +39,7 @@ pub fn step(plan: Plan, at: Size) -> Step {
     branch: plan.tree.get(next.tag) else panic("a branch that has been cut can't be erased"),
     is_made: at < plan.made_count,
     carried: fallen.filter(tag => tag != next.tag).sorted(),
+    cankered: cut.canker_falling(plan.tree, before.cuts, next),
     parted: parted(plan, at),
     share: share_of(before, next),
     lean_before: balance.lean(plan.tree, before.cuts),

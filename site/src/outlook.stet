@@ -3,13 +3,15 @@ import ./advice { Hold, Survey }
 import ./cut { Cut, is_cut, removed, whole }
 import ./explanation
 import ./plan { Plan, leaves_sound_wood }
+import ./tag { Tag }
 
 pub type Delay =
   | held(Hold)
   // It's over the limit all by itself, so waiting won't help.
   | too_large
 
-pub data Leftover { fault: Cut, delay: Delay }
+// For one of next winter's cuts, `cankered` has the branches whose canker it would take.
+pub data Leftover { fault: Cut, delay: Delay, cankered: List<Tag> = [] }
 
 // `next_winter` has the cuts that a fresh limit would allow if the tree didn't grow, each with why
 // it isn't made now. `watch` has the faults that even those would leave, and why they would.
@@ -33,6 +35,11 @@ pub fn after(plan: Plan) -> Outlook {
     every branch in left.branches {
       if branch.is_kept { not it.fault.takes_or_shortens(left, branch.tag) }
     }
+  }
+
+  // Each lists all the canker that it takes.
+  claim every at, it in result.next_winter {
+    it.cankered == cut.canker_falling(left, result.next_cuts()[..at], it.fault)
   }
 
   claim every it in result.next_winter { leaves_sound_wood(left, it.fault) }
@@ -75,7 +82,11 @@ pub fn after(plan: Plan) -> Outlook {
 
   (now, later) = (Survey(plan), Survey(following))
   outlook = Outlook {
-    next_winter: following.cuts.map(fault => Leftover { fault, delay: :held(hold_on(now, fault)) }),
+    next_winter: List.filled_by(following.cuts.size, at => Leftover {
+      fault: following.cuts[at],
+      delay: :held(hold_on(now, following.cuts[at])),
+      cankered: cut.canker_falling(following.tree, following.cuts[..at], following.cuts[at]),
+    }),
     watch: once_each(later.open.map(fault => Leftover { fault, delay: delay_of(later, fault) })),
   }
 

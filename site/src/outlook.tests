@@ -161,7 +161,8 @@ test "a cut that waits for the limit can be too large for the smaller tree, and 
     25,
   )
   stage = Cut { tag: a, reason: :cankered, to: 20, is_stage: true }
-  expect outlook.next_winter == [Leftover { fault: stage, delay: :held(:over_limit) }]
+  expect outlook.next_winter
+    == [Leftover { fault: stage, delay: :held(:over_limit), cankered: [a] }]
 }
 
 test "a branch that crowds a shortened one waits a winter, whether or not they rubbed" {

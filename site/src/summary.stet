@@ -110,6 +110,7 @@ view Entry(step: explanation.Step) {
         if not step.carried.is_empty() { ", including {words.tags(step.carried)}" }
         "."
       </p>
+      if words.canker(step.cut, step.cankered) is some(canker) { <p>{canker}</p> }
       if words.point(step.cut) is some(point) { <p class="point">{point}</p> }
       if words.stage(step.branch, step.cut) is some(stage) { <p class="stage">{stage}</p> }
       if not step.parted.is_empty() {
@@ -132,6 +133,7 @@ view Leftovers(leftovers: List<Leftover>, is_due: Bool = false) {
             if is_due { {words.chore(leftover)} } else { {words.finding(leftover.fault)} }
           </strong>
           <p class="muted">{words.delay(leftover)}</p>
+          if words.canker(leftover.fault, leftover.cankered) is some(canker) { <p>{canker}</p> }
         </div>
       </li>
     }

@@ -94,6 +94,13 @@ pub fn point(cut: Cut) -> Text? {
   "Leave {to} cm, and cut just beyond {cut.back_to?.label() else "an outward bud"}."
 }
 
+// Names the canker that an advised cut takes, unless its reason has done so.
+pub fn canker(cut: Cut, cankered: [Tag]) -> Text? {
+  unnamed = cankered.filter(tag => tag != cut.tag or cut.reason != :cankered)
+  if unnamed.is_empty() or cut.reason == :own { return none }
+  "{tags(unnamed)} {if unnamed.size == 1 { "has" } else { "have" }} canker, which comes off with this cut."
+}
+
 pub fn stage(branch: Branch, cut: Cut) -> Text? {
   if not cut.is_stage { return none }
   rest = if (try cut.to) > branch.damage_at {
@@ -182,7 +189,7 @@ pub fn flaw(flaw: Flaw) -> Text {
 const thickest_for_secateurs = 15
 const thickest_for_loppers = 30
 
-pub fn method(branch: Branch, cut: Cut) -> Text {
+pub fn method(branch: Branch, cut: Cut, cankered: [Tag]) -> Text {
   tool = if branch.thickness <= thickest_for_secateurs {
     "Use secateurs."
   } else if branch.thickness <= thickest_for_loppers {
@@ -193,10 +200,10 @@ pub fn method(branch: Branch, cut: Cut) -> Text {
     "Use a pruning saw. Take off most of its length first, so that its weight can’t tear the bark."
   }
 
-  hygiene = if cut.reason == :cankered {
-    " Disinfect the blade afterward, and don’t compost the wood."
-  } else {
+  hygiene = if cankered.is_empty() {
     ""
+  } else {
+    " Disinfect the blade afterward, and don’t compost the wood."
   }
 
   place = point(cut) else "Cut just outside the swollen collar at its base, and leave no stub."
