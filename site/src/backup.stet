@@ -38,6 +38,27 @@ pub fn Backup.restore_to(self, edit planting: Planting, today: Date) {
       and wood_cut(planting.tree, planting.made) >= wood_cut(before.tree, before.made)
   }
 
+  // A copy that's refused changes nothing, and one that has missed a cut is always refused.
+  claim if fails { identical(planting, before) }
+  claim if succeeds {
+    every loss in before.past { not @planting.has_missed(loss) }
+  }
+
+  // So is one that has missed a cut which going back would make history.
+  claim if succeeds and not planting.made.starts_with(before.made) {
+    every branch in before.tree.branches {
+      if before.is_cut(branch.tag)
+          and @planting.can_cut(branch.tag, before.standing(branch.tag)?.length) {
+        any known in @planting.past { known.branch.tag == branch.tag }
+      }
+    }
+  }
+
+  // If the copy isn't from a later year than this year's cuts, no other is refused.
+  claim if fails and not before.is_year_over(@saved_on) {
+    any loss in before.past { @planting.has_missed(loss) }
+  }
+
   @check_against(planting, today)
   var saved = copy @planting
   if planting.is_rested(@saved_on) { planting.start_new_year(today) }

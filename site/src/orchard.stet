@@ -142,6 +142,10 @@ pub fn Orchard.restore(edit self, saved: Backup, today: Date) -> Int? {
     @trees.get(id) is some(now) and (was.is_year_over(today) or now.made.starts_with(was.made))
   }
 
+  claim if succeeds and result is some(id) and (old @trees).get(id) is some(was) {
+    every loss in was.past { not saved.planting.has_missed(loss) }
+  }
+
   id = try @marks.get(saved.mark)
   if edit @trees.get(id) is some(planting) { saved.restore_to(edit planting, today) }
   id

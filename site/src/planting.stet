@@ -288,6 +288,14 @@ pub fn Planting.erase(edit self, tag: Tag) {
 
 // Whether this tree has the wood of a loss standing, and no record by which it could be new wood.
 pub fn Planting.has_missed(self, loss: Loss) -> Bool {
+  spec is_known = any known in @past {
+    known.branch.tag == loss.branch.tag
+      and (known.left else 0) <= (loss.left else 0)
+      and (known == loss or loss.on < known.year_end)
+  }
+
+  claim result == (@can_cut(loss.branch.tag, loss.left) and not is_known)
+
   @can_cut(loss.branch.tag, loss.left)
     and not @past.any(known => known == loss or known.covers(loss.branch.tag, loss.left, loss.on))
 }
@@ -386,12 +394,14 @@ spec fn has_same_answers(one: Tree, other: Tree) -> Bool {
 // branches stay, with their rubs and all that they grow from.
 fn Planting.answer_as(edit self, saved: Planting, extra: [Tag]) {
   claim @made == old @made and removed(@tree, @cuts()) == removed(old @tree, @cuts())
+  claim are_held(old @tree, @tree, saved.tree, extra)
 
   (wanted, cuts) = (saved.tree, saved.cuts())
   unwanted = @tree.branches.map(branch => branch.tag).filter(tag => not wanted.has(tag))
   staying = unwanted.filter(tag => extra.any(other => tag.carries(other)))
   for tag in unwanted {
     invariant @made == old @made and removed(@tree, @cuts()) == removed(old @tree, @cuts())
+    invariant are_held(old @tree, @tree, wanted, extra)
 
     if not staying.has(tag) { @erase(tag) }
   }
@@ -400,9 +410,9 @@ fn Planting.answer_as(edit self, saved: Planting, extra: [Tag]) {
   outward = wanted.branches.sorted_by(branch => branch.tag)
   for branch in outward + outward.reversed() {
     invariant @made == old @made and removed(@tree, @cuts()) == removed(old @tree, @cuts())
+    invariant are_held(old @tree, @tree, wanted, extra)
 
-    // A shoot that fell in the copy would come back if its side branch starts short of the cut
-    // here.
+    // A shoot that fell in the copy would come back on a side branch that its cuts miss here.
     if branch.tag.parent() is some(parent)
         and is_gone(wanted, parent, cuts)
         and not is_gone(@tree, parent, cuts) {
@@ -415,15 +425,33 @@ fn Planting.answer_as(edit self, saved: Planting, extra: [Tag]) {
   }
 }
 
+// No branch that's wanted has gone, and the extra ones haven't changed.
+spec fn are_held(before: Tree, after: Tree, wanted: Tree, extra: [Tag]) -> Bool {
+  every was in before.branches {
+    if wanted.has(was.tag) {
+      after.has(was.tag)
+    } else {
+      after.branches.has(was) or not extra.has(was.tag)
+    }
+  }
+}
+
 fn Planting.keep_all(edit self, kept: [Branch]) {
   claim @made == old @made and removed(@tree, @cuts()) == removed(old @tree, @cuts())
   claim has_same_answers(old @tree, @tree)
+  claim every was in old @tree.branches {
+    @tree.has(was.tag) and (@tree.branches.has(was) or not was.is_kept)
+  }
+
   claim every branch in kept { is_kept_if_standing(@tree, @cuts(), branch.tag) }
 
   for at, branch in kept {
     invariant every earlier in kept[..at] { is_kept_if_standing(@tree, @cuts(), earlier.tag) }
     invariant @made == old @made and removed(@tree, @cuts()) == removed(old @tree, @cuts())
     invariant has_same_answers(old @tree, @tree)
+    invariant every was in old @tree.branches {
+      @tree.has(was.tag) and (@tree.branches.has(was) or not was.is_kept)
+    }
 
     @set_kept(branch.tag, true)
   }
@@ -446,6 +474,8 @@ fn Planting.count_all(edit self, others: [Made]) {
 // Takes on a copy's earlier years. A loss is left out if its wood had to stay here with its own
 // answers, since the record would then pass that wood off as new.
 fn Planting.learn_from(edit self, saved: Planting) {
+  claim identical(@tree, old @tree) and @made == old @made and @past.starts_with(old @past)
+
   for loss in saved.past {
     tag = loss.branch.tag
     is_as_saved = @tree.get(tag) is some(here)
@@ -534,17 +564,42 @@ pub fn Planting.start_new_year(edit self, today: Date) {
     }
   }
 
+  // The harm is a cut that an old copy could undo unnoticed, so each is remembered.
+  claim if before.is_year_over(today) { before.is_all_in(@past) }
+
   if not @is_rested(today) { return }
+  proof a_year_is_300_days(self, today)
+
   @past += @losses().filter(loss => not @past.has(loss))
   @tree = cut.tree_after(@tree, @cuts())
   @made = []
 }
 
+proof fn a_year_is_300_days(planting: Planting, today: Date) {
+  require planting.is_year_over(today)
+  claim every at, made in planting.made {
+    if planting.took_live_wood(at) { today.start_of_day() - made.on.start_of_day() >= 300 * 24h }
+  }
+}
+
 // What this year's cuts have taken, branch by branch.
 fn Planting.losses(self) -> List<Loss> {
+  claim if @renewal() is not none { @is_all_in(result) }
+
   year_end = @renewal() else return []
   @tree.branches.filter_map(branch => {
     latest = try @made.last_where(made => made.cut.takes_or_shortens(@tree, branch.tag))
     Loss { branch, left: @standing(branch.tag)?.length, on: latest.on, year_end }
   })
+}
+
+// Each branch that this year's cuts have reached is among some losses, with what's left of it.
+pub spec fn Planting.is_all_in(self, losses: [Loss]) -> Bool {
+  every branch in @tree.branches {
+    if @is_cut(branch.tag) {
+      any loss in losses {
+        loss.branch == branch and loss.left == @standing(branch.tag)?.length
+      }
+    }
+  }
 }
