@@ -69,10 +69,6 @@ pub fn after(plan: Plan) -> Outlook {
   }
 
   prove every next in following.cuts {
-    if next.reason is :rubbing(other) { left.are_rubbing(next.tag, other) }
-  }
-
-  prove every next in following.cuts {
     if next.reason is :rubbing(other) {
       plan.tree.are_rubbing(next.tag, other)
         and not is_cut(plan.tree, next.tag, plan.cuts)

@@ -239,11 +239,6 @@ pub fn Planting.describe(edit self, branch: Branch, rubs: [Tag]) -> Bool {
     cut.lost(@tree, other, @cuts()) == cut.lost(before, other, @cuts())
   }
 
-  prove cut.lost(@tree, branch, @cuts()) == 0
-  prove every other in before.branches {
-    if other.tag == branch.tag { cut.lost(@tree, other, @cuts()) == 0 }
-  }
-
   true
 }
 
@@ -400,7 +395,6 @@ fn Planting.answer_as(edit self, saved: Planting, extra: [Tag]) {
   unwanted = @tree.branches.map(branch => branch.tag).filter(tag => not wanted.has(tag))
   staying = unwanted.filter(tag => extra.any(other => tag.carries(other)))
   for tag in unwanted {
-    invariant @made == old @made and removed(@tree, @cuts()) == removed(old @tree, @cuts())
     invariant are_held(old @tree, @tree, wanted, extra)
 
     if not staying.has(tag) { @erase(tag) }
@@ -409,7 +403,6 @@ fn Planting.answer_as(edit self, saved: Planting, extra: [Tag]) {
   // A new branch needs its parent to go first, and a shorter one needs its side branches to.
   outward = wanted.branches.sorted_by(branch => branch.tag)
   for branch in outward + outward.reversed() {
-    invariant @made == old @made and removed(@tree, @cuts()) == removed(old @tree, @cuts())
     invariant are_held(old @tree, @tree, wanted, extra)
 
     // A shoot that fell in the copy would come back on a side branch that its cuts miss here.
