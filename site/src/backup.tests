@@ -154,6 +154,15 @@ test "knowing of one cut under a tag doesn't stand for a later one" {
   expect restored(here, saved, 10, 20) fails Flaw.outdated(_)
 }
 
+test "a year that ran on late on one phone doesn't cover the next year's cut on the other" {
+  pruned = after_cutting(Planting("Cox", tree: example.apple), f, 0)
+  regrown = with_branch(renewed(pruned, 10), stick(f, :south, 30))
+  here = renewed(after_cutting(regrown, f, 12), 22)
+  trimmed = renewed(after_cutting(pruned, c, 9, to: 100), 19)
+  phone = restored(trimmed, with_branch(regrown, stick(c, :east, 100)), 11, 19)
+  expect restored(here, phone, 22, 22) fails Flaw.outdated(_)
+}
+
 test "a cut that two phones recorded on different days is known to both" {
   uncut = Planting("Cox", tree: example.apple)
   (mine, theirs) = each((0, 2), (2, 0))

@@ -13,8 +13,13 @@ pub data Loss {
   year_end: Date,
 }
 
-// Whether a cut took only wood that this loss did. Two phones can record one cut on different days,
-// but a cut in a later year is of new wood.
-pub fn Loss.covers(self, tag: Tag, to: Centimeters?, on: Date) -> Bool {
-  tag == @branch.tag and (to else 0) >= (@left else 0) and on < @year_end
+// Whether a cut took only wood that one of some losses did. Two phones can record one cut on
+// different days, but once its year has ended on either, a later cut is of new wood.
+pub fn is_among(losses: [Loss], tag: Tag, to: Centimeters?, on: Date) -> Bool {
+  of_tag = losses.filter(loss => loss.branch.tag == tag)
+  of_tag.any(loss => {
+    (loss.left else 0) <= (to else 0)
+      and on < loss.year_end
+      and not of_tag.any(other => loss.on < other.year_end <= on)
+  })
 }

@@ -19,7 +19,9 @@ type Step =
   | go_back(Which, to: Pick)
 
 // Several things happen in each season, and then each phone saves a copy.
-data Season { steps: [Step; 3], is_a_year_on: Bool }
+data Season { steps: [Step; 3], months: Months }
+
+type Months = Int where 2 <= it <= 14
 
 // `reported` has the cuts that were reported on this phone, and `left` what they left of each
 // branch.
@@ -113,7 +115,7 @@ fn planted() -> World {
 }
 
 test "going back to any copy brings back no wood that was cut here, and loses no kept branch" (
-  seasons: [Season; 5],
+  seasons: [Season; 7],
 ) {
   var world = planted()
   world.save()
@@ -132,8 +134,7 @@ test "going back to any copy brings back no wood that was cut here, and loses no
     }
 
     world.save()
-    months = if season.is_a_year_on { 11 } else { 3 }
-    world.today = world.today.plus_months(months) else panic("it's not that late")
+    world.today = world.today.plus_months(season.months) else panic("it's not that late")
   }
 
   for saved in world.shelf {

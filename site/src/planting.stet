@@ -6,7 +6,7 @@ import ./advice
 import ./branch { Branch, Centimeters }
 import ./cut { Cut, is_cut, is_gone, removed, whole }
 import ./limit { Limit }
-import ./loss { Loss }
+import ./loss { Loss, is_among }
 import ./plan { Plan, is_fair }
 import ./tag { Tag }
 import ./tree { Tree }
@@ -289,10 +289,13 @@ pub fn Planting.has_missed(self, loss: Loss) -> Bool {
       and (known == loss or loss.on < known.year_end)
   }
 
-  claim result == (@can_cut(loss.branch.tag, loss.left) and not is_known)
+  // Only a record of as much wood, from a year that hadn't ended, lets standing wood pass.
+  claim if @can_cut(loss.branch.tag, loss.left) { result or is_known } else { not result }
+  claim if @past.has(loss) { not result }
 
   @can_cut(loss.branch.tag, loss.left)
-    and not @past.any(known => known == loss or known.covers(loss.branch.tag, loss.left, loss.on))
+    and not @past.has(loss)
+    and not is_among(@past, loss.branch.tag, loss.left, loss.on)
 }
 
 // Whether a copy shows that a branch here fell in an earlier year, unheard of. A branch that starts
@@ -319,7 +322,7 @@ pub fn Planting.keeps_any_cut_in(self, saved: Planting) -> Bool {
 // This tree, once the cuts that are already in another's past have been taken off it for good.
 pub fn Planting.caught_up_with(take self, other: Planting) -> Planting {
   over =
-    @made.filter(made => other.past.any(loss => loss.covers(made.cut.tag, made.cut.to, made.on)))
+    @made.filter(made => is_among(other.past, made.cut.tag, made.cut.to, made.on))
   tree = cut.tree_after(@tree, over.map(made => made.cut))
   Planting {
     ..self,
