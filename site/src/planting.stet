@@ -321,8 +321,7 @@ pub fn Planting.keeps_any_cut_in(self, saved: Planting) -> Bool {
 
 // This tree, once the cuts that are already in another's past have been taken off it for good.
 pub fn Planting.caught_up_with(take self, other: Planting) -> Planting {
-  over =
-    @made.filter(made => is_among(other.past, made.cut.tag, made.cut.to, made.on))
+  over = @made.filter(made => is_among(other.past, made.cut.tag, made.cut.to, made.on))
   tree = cut.tree_after(@tree, over.map(made => made.cut))
   Planting {
     ..self,
