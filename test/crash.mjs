@@ -21,7 +21,10 @@ const server = createServer((request, response) => {
   } catch {
     response.writeHead(404).end()
   }
-}).listen(process.env.PORT, "127.0.0.1")
+}).listen(0, "127.0.0.1")
+
+await once(server, "listening")
+const origin = `http://127.0.0.1:${server.address().port}`
 
 // Opens one tab for `use`, and then kills all of the browser's processes.
 async function untilKilled(use) {
@@ -61,7 +64,7 @@ async function untilKilled(use) {
 
     await use({
       see,
-      visit: path => send("Page.navigate", { url: process.env.URL + path }, sessionId),
+      visit: path => send("Page.navigate", { url: origin + path }, sessionId),
       // The pause lets a branch fall, and its cut reach the disk.
       async click(label) {
         await see(label)
