@@ -1,15 +1,8 @@
-import time
 import ./branch { Branch }
 import ./compass
-import ./helpers { a, a1, a1a, a2, b, b1, c, c1, d, e, f, stick, tree_of }
+import ./helpers { a, a1, a1a, a2, b, b1, c, c1, d, e, f, pruning_day, stick, tree_of, with_frame }
 import ./outlook
 import ./planting { Planting }
-
-// Four equal main branches that point four ways, so that the tree starts out balanced.
-fn with_frame(more: [Branch], rubs: [(Tag, Tag)] = []) -> Tree {
-  frame = [stick(a, :north, 200), stick(b, :east, 200), stick(c, :south, 200), stick(d, :west, 200)]
-  tree_of(frame + more, rubs: rubs)
-}
 
 fn cuts_for(tree: Tree, limit: Limit) -> List<(Tag, Reason)> {
   advise(tree, limit).cuts.map(cut => (cut.tag, cut.reason))
@@ -188,12 +181,11 @@ test "whatever the owner has cut herself, the advice keeps the brief's rules" (
   reported: [(helpers.Slot, branch.Centimeters?); 3],
 ) {
   tree = sketch.tree()
-  today = time.Date.of(2027, 1, 9) else panic("that's a date")
   var planting = Planting("Cox", tree: tree)
   for (slot, to) in reported {
     tag = helpers.sketch_tags[slot]
     is_standing = length_after(tree, tag, planting.cuts()) > (to else 0)
-    expect planting.report(tag, limit, today, to: to) == is_standing
+    expect planting.report(tag, limit, pruning_day, to: to) == is_standing
     expect_the_rules(advise(tree, limit, made: planting.cuts()))
   }
 }

@@ -2,18 +2,16 @@ import ./advice
 import ./branch { Branch, Centimeters }
 import ./cut
 import ./example
-import ./helpers { Sketch, Slot, a, a1, a1a, a2, b, c, f, stick, tree_of }
+import ./helpers { Sketch, Slot, a, a1, a1a, a2, b, c, f, pruning_day, stick, tree_of }
 import ./outlook
 import ./tag { Tag }
 import ./orchard { Orchard }
 
-const day = Date.of(2027, 1, 9) else panic("that's a date")
-
 fn example_copy() -> Text {
   var garden = Orchard()
   garden.plant_example()
-  expect garden.report(orchard.example_id, f, day)
-  garden.back_up(orchard.example_id, "mark", day)?.written() else panic("it was planted")
+  expect garden.report(orchard.example_id, f, pruning_day)
+  garden.back_up(orchard.example_id, "mark", pruning_day)?.written() else panic("it was planted")
 }
 
 test "any tree reaches an empty garden with the same answers, cuts, dates and advice" (
@@ -24,12 +22,15 @@ test "any tree reaches an empty garden with the same answers, cuts, dates and ad
 ) {
   var planting = Planting(name, tree: sketch.tree())
   for (slot, to, days) in reported {
-    _ = planting.report(helpers.sketch_tags[slot], limit, day.plus_days(days) else day, to: to)
+    day = pruning_day.plus_days(days) else pruning_day
+    _ = planting.report(helpers.sketch_tags[slot], limit, day, to: to)
   }
 
   var garden = Orchard()
   garden.set_limit(limit)
-  id = garden.adopt(read_from(Backup { mark: "mark", saved_on: day, limit, planting }.written()))
+  id = garden.adopt(
+    read_from(Backup { mark: "mark", saved_on: pruning_day, limit, planting }.written())
+  )
   opened = garden.trees.get(id else panic("it's new here")) else panic("it was added")
   expect opened == planting
   expect advice.advise(opened.tree, garden.yearly_limit, made: opened.cuts())
@@ -65,7 +66,9 @@ test "JSON of another kind isn't taken for a copy" {
   expect read_from(each("\{}", "[]", "null", json.encode(Orchard()))) fails Flaw.not_a_copy
 }
 
-fn months_on(months: Int) -> Date { day.plus_months(months) else panic("it's not that late") }
+fn months_on(months: Int) -> Date {
+  pruning_day.plus_months(months) else panic("it's not that late")
+}
 
 fn after_cutting(
   take planting: Planting,
@@ -295,7 +298,7 @@ test "whatever a copy holds, going back to it hands back no wood and leaves advi
   var both = sketches.map(sketch => Planting("Cox", tree: sketch.tree()))
   for at in 0..2 {
     for (slot, to) in reported[at] {
-      _ = both[at].report(helpers.sketch_tags[slot], 20, day, to: to)
+      _ = both[at].report(helpers.sketch_tags[slot], 20, pruning_day, to: to)
     }
   }
 

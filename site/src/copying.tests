@@ -1,15 +1,10 @@
 // Copies of the example tree, whose wood is given in cutting.tests.
 import test_tabs { BrowserTab, css, open_tab, role, wait }
-import ./steps { make_cuts, open_elsewhere, open_example, open_example_cuts, open_file, save_copy }
-
-with test_tabs
-
-fn listed(tab: BrowserTab) -> List<Text> {
-  tab.click("Cut")
-  tab.texts(css(".checklist .what"))
+import ./steps {
+  listed, make_cuts, open_elsewhere, open_example, open_example_cuts, open_file, save_copy, totals,
 }
 
-fn totals(tab: BrowserTab) -> List<Text> { tab.texts(css(".gauge dd")) }
+with test_tabs
 
 fn cards(tab: BrowserTab) -> List<Text> {
   tab.click("Which Branch to Cut")

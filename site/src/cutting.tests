@@ -1,18 +1,14 @@
 // The example has 754,900 of live wood, as thickness squared times length. F has 48,400 of that,
 // C 77,760, H 17,920, A2 23,040, and B 179,180, with another 22,680 in B1.
 import test_tabs { BrowserTab, css, open_tab }
-import ./steps { make_cuts, open_example_cuts }
+import ./steps { listed, make_cuts, open_example_cuts, shares, totals }
 
 with test_tabs
-
-fn listed(tab: BrowserTab) -> List<Text> { tab.texts(css(".checklist .what")) }
-
-fn totals(tab: BrowserTab) -> List<Text> { tab.texts(css(".gauge dd")) }
 
 test "the example's cuts are listed with their shares, and numbered on the right branches" {
   tab = open_example_cuts()
   expect listed(tab) == ["A1 is dead", "F has canker", "C rubs against B", "H crowds G"]
-  expect tab.texts(css(".share")) == ["0.0%", "6.5%", "10.3%", "2.3%"]
+  expect shares(tab) == ["0.0%", "6.5%", "10.3%", "2.3%"]
   expect totals(tab) == ["0.0%", "19.1%", "20%"]
   expect tab.attribute(css(".planned"), "style") is some(style) and style.contains("95%")
   for at, name in ["A1", "F", "C", "H"] {
@@ -92,11 +88,7 @@ test "two tabs share one list of cuts, and one limit" {
 
 test "a tab that hasn't heard of a cut can't record it again" {
   tab = open_example_cuts()
-  before = tab.stored(:unsent, "garden")
-  make_cuts(tab, 1)
-  after = tab.stored(:unsent, "garden")
-  tab.store(:unsent, "garden", before)
-  tab.store(:unsent, "garden", after, is_heard: false)
+  steps.behind_its_back(tab, () => make_cuts(tab, 1))
   make_cuts(tab, 1)
   expect tab.is_visible("A1 is no longer standing, so nothing was recorded.")
   expect tab.is_visible("Cut 2 of 4")
@@ -116,9 +108,9 @@ test "a cut shows on the gauge, in the list of branches and on the first screen"
 test "each tag hangs from its own branch's tip, and each number from its cut" {
   tab = open_example_cuts()
   for name in ["A", "B1", "C", "H"] {
-    spine = tab.attribute(css(".limb[data-tag={name}] .halo"), "d") else ""
+    tip = steps.spine(tab, ".limb[data-tag={name}]")[10]
     string = tab.attribute(css(".tag[data-tag={name}] .string"), "d") else ""
-    expect string.starts_with("M{spine.cut_last('L').1 else "nowhere"}L")
+    expect string.starts_with("M{tip}L")
   }
 
   for at, name in ["A1", "F", "C", "H"] {
@@ -147,7 +139,7 @@ test "a split doesn't take the room of canker that's on another split branch" {
   expect totals(tab)[1] == "17.1%"
   tab.click("Result")
   expect tab.has_text(css(".now li", showing: "G is split"), "8.0% of the live wood, including G1")
-  expect tab.texts(css(".next-winter strong")).has("C is split or torn")
+  expect steps.next_winter(tab).has("C is split or torn")
 }
 
 const hygiene = "Disinfect the blade afterward, and don’t compost the wood."

@@ -1,5 +1,5 @@
 import test_tabs { css, role }
-import ./steps { answer, open_example, open_first_question }
+import ./steps { answer, open_example, open_first_question, spine }
 
 with test_tabs
 
@@ -13,8 +13,8 @@ test "a branch is drawn while it's being described, and follows each answer" {
 
   // The picture has 470 units for 230 cm, with the foot of the trunk at 320 520. The tip of 110 cm
   // at 10 degrees is 108.3 cm out and 19.1 cm up.
-  line = tab.attribute(css(".limb .halo"), "d") else ""
-  expect line.starts_with("M320.0 285.0") and line.ends_with("L98.6 246.0")
+  points = spine(tab, ".limb")
+  expect points.first() == "320.0 285.0" and points.last() == "98.6 246.0"
   tab.click("Health")
   tab.click("Cankered")
   expect tab.count(css(".limb .canker")) == 3
@@ -193,11 +193,10 @@ test "canker or a split starts from the base to 5 cm short of the tip, and is dr
   expect tab.texts(css("output")) == ["At its base"]
   expect tab.attribute("Where the damage starts", "max") == "95"
 
-  // The line along a branch has a point at each tenth of its length.
-  spine = (tab.attribute(css(".limb .halo"), "d") else "M")[1..].split('L').list()
+  points = spine(tab, ".limb")
   for centimeters in [0, 60] {
     tab.type("Where the damage starts", "{centimeters}")
-    expect tab.count(css("{mark}[transform^='translate({spine[centimeters / 10]})']")) == 1
+    expect tab.count(css("{mark}[transform^='translate({points[centimeters / 10]})']")) == 1
   }
 
   tab.click("Save A")
@@ -253,5 +252,5 @@ test "a rub that a shortening has ended isn't asked about, and Undo brings it ba
   expect not tab.has_text(css(".branches"), "rubs")
   tab.click("Cut")
   steps.choose(tab, "Undo cut 1")
-  expect tab.texts(css(".checklist .what")).has("C rubs against B")
+  expect steps.listed(tab).has("C rubs against B")
 }

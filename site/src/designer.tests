@@ -1,5 +1,5 @@
 import test_tabs { BrowserTab, css, open_tab }
-import ./steps { make_cuts, open_example_cuts, set_limit }
+import ./steps { listed, make_cuts, open_example_cuts, set_limit, totals }
 
 with test_tabs
 
@@ -35,16 +35,16 @@ test "cuts that just reach the limit aren't said to be over it" {
   tab = open_example_cuts()
   set_limit(tab, 0)
   make_cuts(tab, 1)
-  expect tab.texts(css(".gauge dd")) == ["0.0%", "0.0%", "0%"]
+  expect totals(tab) == ["0.0%", "0.0%", "0%"]
   expect tab.count(css(".gauge .alert")) == 0
 }
 
 test "the advice follows the limit" {
   tab = open_example_cuts()
   set_limit(tab, 10)
-  expect tab.texts(css(".checklist .what")) == ["A1 is dead", "F has canker", "H crowds G"]
+  expect listed(tab) == ["A1 is dead", "F has canker", "H crowds G"]
   set_limit(tab, 0)
-  expect tab.texts(css(".checklist .what")) == ["A1 is dead"]
+  expect listed(tab) == ["A1 is dead"]
 }
 
 test "if the limit drops below what has been cut, the page says so and advises no more" {
@@ -52,7 +52,7 @@ test "if the limit drops below what has been cut, the page says so and advises n
   make_cuts(tab, 2)
   expect tab.count(css(".gauge .alert")) == 0
   set_limit(tab, 5)
-  expect tab.texts(css(".gauge dd")) == ["6.5%", "6.5%", "5%"]
+  expect totals(tab) == ["6.5%", "6.5%", "5%"]
   expect tab.count(css(".gauge .alert")) == 1 and tab.is_visible("Put the saw away.")
 }
 
@@ -84,8 +84,8 @@ test "the designer's link sets the limit after a crash, and the cuts are still t
   expect tab.is_visible("Your designer’s yearly limit is 10%.")
   for button in ["The example tree", "Cut"] { tab.click(button) }
   for _ in 0..2 {
-    expect tab.texts(css(".gauge dd")) == ["6.5%", "8.8%", "10%"]
-    expect tab.texts(css(".checklist .what")) == ["A1 is dead", "F has canker", "H crowds G"]
+    expect totals(tab) == ["6.5%", "8.8%", "10%"]
+    expect listed(tab) == ["A1 is dead", "F has canker", "H crowds G"]
     expect tab.count(css(".made")) == 2
     tab.reload()
   }

@@ -1,5 +1,4 @@
-import time
-import ./helpers { a, a1, b, stick, tree_of }
+import ./helpers { a, a1, b, pruning_day, stick, tree_of }
 
 fn sample() -> Planting { Planting("Cox", tree: tree_of([stick(a, :north, 100)])) }
 
@@ -28,8 +27,7 @@ test "the first guess at a side branch fits on its parent" (parent: Branch) {
 test "changing a branch keeps its rubs, and doesn't ask about one that has been cut" {
   sticks = [stick(a, :north, 100), stick(b, :east, 10), stick(helpers.c, :west, 100)]
   var planting = Planting("Cox", tree: tree_of(sticks, rubs: [(a, b), (a, helpers.c)]))
-  today = time.Date.of(2027, 1, 9) else panic("that's a date")
-  expect planting.record(cut.Cut { tag: b, reason: :rubbing(a) }, 20, today) == :as_advised
+  expect planting.record(cut.Cut { tag: b, reason: :rubbing(a) }, 20, pruning_day) == :as_advised
   revised = revising(planting.tree, a) else panic("A is there")
   expect revised.neighbors(planting) == [helpers.c]
   expect revised.save_to(edit planting) == a
@@ -48,7 +46,6 @@ test "answers that are open as the year turns don't undo a shortening" {
   var planting =
     Planting("Cox", tree: tree_of([stick(a, :north, 100), stick(b, :east, 100)], rubs: [(a, b)]))
   open = [revising(planting.tree, a), sprouting(planting.tree, a), revising(planting.tree, b)]
-  today = time.Date.of(2027, 1, 9) else panic("that's a date")
-  expect planting.report(a, 20, today, to: 45)
+  expect planting.report(a, 20, pruning_day, to: 45)
   expect open.map(it => it?.carried_over(planting)?.rubs.size) == [none, none, 0]
 }

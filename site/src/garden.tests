@@ -1,16 +1,7 @@
 import test_tabs { BrowserTab, css, open_tab }
-import ./steps { make_cuts, open_example_cuts }
+import ./steps { behind_its_back, listed, make_cuts, open_example_cuts, totals }
 
 with test_tabs
-
-// Does something, and then has the tab forget it, as if another tab had done it unheard.
-fn behind_its_back(tab: BrowserTab, act: fn()) {
-  before = tab.stored(:unsent, "garden")
-  act()
-  after = tab.stored(:unsent, "garden")
-  tab.store(:unsent, "garden", before)
-  tab.store(:unsent, "garden", after, is_heard: false)
-}
 
 test "a cut that passes a limit that the tab hasn't heard of is counted as the owner's own" {
   tab = open_example_cuts()
@@ -24,8 +15,8 @@ test "a cut that passes a limit that the tab hasn't heard of is counted as the o
   expect tab.is_visible("The advice had changed, so F is recorded as your own cut.")
     == (percent == 6)
   tab.reload()
-  expect tab.texts(css(".checklist .what")) == ["A1 is dead", second]
-  expect tab.texts(css(".gauge dd")) == ["6.5%", "6.5%", "{percent}%"]
+  expect totals(tab) == ["6.5%", "6.5%", "{percent}%"]
+  expect listed(tab) == ["A1 is dead", second]
 }
 
 test "a cut of a branch that the tab hasn't heard is kept is counted as the owner's own" {
@@ -48,7 +39,7 @@ test "a shortening that would leave canker that the tab hasn't heard has moved i
   tab.store(:unsent, "garden", moved, is_heard: false)
   make_cuts(tab, 1)
   expect tab.is_visible("The advice had changed, so F is recorded as your own cut.")
-  expect tab.texts(css(".checklist .what"))[1..3]
+  expect listed(tab)[1..3]
     == ["F was your own cut: shortened to 45 cm", "F has canker: shorten to 25 cm"]
 }
 
@@ -102,7 +93,7 @@ test "a garden that the first version saved still opens, with its cut counted" {
   expect tab.texts(css(".checklist .what")) == ["B rubs against A"]
 
   // B is 10,000 out of 118,000.
-  expect tab.texts(css(".gauge dd")) == ["8.5%", "8.5%", "20%"]
+  expect totals(tab) == ["8.5%", "8.5%", "20%"]
 }
 
 test "damage in a garden that an earlier version saved is at the base" {
@@ -153,7 +144,7 @@ test "cuts that were ticked off are still counted after the browser is killed" {
   // A browser writes `:local` to disk up to a minute late, so a kill undoes the latest writes.
   tab.store(:local, "garden", on_disk, is_heard: false)
   tab.reload()
-  expect tab.texts(css(".gauge dd")) == ["16.8%", "19.1%", "20%"]
+  expect totals(tab) == ["16.8%", "19.1%", "20%"]
 }
 
 test "the owner is told when her saved garden can't be read" {

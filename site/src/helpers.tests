@@ -1,4 +1,5 @@
 // Short ways to describe a tree in a test.
+import time { Date }
 import ./branch { Branch, Centimeters, Distance, Health, Slope }
 import ./compass { Direction }
 import ./cut { Cut }
@@ -17,6 +18,8 @@ pub const d = Tag { limb: 4 }
 pub const e = Tag { limb: 5 }
 pub const f = Tag { limb: 6 }
 
+pub const pruning_day = Date.of(2027, 1, 9) else panic("that's a date")
+
 // Each of these is 10 mm thick, so its wood is 100 times its length.
 pub fn stick(
   tag: Tag,
@@ -31,6 +34,9 @@ pub fn stick(
   Branch { tag, start, direction, slope, length, thickness: 10, health, damage_at, is_kept }
 }
 
+// Takes off a whole branch for a split.
+pub fn broken(tag: Tag) -> Cut { Cut { tag, reason: :broken } }
+
 // The owner's own shortening.
 pub fn own(tag: Tag, to: Centimeters) -> Cut { Cut { tag, reason: :own, to } }
 
@@ -39,6 +45,12 @@ pub fn tree_of(branches: [Branch], rubs: [(Tag, Tag)] = []) -> Tree {
   for branch in branches { expect tree.put(branch) }
   for (one, other) in rubs { tree.set_rubs(one, tree.rubbed_by(one) + [other]) }
   tree
+}
+
+// Four equal main branches that point four ways, so that the tree starts out balanced.
+pub fn with_frame(more: [Branch], rubs: [(Tag, Tag)] = []) -> Tree {
+  frame = [stick(a, :north, 200), stick(b, :east, 200), stick(c, :south, 200), stick(d, :west, 200)]
+  tree_of(frame + more, rubs: rubs)
 }
 
 // A generated tree. It draws on few tags, so that branches often grow from and rub each other.

@@ -1,22 +1,7 @@
 import test_tabs { BrowserTab, css }
-import ./steps { make_cuts, open_example_cuts, report }
+import ./steps { listed, make_cuts, next_winter, open_example_cuts, report, shares, totals }
 
 with test_tabs
-
-fn listed(tab: BrowserTab) -> List<Text> {
-  tab.click("Cut")
-  tab.texts(css(".checklist .what"))
-}
-
-fn totals(tab: BrowserTab) -> List<Text> {
-  tab.click("Cut")
-  tab.texts(css(".gauge dd"))
-}
-
-fn next_winter(tab: BrowserTab) -> List<Text> {
-  tab.click("Result")
-  tab.texts(css(".next-winter strong"))
-}
 
 test "a cut that a lower limit has dropped from the advice can still be counted" {
   tab = open_example_cuts()
@@ -55,6 +40,7 @@ test "whichever standing branch is cut, it can be counted, once and with all tha
   expect not tab.is_visible("I’ve cut this")
   gone = woods.filter(((other, _)) => other.starts_with(name) or earlier.has(other))
   tenths = (gone.sum(((_, wood)) => wood) * 1000).ceil_div(754_900)
+  tab.click("Cut")
   expect totals(tab)[0] == "{tenths / 10}.{tenths % 10}%"
 }
 
@@ -69,7 +55,7 @@ test "an own cut is numbered, drawn, printed and undone like any other" {
   report(tab, "D")
   for _ in 0..2 {
     expect listed(tab) == ["D was your own cut", "A1 is dead", "F has canker"]
-    expect tab.texts(css(".share")) == ["13.0%", "0.0%", "6.4%"]
+    expect shares(tab) == ["13.0%", "0.0%", "6.4%"]
     expect totals(tab) == ["13.0%", "19.4%", "20%"] and tab.is_visible("Cut 2 of 3")
     expect tab.count(css(".limb:not(.gone)[data-tag=D]")) == 0
     expect next_winter(tab) == ["C rubs against B", "H crowds G", "A2 shoots straight up"]
@@ -120,7 +106,7 @@ test "a kept shoot falls with its branch, and an earlier cut isn't counted again
   )
   tab.click("Yes, I’ve cut it")
   expect listed(tab) == ["A2 was your own cut", "A was your own cut"]
-  expect tab.texts(css(".share")) == ["3.1%", "23.0%"] and totals(tab) == ["26.1%", "26.1%", "20%"]
+  expect shares(tab) == ["3.1%", "23.0%"] and totals(tab) == ["26.1%", "26.1%", "20%"]
   for name in ["A", "A1", "A2", "B"] {
     steps.select(tab, name)
     expect tab.is_visible("I’ve cut this") == (name == "B")
@@ -149,5 +135,6 @@ test "a yes counts a standing branch once, whatever another tab has done meanwhi
   tab.click("Yes, I’ve cut it")
   expect tab.is_visible("F is no longer standing, so nothing was recorded.")
     == (cuts_elsewhere == 2)
+  tab.click("Cut")
   expect totals(tab)[0] == "6.5%" and tab.texts(css(".made .what")) == ["A1 is dead", recorded]
 }

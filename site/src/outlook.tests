@@ -1,14 +1,10 @@
 import ./branch { Branch }
-import ./helpers { Sketch, a, a1, b, b1, c, d, e, stick, tree_of }
+import ./helpers { Sketch, a, a1, b, b1, c, d, e, stick, tree_of, with_frame }
 import ./limit { Limit }
 import ./tag { Tag }
 
-fn frame() -> List<Branch> {
-  [stick(a, :north, 200), stick(b, :east, 200), stick(c, :south, 200), stick(d, :west, 200)]
-}
-
 fn outlook_for(more: [Branch], limit: Limit, rubs: [(Tag, Tag)] = []) -> Outlook {
-  after(advice.advise(tree_of(frame() + more, rubs: rubs), limit))
+  after(advice.advise(with_frame(more, rubs: rubs), limit))
 }
 
 test "a cut that doesn't fit this year is next winter's" {
@@ -52,7 +48,7 @@ test "a fault that's held back says why" {
   expect kept.watch == [Leftover { fault: Cut { tag: a1, reason: :upright }, delay: :held(:kept) }]
 
   shoots = [stick(a1, :north, 20, slope: :upright), stick(b1, :east, 20)]
-  tree = tree_of(frame() + shoots[..], rubs: [(a1, b1)])
+  tree = with_frame(shoots, rubs: [(a1, b1)])
   spared = after(advice.advise(tree, 20, made: [Cut { tag: b1, reason: :rubbing(a1) }]))
   expect spared.next_winter
     == [Leftover { fault: Cut { tag: a1, reason: :upright }, delay: :held(:spared) }]
@@ -167,7 +163,7 @@ test "a cut that waits for the limit can be too large for the smaller tree, and 
 
 test "a branch that crowds a shortened one waits a winter, whether or not they rubbed" {
   pair = [stick(a, :north, 200, health: :broken, damage_at: 195), stick(e, :north, 30, start: 110)]
-  tree = tree_of(frame() + pair[..], rubs: if each(true, false) { [(a, e)] } else { [] })
+  tree = with_frame(pair, rubs: if each(true, false) { [(a, e)] } else { [] })
   shortening = Cut { tag: a, reason: :broken, to: 180 }
   crowding = Cut { tag: e, reason: :crowding(a) }
   waiting = Leftover { fault: crowding, delay: :held(:other_is_shortened(a)) }

@@ -111,7 +111,7 @@ fn planted() -> World {
   })
 
   phone = Phone { planting: Planting("Cox", tree: tree_of(branches)) }
-  World { phones: [phone, phone], today: Date.of(2027, 1, 9) else panic("that's a date") }
+  World { phones: [phone, phone], today: helpers.pruning_day }
 }
 
 test "going back to any copy brings back no wood that was cut here, and loses no kept branch" (

@@ -1,12 +1,7 @@
 import test_tabs { BrowserTab, css }
-import ./steps { open_example_cuts }
+import ./steps { open_example_cuts, spine }
 
 with test_tabs
-
-// The points along a branch, at each tenth of its length.
-fn spine(tab: BrowserTab, selector: Str) -> List<Text> {
-  (tab.attribute(css("{selector} .halo"), "d") else "M")[1..].split('L').list().map(it => "{it}")
-}
 
 test "a shortened branch is drawn as far as its cut, which is marked, and the rest has fallen" {
   tab = open_example_cuts()

@@ -1,6 +1,5 @@
 import ./cut { Reason }
-import ./helpers { a, a1, a1a, b, b1, c, own, stick, tree_of }
-import ./tag { Tag }
+import ./helpers { a, a1, a1a, b, b1, broken, c, own, stick, tree_of }
 
 // Its live wood comes to 1,000 cm of sticks, so 10 cm is one percent.
 fn sample() -> Tree {
@@ -18,8 +17,6 @@ fn sample() -> Tree {
     rubs: [(a1, c), (a, a1a)],
   )
 }
-
-fn broken(tag: Tag) -> Cut { Cut { tag, reason: :broken } }
 
 test "a cut takes all that grows from it, and what an earlier cut took isn't counted again" {
   var plan = Plan(sample(), 20)

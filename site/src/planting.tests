@@ -1,8 +1,6 @@
-import ./helpers { a, a1, b, c, d, stick, tree_of }
+import ./helpers { a, a1, b, broken, c, d, pruning_day, stick, tree_of }
 
 fn day(text: Str) -> Date { Date.parse(text) else panic("not a date") }
-
-fn broken(tag: Tag) -> Cut { Cut { tag, reason: :broken } }
 
 // A1 is a tenth of the live wood, and B is a fifth.
 fn sample() -> Planting {
@@ -18,7 +16,7 @@ fn sample() -> Planting {
 
 fn pruned() -> Planting {
   var planting = sample()
-  expect planting.record(broken(a1), 25, day("2027-01-09")) == :as_advised
+  expect planting.record(broken(a1), 25, pruning_day) == :as_advised
   planting
 }
 
@@ -86,14 +84,14 @@ test "once one of a rubbing pair is ticked off, the other can't be for that rub"
   var planting = sample()
   expect planting.describe(stick(b, :south, 100), [a1])
   (first, second) = each((a1, b), (b, a1))
-  expect planting.record(Cut { tag: first, reason: :rubbing(second) }, 50, day("2027-01-09"))
+  expect planting.record(Cut { tag: first, reason: :rubbing(second) }, 50, pruning_day)
     == :as_advised
   for reason in [cut.Reason.rubbing(first), :upright] {
-    expect planting.record(Cut { tag: second, reason }, 50, day("2027-01-09")) == :as_own
+    expect planting.record(Cut { tag: second, reason }, 50, pruning_day) == :as_own
     planting.take_back(second)
   }
 
-  expect planting.record(broken(second), 50, day("2027-01-09")) == :as_advised
+  expect planting.record(broken(second), 50, pruning_day) == :as_advised
 }
 
 test "a branch can be shortened as far as its furthest side branch, even one that's been cut" {
@@ -107,22 +105,22 @@ test "a branch can be shortened as far as its furthest side branch, even one tha
 test "a branch that's erased and described again has lost its rubs, but is still spared" {
   var planting = sample()
   expect planting.describe(stick(b, :south, 100), [a1, c])
-  expect planting.record(Cut { tag: a1, reason: :rubbing(b) }, 50, day("2027-01-09")) == :as_advised
+  expect planting.record(Cut { tag: a1, reason: :rubbing(b) }, 50, pruning_day) == :as_advised
   planting.erase(b)
   expect planting.describe(stick(b, :south, 100, slope: :upright), [])
   expect planting.tree.rubs.is_empty()
-  expect planting.record(Cut { tag: b, reason: :upright }, 50, day("2027-01-09")) == :as_own
+  expect planting.record(Cut { tag: b, reason: :upright }, 50, pruning_day) == :as_own
 }
 
 test "a spared branch that's erased no longer shields its parent" {
   var planting = sample()
   expect planting.describe(stick(helpers.a2, :east, 10), [a1])
-  expect planting.record(Cut { tag: helpers.a2, reason: :rubbing(a1) }, 50, day("2027-01-09"))
+  expect planting.record(Cut { tag: helpers.a2, reason: :rubbing(a1) }, 50, pruning_day)
     == :as_advised
-  expect planting.record(Cut { tag: a, reason: :upright }, 50, day("2027-01-09")) == :as_own
+  expect planting.record(Cut { tag: a, reason: :upright }, 50, pruning_day) == :as_own
   planting.take_back(a)
   planting.erase(a1)
-  expect planting.record(Cut { tag: a, reason: :upright }, 50, day("2027-01-09")) == :as_advised
+  expect planting.record(Cut { tag: a, reason: :upright }, 50, pruning_day) == :as_advised
 }
 
 test "a reported cut spares what its advice would have, and an own cut spares nothing" {
@@ -131,9 +129,9 @@ test "a reported cut spares what its advice would have, and an own cut spares no
     each((10, cut.Reason.rubbing(b), Recorded.as_own), (9, cut.Reason.own, Recorded.as_advised))
   var planting = sample()
   expect planting.describe(stick(b, :south, 100), [a1])
-  expect planting.report(a1, limit, day("2027-01-09"))
+  expect planting.report(a1, limit, pruning_day)
   expect planting.cuts() == [Cut { tag: a1, reason }]
-  expect planting.record(Cut { tag: b, reason: :upright }, 50, day("2027-01-09")) == then
+  expect planting.record(Cut { tag: b, reason: :upright }, 50, pruning_day) == then
 }
 
 test "a report counts once, and dates the fresh limit as any cut does" {
@@ -147,8 +145,8 @@ test "a report counts once, and dates the fresh limit as any cut does" {
 test "a branch is shortened again and then taken, and Undo takes back only the cut that it names" {
   var planting = sample()
   for to in [some(branch.Centimeters(100)), some(50), none] {
-    expect planting.report(c, 0, day("2027-01-09"), to: to)
-    expect not planting.report(c, 0, day("2027-01-09"), to: to else 50)
+    expect planting.report(c, 0, pruning_day, to: to)
+    expect not planting.report(c, 0, pruning_day, to: to else 50)
   }
 
   planting.take_back(c, to: 50)
@@ -159,7 +157,7 @@ test "a branch is shortened again and then taken, and Undo takes back only the c
 
 test "a shortened branch is fixed until the new year, when it stands at its new length" {
   var planting = sample()
-  expect planting.report(a, 0, day("2027-01-09"), to: 150)
+  expect planting.report(a, 0, pruning_day, to: 150)
   shortened = copy planting
   expect not planting.describe(stick(a, :north, 300), [])
   expect not planting.describe(stick(a1, :east, 50, start: 155), [])

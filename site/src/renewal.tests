@@ -1,6 +1,6 @@
 import test_tabs { css, wait }
 import time
-import ./steps { make_cuts, open_example_cuts }
+import ./steps { listed, make_cuts, open_example_cuts, totals }
 
 with test_tabs
 
@@ -18,11 +18,10 @@ test "the limit stays spent for ten months, and then next winter's work comes du
   expect tab.count(css(".limb:not(.gone)")) == 7
   tab.click("Start this winter’s pruning")
   expect tab.is_visible("5 main branches so far")
-  tab.click("Cut")
 
   // A2 is 23,040 of the 610,820 that's left.
-  expect tab.texts(css(".checklist .what")) == ["A2 shoots straight up"]
-  expect tab.texts(css(".gauge dd")) == ["0.0%", "3.8%", "20%"]
+  expect listed(tab) == ["A2 shoots straight up"]
+  expect totals(tab) == ["0.0%", "3.8%", "20%"]
 }
 
 test "a cut is dated by the owner's own calendar" {

@@ -1,12 +1,7 @@
 import test_tabs { BrowserTab, css, open_tab }
-import ./steps { open_example_cuts, report }
+import ./steps { open_example_cuts, report, spine, totals }
 
 with test_tabs
-
-fn used(tab: BrowserTab) -> Text {
-  tab.click("Cut")
-  tab.texts(css(".gauge dd"))[0]
-}
 
 fn ask(tab: BrowserTab, name: Str, left: Int) {
   steps.select(tab, name)
@@ -16,11 +11,11 @@ fn ask(tab: BrowserTab, name: Str, left: Int) {
 
 test "a branch is shortened twice and then taken off, and Undo takes back one cut" {
   tab = open_example_cuts()
-  whole =
-    (tab.attribute(css(".limb[data-tag=D] .halo"), "d") else "").split('L').list().map(it => "{it}")
+  whole = spine(tab, ".limb[data-tag=D]")
   for (left, share) in [(75, "5.2%"), (25, "10.4%"), (0, "13.0%")] {
     report(tab, "D", left: left)
-    expect used(tab) == share
+    tab.click("Cut")
+    expect totals(tab)[0] == share
   }
 
   expect tab.texts(css(".made .numeral")) == ["1", "2", "3"]
@@ -32,11 +27,10 @@ test "a branch is shortened twice and then taken off, and Undo takes back one cu
 
   steps.choose(tab, "Undo cut 3")
   tab.reload()
-  expect used(tab) == "10.4%" and tab.count(css(".made")) == 2
+  expect totals(tab)[0] == "10.4%" and tab.count(css(".made")) == 2
 
   // 25 cm is two tenths of D.
-  expect tab.attribute(css(".limb:not(.gone)[data-tag=D] .halo"), "d")?.ends_with("L{whole[2]}")
-    == true
+  expect spine(tab, ".limb:not(.gone)[data-tag=D]").last() == whole[2]
   ask(tab, "D", 0)
   expect tab.attribute("How much is left", "max") == "20"
 }
@@ -59,7 +53,8 @@ test "the question names what a shortening takes, and nothing is saved without a
 
   // The next question starts afresh.
   report(tab, "A")
-  expect used(tab) == "26.1%"
+  tab.click("Cut")
+  expect totals(tab)[0] == "26.1%"
 }
 
 test "a yes counts only the wood that another tab has left" {
@@ -70,7 +65,8 @@ test "a yes counts only the wood that another tab has left" {
   tab.click("Yes, I’ve cut it")
   expect tab.is_visible("Nothing of D is standing beyond 50 cm, so nothing was recorded.")
     == (elsewhere <= 50)
-  expect used(tab) == share
+  tab.click("Cut")
+  expect totals(tab)[0] == share
 }
 
 test "a shortening ends a rub, and Result asks for it to be checked while both branches stand" {

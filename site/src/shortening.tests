@@ -1,30 +1,16 @@
 // Advised shortenings on the example tree, whose wood is given in cutting.tests. A centimeter of F
 // has 484, and one of A or B has 1,156.
 import test_tabs { BrowserTab, css, wait }
-import ./steps { damage, make_cuts, open_example, set_limit }
+import ./steps { damage, listed, make_cuts, next_winter, open_example, set_limit, shares, totals }
 
 with test_tabs
-
-fn listed(tab: BrowserTab) -> List<Text> {
-  tab.click("Cut")
-  tab.texts(css(".checklist .what"))
-}
-
-fn shares(tab: BrowserTab) -> List<Text> { tab.texts(css(".share")) }
-
-fn total(tab: BrowserTab) -> Text { tab.texts(css(".gauge dd"))[1] }
-
-fn next_winter(tab: BrowserTab) -> List<Text> {
-  tab.click("Result")
-  tab.texts(css(".next-winter strong"))
-}
 
 test "canker near a tip costs only the end of the branch, which is sound in the new year" {
   tab = open_example()
   damage(tab, "F", "Cankered", 60)
   expect listed(tab)
     == ["A1 is dead", "F has canker: shorten to 45 cm", "C rubs against B", "G crowds H"]
-  expect shares(tab)[1] == "3.6%" and total(tab) == "17.9%"
+  expect shares(tab)[1] == "3.6%" and totals(tab)[1] == "17.9%"
   make_cuts(tab, 1)
   expect tab.is_visible("Shorten F to 45 cm. It has canker.")
   expect tab.has_text(
@@ -50,14 +36,14 @@ test "a branch comes off whole once a shortening would leave under 20 cm" {
   expect listed(tab)[1] == "F has canker: shorten to 20 cm" and shares(tab)[1] == "5.2%"
   damage(tab, "F", "Cankered", 30)
   expect listed(tab) == ["A1 is dead", "F has canker", "C rubs against B", "H crowds G"]
-  expect total(tab) == "19.1%"
+  expect totals(tab)[1] == "19.1%"
 }
 
 test "a split is cut back to a side branch, which ends the rub" {
   tab = open_example()
   damage(tab, "B", "Split or torn", 120)
   expect listed(tab) == ["A1 is dead", "F has canker", "B is split or torn: shorten to 80 cm"]
-  expect total(tab) == "17.9%"
+  expect totals(tab)[1] == "17.9%"
   tab.click("Result")
   expect tab.texts(css(".now .point")) == ["Leave 80 cm, and cut just beyond B1."]
   expect tab.texts(css(".check")) == ["Check that B no longer touches C."]
@@ -78,7 +64,7 @@ test "a shortening counts the side branch that it takes, and waits if it doesn't
   tab = open_example()
   damage(tab, "B", "Split or torn", 90)
   expect listed(tab) == ["A1 is dead", "F has canker", "H crowds G", "A2 shoots straight up"]
-  expect total(tab) == "11.9%"
+  expect totals(tab)[1] == "11.9%"
   expect next_winter(tab) == ["B is split or torn: shorten to 75 cm"]
   expect tab.count(css(".after .limb[data-tag=B]")) == 2 and tab.count(css(".after .later")) == 2
 
@@ -95,7 +81,7 @@ test "a shortening that would take a kept shoot isn't made, and a dead shoot isn
   expect listed(tab) == ["F has canker", "C rubs against B", "H crowds G"]
   damage(tab, "A", "Cankered", 95)
   expect listed(tab) == ["F has canker", "A has canker: shorten to 80 cm", "H crowds G"]
-  expect total(tab) == "19.6%"
+  expect totals(tab)[1] == "19.6%"
   tab.click("Result")
   expect tab.texts(css(".now .point")) == ["Leave 80 cm, and cut just beyond an outward bud."]
 }
@@ -135,7 +121,7 @@ test "no branch is cut to make room for a stub, and next winter's list says why 
     "C rubs against B",
     "A2 shoots straight up",
   ]
-  expect total(tab) == "22.7%"
+  expect totals(tab)[1] == "22.7%"
   tab.click("Result")
   expect tab.texts(css(".next-winter li")) == ["H crowds G It waits because G is being shortened."]
 }
@@ -170,7 +156,7 @@ test "damage on a large branch is treated in stages, and next winter carries the
   for percent in [20, 30] {
     set_limit(tab, percent)
     expect listed(tab) == ["A is split or torn: shorten to 20 cm, as a stage"]
-      and total(tab) == "20.0%"
+      and totals(tab)[1] == "20.0%"
     expect tab.has_text(css(".why"), "This is a stage")
       and tab.has_text(css(".why"), "damage stays")
     expect next_winter(tab) == ["A is split or torn: take off the rest"]

@@ -1,4 +1,4 @@
-// What a person does on the page, for page tests to share.
+// What a person does and reads on the page, for page tests to share.
 import test_tabs { BrowserTab, TestFile, css, open_tab, wait }
 
 pub fn open_example() -> BrowserTab {
@@ -107,4 +107,36 @@ pub fn add_side(tab: BrowserTab, parent: Str, health: Str, size: (Int, Int)? = n
   tab.click("Health")
   tab.click(health)
   for button in ["Rubbing", "Save {parent}1"] { tab.click(button) }
+}
+
+// Does something, and then has the tab forget it, as if another tab had done it unheard.
+pub fn behind_its_back(tab: BrowserTab, act: fn()) {
+  before = tab.stored(:unsent, "garden")
+  act()
+  after = tab.stored(:unsent, "garden")
+  tab.store(:unsent, "garden", before)
+  tab.store(:unsent, "garden", after, is_heard: false)
+}
+
+// Goes to Cut, and reads this winter's cuts, whether or not they've been made.
+pub fn listed(tab: BrowserTab) -> List<Text> {
+  tab.click("Cut")
+  tab.texts(css(".checklist .what"))
+}
+
+// Goes to Result, and reads the cuts that are left for next winter.
+pub fn next_winter(tab: BrowserTab) -> List<Text> {
+  tab.click("Result")
+  tab.texts(css(".next-winter strong"))
+}
+
+// Each cut's share of the live wood. The tab has to be on Cut.
+pub fn shares(tab: BrowserTab) -> List<Text> { tab.texts(css(".share")) }
+
+// The gauge on Cut or Result: what's been cut, the total with every cut, and the limit.
+pub fn totals(tab: BrowserTab) -> List<Text> { tab.texts(css(".gauge dd")) }
+
+// The points along a branch in the drawing, at each tenth of its length.
+pub fn spine(tab: BrowserTab, selector: Str) -> List<Text> {
+  (tab.attribute(css("{selector} .halo"), "d") else "M")[1..].split('L').list().map(it => "{it}")
 }
