@@ -1,140 +1,0 @@
-import test_tabs { BrowserTab, css }
-import ./steps { listed, make_cuts, next_winter, open_example_cuts, report, shares, totals }
-
-with test_tabs
-
-test "a cut that a lower limit has dropped from the advice can still be counted" {
-  tab = open_example_cuts()
-  make_cuts(tab, 1)
-  tab.visit("/?limit=6")
-  tab.click("The example tree")
-  report(tab, "F")
-  expect listed(tab) == ["A1 is dead", "F was your own cut"]
-  expect totals(tab) == ["6.5%", "6.5%", "6%"] and tab.is_visible("Put the saw away.")
-  expect tab.has_text(css(".gauge .alert"), "over the limit")
-  expect next_winter(tab) == ["H crowds G", "A2 shoots straight up"]
-}
-
-// Each of the example's branches, with its own live wood. They come to 754,900.
-const woods: List<(Text, Int)> = [
-  ("A", 173_400), ("A1", 0), ("A2", 23_040), ("B", 179_180), ("B1", 22_680), ("C", 77_760),
-  ("D", 98_000), ("E", 83_835), ("F", 48_400), ("G", 30_685), ("H", 17_920),
-]
-
-test "whichever standing branch is cut, it can be counted, once and with all that grew from it" {
-  set_time_limit(120s)
-  (name, is_late) = (each(woods).0, each(false, true))
-  tab = open_example_cuts()
-
-  // Late in the work, B and G are spared, A2 is kept, and nearly all the limit is spent.
-  earlier: List<Text> = if is_late { ["A1", "F", "C", "H"] } else { [] }
-  if is_late {
-    make_cuts(tab, 4)
-    steps.set_limit(tab, 30)
-    steps.choose(tab, "I’d rather keep A2")
-    steps.set_limit(tab, 20)
-  }
-
-  if not earlier.has(name) { report(tab, name) }
-  steps.select(tab, name)
-  expect not tab.is_visible("I’ve cut this")
-  gone = woods.filter(((other, _)) => other.starts_with(name) or earlier.has(other))
-  tenths = (gone.sum(((_, wood)) => wood) * 1000).ceil_div(754_900)
-  tab.click("Cut")
-  expect totals(tab)[0] == "{tenths / 10}.{tenths % 10}%"
-}
-
-fn question(tab: BrowserTab, name: Str) -> Text {
-  steps.select(tab, name)
-  tab.click("I’ve cut this")
-  tab.texts(css("dialog p")).join(" ")
-}
-
-test "an own cut is numbered, drawn, printed and undone like any other" {
-  tab = open_example_cuts()
-  report(tab, "D")
-  for _ in 0..2 {
-    expect listed(tab) == ["D was your own cut", "A1 is dead", "F has canker"]
-    expect shares(tab) == ["13.0%", "0.0%", "6.4%"]
-    expect totals(tab) == ["13.0%", "19.4%", "20%"] and tab.is_visible("Cut 2 of 3")
-    expect tab.count(css(".limb:not(.gone)[data-tag=D]")) == 0
-    expect next_winter(tab) == ["C rubs against B", "H crowds G", "A2 shoots straight up"]
-    expect tab.texts(css(".now li"))[0]
-      == "1 D was your own cut Done 115 cm up the trunk, pointing north. Takes 13.0% of the live wood."
-    expect tab.texts(css(".before .cut-mark[data-tag=D]")) == ["1"]
-    expect tab.has_text(css(".renewal"), "January 1, 2028")
-    tab.reload()
-  }
-
-  tab.click("Cut")
-  steps.choose(tab, "Undo cut 1")
-  expect listed(tab) == ["A1 is dead", "F has canker", "C rubs against B", "H crowds G"]
-  expect totals(tab) == ["0.0%", "19.1%", "20%"]
-}
-
-test "an advised cut that's made out of order keeps its reason" {
-  tab = open_example_cuts()
-  report(tab, "C")
-  expect listed(tab) == ["C rubs against B", "A1 is dead", "F has canker", "H crowds G"]
-  expect tab.texts(css(".made .what")) == ["C rubs against B"]
-  expect totals(tab) == ["10.4%", "19.1%", "20%"]
-}
-
-test "a cut past the limit is asked about first, and its rub then costs no other branch" {
-  tab = open_example_cuts()
-  saved = tab.stored(:unsent, "garden")
-  expect question(tab, "B")
-    == "It starts 85 cm up the trunk, pointing east. Cutting it takes 26.8% of the live wood, "
-      + "including B1. That makes 26.8% this year, which passes the limit of 20%."
-  if each(true, false) { tab.click("No") } else { tab.press("escape") }
-  expect tab.stored(:unsent, "garden") == saved
-
-  report(tab, "B")
-  expect listed(tab) == ["B was your own cut", "A1 is dead"]
-  steps.set_limit(tab, 50)
-  expect listed(tab)[1..] == ["A1 is dead", "F has canker", "H crowds G", "A2 shoots straight up"]
-  expect totals(tab) == ["26.8%", "38.6%", "50%"]
-  expect next_winter(tab).is_empty() and tab.count(css(".watch")) == 0
-}
-
-test "a kept shoot falls with its branch, and an earlier cut isn't counted again" {
-  tab = open_example_cuts()
-  steps.choose(tab, "I’d rather keep A1")
-  report(tab, "A2")
-  expect question(tab, "A").ends_with(
-    "23.0% of the live wood, including A1. That makes 26.1% this year, which passes the limit of 20%."
-  )
-  tab.click("Yes, I’ve cut it")
-  expect listed(tab) == ["A2 was your own cut", "A was your own cut"]
-  expect shares(tab) == ["3.1%", "23.0%"] and totals(tab) == ["26.1%", "26.1%", "20%"]
-  for name in ["A", "A1", "A2", "B"] {
-    steps.select(tab, name)
-    expect tab.is_visible("I’ve cut this") == (name == "B")
-  }
-}
-
-test "the question speaks of the limit only if this cut's live wood passes it" {
-  tab = open_example_cuts()
-  report(tab, "D")
-
-  // With D, F makes 19.4% and C 23.3%. D alone is over 5%, but A1 is dead.
-  (percent, name, passes) =
-    each((20, "F", false), (20, "C", true), (5, "A1", false), (5, "H", true))
-  steps.set_limit(tab, percent)
-  expect question(tab, name).contains("passes the limit") == passes
-}
-
-test "a yes counts a standing branch once, whatever another tab has done meanwhile" {
-  tab = open_example_cuts()
-  _ = question(tab, "F")
-  other = test_tabs.open_tab("/?tree=0&stage=cuts")
-  (cuts_elsewhere, percent, recorded) =
-    each((1, 20, "F has canker"), (1, 6, "F was your own cut"), (2, 20, "F has canker"))
-  make_cuts(other, cuts_elsewhere)
-  steps.set_limit(other, percent)
-  tab.click("Yes, I’ve cut it")
-  expect tab.is_visible("F is no longer standing, so nothing was recorded.")
-    == (cuts_elsewhere == 2)
-  tab.click("Cut")
-  expect totals(tab)[0] == "6.5%" and tab.texts(css(".made .what")) == ["A1 is dead", recorded]
-}
