@@ -425,3 +425,70 @@ test "a kept branch that the copy lacks stays kept, whether or not anything has 
   expect listed(tab) == lighter_advice and totals(tab)[1] == "11.9%"
   expect tab.count(css(".made")) == if is_undone { 0 } else { 1 }
 }
+
+test "the question gives the copy's day, and speaks of cuts only once there are some" {
+  tab = open_example()
+  saved = save_copy(tab)
+  wait(3 * 24h)
+  for has_cut in [false, true] {
+    open_file(tab, saved.body)
+    expect tab.has_text(css("dialog"), "saved on March 1, 2027.")
+    expect tab.has_text(css("dialog"), "This year’s cuts still count") == has_cut
+    expect tab.has_text(css("dialog"), "cut") == has_cut and not tab.has_text(css("dialog"), "kept")
+    for button in ["No", "The example tree", "Cut"] { tab.click(button) }
+    make_cuts(tab, 1)
+  }
+}
+
+test "two phones that each missed the other's cut refuse each other's copies in the new year" {
+  set_time_limit(120s)
+  tab = open_example()
+  phone = open_elsewhere(save_copy(tab))
+  steps.report(tab, "D")
+  steps.report(phone, "E")
+  phone.click("Which Branch to Cut")
+  start_next_winter(tab)
+  for button in ["The example tree", "Start this winter’s pruning"] { phone.click(button) }
+
+  (from_tab, from_phone) = (save_copy(tab), save_copy(phone))
+  expect_refused(tab, from_phone, "D was")
+  expect_refused(phone, from_tab, "E was")
+  for each_tab in [tab, phone] { expect cards(each_tab) == ["The example tree 10 branches"] }
+}
+
+test "a phone that goes back to a later year's copy takes on its cut and its earlier years" {
+  set_time_limit(120s)
+  tab = open_example_cuts()
+  first = save_copy(tab)
+  phone = open_elsewhere(first)
+  phone.click("Which Branch to Cut")
+  make_cuts(tab, 4)
+  start_next_winter(tab)
+  tab.click("Cut")
+  make_cuts(tab, 1)
+
+  go_back(phone, save_copy(tab))
+  expect listed(phone) == ["A2 shoots straight up"] and totals(phone) == ["3.8%", "3.8%", "20%"]
+  expect cards(phone) == ["The example tree 6 branches, after 1 cut"]
+  expect_refused(phone, first, "A1, C, F, and H were")
+}
+
+test "a copy may have new growth beyond last year's shortening, and not the old wood" {
+  set_time_limit(120s)
+  tab = open_example()
+  first = save_copy(tab)
+  steps.report(tab, "D", left: 60)
+  start_next_winter(tab)
+  set_length(tab, "D", 90)
+  second = save_copy(tab)
+  set_length(tab, "E", 60)
+
+  go_back(tab, second)
+  for (name, length) in [("D", 90), ("E", 115)] {
+    steps.select(tab, name)
+    expect tab.has_text(css(".selected"), " {length} cm long")
+  }
+
+  expect listed(tab) == usual_advice and totals(tab)[1] == "19.9%"
+  expect_refused(tab, first, "D was")
+}

@@ -183,3 +183,33 @@ test "next winter's list names canker that's to fall with another cut" {
   tab.click("Result")
   expect tab.has_text(css(".next-winter li", showing: "G is split"), "G1 has canker")
 }
+
+test "a split doesn't take the room of a dead branch with a live shoot, and no canker is named" {
+  set_time_limit(120s)
+  tab = steps.open_example()
+  for name in ["C", "G"] { steps.damage(tab, name, "Split or torn", 0) }
+  steps.add_side(tab, "C", "Dead")
+  steps.add_side(tab, "G", "Dead", size: (9, 100))
+  steps.add_side(tab, "G1", "Sound", size: (18, 100))
+  expect listed(tab)
+    == ["A1 is dead", "F has canker", "G is split or torn", "C1 is dead", "A2 shoots straight up"]
+  expect totals(tab)[1] == "17.1%"
+  make_cuts(tab, 2)
+  expect tab.texts(css(".advice dd"))[0] == "8.0% of the live wood, including G1 and G1a"
+  expect not tab.has_text(css(".advice"), "canker") and not tab.has_text(css(".advice"), hygiene)
+  expect steps.next_winter(tab).has("C is split or torn")
+}
+
+test "a kept dead shoot rules out the branch that carries it, and is watched" {
+  tab = steps.open_example()
+  steps.select(tab, "B1")
+  for button in ["Change", "Health", "Dead", "Save B1", "Cut"] { tab.click(button) }
+  make_cuts(tab, 1)
+  steps.choose(tab, "I’d rather keep B1")
+  make_cuts(tab, 1)
+  expect tab.is_visible("Take off C. It rubs against B.") and totals(tab)[1] == "19.7%"
+  expect tab.has_text(css(".why"), "Cutting B instead would take a branch that you’re keeping.")
+  tab.click("Result")
+  expect tab.texts(css(".watch li"))
+    == ["B1 is dead You’ve chosen to keep it, or something that grows from it."]
+}

@@ -213,3 +213,14 @@ test "a shortening ends a rub, and Result asks for it to be checked while both b
   tab.click("Result")
   expect tab.count(css(".check")) == 0
 }
+
+test "an own cut names the side branch that it takes, and not its canker" {
+  tab = steps.open_example()
+  steps.damage(tab, "B1", "Cankered", 0)
+  report(tab, "B")
+  expect listed(tab) == ["B was your own cut", "A1 is dead"]
+  expect next_winter(tab) == ["F has canker", "H crowds G", "A2 shoots straight up"]
+  expect tab.texts(css(".now li"))[0]
+    == "1 B was your own cut Done 85 cm up the trunk, pointing east. "
+      + "Takes 26.8% of the live wood, including B1."
+}

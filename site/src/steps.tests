@@ -106,7 +106,7 @@ pub fn add_side(tab: BrowserTab, parent: Str, health: Str, size: (Int, Int)? = n
 
   tab.click("Health")
   tab.click(health)
-  for button in ["Rubbing", "Save {parent}1"] { tab.click(button) }
+  for button in ["Rubbing", css("form .primary")] { tab.click(button) }
 }
 
 // Does something, and then has the tab forget it, as if another tab had done it unheard.

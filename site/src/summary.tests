@@ -72,3 +72,20 @@ test "above 15 branches, Before tags only the main ones and those that are cut" 
   expect tab.texts(css(".before .tag")) == ["A", "A1", "B", "B1", "C", "D", "E", "F", "G", "H"]
   expect tab.count(css(".after .tag")) == 15
 }
+
+test "under a limit that no live cut fits, each fault is watched for its own reason" {
+  tab = steps.open_example()
+  steps.damage(tab, "B", "Cankered", 0)
+  steps.set_limit(tab, 1)
+  expect steps.listed(tab) == ["A1 is dead"] and steps.next_winter(tab).is_empty()
+
+  no_stage = "Cutting out the damage would pass a whole year’s limit, and there’s no stage to make yet. Ask your designer about it."
+  too_large = "Taking it off would pass a whole year’s limit. Ask your designer about shortening it in stages."
+  expect tab.texts(css(".watch li")) == [
+    "B has canker {no_stage}",
+    "F has canker {no_stage}",
+    "A2 shoots straight up {too_large}",
+    "C rubs against B The other branch is damaged or on damaged wood, so this one stays for now.",
+    "G crowds H {too_large}",
+  ]
+}
