@@ -4,10 +4,10 @@ import router
 import site
 import widgets/dialog
 import widgets/toasts
-import ./backup { Backup }
 import ./designer { LimitButton }
 import ./draft { Draft }
 import ./garden
+import ./going_back
 import ./home { Home }
 import ./orchard { Orchard }
 import ./planting { Planting }
@@ -30,13 +30,19 @@ claim before Orchard.forget(_, _) { dialog.confirm returned true }
 
 // A branch is erased only after a yes, and saving answers never undoes a wish to keep one.
 claim before Planting.erase(_, _) { dialog.confirm returned true }
-claim never uses Planting.describe except [Draft.save_to, Planting.restore]
+claim never uses Planting.describe except [Draft.save_to, going_back.merge]
 
 // A tree goes back to a copy only after a yes.
-claim before Planting.restore(_, _) { dialog.confirm returned true }
+claim before going_back.merge(_, _) { dialog.confirm returned true }
 
 // Nothing goes around the check for earlier years' cuts.
-claim never uses Planting.restore except [Backup.restore_to]
+claim never uses going_back.merge except [going_back.restore]
+
+// Nothing else has the steps that going back needs, which go around the usual rules.
+claim never uses Planting.count except [Planting.record, Planting.report, going_back.merge]
+claim never uses Planting.replace_tree except [going_back.merge]
+claim never uses Planting.remember except [going_back.merge]
+claim never uses Planting.without except [going_back.restore]
 
 const config = site.Config { base: "./" }
 

@@ -7,6 +7,7 @@ import uploads
 import widgets/dialog
 import ./backup { Backup, Flaw }
 import ./garden
+import ./going_back
 import ./interview
 import ./planting { Planting }
 import ./words
@@ -37,7 +38,7 @@ fn open_copy(file: File) {
 fn bring_in(saved: Backup) -> Int? {
   if garden.adopt(saved) is some(id) { return id }
   here = garden.trees.get(try garden.marks.get(saved.mark)) else panic("a mark goes with its tree")
-  saved.check_against(here, garden.today())
+  going_back.check(here, saved, garden.today())
   is_wanted = await dialog.confirm(
     "You already have this tree, as “{here.name}”. Go back to the copy?",
     detail: consequences(here, saved),

@@ -6,6 +6,7 @@ import ./backup { Backup }
 import ./branch { Centimeters }
 import ./cut { Cut, removed, whole }
 import ./example
+import ./going_back
 import ./limit { Limit }
 import ./plan { is_fair }
 import ./planting { Planting, Recorded, is_as_reported, is_counted, made_after }
@@ -143,11 +144,11 @@ pub fn Orchard.restore(edit self, saved: Backup, today: Date) -> Int? {
   }
 
   claim if succeeds and result is some(id) and (old @trees).get(id) is some(was) {
-    every loss in was.past { not saved.planting.has_missed(loss) }
+    every loss in was.past { not going_back.contradicts(saved.planting, loss) }
   }
 
   id = try @marks.get(saved.mark)
-  if edit @trees.get(id) is some(planting) { saved.restore_to(edit planting, today) }
+  if edit @trees.get(id) is some(planting) { going_back.restore(edit planting, saved, today) }
   id
 }
 

@@ -4,6 +4,7 @@ import time { Date }
 import ./backup { Backup }
 import ./branch { Branch, Centimeters }
 import ./cut
+import ./going_back
 import ./helpers { a, a1, a1a, b, c, stick, tree_of }
 import ./planting { Planting }
 import ./tag { Tag }
@@ -85,7 +86,7 @@ fn World.go_back(edit self, which: Which, saved: Backup) {
   edit phone = @phones[which]
   before = copy phone.planting
   kept = phone.standing().filter(it => it.is_kept and not elsewhere.any(tag => tag.carries(it.tag)))
-  saved.restore_to(edit phone.planting, today) catch _ {
+  going_back.restore(edit phone.planting, saved, today) catch _ {
     expect phone.planting == before
 
     // A copy that's just like the tree is never out of date.

@@ -6,7 +6,7 @@ import ./advice
 import ./branch { Branch, Centimeters }
 import ./cut { Cut, is_cut, is_gone, removed, whole }
 import ./limit { Limit }
-import ./loss { Loss, is_among }
+import ./loss { Loss }
 import ./plan { Plan, is_fair }
 import ./tag { Tag }
 import ./tree { Tree }
@@ -98,7 +98,8 @@ pub fn Planting.record(edit self, next: Cut, limit: Limit, today: Date) -> Recor
   if is_allowed { :as_advised } else { :as_own }
 }
 
-fn Planting.count(edit self, next: Cut, today: Date) {
+// Adds a cut to the year, with no check of its reason or its date.
+pub fn Planting.count(edit self, next: Cut, today: Date) {
   proved require @can_cut(next.tag, next.to)
   claim identical(@tree, old @tree) and @made == old @made + [Made { cut: next, on: today }]
   claim @cuts() == old @cuts() + [next]
@@ -281,205 +282,6 @@ pub fn Planting.erase(edit self, tag: Tag) {
   if @can_erase(tag) { @tree.remove([tag]) }
 }
 
-// Whether this tree has the wood of a loss standing, and no record by which it could be new wood.
-pub fn Planting.has_missed(self, loss: Loss) -> Bool {
-  spec is_known = any known in @past {
-    known.branch.tag == loss.branch.tag
-      and (known.left else 0) <= (loss.left else 0)
-      and (known == loss or loss.on < known.year_end)
-  }
-
-  // Only a record of as much wood, from a year that hadn't ended, lets standing wood pass.
-  claim if @can_cut(loss.branch.tag, loss.left) { result or is_known } else { not result }
-  claim if @past.has(loss) { not result }
-
-  @can_cut(loss.branch.tag, loss.left)
-    and not @past.has(loss)
-    and not is_among(@past, loss.branch.tag, loss.left, loss.on)
-}
-
-// Whether a copy shows that a branch here fell in an earlier year, unheard of. A branch that starts
-// elsewhere or points another way only shares its tag with the one that fell.
-pub fn Planting.has_fallen_in(self, saved: Planting, tag: Tag) -> Bool {
-  saved.past.any(loss => {
-    loss.left is none
-      and loss.branch.tag.carries(tag)
-      and @has_missed(loss)
-      and @tree.get(loss.branch.tag) is some(here)
-      and (here.start, here.direction) == (loss.branch.start, loss.branch.direction)
-  })
-}
-
-// Whether a copy's cuts would take a branch that's kept here, where it starts in either tree.
-pub fn Planting.keeps_any_cut_in(self, saved: Planting) -> Bool {
-  @tree.branches.any(branch => {
-    branch.is_kept
-      and (is_gone(@tree, branch.tag, saved.cuts())
-        or is_gone(saved.tree, branch.tag, saved.cuts()))
-  })
-}
-
-// This tree, once the cuts that are already in another's past have been taken off it for good.
-pub fn Planting.caught_up_with(take self, other: Planting) -> Planting {
-  over = @made.filter(made => is_among(other.past, made.cut.tag, made.cut.to, made.on))
-  tree = cut.tree_after(@tree, over.map(made => made.cut))
-  Planting {
-    ..self,
-    tree,
-    made: @made.filter(made => not over.has(made) and tree.has(made.cut.tag)),
-  }
-}
-
-// Goes back to a copy of this tree from the same year. A cut is a fact wherever it was recorded, so
-// the cuts here stay, and the copy's others follow them. A branch that either keeps is kept.
-pub fn Planting.restore(edit self, saved: Planting) {
-  claim @name == saved.name
-
-  // With nothing cut here, and nothing kept that the copy lacks, every branch has its answers.
-  spec has_all_kept = every was in old @tree.branches { saved.tree.has(was.tag) or not was.is_kept }
-  claim if (old @made).is_empty() and has_all_kept { has_same_answers(saved.tree, @tree) }
-
-  // The harm is a kept branch that's lost. One that the copy lacks stays just as it is.
-  claim every was in old @tree.branches {
-    if was.is_kept and not (old self).has_fallen_in(saved, was.tag) {
-      if saved.tree.has(was.tag) { @tree.has(was.tag) } else { @tree.branches.has(was) }
-    }
-  }
-
-  // The harm is a cut that's forgotten, so no wood that the copy has cut is left standing.
-  claim every made in saved.made { not @can_cut(made.cut.tag, made.cut.to) }
-
-  // Nor is one made up, or given another reason or date.
-  claim every made in @made { (old @made).has(made) or saved.made.has(made) }
-
-  claim every was in old @tree.branches {
-    if was.is_kept { is_kept_if_standing(@tree, @cuts(), was.tag) }
-  }
-
-  claim every was in saved.tree.branches {
-    if was.is_kept { is_kept_if_standing(@tree, @cuts(), was.tag) }
-  }
-
-  kept = (@tree.branches + saved.tree.branches).filter(branch => branch.is_kept)
-  extra = kept
-    .map(branch => branch.tag)
-    .filter(tag => not saved.tree.has(tag) and not @has_fallen_in(saved, tag))
-  if @made.is_empty() and extra.is_empty() { @tree = saved.tree } else { @answer_as(saved, extra) }
-
-  @keep_all(kept)
-  @count_all(saved.made)
-  @learn_from(saved)
-  @name = saved.name
-}
-
-spec fn is_kept_if_standing(tree: Tree, cuts: [Cut], tag: Tag) -> Bool {
-  every branch in tree.branches {
-    branch.tag != tag or branch.is_kept or is_gone(tree, tag, cuts)
-  }
-}
-
-// The two trees differ at most in which branches are kept.
-spec fn has_same_answers(one: Tree, other: Tree) -> Bool {
-  one.rubs == other.rubs
-    and one.branches.size == other.branches.size
-    and every at, branch in one.branches {
-      other.branches[at] == Branch { ..branch, is_kept: other.branches[at].is_kept }
-    }
-}
-
-// Erases and describes branches to match a copy, as far as this year's cuts allow. The `extra`
-// branches stay, with their rubs and all that they grow from.
-fn Planting.answer_as(edit self, saved: Planting, extra: [Tag]) {
-  claim @made == old @made and removed(@tree, @cuts()) == removed(old @tree, @cuts())
-  claim are_held(old @tree, @tree, saved.tree, extra)
-
-  (wanted, cuts) = (saved.tree, saved.cuts())
-  unwanted = @tree.branches.map(branch => branch.tag).filter(tag => not wanted.has(tag))
-  staying = unwanted.filter(tag => extra.any(other => tag.carries(other)))
-  for tag in unwanted {
-    invariant are_held(old @tree, @tree, wanted, extra)
-
-    if not staying.has(tag) { @erase(tag) }
-  }
-
-  // A new branch needs its parent to go first, and a shorter one needs its side branches to.
-  outward = wanted.branches.sorted_by(branch => branch.tag)
-  for branch in outward + outward.reversed() {
-    invariant are_held(old @tree, @tree, wanted, extra)
-
-    // A shoot that fell in the copy would come back on a side branch that its cuts miss here.
-    if branch.tag.parent() is some(parent)
-        and is_gone(wanted, parent, cuts)
-        and not is_gone(@tree, parent, cuts) {
-      continue
-    }
-
-    rubs = wanted.rubbed_by(branch.tag).filter(other => not @is_cut(other))
-    fixed = @tree.rubbed_by(branch.tag).filter(other => @is_cut(other) or staying.has(other))
-    _ = @describe(branch, rubs + fixed)
-  }
-}
-
-// No branch that's wanted has gone, and the extra ones haven't changed.
-spec fn are_held(before: Tree, after: Tree, wanted: Tree, extra: [Tag]) -> Bool {
-  every was in before.branches {
-    if wanted.has(was.tag) {
-      after.has(was.tag)
-    } else {
-      after.branches.has(was) or not extra.has(was.tag)
-    }
-  }
-}
-
-fn Planting.keep_all(edit self, kept: [Branch]) {
-  claim @made == old @made and removed(@tree, @cuts()) == removed(old @tree, @cuts())
-  claim has_same_answers(old @tree, @tree)
-  claim every was in old @tree.branches {
-    @tree.has(was.tag) and (@tree.branches.has(was) or not was.is_kept)
-  }
-
-  claim every branch in kept { is_kept_if_standing(@tree, @cuts(), branch.tag) }
-
-  for at, branch in kept {
-    invariant every earlier in kept[..at] { is_kept_if_standing(@tree, @cuts(), earlier.tag) }
-    invariant @made == old @made and removed(@tree, @cuts()) == removed(old @tree, @cuts())
-    invariant has_same_answers(old @tree, @tree)
-    invariant every was in old @tree.branches {
-      @tree.has(was.tag) and (@tree.branches.has(was) or not was.is_kept)
-    }
-
-    @set_kept(branch.tag, true)
-  }
-}
-
-// Counts each of some cuts whose wood is still standing here.
-fn Planting.count_all(edit self, others: [Made]) {
-  claim identical(@tree, old @tree) and @made.starts_with(old @made)
-  claim removed(@tree, @cuts()) >= removed(@tree, old @cuts())
-  claim every made in others { not @can_cut(made.cut.tag, made.cut.to) }
-  claim every made in @made { (old @made).has(made) or others.has(made) }
-
-  for at, made in others {
-    invariant every earlier in others[..at] { not @can_cut(earlier.cut.tag, earlier.cut.to) }
-
-    if @can_cut(made.cut.tag, made.cut.to) { @count(made.cut, made.on) }
-  }
-}
-
-// Takes on a copy's earlier years. A loss is left out if its wood had to stay here with its own
-// answers, since the record would then pass that wood off as new.
-fn Planting.learn_from(edit self, saved: Planting) {
-  claim identical(@tree, old @tree) and @made == old @made and @past.starts_with(old @past)
-
-  for loss in saved.past {
-    tag = loss.branch.tag
-    is_as_saved = @tree.get(tag) is some(here)
-      and saved.tree.get(tag) is some(there)
-      and here == Branch { ..there, is_kept: here.is_kept }
-    if (is_as_saved or not @can_cut(tag, loss.left)) and not @past.has(loss) { @past.push(loss) }
-  }
-}
-
 // The day that a new year's limit opens, or none if nothing has been cut. Dead wood can be cleared
 // at any time, so that doesn't put the day off.
 pub fn Planting.renewal(self) -> Date? {
@@ -596,5 +398,29 @@ pub spec fn Planting.is_all_in(self, losses: [Loss]) -> Bool {
         loss.branch == branch and loss.left == @standing(branch.tag)?.length
       }
     }
+  }
+}
+
+// Only going back to a copy may use this and the next two, as app.stet claims.
+pub fn Planting.replace_tree(edit self, tree: Tree) {
+  proved require @made.is_empty()
+  claim identical(self, Planting { ..old self, tree })
+
+  @tree = tree
+}
+
+pub fn Planting.remember(edit self, loss: Loss) {
+  claim identical(@tree, old @tree) and @made == old @made
+
+  if not @past.has(loss) { @past.push(loss) }
+}
+
+// This tree, once some of its cuts have been taken off it for good.
+pub fn Planting.without(take self, over: [Made]) -> Planting {
+  tree = cut.tree_after(@tree, over.map(made => made.cut))
+  Planting {
+    ..self,
+    tree,
+    made: @made.filter(made => not over.has(made) and tree.has(made.cut.tag)),
   }
 }
