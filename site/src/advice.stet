@@ -24,13 +24,17 @@ const points_per_lean = 2
 // A stage takes at least this many centimeters.
 const least_stage = 20
 
-// The limit is spent on the worst faults first.
-table turn(reason: Reason) -> Int {
-  :dead       => 0
-  :cankered   => 1
-  :broken     => 2
-  :rubbing(_) => 3
-  else        => 4
+// The limit is spent in this order. In the `alone` turn, damage that was waiting to fall with
+// another cut goes by itself, since there was no room for that cut after all.
+type Turn = dead | canker | splits | alone | stages | rubbing | crowding
+
+// A branch that's upright or turns inward crowds the middle.
+table turn_of(reason: Reason) -> Turn {
+  :dead       => :dead
+  :cankered   => :canker
+  :broken     => :splits
+  :rubbing(_) => :rubbing
+  else        => :crowding
 }
 
 // Why a fault is left alone for now.
@@ -72,26 +76,42 @@ pub fn advise(tree: Tree, limit: Limit, made: [Cut] = []) -> Plan {
   plan
 }
 
+// The cut from the first turn that has one.
 fn Survey.best_cut(self) -> Cut? {
-  // The cuts that are waiting to fall with another. No later turn may take their room.
   var waiting = List<Cut>()
-
-  // Only the most urgent faults that can be cured need to be compared.
-  for urgency in 0..=turn(:upright) {
-    due = @open.filter(fault => turn(fault.reason) == urgency)
-    ranked = due.map(fault => ((-@worth(fault), @wood(fault)), fault)).sorted_by(it => it.0)
-    earlier = copy waiting
-    for (_, fault) in ranked {
-      if @hold(fault) is not none or not @has_room(fault, beside: earlier) { continue }
-      if not @is_about_to_fall(fault) and not @tips_against(fault, earlier) { return fault }
-      if @wood(fault) > 0 and @has_room(fault, beside: waiting) { waiting.push(fault) }
+  for turn in Turn.all {
+    best = match turn {
+      :dead | :canker | :splits => @best_for_damage(turn, edit waiting)
+      :alone => waiting.first()
+      :stages => @first_stage()
+      :rubbing | :crowding => @ranked(turn).first_where(fault => @hold(fault) is none)
     }
 
-    if urgency == turn(:broken) {
-      // There's no room for what it was to fall with, so it goes alone.
-      if waiting.first() is some(alone) { return alone }
-      if @first_stage() is some(stage) { return stage }
-    }
+    if best is not none { return best }
+  }
+
+  none
+}
+
+// A turn's faults, from the one that's most worth curing. A tie goes to the smaller cut.
+fn Survey.ranked(self, turn: Turn) -> List<Cut> {
+  due = @open.filter(fault => turn_of(fault.reason) == turn)
+  weighed = due.map(fault => ((-@worth(fault), @wood(fault)), fault))
+  weighed.sorted_by(it => it.0).map(it => it.1)
+}
+
+// `waiting` has the cuts from earlier turns that are to fall with another, and whose room this turn
+// may not take. If none of this turn's cuts can go now, those that fit join them.
+fn Survey.best_for_damage(self, turn: Turn, edit waiting: List<Cut>) -> Cut? {
+  var put_off = List<Cut>()
+  for fault in @ranked(turn) {
+    if @hold(fault) is not none or not @has_room(fault, beside: waiting) { continue }
+    if not @is_about_to_fall(fault) and not @tips_against(fault, waiting) { return fault }
+    put_off.push(fault)
+  }
+
+  for fault in put_off {
+    if @wood(fault) > 0 and @has_room(fault, beside: waiting) { waiting.push(fault) }
   }
 
   none
@@ -114,7 +134,7 @@ fn Survey.tips_against(self, next: Cut, waiting: [Cut]) -> Bool {
 // Canker comes first, and then the order of the tags.
 fn Survey.first_stage(self) -> Cut? {
   damage = @open.filter(fault => fault.reason is :cankered | :broken)
-  for fault in damage.sorted_by(fault => (turn(fault.reason), fault.tag)) {
+  for fault in damage.sorted_by(fault => (Int(turn_of(fault.reason)), fault.tag)) {
     if @stage_toward(fault) is some(stage) { return stage }
   }
 
