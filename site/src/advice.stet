@@ -4,7 +4,7 @@ import ./balance
 import ./cut { Cut, Reason, least_left }
 import ./faults
 import ./limit { Limit, is_within, share }
-import ./plan { Plan }
+import ./plan { Plan, Refusal }
 import ./tag { Tag }
 import ./tree { Tree }
 
@@ -39,16 +39,9 @@ table turn_of(reason: Reason) -> Turn {
 
 // Why a fault is left alone for now.
 pub type Hold =
-  | kept
-  | over_limit
+  | refused(Refusal)
   // The other branch of the pair is damaged, or is on damaged wood.
   | other_is_ailing
-  // Another branch has just been cut to make room for this one.
-  | spared
-  // It has had its one cut for the winter, which was a shortening.
-  | shortened
-  // The branch that it crowds is shortened this winter.
-  | other_is_shortened(Tag)
   | outweighed
 
 // The tree as a plan's cuts leave it, and the faults that it still has.
@@ -171,23 +164,24 @@ fn Survey.is_about_to_fall(self, fault: Cut) -> Bool {
   })
 }
 
-// Says why a cut for one of the open faults shouldn't be made next, if there's a reason.
+// Says why a cut for one of the open faults shouldn't be made next, if there's a reason. The owner
+// is told only one, and that's the limit only if no other rule is in the way.
 pub fn Survey.hold(self, fault: Cut) -> Hold? {
   refusal = @plan.refusal(fault)
-  if refusal == :kept { return :kept }
-  if refusal == :second_cut { return :shortened }
-  if fault.reason.other() is some(other) {
-    if refusal == :crowds_shortened { return :other_is_shortened(other) }
-    if @is_ailing(other) { return :other_is_ailing }
+  if refusal is some(rule) and rule is :kept | :second_cut | :crowds_shortened(_) {
+    return :refused(rule)
   }
 
-  if @plan.is_spared_from(fault) { return :spared }
-  if refusal == :over_limit { return :over_limit }
-  if refusal is not none {
-    panic("an open fault is on standing wood, its rub is real, and its cut is to sound wood")
-  }
+  if fault.reason.other() is some(other) and @is_ailing(other) { return :other_is_ailing }
+  match refusal {
+    none => if @worth(fault) <= 0 { :outweighed } else { none }
+    some(:spared) => :refused(:spared)
 
-  if @worth(fault) <= 0 { :outweighed } else { none }
+    // The plan stops at the limit, without asking whether the branch is spared too.
+    some(:over_limit) => :refused(if @plan.is_spared_from(fault) { :spared } else { :over_limit })
+    else =>
+      panic("an open fault is on standing wood, its rub is real, and its cut is to sound wood")
+  }
 }
 
 fn Survey.is_ailing(self, tag: Tag) -> Bool {

@@ -164,9 +164,9 @@ fn expect_the_rules(plan: Plan) {
   }
 
   for later in outlook.after(plan).next_winter {
-    if later.fault.reason.other() is some(other) { expect length_after(tree, other, cuts) > 0 }
-    if later.fault.reason is :rubbing(other) {
-      expect cuts.all(made => made.tag != later.fault.tag and made.tag != other)
+    if later.cut.reason.other() is some(other) { expect length_after(tree, other, cuts) > 0 }
+    if later.cut.reason is :rubbing(other) {
+      expect cuts.all(made => made.tag != later.cut.tag and made.tag != other)
     }
   }
 }
@@ -374,7 +374,7 @@ fn expect_the_order(plan: Plan) {
   at_the_end = Survey(plan)
   for fault in at_the_end.open {
     place = place_in_readme(fault.reason, false)
-    if place > 1 or at_the_end.hold(fault) != :over_limit { continue }
+    if place > 1 or at_the_end.hold(fault) != :refused(:over_limit) { continue }
 
     // Without the cuts for later faults, it would have to wait all the same. Any wood that fell
     // with them and is as urgent as this is still counted.

@@ -5,19 +5,28 @@ import ./explanation
 import ./plan { Plan, leaves_sound_wood }
 import ./tag { Tag }
 
-pub type Delay =
-  | held(Hold)
-  // It's over the limit all by itself, so waiting won't help.
-  | too_large
+// One of next winter's cuts. `hold` is why it isn't made now.
+pub data Chore {
+  cut: Cut,
+  hold: Hold,
+  // The branches whose canker it would take.
+  cankered: List<Tag> = [],
+  // It takes off what this winter's advised shortening leaves.
+  takes_the_rest: Bool = false,
+}
 
-// For one of next winter's cuts, `cankered` has the branches whose canker it would take.
-pub data Leftover { fault: Cut, delay: Delay, cankered: List<Tag> = [] }
+// A fault that even next winter's cuts would leave. `hold` is why they would.
+pub data Worry {
+  fault: Cut,
+  hold: Hold,
+  // Its cure is over the limit all by itself, so waiting won't help.
+  is_too_large: Bool = false,
+}
 
-// `next_winter` has the cuts that a fresh limit would allow if the tree didn't grow, each with why
-// it isn't made now. `watch` has the faults that even those would leave, and why they would.
-pub data Outlook { next_winter: List<Leftover>, watch: List<Leftover> }
+// `next_winter` has the cuts that a fresh limit would allow if the tree didn't grow.
+pub data Outlook { next_winter: List<Chore>, watch: List<Worry> }
 
-spec fn Outlook.next_cuts(self) -> [Cut] { @next_winter.map(leftover => leftover.fault) }
+spec fn Outlook.next_cuts(self) -> [Cut] { @next_winter.map(chore => chore.cut) }
 
 pub fn after(plan: Plan) -> Outlook {
   spec left = plan.remaining()
@@ -27,36 +36,34 @@ pub fn after(plan: Plan) -> Outlook {
 
   // None of them is on wood that has gone, reaches a kept branch, or is for a rub that's been
   // cured.
-  claim every at, it in result.next_winter {
-    cut.is_there(left, result.next_cuts()[..at], it.fault)
-  }
+  claim every at, it in result.next_winter { cut.is_there(left, result.next_cuts()[..at], it.cut) }
 
   claim every it in result.next_winter {
     every branch in left.branches {
-      if branch.is_kept { not it.fault.takes_or_shortens(left, branch.tag) }
+      if branch.is_kept { not it.cut.takes_or_shortens(left, branch.tag) }
     }
   }
 
   // Each lists all the canker that it takes.
   claim every at, it in result.next_winter {
-    it.cankered == cut.canker_falling(left, result.next_cuts()[..at], it.fault)
+    it.cankered == cut.canker_falling(left, result.next_cuts()[..at], it.cut)
   }
 
-  claim every it in result.next_winter { leaves_sound_wood(left, it.fault) }
+  claim every it in result.next_winter { leaves_sound_wood(left, it.cut) }
   claim every at, it in result.next_winter {
-    if it.fault.reason is :rubbing(other) {
-      plan.tree.are_rubbing(it.fault.tag, other)
-        and not is_cut(plan.tree, it.fault.tag, plan.cuts)
+    if it.cut.reason is :rubbing(other) {
+      plan.tree.are_rubbing(it.cut.tag, other)
+        and not is_cut(plan.tree, it.cut.tag, plan.cuts)
         and not is_cut(plan.tree, other, plan.cuts)
-        and every earlier in 0..at { result.next_winter[earlier].fault.tag != it.fault.tag }
+        and every earlier in 0..at { result.next_winter[earlier].cut.tag != it.cut.tag }
         and every earlier in 0..=at {
-          not result.next_winter[earlier].fault.takes_or_shortens(left, other)
+          not result.next_winter[earlier].cut.takes_or_shortens(left, other)
         }
     }
   }
 
   claim every at, it in result.next_winter {
-    not it.fault.reason.crowds_shortened(result.next_cuts()[..at])
+    not it.cut.reason.crowds_shortened(result.next_cuts()[..at])
   }
 
   following = advice.advise(plan.remaining(), plan.limit)
@@ -78,17 +85,30 @@ pub fn after(plan: Plan) -> Outlook {
 
   (now, later) = (Survey(plan), Survey(following))
   outlook = Outlook {
-    next_winter: List.filled_by(following.cuts.size, at => Leftover {
-      fault: following.cuts[at],
-      delay: :held(hold_on(now, following.cuts[at])),
-      cankered: cut.canker_falling(following.tree, following.cuts[..at], following.cuts[at]),
-    }),
-    watch: once_each(later.open.map(fault => Leftover { fault, delay: delay_of(later, fault) })),
+    next_winter: List.filled_by(following.cuts.size, at => chore(now, following, at)),
+    watch: once_each(later.open.map(fault => worry(later, fault))),
   }
 
   prove outlook.next_cuts() == following.cuts
-  prove every at, it in outlook.next_winter { it.fault == following.cuts[at] }
+  prove every at, it in outlook.next_winter { it.cut == following.cuts[at] }
   outlook
+}
+
+fn chore(now: Survey, following: Plan, at: Size) -> Chore {
+  next = following.cuts[at]
+  Chore {
+    cut: next,
+    hold: hold_on(now, next),
+    cankered: cut.canker_falling(following.tree, following.cuts[..at], next),
+    takes_the_rest: next.to is none and now.plan.has_advised_shortening(next.tag),
+  }
+}
+
+fn worry(later: Survey, fault: Cut) -> Worry {
+  hold = hold_on(later, fault)
+  is_too_large = hold == :refused(:over_limit)
+    and Plan(later.left, later.plan.limit).refusal(fault) == :over_limit
+  Worry { fault, hold, is_too_large }
 }
 
 // Next winter's cut for some damage may not be the one that's called for now. If nothing holds it
@@ -100,23 +120,16 @@ fn hold_on(survey: Survey, fault: Cut) -> Hold {
     else panic("the advice stops only when every fault is held")
 }
 
-fn delay_of(survey: Survey, fault: Cut) -> Delay {
-  hold = hold_on(survey, fault)
-  is_too_large =
-    hold == :over_limit and Plan(survey.left, survey.plan.limit).refusal(fault) == :over_limit
-  if is_too_large { :too_large } else { :held(hold) }
-}
-
 // Lists a branch only for its worst fault, and a pair from only one side. That's the side that the
 // owner isn't keeping, since there may be something to do about it.
-fn once_each(leftovers: [Leftover]) -> List<Leftover> {
-  var listed = List<Leftover>()
-  for leftover in leftovers.sorted_by(
-    it => (not it.fault.reason.is_damage(), it.delay == :held(:kept))
+fn once_each(worries: [Worry]) -> List<Worry> {
+  var listed = List<Worry>()
+  for next in worries.sorted_by(
+    it => (not it.fault.reason.is_damage(), it.hold == :refused(:kept))
   ) {
-    mirror = explanation.mirror(leftover.fault)
-    if not listed.any(it => it.fault.tag == leftover.fault.tag or it.fault == mirror) {
-      listed.push(leftover)
+    mirror = explanation.mirror(next.fault)
+    if not listed.any(it => it.fault.tag == next.fault.tag or it.fault == mirror) {
+      listed.push(next)
     }
   }
 

@@ -63,10 +63,14 @@ pub type Refusal =
   | not_there
   | not_rubbing
   | kept
+  // It's a shortening that leaves under 20 cm, or leaves damage without being a stage.
   | unsound
+  // The branch has had its one cut for the winter, which was a shortening.
   | second_cut
-  | crowds_shortened
+  // The branch that it crowds is shortened this winter.
+  | crowds_shortened(Tag)
   | over_limit
+  // It would take a branch that an earlier cut made room for.
   | spared
 
 // A shortening leaves at least 20 cm, and either leaves no damage or says that it's a stage. This
@@ -173,16 +177,19 @@ pub fn Plan.refusal(self, next: Cut) -> Refusal? {
     if to < cut.least_left or not (is_cured or next.is_stage) { return :unsound }
   }
 
-  if @cuts.any(earlier => earlier.tag == next.tag and earlier.is_advised_shortening()) {
-    return :second_cut
+  if @has_advised_shortening(next.tag) { return :second_cut }
+  if next.reason is :crowding(other) and next.reason.crowds_shortened(@cuts) {
+    return :crowds_shortened(other)
   }
-
-  if next.reason.crowds_shortened(@cuts) { return :crowds_shortened }
 
   wood = cut.live_wood_falling(@tree, @cuts, next)
   fits = wood == 0 or is_within(live_wood_gone(@tree, @cuts) + wood, @tree.live_wood(), @limit)
   if not fits { return :over_limit }
   if @is_spared_from(next) { :spared } else { none }
+}
+
+pub fn Plan.has_advised_shortening(self, tag: Tag) -> Bool {
+  @cuts.any(earlier => earlier.tag == tag and earlier.is_advised_shortening())
 }
 
 // Whether `next` would take or shorten one of the tree's branches that's still standing.

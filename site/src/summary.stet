@@ -3,7 +3,7 @@ import icons { Icon }
 import ./balance
 import ./explanation
 import ./gauge { Gauge }
-import ./outlook { Leftover }
+import ./outlook
 import ./picture { Scene, Season }
 import ./plan { Plan }
 import ./planting { Planting }
@@ -31,7 +31,7 @@ pub view Summary(planting: Planting, plan: Plan, edit bearing: Int) {
   live after = Scene {
     tree: plan.tree,
     gone: plan.cuts,
-    later: @left.next_winter.map(leftover => leftover.fault),
+    later: @left.next_winter.map(chore => chore.cut),
     season: @season,
   }
 
@@ -70,7 +70,13 @@ pub view Summary(planting: Planting, plan: Plan, edit bearing: Int) {
             "No cut is waiting. Look the tree over again once its leaves have fallen."
           </p>
         }
-        <Leftovers leftovers={@left.next_winter} is_due={true}/>
+        <ul>
+          for chore in @left.next_winter key chore.cut.tag.label() {
+            <Leftover title={words.chore(chore)} why={words.delay(chore.hold)}>
+              if words.canker(chore.cut, chore.cankered) is some(canker) { <p>{canker}</p> }
+            </Leftover>
+          }
+        </ul>
         if not @left.next_winter.is_empty() {
           <small class="muted">
             "These are blue in the picture. The tree will have grown by then, so the list may change."
@@ -80,7 +86,11 @@ pub view Summary(planting: Planting, plan: Plan, edit bearing: Int) {
       if not @left.watch.is_empty() {
         <section class="watch">
           <h2>"Keep an eye on"</h2>
-          <Leftovers leftovers={@left.watch}/>
+          <ul>
+            for worry in @left.watch key worry.fault.tag.label() {
+              <Leftover title={words.finding(worry.fault)} why={words.why_watched(worry)}/>
+            }
+          </ul>
         </section>
       }
     </div>
@@ -122,20 +132,13 @@ view Entry(step: explanation.Step) {
   </li>
 }
 
-// Those that are due are listed as cuts, and the others just as faults.
-view Leftovers(leftovers: List<Leftover>, is_due: Bool = false) {
-  <ul>
-    for leftover in leftovers key leftover.fault.tag.label() {
-      <li>
-        <span class="bullet"></span>
-        <div>
-          <strong>
-            if is_due { {words.chore(leftover)} } else { {words.finding(leftover.fault)} }
-          </strong>
-          <p class="muted">{words.delay(leftover)}</p>
-          if words.canker(leftover.fault, leftover.cankered) is some(canker) { <p>{canker}</p> }
-        </div>
-      </li>
-    }
-  </ul>
+view Leftover(title: Str, why: Str, children: view()) {
+  <li>
+    <span class="bullet"></span>
+    <div>
+      <strong>{title}</strong>
+      <p class="muted">{why}</p>
+      children()
+    </div>
+  </li>
 }

@@ -1,11 +1,12 @@
 // How the page says things.
 import locale
+import ./advice { Hold }
 import ./backup { Flaw }
 import ./balance { Lean }
 import ./branch { Branch, Centimeters }
 import ./cut { Cut, Reason }
 import ./explanation { Alternative }
-import ./outlook { Leftover }
+import ./outlook { Chore, Worry }
 import ./plan { Plan }
 import ./tag { Tag }
 
@@ -73,10 +74,8 @@ pub fn title(cut: Cut) -> Text {
   "{finding(cut)}: shorten to {to} cm{if cut.is_stage { ", as a stage" } else { "" }}"
 }
 
-// One of next winter's cuts.
-pub fn chore(next: Leftover) -> Text {
-  is_rest = next.fault.to is none and next.delay == :held(:shortened)
-  if is_rest { "{finding(next.fault)}: take off the rest" } else { title(next.fault) }
+pub fn chore(next: Chore) -> Text {
+  if next.takes_the_rest { "{finding(next.cut)}: take off the rest" } else { title(next.cut) }
 }
 
 pub fn order(cut: Cut) -> Text {
@@ -149,25 +148,34 @@ pub fn why_not(other: Alternative) -> Text {
   name = other.tag.label()
   match other.refusal {
     some(:kept) => "Cutting {name} instead would take a branch that you’re keeping."
-    some(:crowds_shortened) => "{name} isn’t cut to make room for a branch that’s been shortened."
+    some(:crowds_shortened(_)) =>
+      "{name} isn’t cut to make room for a branch that’s been shortened."
     some(:over_limit) =>
       "Cutting {name} instead would take {wood(other.share)}, and pass the limit."
     else => "Cutting {name} instead would take {wood(other.share)}, and leave a lean of {lean(other.lean)}."
   }
 }
 
-pub fn delay(leftover: Leftover) -> Text {
-  match leftover.delay {
-    :too_large if leftover.fault.reason is :cankered | :broken => "Cutting out the damage would pass a whole year’s limit, and there’s no stage to make yet. Ask your designer about it."
-    :too_large => "Taking it off would pass a whole year’s limit. Ask your designer about shortening it in stages."
-    :held(:over_limit) => "The limit goes to other cuts first."
-    :held(:kept) => "You’ve chosen to keep it, or something that grows from it."
-    :held(:other_is_ailing) =>
-      "The other branch is damaged or on damaged wood, so this one stays for now."
-    :held(:spared) => "Another cut makes room for it, so give it a summer."
-    :held(:shortened) => "It’s being shortened first, and a branch gets only one cut in a winter."
-    :held(:other_is_shortened(other)) => "It waits because {other.label()} is being shortened."
-    :held(:outweighed) => "For now, the cut would cost more in wood and balance than it would cure."
+pub fn delay(hold: Hold) -> Text {
+  match hold {
+    :refused(:over_limit) => "The limit goes to other cuts first."
+    :refused(:kept) => "You’ve chosen to keep it, or something that grows from it."
+    :refused(:spared) => "Another cut makes room for it, so give it a summer."
+    :refused(:second_cut) =>
+      "It’s being shortened first, and a branch gets only one cut in a winter."
+    :refused(:crowds_shortened(other)) => "It waits because {other.label()} is being shortened."
+    :refused(:not_there | :not_rubbing | :unsound) => panic("no fault is held for those")
+    :other_is_ailing => "The other branch is damaged or on damaged wood, so this one stays for now."
+    :outweighed => "For now, the cut would cost more in wood and balance than it would cure."
+  }
+}
+
+pub fn why_watched(worry: Worry) -> Text {
+  if not worry.is_too_large { return delay(worry.hold) }
+  if worry.fault.reason is :cankered | :broken {
+    "Cutting out the damage would pass a whole year’s limit, and there’s no stage to make yet. Ask your designer about it."
+  } else {
+    "Taking it off would pass a whole year’s limit. Ask your designer about shortening it in stages."
   }
 }
 
