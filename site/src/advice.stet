@@ -140,7 +140,7 @@ fn Survey.stage_toward(self, full: Cut) -> Cut? {
   length = (try @left.get(full.tag)).length
   var allowed = List<Cut>()
   for step in reverse least_left / 5..=(length - least_stage) / 5 {
-    if step * 5 <= (full.to else 0) { break }
+    if not cut.leaves_less(full.to, step * 5) { break }
     stage = Cut { ..faults.shortening(@left, full.tag, full.reason, step * 5), is_stage: true }
 
     // What refuses one stage refuses all the deeper ones.

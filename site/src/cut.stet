@@ -28,7 +28,8 @@ pub fn Reason.is_damage(self) -> Bool {
 pub data Cut {
   tag: Tag,
   reason: Reason,
-  // How much of the branch a shortening leaves. This is none if it comes off whole.
+  // How much of the branch a shortening leaves, or none if it comes off whole. That's what `to`
+  // means everywhere, and it's never 0.
   to: Centimeters? = none,
   // The sound side branch that an advised shortening goes back to. If there's none, it's at a bud.
   back_to: Tag? = none,
@@ -40,6 +41,16 @@ pub Cut is Json
 
 // No advised shortening leaves less than this.
 pub const least_left = 20
+
+pub fn Cut.own(tag: Tag, to: Centimeters?) -> Cut { Cut { tag, reason: :own, to } }
+
+// Taking a branch off leaves less than any length.
+pub fn leaves_less(to: Centimeters?, than: Centimeters?) -> Bool {
+  claim result == ((to else 0) < (than else 0))
+
+  length = than else return false
+  (to else return true) < length
+}
 
 pub fn Cut.is_advised_shortening(self) -> Bool { @to is not none and @reason != :own }
 
@@ -131,6 +142,12 @@ pub fn branch_after(tree: Tree, tag: Tag, cuts: [Cut]) -> Branch? {
   if is_gone(tree, tag, cuts) { none } else { branch.shortened(length_left(branch, cuts)) }
 }
 
+// Whether some cuts leave any wood to take by shortening a branch `to` a length, or else by taking
+// it off.
+pub fn can_cut(tree: Tree, earlier: [Cut], tag: Tag, to: Centimeters?) -> Bool {
+  leaves_less(to, branch_after(tree, tag, earlier)?.length)
+}
+
 // Whether the wood that `next` is to take is still there after the earlier cuts.
 pub fn is_there(tree: Tree, earlier: [Cut], next: Cut) -> Bool {
   claim result
@@ -138,7 +155,7 @@ pub fn is_there(tree: Tree, earlier: [Cut], next: Cut) -> Bool {
       branch.tag == next.tag and (next.to else 0) < shortest(branch, earlier)
     })
 
-  branch_after(tree, next.tag, earlier) is some(branch) and (next.to else 0) < branch.length
+  can_cut(tree, earlier, next.tag, next.to)
 }
 
 pub fn live_wood_left(tree: Tree, branch: Branch, cuts: [Cut]) -> Int {
@@ -174,8 +191,8 @@ pub spec fn beyond(tree: Tree, branch: Branch, earlier: [Cut], next: Cut) -> Int
     0
   } else if next.takes(tree, branch.tag) {
     branch.wood_per_centimeter() * standing
-  } else if next.tag == branch.tag and next.to is some(end) and end < standing {
-    branch.wood_per_centimeter() * (standing - end)
+  } else if next.tag == branch.tag and next.to is some(to) and to < standing {
+    branch.wood_per_centimeter() * (standing - to)
   } else {
     0
   }
@@ -237,8 +254,11 @@ fn live_wood_beyond(tree: Tree, branch: Branch, earlier: [Cut], next: Cut) -> In
   claim result == beyond(tree, branch, earlier, next)
 
   if next.takes(tree, branch.tag) { return live_wood_left(tree, branch, earlier) }
-  if next.tag != branch.tag or is_gone(tree, branch.tag, earlier) { return 0 }
-  branch.wood_per_centimeter() * max(length_left(branch, earlier) - (next.to else 0), 0)
+  if next.tag == branch.tag and next.to is some(to) and not is_gone(tree, branch.tag, earlier) {
+    return branch.wood_per_centimeter() * max(length_left(branch, earlier) - to, 0)
+  }
+
+  0
 }
 
 // What claims mean by the branches that some cuts leave.

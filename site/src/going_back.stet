@@ -90,7 +90,7 @@ fn would_take_kept(here: Planting, saved: Planting) -> Bool {
 fn remembers(planting: Planting, tag: Tag, to: Centimeters?, on: Date) -> Bool {
   of_tag = planting.past.filter(loss => loss.branch.tag == tag)
   of_tag.any(loss => {
-    (loss.left else 0) <= (to else 0)
+    not cut.leaves_less(to, loss.to)
       and on < loss.year_end
       and not of_tag.any(other => loss.on < other.year_end <= on)
   })
@@ -101,24 +101,24 @@ fn remembers(planting: Planting, tag: Tag, to: Centimeters?, on: Date) -> Bool {
 pub fn contradicts(planting: Planting, loss: Loss) -> Bool {
   spec is_known = any known in planting.past {
     known.branch.tag == loss.branch.tag
-      and (known.left else 0) <= (loss.left else 0)
+      and (known.to else 0) <= (loss.to else 0)
       and (known == loss or loss.on < known.year_end)
   }
 
   // Only a record of as much wood, from a year that hadn't ended, lets standing wood pass.
-  claim if planting.can_cut(loss.branch.tag, loss.left) { result or is_known } else { not result }
+  claim if planting.can_cut(loss.branch.tag, loss.to) { result or is_known } else { not result }
   claim if planting.past.has(loss) { not result }
 
-  planting.can_cut(loss.branch.tag, loss.left)
+  planting.can_cut(loss.branch.tag, loss.to)
     and not planting.past.has(loss)
-    and not remembers(planting, loss.branch.tag, loss.left, loss.on)
+    and not remembers(planting, loss.branch.tag, loss.to, loss.on)
 }
 
 // Whether a branch that stands here was taken off in one of the copy's earlier years. One that
 // starts elsewhere or points another way only shares its tag with the branch that went.
 fn was_taken_elsewhere(here: Planting, saved: Planting, tag: Tag) -> Bool {
   saved.past.any(loss => {
-    loss.left is none
+    loss.to is none
       and loss.branch.tag.carries(tag)
       and contradicts(here, loss)
       and here.tree.get(loss.branch.tag) is some(branch)
@@ -295,6 +295,6 @@ fn merge_past(edit here: Planting, saved: Planting) {
     is_as_saved = here.tree.get(tag) is some(branch)
       and saved.tree.get(tag) is some(there)
       and branch == Branch { ..there, is_kept: branch.is_kept }
-    if is_as_saved or not here.can_cut(tag, loss.left) { here.remember(loss) }
+    if is_as_saved or not here.can_cut(tag, loss.to) { here.remember(loss) }
   }
 }

@@ -28,7 +28,7 @@ pub view Labels(scene: Scene, frame: Skeleton, camera: Camera, on.pick: Tag) {
   live tagged = @standing.filter(bough => is_tagged(scene, bough.branch.tag))
   live placed = pins.spread(
     @cuts.map(it => below(it, camera)) + @tagged.map(
-      bough => beyond_tip(bough, bough.part_at(scene.end_of(bough, scene.gone)), camera)
+      bough => beyond_tip(bough, bough.part_at(scene.length_left(bough, scene.gone)), camera)
     )
   )
 

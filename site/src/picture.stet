@@ -29,7 +29,7 @@ pub data Scene {
 }
 
 // How many centimeters of a bough some cuts leave.
-pub fn Scene.end_of(self, bough: Bough, cuts: [Cut]) -> Int {
+pub fn Scene.length_left(self, bough: Bough, cuts: [Cut]) -> Int {
   if cut.is_gone(@tree, bough.branch.tag, cuts) { 0 } else { cut.length_left(bough.branch, cuts) }
 }
 
@@ -102,8 +102,8 @@ view Trunk(frame: Skeleton, camera: Camera, season: Season) {
 
 // A bough is drawn in pieces that end where it's cut, so that each can have its color, or fall.
 view Limb(bough: Bough, scene: Scene, camera: Camera, on.pick) {
-  live ends = [scene.gone, scene.marked, scene.later].map(cuts => scene.end_of(bough, cuts))
-  live joints = Set.of(@ends + [0, bough.branch.length]).keys().sorted()
+  live lengths = [scene.gone, scene.marked, scene.later].map(cuts => scene.length_left(bough, cuts))
+  live joints = Set.of(@lengths + [0, bough.branch.length]).keys().sorted()
 
   for at in 1..@joints.size key @joints[at - 1] {
     <Piece
@@ -123,7 +123,7 @@ view Piece(bough: Bough, from: Int, to: Int, scene: Scene, camera: Camera, on.pi
   live stretch = Stretch { from: bough.part_at(from), to: bough.part_at(to) }
   live twigs = strokes.twigs_on(bough, @stretch)
   live girth = strokes.girth(bough, camera)
-  live is_marked = from >= scene.end_of(bough, scene.marked)
+  live is_marked = from >= scene.length_left(bough, scene.marked)
   live is_in_focus =
     scene.focus is some(focus) and focus.carries(@tag) and (@is_marked or scene.marked.is_empty())
 
@@ -131,9 +131,9 @@ view Piece(bough: Bough, from: Int, to: Int, scene: Scene, camera: Camera, on.pi
   <g
     role="presentation"
     class="limb"
-    class.gone={from >= scene.end_of(bough, scene.gone)}
+    class.gone={from >= scene.length_left(bough, scene.gone)}
     class.marked={@is_marked}
-    class.later={from >= scene.end_of(bough, scene.later)}
+    class.later={from >= scene.length_left(bough, scene.later)}
     class.focus={@is_in_focus}
     data-tag={@tag.label()}
     data-health={@health.name}
@@ -165,7 +165,7 @@ view Piece(bough: Bough, from: Int, to: Int, scene: Scene, camera: Camera, on.pi
         d="M0-3l11-3-6-8 15 9-5 3 19 3-11 4 7 9-16-8 4-4Z"
       />
     }
-    if to < bough.branch.length and to == scene.end_of(bough, scene.gone) {
+    if to < bough.branch.length and to == scene.length_left(bough, scene.gone) {
       <ellipse
         class="wound"
         transform={strokes.placed(bough, camera, @stretch.to)}

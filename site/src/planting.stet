@@ -50,10 +50,8 @@ pub fn Planting.standing(self, tag: Tag) -> Branch? { cut.branch_after(@tree, ta
 // Whether a branch has been taken or shortened this year.
 pub fn Planting.is_cut(self, tag: Tag) -> Bool { is_cut(@tree, tag, @cuts()) }
 
-// Whether there's still wood to take by shortening a branch `to` a length, or else by taking it
-// off.
 pub fn Planting.can_cut(self, tag: Tag, to: Centimeters?) -> Bool {
-  cut.is_there(@tree, @cuts(), Cut { tag, reason: :own, to })
+  cut.can_cut(@tree, @cuts(), tag, to)
 }
 
 // The harm is wood that's really cut and isn't counted. So once the owner says that she's cut a
@@ -93,8 +91,7 @@ pub fn Planting.record(edit self, next: Cut, limit: Limit, today: Date) -> Recor
 
   if not @can_cut(next.tag, next.to) { return :not_standing }
   is_allowed = Plan(@tree, limit, made: @cuts()).refusal(next) is none
-  own = Cut { tag: next.tag, reason: :own, to: next.to }
-  @count(if is_allowed { next } else { own }, today)
+  @count(if is_allowed { next } else { Cut.own(next.tag, next.to) }, today)
   if is_allowed { :as_advised } else { :as_own }
 }
 
@@ -144,7 +141,7 @@ pub fn Planting.report(
   if not @can_cut(tag, to) { return false }
   plan = advice.advise(@tree, limit, made: @cuts())
   advised = plan.cuts[plan.made_count..].first_where(next => next.tag == tag and next.to == to)
-  @count(advised else Cut { tag, reason: :own, to }, today)
+  @count(advised else Cut.own(tag, to), today)
   true
 }
 
@@ -187,7 +184,7 @@ pub fn Planting.take_back(edit self, tag: Tag, to: Centimeters? = none) {
 
 // Whether these answers put a side branch beyond the end of a branch that's been shortened.
 pub fn Planting.is_beyond_end(self, branch: Branch) -> Bool {
-  @cuts().any(cut => cut.tag == branch.tag.parent() and cut.to is some(end) and branch.start > end)
+  @cuts().any(cut => cut.tag == branch.tag.parent() and cut.to is some(to) and branch.start > to)
 }
 
 // Whether these answers set a length that ends before a side branch starts, even one that has been
@@ -386,7 +383,7 @@ fn Planting.losses(self) -> List<Loss> {
   year_end = @renewal() else return []
   @tree.branches.filter_map(branch => {
     latest = try @made.last_where(made => made.cut.takes_or_shortens(@tree, branch.tag))
-    Loss { branch, left: @standing(branch.tag)?.length, on: latest.on, year_end }
+    Loss { branch, to: @standing(branch.tag)?.length, on: latest.on, year_end }
   })
 }
 
@@ -395,7 +392,7 @@ pub spec fn Planting.is_all_in(self, losses: [Loss]) -> Bool {
   every branch in @tree.branches {
     if @is_cut(branch.tag) {
       any loss in losses {
-        loss.branch == branch and loss.left == @standing(branch.tag)?.length
+        loss.branch == branch and loss.to == @standing(branch.tag)?.length
       }
     }
   }

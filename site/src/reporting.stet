@@ -66,11 +66,12 @@ pub view ReportDialog() {
 }
 
 view Asking(made: Plan, branch: Branch, on.answer: Answer) {
-  var left = 0
+  // The slider needs a number for "Nothing", which is 0.
+  var slider = 0
 
-  live to = Centimeters.of(@left)
+  live to = Centimeters.of(@slider)
   live title = "Have you cut {branch.tag.label()}?"
-  live cuts = made.cuts + [Cut { tag: branch.tag, reason: :own, to: @to }]
+  live cuts = made.cuts + [Cut.own(branch.tag, @to)]
 
   <dialog.AlertDialog aria-label={@title} aria-describedby="consequences" on.close={on.answer(:no)}>
     <div class="panel">
@@ -79,7 +80,7 @@ view Asking(made: Plan, branch: Branch, on.answer: Answer) {
         label="How much is left"
         reading={if @to is some(to) { "{to} cm" } else { "Nothing" }}
       >
-        <input type="range" min="0" max={branch.length - 5} step="5" value={edit @left}/>
+        <input type="range" min="0" max={branch.length - 5} step="5" value={edit @slider}/>
       </Measure>
       <p id="consequences" aria-live="polite">
         {words.consequences(Plan(made.tree, made.limit, made: @cuts))}

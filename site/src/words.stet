@@ -137,8 +137,8 @@ pub fn consequences(plan: Plan) -> Text {
 }
 
 pub fn not_standing(tag: Tag, to: Centimeters?) -> Text {
-  if to is some(end) {
-    return "Nothing of {tag.label()} is standing beyond {end} cm, so nothing was recorded."
+  if to is some(length) {
+    return "Nothing of {tag.label()} is standing beyond {length} cm, so nothing was recorded."
   }
 
   "{tag.label()} is no longer standing, so nothing was recorded."
