@@ -9,6 +9,7 @@ import ./planting { Planting }
 import ./questions { Questions }
 import ./tag { Tag }
 import ./viewer { Viewer }
+import ./words
 
 // The tree as it would be if the draft were saved now.
 fn scene_of(planting: Planting, asked: Draft?, selected: Tag?) -> Scene {
@@ -27,32 +28,16 @@ pub view Describing(id: Int, planting: Planting, edit bearing: Int, on.done) {
   }
 
   fn finish() {
-    // The slider doesn't go that low, but an earlier version's did, and its answers may be open.
-    if @asked is some(unsaved) and not unsaved.is_new and planting.is_too_short(unsaved.branch) {
-      interview.keep(id, Draft { ..unsaved, question: :size })
+    if @asked is some(unsaved) and unsaved.to_ask_again(planting) is some((obstacle, question)) {
+      interview.keep(id, Draft { ..unsaved, question })
       Window.focus("question")
-      toasts.show("That wasn’t saved, since it’s too short for a side branch.", kind: :warning)
-      return
-    }
-
-    // What it grows from may have been shortened since the questions began.
-    if @asked is some(unsaved)
-        and planting.is_beyond_end(unsaved.branch)
-        and not planting.is_cut(unsaved.branch.tag) {
-      interview.keep(id, Draft { ..unsaved, question: :height })
-      Window.focus("question")
-      toasts.show(
-        "That wasn’t saved, since it starts beyond the end of a shortened branch.",
-        kind: :warning,
-      )
+      toasts.show(words.not_saved(obstacle), kind: :warning)
       return
     }
 
     @selected = interview.finish(id)
     Window.focus("next-branch")
-    if @selected is none {
-      toasts.show("That wasn’t saved, since the branch has been cut or erased.", kind: :warning)
-    }
+    if @selected is none { toasts.show(words.not_saved(:gone), kind: :warning) }
   }
 
   fn pick(tag: Tag) {

@@ -3,7 +3,7 @@ import json { Json }
 import ./branch { Branch, Centimeters }
 import ./compass
 import ./cut { Cut }
-import ./planting { Planting, are_others_alike }
+import ./planting { Obstacle, Planting, are_others_alike }
 import ./tag { Tag }
 import ./tree { Tree }
 
@@ -61,6 +61,32 @@ pub fn Draft.neighbors(self, planting: Planting) -> List<Tag> {
 
 pub fn Draft.questions(self, planting: Planting) -> List<Question> {
   Question.all.filter(question => question != :rubbing or not @neighbors(planting).is_empty())
+}
+
+// How far up the trunk or along its parent the branch may start. The parent may have been cut off
+// or erased since the questions began. The answers can't then be saved, but the slider needs an
+// end.
+pub fn Draft.furthest_start(self, planting: Planting) -> Centimeters {
+  parent = @branch.tag.parent() else return branch.most_centimeters
+  if planting.standing(parent) is some(standing) { return standing.length }
+  planting.tree.get(parent)?.length else branch.most_centimeters
+}
+
+// The first obstacle to saving these answers, with the question that gets past it, if one does.
+pub fn Draft.to_ask_again(self, planting: Planting) -> (Obstacle, Question)? {
+  for obstacle in planting.obstacles(@branch) {
+    match obstacle {
+      // The slider doesn't go that low, but an earlier version's did, and its answers may be open.
+      // A new branch has no side branches, even if one that has since taken its tag does.
+      :too_short => if not @is_new { return (obstacle, :size) }
+
+      // What it grows from has been shortened since the questions began.
+      :beyond_end => return (obstacle, :height)
+      :gone => break
+    }
+  }
+
+  none
 }
 
 // What's still true of open answers once the new year has forgotten `last_year`'s cuts. Otherwise

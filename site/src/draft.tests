@@ -1,4 +1,4 @@
-import ./helpers { a, a1, b, pruning_day, stick, tree_of }
+import ./helpers { a, a1, a1a, b, pruning_day, stick, tree_of }
 
 fn sample() -> Planting { Planting("Cox", tree: tree_of([stick(a, :north, 100)])) }
 
@@ -48,4 +48,31 @@ test "answers that are open as the year turns don't undo a shortening" {
   open = [revising(planting.tree, a), sprouting(planting.tree, a), revising(planting.tree, b)]
   expect planting.report(a, 20, pruning_day, to: 45)
   expect open.map(it => it?.carried_over(planting)?.rubs.size) == [none, none, 0]
+}
+
+// A1 starts 100 cm along A, and A1a 30 cm along A1.
+fn forked() -> Planting {
+  sticks = [stick(a, :north, 150), stick(a1, :east, 50), stick(a1a, :east, 20, start: 30)]
+  Planting("Cox", tree: tree_of(sticks))
+}
+
+test "a question is asked again only if another answer could be saved, and the length comes first" {
+  var planting = forked()
+  expect planting.report(a, 20, pruning_day, to: 120)
+  far = Draft { branch: stick(a1, :east, 50, start: 130), is_new: false }
+  both = Draft { ..far, branch: Branch { ..far.branch, length: 25 } }
+  expect far.to_ask_again(planting) == (:beyond_end, :height)
+  expect both.to_ask_again(planting) == (:too_short, :size)
+  expect Draft { ..both, is_new: true }.to_ask_again(planting) == (:beyond_end, :height)
+  expect planting.report(a1, 20, pruning_day)
+  expect far.to_ask_again(planting) is none
+}
+
+test "a side branch may start as far out as its parent goes, or went" {
+  var planting = forked()
+  shoot = revising(planting.tree, a1a) else panic("A1a is there")
+  expect planting.report(a1, 20, pruning_day, to: 40) and shoot.furthest_start(planting) == 40
+  expect planting.report(a1, 20, pruning_day) and shoot.furthest_start(planting) == 50
+  expect shoot.furthest_start(sample()) == 300
+  expect revising(planting.tree, a)?.furthest_start(planting) == 300
 }

@@ -189,7 +189,7 @@ pub fn Planting.is_beyond_end(self, branch: Branch) -> Bool {
 
 // Whether these answers set a length that ends before a side branch starts, even one that has been
 // cut. Earlier versions could save such a length, and leaving it as it is isn't setting it.
-pub fn Planting.is_too_short(self, branch: Branch) -> Bool {
+fn Planting.is_too_short(self, branch: Branch) -> Bool {
   claim result
     == (@tree.get(branch.tag)?.length != branch.length and any side in @tree.branches {
       side.tag.parent() == branch.tag and side.start > branch.length
@@ -199,8 +199,25 @@ pub fn Planting.is_too_short(self, branch: Branch) -> Bool {
   side.start > branch.length and @tree.get(branch.tag)?.length != branch.length
 }
 
-// Saves the answers about a branch. Returns false if it has been taken or shortened, has nothing to
-// grow from, or is too short.
+pub type Obstacle =
+  | too_short
+  // It has been taken or shortened, or what it grows from has been cut off or erased.
+  | gone
+  | beyond_end
+
+// Why the answers about a branch can't be saved, in the order that the owner is to hear of them.
+pub fn Planting.obstacles(self, branch: Branch) -> List<Obstacle> {
+  var found = List<Obstacle>()
+  if @is_too_short(branch) { found.push(:too_short) }
+  if @is_cut(branch.tag) or (branch.tag.parent() is some(parent) and not @tree.has(parent)) {
+    found.push(:gone)
+  }
+
+  if @is_beyond_end(branch) { found.push(:beyond_end) }
+  found
+}
+
+// Saves the answers about a branch, or returns false if they have an obstacle.
 pub fn Planting.describe(edit self, branch: Branch, rubs: [Tag]) -> Bool {
   spec has_parent = if branch.tag.parent() is some(parent) { old @tree.has(parent) } else { true }
   claim result
@@ -224,10 +241,10 @@ pub fn Planting.describe(edit self, branch: Branch, rubs: [Tag]) -> Bool {
 
   claim are_others_alike(old @tree, @tree, branch.tag)
 
-  if @is_cut(branch.tag) or @is_beyond_end(branch) or @is_too_short(branch) { return false }
+  if not @obstacles(branch).is_empty() { return false }
 
   spec before = @tree
-  if not @tree.put(branch) { return false }
+  _ = @tree.put(branch)
   @tree.set_rubs(branch.tag, rubs)
   prove every made in @cuts() {
     every tag: Tag { made.takes(@tree, tag) == made.takes(before, tag) }

@@ -1,6 +1,6 @@
 // Asks about one branch, a question at a time.
 import ./answers
-import ./branch { Branch, most_centimeters }
+import ./branch { Branch }
 import ./draft { Draft, Question }
 import ./interview
 import ./planting { Planting }
@@ -48,12 +48,6 @@ pub view Questions(id: Int, planting: Planting, draft: Draft, on.finish) {
   live question = @questions[@position]
   live following = @questions.get(@position + 1)
   live tag = draft.branch.tag
-  live longest = (@tag.parent()
-      .map(
-        parent => (planting.standing(parent) else planting.tree.get(parent))?.length
-          else most_centimeters
-      ))
-    else most_centimeters
 
   fn answer(branch: Branch) { interview.keep(id, Draft { ..draft, branch }) }
 
@@ -85,7 +79,7 @@ pub view Questions(id: Int, planting: Planting, draft: Draft, on.finish) {
     </hgroup>
     <div class="answer">
       match @question {
-        :height => <answers.Height branch={draft.branch} most={@longest} on.answer={answer(value)}/>
+        :height => <answers.Height branch={draft.branch} most={draft.furthest_start(planting)} on.answer={answer(value)}/>
         :direction => <answers.Heading branch={draft.branch} on.answer={answer(value)}/>
         :size => <answers.Bulk
           branch={draft.branch}

@@ -8,6 +8,7 @@ import ./cut { Cut, Reason }
 import ./explanation { Alternative }
 import ./outlook { Chore, Worry }
 import ./plan { Plan }
+import ./planting { Obstacle }
 import ./tag { Tag }
 
 pub fn tags(all: [Tag]) -> Text { locale.list(all.map(tag => tag.label())) }
@@ -142,6 +143,12 @@ pub fn not_standing(tag: Tag, to: Centimeters?) -> Text {
   }
 
   "{tag.label()} is no longer standing, so nothing was recorded."
+}
+
+pub table not_saved(obstacle: Obstacle) -> Str {
+  :too_short  => "That wasn’t saved, since it’s too short for a side branch."
+  :gone       => "That wasn’t saved, since the branch has been cut or erased."
+  :beyond_end => "That wasn’t saved, since it starts beyond the end of a shortened branch."
 }
 
 pub fn why_not(other: Alternative) -> Text {
