@@ -41,7 +41,7 @@ fn bring_in(saved: Backup) -> Int? {
   going_back.check(here, saved, garden.today())
   is_wanted = await dialog.confirm(
     "You already have this tree, as “{here.name}”. Go back to the copy?",
-    detail: consequences(here, saved),
+    detail: what_going_back_does(here, saved),
     accept: "Yes, use the copy",
     decline: "No",
     is_destructive: true,
@@ -51,7 +51,7 @@ fn bring_in(saved: Backup) -> Int? {
   if is_wanted { garden.restore(saved) else garden.adopt(saved) } else { none }
 }
 
-fn consequences(here: Planting, saved: Backup) -> Text {
+fn what_going_back_does(here: Planting, saved: Backup) -> Text {
   var told = "That brings back the name “{saved.planting.name}” and the answers that were saved on {locale.date(saved.saved_on, :long)}. Any half-given answers are dropped."
   if not here.made.is_empty() and not here.is_rested(saved.saved_on) {
     told.add(" This year’s cuts still count, so what’s been cut keeps the answers that it has now.")

@@ -105,10 +105,7 @@ view NextCut(step: Step, count: Int, on.choose: Choice) {
   if words.canker(step.cut, step.cankered) is some(canker) { <p><strong>{canker}</strong></p> }
   <dl>
     <dt>"Takes"</dt>
-    <dd>
-      {words.wood(step.share)}
-      if not step.carried.is_empty() { ", including {words.tags(step.carried)}" }
-    </dd>
+    <dd>{words.taken(step)}</dd>
     <dt>"Lean"</dt>
     <dd>{words.change_of_lean(step.lean_before, step.lean_after)}</dd>
     <dt>"How"</dt>

@@ -12,7 +12,7 @@ type Notice = set_to(Limit) | unreadable
 // What the page has still to say about the link that opened it.
 var notice: Notice? = none
 
-task follow_link {
+task read_address {
   restart on router.query("limit")
 
   given = router.query("limit") else return

@@ -15,7 +15,7 @@ import ./tag { Tag }
 // Only `:unsent` outlasts a browser that's killed. Earlier versions saved in `:local`, and what
 // they left there stands in until the first change.
 live earlier = storage.slot("garden", Orchard())
-live store = storage.slot("garden", @earlier.value, area: :unsent, on.outside_change: catch_up())
+live store = storage.slot("garden", @earlier.value, area: :unsent, on.outside_change: apply_link())
 
 pub live yearly_limit = @store.value.yearly_limit
 pub live trees = @store.value.trees
@@ -37,12 +37,12 @@ var followed: Link? = none
 
 pub fn follow_link(percent: Limit) {
   @followed = Link { visit: page.uuid(), percent }
-  catch_up()
+  apply_link()
 }
 
 // What a crash took comes back a moment after the page opens, in place of the garden that the link
 // has just changed. Another tab's change differs from that in having the link's visit on record.
-fn catch_up() {
+fn apply_link() {
   link = @followed else return
   if @store.value.has_followed(link) { return }
   @was_unreadable = @has_lost_save

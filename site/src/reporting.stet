@@ -83,7 +83,7 @@ view Asking(made: Plan, branch: Branch, on.answer: Answer) {
         <input type="range" min="0" max={branch.length - 5} step="5" value={edit @slider}/>
       </Measure>
       <p id="consequences" aria-live="polite">
-        {words.consequences(Plan(made.tree, made.limit, made: @cuts))}
+        {words.report_summary(Plan(made.tree, made.limit, made: @cuts))}
       </p>
       <footer>
         <button on.click={on.answer(:no)}>"No"</button>

@@ -115,11 +115,7 @@ view Entry(step: explanation.Step) {
     <div>
       <strong>{words.title(step.cut)}</strong>
       if step.is_made { " " <span class="badge success">"Done"</span> }
-      <p class="muted">
-        "{words.whereabouts(step.branch)}. Takes {words.wood(step.share)}"
-        if not step.carried.is_empty() { ", including {words.tags(step.carried)}" }
-        "."
-      </p>
+      <p class="muted">"{words.whereabouts(step.branch)}. Takes {words.taken(step)}."</p>
       if words.canker(step.cut, step.cankered) is some(canker) { <p>{canker}</p> }
       if words.point(step.cut) is some(point) { <p class="point">{point}</p> }
       if words.stage(step.branch, step.cut) is some(stage) { <p class="stage">{stage}</p> }

@@ -5,7 +5,7 @@ import ./backup { Flaw }
 import ./balance { Lean }
 import ./branch { Branch, Centimeters }
 import ./cut { Cut, Reason }
-import ./explanation { Alternative }
+import ./explanation { Alternative, Step }
 import ./outlook { Chore, Worry }
 import ./plan { Plan }
 import ./planting { Obstacle }
@@ -28,8 +28,14 @@ pub fn size(branch: Branch) -> Text { "{branch.thickness} mm thick and {branch.l
 
 pub fn percent(tenths: Int) -> Text { "{tenths / 10}.{tenths % 10}%" }
 
-pub fn wood(tenths: Int) -> Text {
+fn wood(tenths: Int) -> Text {
   if tenths == 0 { "no live wood" } else { "{percent(tenths)} of the live wood" }
+}
+
+// What a cut takes, as in "26.8% of the live wood, including B1".
+pub fn taken(step: Step) -> Text {
+  if step.carried.is_empty() { return wood(step.share) }
+  "{wood(step.share)}, including {tags(step.carried)}"
 }
 
 pub fn lean(lean: Lean) -> Text {
@@ -124,12 +130,11 @@ pub table harm(reason: Reason) -> Str {
 }
 
 // What the owner is told before the last of a plan's cuts is recorded on her word.
-pub fn consequences(plan: Plan) -> Text {
+pub fn report_summary(plan: Plan) -> Text {
   step = explanation.step(plan, plan.cuts.size - 1)
   total = plan.share_after(plan.cuts.size)
   cutting = if step.cut.to is some(to) { "Shortening it to {to} cm" } else { "Cutting it" }
-  var told = "It starts {whereabouts(step.branch)}. {cutting} takes {wood(step.share)}"
-  if not step.carried.is_empty() { told.add(", including {tags(step.carried)}") }
+  var told = "It starts {whereabouts(step.branch)}. {cutting} takes {taken(step)}"
   if step.share > 0 and total > plan.limit * 10 {
     told.add(". That makes {percent(total)} this year, which passes the limit of {plan.limit}%")
   }
