@@ -63,9 +63,8 @@ pub fn Draft.questions(self, planting: Planting) -> List<Question> {
   Question.all.filter(question => question != :rubbing or not @neighbors(planting).is_empty())
 }
 
-// How far up the trunk or along its parent the branch may start. The parent may have been cut off
-// or erased since the questions began. The answers can't then be saved, but the slider needs an
-// end.
+// How far up the trunk or along its parent the branch may start. If the parent has been cut off or
+// erased since the questions began, the answers can't be saved, but the slider still needs an end.
 pub fn Draft.furthest_start(self, planting: Planting) -> Centimeters {
   parent = @branch.tag.parent() else return branch.most_centimeters
   if planting.standing(parent) is some(standing) { return standing.length }

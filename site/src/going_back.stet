@@ -58,17 +58,17 @@ fn tree_to_merge(take here: Planting, backup: Backup, today: Date) -> Planting {
   here
 }
 
-// The copy's tree, with just the cuts that are to count here. The others are history if their year
-// was over by the first cut here. They may also be history if they'd take a kept branch, since that
-// can have grown since, under a tag that they freed.
+// The copy's tree, with just the cuts that are to count here. Its year is ended if that was over by
+// the first cut here. With no cut here, the owner is left to end it, unless its cuts would take a
+// kept branch, which may have grown since under a tag that they freed.
 fn copy_to_merge(here: Planting, take saved: Planting, today: Date) -> Planting {
   takes_kept = would_take_kept(here, saved)
-  may_be_history = match here.made.first() {
+  ends_if_due = match here.made.first() {
     some(first) => saved.is_rested(first.on)
     none => takes_kept
   }
 
-  if may_be_history { saved.start_new_year(today) }
+  if ends_if_due { saved.start_new_year(today) }
   if not takes_kept { return saved }
 
   // A late trim can keep the copy's year open, with cuts that are already history here.

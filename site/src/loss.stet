@@ -13,4 +13,5 @@ pub data Loss {
   year_end: Date,
 }
 
+// Saved gardens and copies already have this field under its old name.
 pub Loss is Json { to as "left" }

@@ -1,5 +1,6 @@
 // One tree in the garden, with the cuts that have been made on it this year. The cut branches stay
-// in `tree` until the year is over, so that they go on counting toward the limit.
+// in `tree` until the year is over, so that they go on counting toward the limit. Recording cuts
+// comes first here, then saving answers, and then the end of the year.
 import json { Json }
 import time { Date }
 import ./advice
@@ -95,7 +96,7 @@ pub fn Planting.record(edit self, next: Cut, limit: Limit, today: Date) -> Recor
   if is_allowed { :as_advised } else { :as_own }
 }
 
-// Adds a cut to the year, with no check of its reason or its date.
+// Adds a cut with no check of its reason or its date, so app.stet limits who may call this.
 pub fn Planting.count(edit self, next: Cut, today: Date) {
   proved require @can_cut(next.tag, next.to)
   claim identical(@tree, old @tree) and @made == old @made + [Made { cut: next, on: today }]

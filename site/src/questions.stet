@@ -79,7 +79,11 @@ pub view Questions(id: Int, planting: Planting, draft: Draft, on.finish) {
     </hgroup>
     <div class="answer">
       match @question {
-        :height => <answers.Height branch={draft.branch} most={draft.furthest_start(planting)} on.answer={answer(value)}/>
+        :height => <answers.Height
+          branch={draft.branch}
+          most={draft.furthest_start(planting)}
+          on.answer={answer(value)}
+        />
         :direction => <answers.Heading branch={draft.branch} on.answer={answer(value)}/>
         :size => <answers.Bulk
           branch={draft.branch}
