@@ -113,3 +113,26 @@ test "random use never breaks the page" {
   tab.click(each("Describe", "Cut"))
   tab.run_random_steps(60)
 }
+
+test "the README's worked example runs as it's shown" {
+  tab = steps.open_example_cuts()
+  expect tab.texts(css(".checklist li"))
+    == ["1 A1 is dead 0.0%", "2 F has canker 6.5%", "3 C rubs against B 10.3%", "4 H crowds G 2.3%"]
+  expect tab.count(css(".limb")) == 11 and steps.totals(tab)[1..] == ["19.1%", "20%"]
+
+  steps.make_cuts(tab, 2)
+  expect tab.has_text(
+    css(".why"),
+    "Cutting B instead would take 26.7% of the live wood, and pass the limit.",
+  )
+  steps.choose(tab, "I’d rather keep C")
+  expect steps.listed(tab)[2..] == ["H crowds G", "A2 shoots straight up"]
+  expect steps.totals(tab)[1] == "11.9%"
+
+  steps.choose(tab, "Reconsider C")
+  steps.make_cuts(tab, 2)
+  tab.click("Result")
+  expect tab.is_visible("The lean goes from 6% north-east to 16% north-west.")
+  expect tab.texts(css(".next-winter li"))
+    == ["A2 shoots straight up The limit goes to other cuts first."]
+}
